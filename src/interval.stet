@@ -1,0 +1,61 @@
+// Ranges of columns or rows, and what's left of one when others are cut out of it.
+
+// The whole numbers from `start` up to, but not including, `end`. It's empty if `end <= start`.
+pub data Interval { start: Int, end: Int }
+
+pub fn Interval.new(start: Int, end: Int) -> Interval { Interval { start, end } }
+
+pub fn Interval.is_empty(self) -> Bool { @end <= @start }
+
+pub fn Interval.length(self) -> Int { max(@end - @start, 0) }
+
+pub fn Interval.has(self, at: Int) -> Bool { @start <= at < @end }
+
+pub fn Interval.intersection(self, other: Interval) -> Interval {
+  claim every at: Int { result.has(at) == (@has(at) and other.has(at)) }
+
+  Interval(max(@start, other.start), min(@end, other.end))
+}
+
+pub fn Interval.overlaps(self, other: Interval) -> Bool { not @intersection(other).is_empty() }
+
+// Returns the interval that covers both of these, and whatever lies between them.
+pub fn Interval.hull(self, other: Interval) -> Interval {
+  Interval(min(@start, other.start), max(@end, other.end))
+}
+
+pub fn Interval.widened(self, margin: Int) -> Interval { Interval(@start - margin, @end + margin) }
+
+// Returns the stretches of this interval that none of `blocked` covers, from left to right. The
+// blocked intervals may overlap, and be in any order.
+pub fn Interval.without(self, take blocked: List<Interval>) -> List<Interval> {
+  claim every part in result { @start <= part.start < part.end <= @end }
+  claim every part in result {
+    every block in old blocked { not part.overlaps(block) }
+  }
+
+  claim every at in @start..@end { covers(old blocked, at) or covers(result, at) }
+  claim every i in 1..result.size { result[i - 1].end < result[i].start }
+
+  blocked.sort_by(block => block.start)
+
+  var parts = List<Interval>(), next = @start
+  for i, block in blocked {
+    invariant every done in blocked[..i] { done.is_empty() or done.end <= next }
+    invariant every part in parts {
+      every other in blocked { not part.overlaps(other) }
+    }
+
+    if block.is_empty() { continue }
+    before = Interval(next, min(block.start, @end))
+    if not before.is_empty() { parts.push(before) }
+    next = max(next, block.end)
+  }
+
+  if next < @end { parts.push(Interval(next, @end)) }
+  parts
+}
+
+pub spec fn covers(intervals: [Interval], at: Int) -> Bool {
+  any interval in intervals { interval.has(at) }
+}
