@@ -1,0 +1,50 @@
+// Where a bitmap is on the page, and how its rows are laid out in memory.
+
+import ./interval { Interval }
+
+// A column or a row of the page, in pixels. Rows count downward. These are 32-bit numbers, as in
+// most graphics libraries, so that no sum or product of two can overflow.
+pub type Coordinate = Int where -(1 << 31) <= it < 1 << 31
+pub type Dimension = Int where 0 <= it < 1 << 31
+
+// `stride` is the number of pixels from the start of one row to the start of the next. It's more
+// than `width` for a part of a larger bitmap, such as a glyph in an atlas.
+pub data Frame {
+  left: Coordinate,
+  top: Coordinate,
+  width: Dimension,
+  height: Dimension,
+  stride: Dimension,
+} where width <= stride
+
+// A buffer has fewer pixels than its frame describes.
+pub data ShortBuffer { needed: Int, given: Int }
+
+pub ShortBuffer is Shown {
+  fn text(self) -> Text {
+    "the frame needs {@needed} pixels, but its buffer has {@given}"
+  }
+}
+
+// Returns a frame with nothing between its rows.
+pub fn Frame.new(left: Coordinate, top: Coordinate, width: Dimension, height: Dimension) -> Frame {
+  Frame { left, top, width, height, stride: width }
+}
+
+pub fn Frame.columns(self) -> Interval { Interval(@left, @left + @width) }
+
+pub fn Frame.rows(self) -> Interval { Interval(@top, @top + @height) }
+
+// Returns the position in the buffer of a pixel of the page that's inside this frame.
+pub fn Frame.index(self, x: Int, y: Int) -> Int { (y - @top) * @stride + (x - @left) }
+
+// Returns the fewest pixels that a buffer can have. Its last row needs no padding.
+pub fn Frame.buffer_size(self) -> Int {
+  if @width == 0 or @height == 0 { 0 } else { (@height - 1) * @stride + @width }
+}
+
+pub fn check_buffer(frame: Frame, size: Size) {
+  if size < frame.buffer_size() {
+    fail ShortBuffer { needed: frame.buffer_size(), given: size }
+  }
+}
