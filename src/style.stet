@@ -1,0 +1,22 @@
+// How a caller describes the decoration of a run of text. Every length is in pixels.
+
+import ./color { Color }
+import ./frame { Coordinate, Dimension }
+
+pub type Thickness = u16 where it >= 1
+
+pub data Style {
+  color: Color = Color(0, 0, 0),
+  // From the baseline down to the line's top edge. It's negative for an overline.
+  offset: Coordinate,
+  thickness: Thickness,
+  // The least distance between the line and any ink, in every direction. Letters that stand on the
+  // baseline count too, so an underline's clearance should be no more than its offset.
+  clearance: u16,
+  // A piece that spans fewer columns than this is left out.
+  min_length: Dimension = 0,
+}
+
+// A stretch of the run that has one font and one style. It ends just before the column `right`.
+// `baseline` is the first row below the letters that stand on it.
+pub data Span { left: Coordinate, right: Coordinate, baseline: Coordinate, style: Style }
