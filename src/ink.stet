@@ -4,7 +4,7 @@
 // touch are 0 apart. A clearance of 0 only keeps the line off the ink itself.
 
 import masks
-import ./frame { Frame, check_buffer }
+import ./frame { Frame, ShortBuffer, check_buffer }
 import ./interval { Interval }
 
 // A glyph is read in strips of this many columns, so that one row of a strip is one vector.
@@ -15,7 +15,7 @@ pub type Glyph { pub readonly frame: Frame, pub readonly coverage: [u8] }
   where coverage.size >= frame.buffer_size()
 
 // Borrows the bitmap. Fails with ShortBuffer if it's too small for the frame.
-pub fn Glyph.new(frame: Frame, coverage: [u8]) -> Glyph {
+pub fn Glyph.new(frame: Frame, coverage: [u8]) -> Glyph fails ShortBuffer {
   check_buffer(frame, coverage.size)
   Glyph { frame, coverage }
 }

@@ -1,5 +1,4 @@
 import random
-import ./frame { ShortBuffer }
 
 fn blocked_columns(glyph: Glyph, band: Interval, clearance: u16) -> List<Int> {
   var columns = Set<Int>()

@@ -1,0 +1,48 @@
+// Cuts a line into the pieces that are clear of ink and long enough to draw.
+
+import ./ink { Glyph }
+import ./interval { Interval }
+import ./sections { Section, under }
+
+// Returns the columns of each piece, from left to right.
+pub fn find_pieces(line: [Section], glyphs: [Glyph]) -> List<Interval> {
+  strokes = line.chunks_by(section => section.stroke)
+  var pieces = List<Interval>()
+  for index, blocked in take blocked_by_stroke(line, strokes.size, glyphs) {
+    pieces.append(cut(strokes[index], blocked))
+  }
+
+  pieces
+}
+
+// Every glyph can block every section, since a tail may reach under a neighboring span.
+fn blocked_by_stroke(line: [Section], stroke_count: Size, glyphs: [Glyph]) -> List<List<Interval>> {
+  widest = line.max_by(section => section.style.clearance) else return []
+  var blocked = List.filled(stroke_count, List<Interval>())
+  for glyph in glyphs {
+    if glyph.frame.width == 0 { continue }
+    for section in under(line, glyph.frame.columns().widened(widest.style.clearance)) {
+      ink.project(glyph, section.band, section.style.clearance, columns => {
+        blocked[section.stroke].push(columns.intersection(section.columns))
+      })
+    }
+  }
+
+  blocked
+}
+
+// Returns what's drawn of one stroke.
+fn cut(stroke: [Section], take blocked: List<Interval>) -> List<Interval> {
+  require not stroke.is_empty()
+  claim every piece in result {
+    every block in old blocked { not piece.overlaps(block) }
+  }
+
+  whole = stroke[0].columns.hull(stroke[stroke.size - 1].columns)
+  whole.without(blocked).filter(piece => is_long_enough(piece, stroke))
+}
+
+// A piece that runs through several sections has to be long enough for each of them.
+fn is_long_enough(piece: Interval, stroke: [Section]) -> Bool {
+  under(stroke, piece).all(section => piece.length() >= section.style.min_length)
+}

@@ -1,0 +1,36 @@
+// Helpers for drawing a line and looking at the result.
+
+import underlines { Frame, Glyph, Span, Style, Underline }
+
+const full_ink = [u8(255); 256]
+
+// Returns a glyph that's a filled rectangle.
+pub fn block(left: Int, top: Int, width: Int, height: Int) -> Glyph {
+  Glyph(Frame(left, top, width, height), full_ink)
+}
+
+pub fn span(left: Int, right: Int, style: Style) -> Span {
+  Span { left, right, baseline: 0, style }
+}
+
+pub fn piece_bounds(line: Underline) -> List<(Int, Int)> {
+  line.pieces.map(piece => (piece.start, piece.end))
+}
+
+// Draws the line on a transparent background.
+pub fn drawn(line: Underline, frame: Frame) -> List<u32> {
+  var pixels = List.filled(frame.buffer_size(), u32(0))
+  line.draw(edit pixels, frame)
+  pixels
+}
+
+// Shows each pixel's alpha as a digit from 1 to 9, with . for none and # for full.
+pub fn sketch(pixels: [u32], frame: Frame) -> Text {
+  pixels.chunks(frame.stride).map(row => row.map(pixel => shade(pixel >> 24)).join("")).join("\n")
+}
+
+pub fn picture(line: Underline, frame: Frame) -> Text { sketch(drawn(line, frame), frame) }
+
+fn shade(alpha: u32) -> Text {
+  if alpha == 0 { "." } else if alpha == 255 { "#" } else { "{1 + alpha * 9 / 255}" }
+}
