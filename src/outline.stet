@@ -1,0 +1,124 @@
+// Strokes a curve with a round pen, and turns the result into antialiased coverage.
+//
+// A line never doubles back, so any vertical slice of it is one interval. Its outline is therefore
+// just a top and a bottom for each slice, and needs no general polygon filler.
+
+import ./interval { Interval }
+
+pub const slices_per_column = 4
+
+// Heights are measured down from the top of the line's band, in these fractions of a row.
+pub const units_per_row = 256
+
+// The middle of a line, as its height at the left edge of each slice. `heights` is one period,
+// which starts at the column `origin`.
+pub data Curve { origin: Int, heights: List<i32> } where not heights.is_empty()
+
+// A slice that the pen missed has its top below its bottom.
+pub type Outline { columns: Interval, tops: List<i32>, bottoms: List<i32> }
+
+pub fn Curve.straight(thickness: u16) -> Curve {
+  Curve { origin: 0, heights: List.filled(slices_per_column, i32(thickness) * units_per_row / 2) }
+}
+
+fn Curve.heights_from(self, slice: Int, count: Size) -> List<i32> {
+  var heights = List<i32>(), from = (slice - @origin * slices_per_column).floor_mod(@heights.size)
+  heights.reserve(count)
+  while heights.size < count {
+    heights.extend(@heights[from..].first_items(count - heights.size))
+    from = 0
+  }
+
+  heights
+}
+
+// Returns the part in `columns` of the mark that a pen leaves as it follows the curve from one side
+// of `path` to the other. If the path is narrower than the pen, the pen is squeezed to fit.
+pub simd fn Outline.new(
+  columns: Interval,
+  curve: Curve,
+  thickness: u16,
+  path: Interval,
+) -> Outline {
+  count = columns.length() * slices_per_column
+  pen_width = min(Int(thickness), path.length()) * slices_per_column
+
+  // The slices where the pen's left edge can be, counted from the first slice of `columns`.
+  positions = Interval(
+    (path.start - columns.start) * slices_per_column,
+    (path.end - columns.start) * slices_per_column - pen_width + 1,
+  )
+
+  // With its left edge at slice i, the pen's middle is at the height middles[pen_width + i].
+  middles = curve.heights_from(columns.start * slices_per_column - pen_width / 2, pen_width + count)
+
+  var tops = List.filled(count, i32.max_value()), bottoms = List.filled(count, i32(0))
+  for k in 0..pen_width {
+    start = max(positions.start + k, 0)
+    end = min(positions.end + k, count)
+    if start >= end { continue }
+    widen(
+      edit tops[start..end],
+      edit bottoms[start..end],
+      middles[pen_width + start - k..pen_width + end - k],
+      pen_half_height(k, pen_width, thickness),
+    )
+  }
+
+  Outline { columns, tops, bottoms }
+}
+
+// Returns how far slice k of the pen reaches above and below its middle.
+inline fn pen_half_height(k: Int, pen_width: Int, thickness: u16) -> i32 {
+  across = F64(2 * k + 1 - pen_width) / F64(pen_width)
+  radius = Int(thickness) * units_per_row / 2
+  i32((F64(radius) * (1.0 - across * across).sqrt() + 0.5).to_int_clamped(0, radius))
+}
+
+inline fn widen(edit tops: [i32], edit bottoms: [i32], middles: [i32], half_height: i32) {
+  require tops.size == middles.size, bottoms.size == middles.size
+
+  for i, middle in middles {
+    tops[i] = min(tops[i], middle - half_height)
+    bottoms[i] = max(bottoms[i], middle + half_height)
+  }
+}
+
+// Narrows the outline to a point at each end of `piece`, over `length` columns. The pen has to have
+// reached every slice.
+pub fn Outline.taper(edit self, curve: Curve, piece: Interval, length: Int) {
+  first = @columns.start * slices_per_column
+  full = length * slices_per_column
+  for i, middle in curve.heights_from(first, @tops.size) {
+    slice = first + i
+    inset = min(slice - piece.start * slices_per_column, piece.end * slices_per_column - 1 - slice)
+    if inset >= full { continue }
+
+    // A parabola meets the rest of the line without a corner.
+    along = (F64(inset) + 0.5) / F64(full)
+    share = along * (2.0 - along)
+    @tops[i] = between(middle, @tops[i], share)
+    @bottoms[i] = between(middle, @bottoms[i], share)
+  }
+}
+
+fn between(from: i32, to: i32, share: F64) -> i32 {
+  i32((F64(from) + F64(to - from) * share + 0.5).to_int() else panic("a share is from 0 to 1"))
+}
+
+// Writes how much of each pixel the outline covers, row by row.
+pub simd fn Outline.rasterize(self, edit coverage: [u8]) {
+  width = @columns.length()
+  whole_pixel = slices_per_column * units_per_row
+  for row in 0..coverage.size / width {
+    ceiling = row * units_per_row
+    for column in 0..width {
+      var area = 0
+      for i in column * slices_per_column..(column + 1) * slices_per_column {
+        area += max(min(Int(@bottoms[i]), ceiling + units_per_row) - max(Int(@tops[i]), ceiling), 0)
+      }
+
+      coverage[row * width + column] = u8((area * 255 + whole_pixel / 2) / whole_pixel)
+    }
+  }
+}
