@@ -17,6 +17,7 @@ import ./src/style
 pub type Color = color.Color
 pub type Coordinate = frames.Coordinate
 pub type Dimension = frames.Dimension
+pub type Ends = style.Ends
 pub type Frame = frames.Frame
 pub type Glyph = ink.Glyph
 pub type Interval = interval.Interval

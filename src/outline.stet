@@ -15,7 +15,7 @@ pub const units_per_row = 256
 pub data Curve { origin: Int, heights: List<i32> } where not heights.is_empty()
 
 // A slice that the pen missed has its top below its bottom.
-pub type Outline { columns: Interval, tops: List<i32>, bottoms: List<i32> }
+pub type Outline { pub readonly columns: Interval, tops: List<i32>, bottoms: List<i32> }
 
 pub fn Curve.straight(thickness: u16) -> Curve {
   Curve { origin: 0, heights: List.filled(slices_per_column, i32(thickness) * units_per_row / 2) }

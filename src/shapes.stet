@@ -1,8 +1,10 @@
 // Turns the pieces of a line into stamps.
 
 import ./interval { Interval }
+import ./outline { Curve, Outline }
 import ./sections { Section }
-import ./stamps { Sheet, Stamp }
+import ./stamps { Sheet, Stamp, Tile }
+import ./style { Style }
 
 // Both lists go from left to right.
 pub fn sheet_for(line: [Section], pieces: [Interval]) -> Sheet {
@@ -10,15 +12,69 @@ pub fn sheet_for(line: [Section], pieces: [Interval]) -> Sheet {
   for section in line {
     rest = pieces[pieces.partition_point(piece => piece.end <= section.columns.start)..]
     crossing = rest[..rest.partition_point(piece => piece.start < section.columns.end)]
-    add_solid(edit sheet, section, crossing)
+    add_line(edit sheet, section, Curve.straight(section.style.thickness), none, crossing)
   }
 
   sheet
 }
 
-fn add_solid(edit sheet: Sheet, section: Section, pieces: [Interval]) {
+// Adds the section's share of each piece. The ends get tiles of their own, and `body` repeats
+// between them.
+fn add_line(edit sheet: Sheet, section: Section, curve: Curve, body: Tile?, pieces: [Interval]) {
   for piece in pieces {
-    columns = piece.intersection(section.columns)
-    sheet.add(Stamp { columns, rows: section.band, color: section.style.color, tile: none })
+    middle = piece.widened(-end_length(section.style))
+    if middle.is_empty() {
+      add_shaped(edit sheet, section, curve, piece, piece)
+    } else {
+      add_shaped(edit sheet, section, curve, piece, Interval(piece.start, middle.start))
+      add_stamp(edit sheet, section, middle.intersection(section.columns), body)
+      add_shaped(edit sheet, section, curve, piece, Interval(middle.end, piece.end))
+    }
   }
+}
+
+// Adds the section's share of one part of a piece, with a tile that's made for it.
+fn add_shaped(edit sheet: Sheet, section: Section, curve: Curve, piece: Interval, part: Interval) {
+  columns = part.intersection(section.columns)
+  if columns.is_empty() { return }
+  tile = add_tile(edit sheet, section, piece_outline(columns, curve, section.style, piece))
+  add_stamp(edit sheet, section, columns, tile)
+}
+
+// Returns how many columns at each end of a piece may differ from its middle.
+fn end_length(style: Style) -> Int {
+  match style.ends {
+    :flat => 0
+    :round => Int(style.thickness)
+    :tapered => 3 * Int(style.thickness)
+  }
+}
+
+// Returns the part of a piece's outline that's in `columns`.
+fn piece_outline(columns: Interval, curve: Curve, style: Style, piece: Interval) -> Outline {
+  match style.ends {
+    :flat => endless_outline(columns, curve, style)
+    :round => Outline(columns, curve, style.thickness, piece)
+    :tapered => {
+      var shape = endless_outline(columns, curve, style)
+      shape.taper(curve, piece, end_length(style))
+      shape
+    }
+  }
+}
+
+fn endless_outline(columns: Interval, curve: Curve, style: Style) -> Outline {
+  Outline(columns, curve, style.thickness, columns.widened(style.thickness))
+}
+
+fn add_tile(edit sheet: Sheet, section: Section, shape: Outline) -> Tile {
+  sheet.add_tile(
+    shape.columns,
+    section.band.length(),
+    (edit coverage) => shape.rasterize(edit coverage),
+  )
+}
+
+fn add_stamp(edit sheet: Sheet, section: Section, columns: Interval, tile: Tile?) {
+  sheet.add(Stamp { columns, rows: section.band, color: section.style.color, tile })
 }

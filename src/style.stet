@@ -5,6 +5,9 @@ import ./frame { Coordinate, Dimension }
 
 pub type Thickness = u16 where it >= 1
 
+// How both ends of every piece are shaped. The shape is carved out of the piece, and adds nothing.
+pub type Ends = flat | round | tapered
+
 pub data Style {
   color: Color = Color(0, 0, 0),
   // From the baseline down to the line's top edge. It's negative for an overline.
@@ -15,6 +18,7 @@ pub data Style {
   clearance: u16,
   // A piece that spans fewer columns than this is left out.
   min_length: Dimension = 0,
+  ends: Ends = :round,
 }
 
 // A stretch of the run that has one font and one style. It ends just before the column `right`.

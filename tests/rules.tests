@@ -74,3 +74,16 @@ test "every column of a piece is painted, and no other" (seed: u32) {
     }
   }
 }
+
+test "splitting a span in two changes no pixel" (seed: u32) {
+  var rng = random.new(seed)
+  for scene in scenes_from(seed) {
+    var split = copy scene
+    split.spans = scene.spans.flat_map(span => {
+      at = rng.between(span.left, span.right)
+      [Span { ..span, right: at }, Span { ..span, left: at }]
+    })
+
+    expect drawn(split.underline(), page) == drawn(scene.underline(), page)
+  }
+}

@@ -1,7 +1,7 @@
 // Generates runs of text, and measures their clearance the slow way.
 
 import random { Rng }
-import underlines { Color, Frame, Glyph, Span, Style, Underline }
+import underlines { Color, Ends, Frame, Glyph, Span, Style, Underline }
 
 // Every scene fits in this frame, with room to spare.
 pub const page = Frame(-30, -8, 150, 32)
@@ -39,6 +39,7 @@ fn any_style(edit rng: Rng) -> Style {
     thickness: u16(rng.between(1, 6)),
     clearance: u16(rng.below(5)),
     min_length: rng.below(12),
+    ends: Ends.all[rng.below(Ends.all.size)],
   }
 }
 

@@ -1,7 +1,7 @@
 import underlines { Color, Frame, Glyph, ShortBuffer, Style, Underline }
 import ./pictures { block, drawn, picture, piece_bounds, span }
 
-const plain = Style { offset: 2, thickness: 2, clearance: 2 }
+const plain = Style { offset: 2, thickness: 2, clearance: 2, ends: :flat }
 
 test "a descender opens a gap, and a letter on the baseline doesn't" {
   line = Underline([block(2, -5, 3, 5), block(9, -5, 2, 10)], [span(1, 19, plain)])
