@@ -17,11 +17,13 @@ import ./src/style
 pub type Color = color.Color
 pub type Coordinate = frames.Coordinate
 pub type Dimension = frames.Dimension
+pub type Dots = style.Dots
 pub type Ends = style.Ends
 pub type Frame = frames.Frame
 pub type Glyph = ink.Glyph
 pub type Interval = interval.Interval
 pub type MisplacedSpan = sections.MisplacedSpan
+pub type Pattern = style.Pattern
 pub type ShortBuffer = frames.ShortBuffer
 pub type Span = style.Span
 pub type Style = style.Style

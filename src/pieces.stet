@@ -39,7 +39,17 @@ fn cut(stroke: [Section], take blocked: List<Interval>) -> List<Interval> {
   }
 
   whole = stroke[0].columns.hull(stroke[stroke.size - 1].columns)
-  whole.without(blocked).filter(piece => is_long_enough(piece, stroke))
+  whole.without(blocked).filter_map(room => piece_in(room, stroke))
+}
+
+// Returns what's drawn in a stretch of the stroke that's clear of ink, if anything is.
+fn piece_in(room: Interval, stroke: [Section]) -> Interval? {
+  require not stroke.is_empty()
+  claim if result is some(piece) { room.start <= piece.start < piece.end <= room.end }
+
+  // All the sections of a dotted stroke have the same grid.
+  piece = if stroke[0].layout is :dotted(grid) { grid.whole_dots(room) } else { room }
+  if not piece.is_empty() and is_long_enough(piece, stroke) { piece } else { none }
 }
 
 // A piece that runs through several sections has to be long enough for each of them.

@@ -1,11 +1,15 @@
 // Places a run's spans on the page, and decides which of them join.
 
+import ./dots { Grid }
 import ./interval { Interval }
 import ./style { Span, Style }
 
+// A pattern that has its place on the page.
+pub type Layout = solid | dotted(Grid)
+
 // A stretch of the line that has one style, and stays within the rows of `band`. Neighbors that
 // join have the same `stroke`, and are cut into pieces as if they were one.
-pub data Section { columns: Interval, band: Interval, style: Style, stroke: Size }
+pub data Section { columns: Interval, band: Interval, style: Style, layout: Layout, stroke: Size }
 
 // The span at `index` ends before it starts, or starts before the previous one ends.
 pub data MisplacedSpan { index: Int }
@@ -37,9 +41,7 @@ pub fn place(spans: [Span]) -> List<Section> {
   for span in spans {
     if span.left == span.right { continue }
     var section = Section(span)
-    if sections.last() is some(previous) {
-      section.stroke = previous.stroke + Int(not section.joins(previous))
-    }
+    if sections.last() is some(previous) { section.follow(previous) }
 
     sections.push(section)
   }
@@ -50,16 +52,38 @@ pub fn place(spans: [Span]) -> List<Section> {
 // Returns the section that a span would be if it were alone.
 fn Section.new(span: Span) -> Section {
   top = span.baseline + span.style.offset
+  thickness = Int(span.style.thickness)
+  layout: Layout = match span.style.pattern {
+    :solid => :solid
+    :dotted(dots) =>
+      :dotted(Grid { origin: span.left, diameter: thickness, pitch: thickness + dots.gap })
+  }
+
   Section {
     columns: Interval(span.left, span.right),
-    band: Interval(top, top + span.style.thickness),
+    band: Interval(top, top + thickness),
     style: span.style,
+    layout,
     stroke: 0,
   }
 }
 
-fn Section.joins(self, previous: Section) -> Bool {
-  previous.columns.end == @columns.start and previous.band.overlaps(@band)
+// Carries on the pattern of the section before this one, and joins its stroke if it can.
+fn Section.follow(edit self, previous: Section) {
+  touches = previous.columns.end == @columns.start and previous.band.overlaps(@band)
+  var joins = false
+  match (previous.layout, @layout) {
+    (:solid, :solid) => joins = touches
+    (:dotted(before), :dotted(grid)) => {
+      // A dot can only lie across the border if it's the same dot on both sides.
+      joins = touches and previous.band == @band and before.pitch == grid.pitch
+      restart = max(before.first_cut_off(previous.columns.end), @columns.start)
+      @layout = :dotted(if joins { before } else { Grid { ..grid, origin: restart } })
+    }
+    else => {}
+  }
+
+  @stroke = if joins { previous.stroke } else { previous.stroke + 1 }
 }
 
 // Returns the sections that share a column with `columns`, which can't be empty.

@@ -1,5 +1,6 @@
 // Turns the pieces of a line into stamps.
 
+import ./dots { Grid }
 import ./interval { Interval }
 import ./outline { Curve, Outline }
 import ./sections { Section }
@@ -12,10 +13,27 @@ pub fn sheet_for(line: [Section], pieces: [Interval]) -> Sheet {
   for section in line {
     rest = pieces[pieces.partition_point(piece => piece.end <= section.columns.start)..]
     crossing = rest[..rest.partition_point(piece => piece.start < section.columns.end)]
-    add_line(edit sheet, section, Curve.straight(section.style.thickness), none, crossing)
+    if crossing.is_empty() { continue }
+    match section.layout {
+      :solid =>
+        add_line(edit sheet, section, Curve.straight(section.style.thickness), none, crossing)
+      :dotted(grid) => add_dots(edit sheet, section, grid, crossing)
+    }
   }
 
   sheet
+}
+
+// Adds the dots that start in the section, so one that lies across a border has just one color.
+fn add_dots(edit sheet: Sheet, section: Section, grid: Grid, pieces: [Interval]) {
+  thickness = section.style.thickness
+  dot = Interval(grid.origin, grid.origin + grid.diameter)
+  period = Interval(grid.origin, grid.origin + grid.pitch)
+  tile = add_tile(edit sheet, section, Outline(period, Curve.straight(thickness), thickness, dot))
+  share = grid.starting_in(section.columns)
+  for piece in pieces {
+    add_stamp(edit sheet, section, piece.intersection(share), tile)
+  }
 }
 
 // Adds the section's share of each piece. The ends get tiles of their own, and `body` repeats

@@ -5,10 +5,17 @@ import ./frame { Coordinate, Dimension }
 
 pub type Thickness = u16 where it >= 1
 
+// A dot is a disc as wide as the line is thick. `gap` is the space between two of them.
+pub data Dots { gap: u16 }
+
+pub type Pattern = solid | dotted(Dots)
+
 // How both ends of every piece are shaped. The shape is carved out of the piece, and adds nothing.
+// A dotted line ignores this, since it ends in a whole dot.
 pub type Ends = flat | round | tapered
 
 pub data Style {
+  pattern: Pattern = :solid,
   color: Color = Color(0, 0, 0),
   // From the baseline down to the line's top edge. It's negative for an overline.
   offset: Coordinate,

@@ -3,6 +3,7 @@
 import random
 import underlines { Span }
 import ./pictures { drawn, piece_bounds }
+import ./plain
 import ./scenes { Scene, is_too_close, page }
 
 // Each seed gives several scenes, since one is small.
@@ -31,46 +32,22 @@ test "no pixel is painted within the clearance of ink, or outside the spans" (se
   }
 }
 
-fn rows_of(span: Span) -> List<Int> {
-  List.filled_by(span.style.thickness, row => span.baseline + span.style.offset + row)
-}
-
-fn are_joined(before: Span, after: Span) -> Bool { rows_of(before).any(y => rows_of(after).has(y)) }
-
-// Finds the pieces one column at a time.
-fn plain_pieces(scene: Scene) -> List<(Int, Int)> {
-  ink = scene.ink()
-  var stretches = List<(Int, Int)>(), previous: Span? = none
-  for x in page.left..page.left + page.width {
-    if scene.span_at(x) is some(span)
-        and not rows_of(span).any(y => is_too_close(ink, x, y, span.style.clearance)) {
-      if not (previous is some(before) and are_joined(before, span)) { stretches.push((x, x)) }
-      stretches[stretches.size - 1].1 = x + 1
-      previous = span
-    } else {
-      previous = none
-    }
-  }
-
-  stretches.filter(((start, end)) => {
-    scene.spans.all(span => {
-      max(span.left, start) >= min(span.right, end) or end - start >= span.style.min_length
-    })
-  })
-}
-
 test "the pieces are the clear stretches that are long enough" (seed: u32) {
   for scene in scenes_from(seed) {
-    expect piece_bounds(scene.underline()) == plain_pieces(scene)
+    expect piece_bounds(scene.underline()) == plain.pieces(scene)
   }
 }
 
-test "every column of a piece is painted, and no other" (seed: u32) {
+test "the painted columns are those of the pieces, less the gaps between dots" (seed: u32) {
   for scene in scenes_from(seed) {
     line = scene.underline()
+    dots = plain.dots(scene)
     painted = Set.of(painted_pixels(scene).map(((x, _)) => x))
     for x in page.left..page.left + page.width {
-      expect painted.has(x) == line.pieces.any(piece => piece.has(x))
+      is_between_dots = scene.span_at(x) is some(span)
+        and span.style.pattern is :dotted(_)
+        and not dots.any(dot => dot.left <= x < dot.right)
+      expect painted.has(x) == (line.pieces.any(piece => piece.has(x)) and not is_between_dots)
     }
   }
 }

@@ -1,7 +1,7 @@
 // Generates runs of text, and measures their clearance the slow way.
 
 import random { Rng }
-import underlines { Color, Ends, Frame, Glyph, Span, Style, Underline }
+import underlines { Color, Dots, Ends, Frame, Glyph, Pattern, Span, Style, Underline }
 
 // Every scene fits in this frame, with room to spare.
 pub const page = Frame(-30, -8, 150, 32)
@@ -34,6 +34,7 @@ fn any_bitmap(edit rng: Rng) -> Bitmap {
 
 fn any_style(edit rng: Rng) -> Style {
   Style {
+    pattern: any_pattern(edit rng),
     color: Color(u8(rng.below(256)), 40, u8(rng.below(256))),
     offset: rng.between(-2, 4),
     thickness: u16(rng.between(1, 6)),
@@ -43,11 +44,26 @@ fn any_style(edit rng: Rng) -> Style {
   }
 }
 
+fn any_pattern(edit rng: Rng) -> Pattern {
+  match rng.below(2) {
+    0 => :solid
+    else => :dotted(Dots { gap: u16(rng.below(5)) })
+  }
+}
+
 // Often keeps the line's shape and place, since that's when spans join.
 fn restyled(edit rng: Rng, style: Style) -> Style {
   other = any_style(edit rng)
-  if rng.chance(0.6) { return other }
-  Style { ..other, offset: style.offset, thickness: style.thickness }
+  match rng.below(3) {
+    0 => other
+    1 => Style { ..other, pattern: style.pattern }
+    else => Style {
+      ..other,
+      pattern: style.pattern,
+      offset: style.offset,
+      thickness: style.thickness,
+    }
+  }
 }
 
 pub fn Scene.underline(self) -> Underline {
