@@ -28,6 +28,8 @@ pub type ShortBuffer = frames.ShortBuffer
 pub type Span = style.Span
 pub type Style = style.Style
 pub type Thickness = style.Thickness
+pub type Wave = style.Wave
+pub type Wavelength = style.Wavelength
 
 // The decoration of one run of text, ready to draw. It doesn't hold on to the glyphs.
 pub type Underline {

@@ -102,6 +102,18 @@ pub fn Outline.taper(edit self, curve: Curve, piece: Interval, length: Int) {
   }
 }
 
+// Makes this outline match `other` at the start of `columns`, and ease into its own shape by their
+// end. Both have to be for the same columns within those, with no slice that the pen missed.
+pub fn Outline.ease_from(edit self, other: Outline, columns: Interval) {
+  first = (@columns.start - columns.start) * slices_per_column
+  for i in 0..@tops.size {
+    along = (F64(first + i) + 0.5) / F64(columns.length() * slices_per_column)
+    share = along * along * (3.0 - 2.0 * along)
+    @tops[i] = between(other.tops[i], @tops[i], share)
+    @bottoms[i] = between(other.bottoms[i], @bottoms[i], share)
+  }
+}
+
 fn between(from: i32, to: i32, share: F64) -> i32 {
   i32((F64(from) + F64(to - from) * share + 0.5).to_int() else panic("a share is from 0 to 1"))
 }

@@ -3,9 +3,15 @@
 import ./dots { Grid }
 import ./interval { Interval }
 import ./style { Span, Style }
+import ./waves { Phase, Profile }
 
 // A pattern that has its place on the page.
-pub type Layout = solid | dotted(Grid)
+pub type Layout = solid | dotted(Grid) | wavy(PlacedWave)
+
+pub data PlacedWave { phase: Phase, profile: Profile, glide: Glide? = none }
+
+// Over `columns`, a wave eases from the previous span's profile into its own.
+pub data Glide { columns: Interval, from: Profile }
 
 // A stretch of the line that has one style, and stays within the rows of `band`. Neighbors that
 // join have the same `stroke`, and are cut into pieces as if they were one.
@@ -46,25 +52,32 @@ pub fn place(spans: [Span]) -> List<Section> {
     sections.push(section)
   }
 
-  sections
+  with_glides(sections)
 }
 
 // Returns the section that a span would be if it were alone.
 fn Section.new(span: Span) -> Section {
   top = span.baseline + span.style.offset
-  thickness = Int(span.style.thickness)
-  layout: Layout = match span.style.pattern {
-    :solid => :solid
-    :dotted(dots) =>
-      :dotted(Grid { origin: span.left, diameter: thickness, pitch: thickness + dots.gap })
-  }
-
-  Section {
+  thickness = span.style.thickness
+  solid = Section {
     columns: Interval(span.left, span.right),
     band: Interval(top, top + thickness),
     style: span.style,
-    layout,
+    layout: :solid,
     stroke: 0,
+  }
+
+  match span.style.pattern {
+    :solid => solid
+    :dotted(dots) => {
+      grid = Grid { origin: span.left, diameter: thickness, pitch: Int(thickness) + dots.gap }
+      Section { ..solid, layout: :dotted(grid) }
+    }
+    :wavy(wave) => {
+      profile = Profile { top, amplitude: wave.amplitude, thickness }
+      placed = PlacedWave { phase: Phase(span.left, wave.wavelength), profile }
+      Section { ..solid, band: profile.rows(), layout: :wavy(placed) }
+    }
   }
 }
 
@@ -80,10 +93,61 @@ fn Section.follow(edit self, previous: Section) {
       restart = max(before.first_cut_off(previous.columns.end), @columns.start)
       @layout = :dotted(if joins { before } else { Grid { ..grid, origin: restart } })
     }
+    (:wavy(before), :wavy(wave)) => {
+      joins = touches
+      phase = before.phase.carried(@columns.start, wave.phase.wavelength)
+      @layout = :wavy(PlacedWave { ..wave, phase })
+    }
     else => {}
   }
 
   @stroke = if joins { previous.stroke } else { previous.stroke + 1 }
+}
+
+// Where waves of different profiles join, the line would have a step in it. This gives the second
+// wave a glide instead, which lasts for half a cycle, or until the profile changes again.
+fn with_glides(sections: [Section]) -> List<Section> {
+  var line = List<Section>()
+  for alike in sections.chunks_by(
+    section => (section.stroke, section.band, section.style.thickness)
+  ) {
+    glide = if line.last() is some(previous) { glide_into(alike, previous) } else { none }
+    if glide is some(found) {
+      for section in alike { line.append(section.split_for(found)) }
+    } else {
+      line.extend(alike)
+    }
+  }
+
+  line
+}
+
+fn glide_into(alike: [Section], previous: Section) -> Glide? {
+  first = alike[0]
+  if previous.stroke != first.stroke { return none }
+  (:wavy(before), :wavy(wave)) = (previous.layout, first.layout) else return none
+  start = first.columns.start
+  end = min(start + Int(wave.phase.wavelength).ceil_div(2), alike[alike.size - 1].columns.end)
+  Glide { columns: Interval(start, end), from: before.profile }
+}
+
+// Returns the part of a wavy section that's in the glide, and the part after it. The first has a
+// band that holds both profiles, so that it keeps its clearance all the way.
+fn Section.split_for(self, glide: Glide) -> List<Section> {
+  :wavy(wave) = @layout else panic("a stroke has only one kind of pattern")
+  during = Section {
+    ..self,
+    columns: @columns.intersection(glide.columns),
+    band: @band.hull(glide.from.rows()),
+    layout: :wavy(PlacedWave { ..wave, glide }),
+  }
+
+  after = Section {
+    ..self,
+    columns: Interval(max(@columns.start, glide.columns.end), @columns.end),
+  }
+
+  [during, after].filter(part => not part.columns.is_empty())
 }
 
 // Returns the sections that share a column with `columns`, which can't be empty.

@@ -3,7 +3,7 @@
 import ./dots { Grid }
 import ./interval { Interval }
 import ./outline { Curve, Outline }
-import ./sections { Section }
+import ./sections { Glide, PlacedWave, Section }
 import ./stamps { Sheet, Stamp, Tile }
 import ./style { Style }
 
@@ -18,6 +18,9 @@ pub fn sheet_for(line: [Section], pieces: [Interval]) -> Sheet {
       :solid =>
         add_line(edit sheet, section, Curve.straight(section.style.thickness), none, crossing)
       :dotted(grid) => add_dots(edit sheet, section, grid, crossing)
+      :wavy(wave) if wave.glide is some(glide) =>
+        add_glide(edit sheet, section, wave, glide, crossing)
+      :wavy(wave) => add_wave(edit sheet, section, wave, crossing)
     }
   }
 
@@ -33,6 +36,34 @@ fn add_dots(edit sheet: Sheet, section: Section, grid: Grid, pieces: [Interval])
   share = grid.starting_in(section.columns)
   for piece in pieces {
     add_stamp(edit sheet, section, piece.intersection(share), tile)
+  }
+}
+
+fn add_wave(edit sheet: Sheet, section: Section, wave: PlacedWave, pieces: [Interval]) {
+  curve = wave.phase.curve(wave.profile, section.band.start)
+  cycle = Interval(section.columns.start, section.columns.start + wave.phase.wavelength)
+  body = endless_outline(cycle.intersection(section.columns), curve, section.style)
+  tile = add_tile(edit sheet, section, body)
+  add_line(edit sheet, section, curve, tile, pieces)
+}
+
+// A glide doesn't repeat, so each piece's share of it gets its own tile.
+fn add_glide(
+  edit sheet: Sheet,
+  section: Section,
+  wave: PlacedWave,
+  glide: Glide,
+  pieces: [Interval],
+) {
+  curve = wave.phase.curve(wave.profile, section.band.start)
+  earlier_curve = wave.phase.curve(glide.from, section.band.start)
+  earlier_style = Style { ..section.style, thickness: glide.from.thickness }
+  for piece in pieces {
+    columns = piece.intersection(section.columns)
+    var shape = piece_outline(columns, curve, section.style, piece)
+    shape.ease_from(piece_outline(columns, earlier_curve, earlier_style, piece), glide.columns)
+    tile = add_tile(edit sheet, section, shape)
+    add_stamp(edit sheet, section, columns, tile)
   }
 }
 

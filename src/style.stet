@@ -4,11 +4,16 @@ import ./color { Color }
 import ./frame { Coordinate, Dimension }
 
 pub type Thickness = u16 where it >= 1
+pub type Wavelength = u16 where it >= 1
 
 // A dot is a disc as wide as the line is thick. `gap` is the space between two of them.
 pub data Dots { gap: u16 }
 
-pub type Pattern = solid | dotted(Dots)
+// A sine wave, whose middle swings `amplitude` each way. It takes up thickness + 2 * amplitude
+// rows.
+pub data Wave { amplitude: u16, wavelength: Wavelength }
+
+pub type Pattern = solid | dotted(Dots) | wavy(Wave)
 
 // How both ends of every piece are shaped. The shape is carved out of the piece, and adds nothing.
 // A dotted line ignores this, since it ends in a whole dot.

@@ -7,7 +7,11 @@ import ./scenes { Scene, is_too_close, page }
 pub data Dot { left: Int, right: Int, span: Span }
 
 fn rows_of(span: Span) -> List<Int> {
-  List.filled_by(span.style.thickness, row => span.baseline + span.style.offset + row)
+  amplitude = if span.style.pattern is :wavy(wave) { Int(wave.amplitude) } else { 0 }
+  List.filled_by(
+    2 * amplitude + span.style.thickness,
+    row => span.baseline + span.style.offset + row,
+  )
 }
 
 // Says whether the line runs on from the column before x into x.
@@ -15,10 +19,39 @@ fn is_joined_at(scene: Scene, x: Int) -> Bool {
   before = scene.span_at(x - 1) else return false
   after = scene.span_at(x) else return false
   match (before.style.pattern, after.style.pattern) {
-    (:solid, :solid) => rows_of(before).any(y => rows_of(after).has(y))
+    (:solid, :solid) | (:wavy(_), :wavy(_)) => rows_of(before).any(y => rows_of(after).has(y))
     (:dotted(a), :dotted(b)) => a == b and rows_of(before) == rows_of(after)
     else => false
   }
+}
+
+fn has_same_profile(a: Span, b: Span) -> Bool {
+  rows_of(a) == rows_of(b) and a.style.thickness == b.style.thickness
+}
+
+data Glide { start: Int, end: Int, from: Span }
+
+// Returns the glide that column x is in, if it's in one.
+fn glide_at(scene: Scene, x: Int) -> Glide? {
+  span = try scene.span_at(x)
+  if span.style.pattern is not :wavy(_) { return none }
+  var first = span, last = span
+  while is_joined_at(scene, first.left)
+      and scene.span_at(first.left - 1) is some(before)
+      and has_same_profile(before, span) {
+    first = before
+  }
+
+  while is_joined_at(scene, last.right)
+      and scene.span_at(last.right) is some(after)
+      and has_same_profile(after, span) {
+    last = after
+  }
+
+  :wavy(wave) = first.style.pattern else panic("only waves join waves")
+  end = min(first.left + (Int(wave.wavelength) + 1) / 2, last.right)
+  if x >= end or not is_joined_at(scene, first.left) { return none }
+  Glide { start: first.left, end, from: try scene.span_at(first.left - 1) }
 }
 
 // Lists the dots that there would be with no ink, by putting each in the first place where it fits.
@@ -46,7 +79,9 @@ fn clear_stretches(scene: Scene) -> List<(Int, Int)> {
   var stretches = List<(Int, Int)>()
   for x in page.left..page.left + page.width {
     span = scene.span_at(x) else continue
-    if rows_of(span).any(y => is_too_close(ink, x, y, span.style.clearance)) { continue }
+    var rows = rows_of(span)
+    if glide_at(scene, x) is some(glide) { rows.append(rows_of(glide.from)) }
+    if rows.any(y => is_too_close(ink, x, y, span.style.clearance)) { continue }
     if edit stretches.last() is some(last) and last.1 == x and is_joined_at(scene, x) {
       last.1 = x + 1
     } else {

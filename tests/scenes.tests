@@ -1,7 +1,7 @@
 // Generates runs of text, and measures their clearance the slow way.
 
 import random { Rng }
-import underlines { Color, Dots, Ends, Frame, Glyph, Pattern, Span, Style, Underline }
+import underlines { Color, Dots, Ends, Frame, Glyph, Pattern, Span, Style, Underline, Wave }
 
 // Every scene fits in this frame, with room to spare.
 pub const page = Frame(-30, -8, 150, 32)
@@ -45,8 +45,9 @@ fn any_style(edit rng: Rng) -> Style {
 }
 
 fn any_pattern(edit rng: Rng) -> Pattern {
-  match rng.below(2) {
+  match rng.below(3) {
     0 => :solid
+    1 => :wavy(Wave { amplitude: u16(rng.below(5)), wavelength: u16(rng.between(1, 24)) })
     else => :dotted(Dots { gap: u16(rng.below(5)) })
   }
 }

@@ -1,0 +1,52 @@
+// Where a wave is in its cycle, and the curve that follows from that.
+
+import math { tau }
+import ./outline { Curve, slices_per_column, units_per_row }
+import ./style { Wavelength }
+import ./interval { Interval }
+
+// A phase is kept in whole ticks, so that it doesn't drift however long a span is.
+const ticks_per_column = 1 << 16
+
+// A cycle starts at `origin`, which is in ticks. The wave is at its middle there, and rising.
+pub type Phase { origin: Int, pub readonly wavelength: Wavelength }
+
+// A wave's height and weight. `top` is the row that its crests reach.
+pub data Profile { top: Int, amplitude: u16, thickness: u16 }
+
+pub fn Profile.rows(self) -> Interval { Interval(@top, @top + @thickness + 2 * Int(@amplitude)) }
+
+// Returns the phase of a wave that starts at the column x.
+pub fn Phase.new(x: Int, wavelength: Wavelength) -> Phase {
+  Phase { origin: x * ticks_per_column, wavelength }
+}
+
+// Returns how far into its cycle the wave is at the left edge of column x.
+fn Phase.ticks_at(self, x: Int) -> Int {
+  (x * ticks_per_column - @origin).floor_mod(Int(@wavelength) * ticks_per_column)
+}
+
+// Returns the phase of a wave that takes over from this one at the column x.
+pub fn Phase.carried(self, x: Int, wavelength: Wavelength) -> Phase {
+  claim result.wavelength == wavelength
+
+  // Both are the same fraction of the way through their cycles, to within a tick.
+  claim 0 <= @ticks_at(x) * wavelength - result.ticks_at(x) * @wavelength < @wavelength
+
+  Phase { origin: x * ticks_per_column - @ticks_at(x) * wavelength / @wavelength, wavelength }
+}
+
+// Returns the middle of a wave, in a band that starts at the row `band_top`.
+pub fn Phase.curve(self, profile: Profile, band_top: Int) -> Curve {
+  swing = Int(profile.amplitude) * units_per_row
+  middle =
+    (profile.top - band_top) * units_per_row + Int(profile.thickness) * units_per_row / 2 + swing
+  lag = F64(@origin.floor_mod(ticks_per_column)) / F64(ticks_per_column)
+  heights = List.filled_by(Int(@wavelength) * slices_per_column, slice => {
+    angle = tau * (F64(slice) / F64(slices_per_column) - lag) / F64(@wavelength)
+    rise = (F64(swing) * angle.sin()).round().to_int() else panic("a sine is finite")
+    i32(middle - rise)
+  })
+
+  Curve { origin: @origin.floor_div(ticks_per_column), heights }
+}

@@ -1,0 +1,64 @@
+import underlines { Frame, Span, Style, Underline, Wave, Wavelength }
+import ./pictures { block, drawn, picture, piece_bounds, span }
+
+fn wavy(wavelength: Wavelength) -> Style {
+  pattern = Wave { amplitude: 2, wavelength }
+  Style { pattern: :wavy(pattern), offset: 0, thickness: 1, clearance: 1, ends: :flat }
+}
+
+test "a wave starts at its middle, and rises" {
+  expect picture(Underline([], [span(0, 24, wavy(16))]), Frame(0, 0, 24, 5)) == """
+    .279972..........279972.
+    594114951......159411495
+    71....1771....1771....17
+    1......1594114951......1
+    .........279972.........
+    """
+}
+
+test "a wave goes on after a gap as if there had been none" {
+  spans = [span(0, 60, wavy(16))]
+  after = Frame(14, 0, 46, 5)
+  expect drawn(Underline([block(10, 0, 3, 5)], spans), after) == drawn(Underline([], spans), after)
+}
+
+test "a crest at a change of font is a crest of the new wave too" {
+  // The first wave has run for 1.25 cycles. A quarter of the second's cycle is 7 columns.
+  changed = Underline([], [span(0, 20, wavy(16)), span(20, 80, wavy(28))])
+  alone = Underline([], [span(13, 80, wavy(28))])
+  expect drawn(changed, Frame(20, 0, 60, 5)) == drawn(alone, Frame(20, 0, 60, 5))
+}
+
+test "the phase doesn't drift over hundreds of changes of font" {
+  // Each pair of spans is 1/3 + 4/6 of a cycle.
+  var spans = List<Span>()
+  for x in 0..1500 by 5 {
+    spans.extend([span(x, x + 1, wavy(3)), span(x + 1, x + 5, wavy(6))])
+  }
+
+  last = span(1500, 1540, wavy(16))
+  spans.push(last)
+  frame = Frame(1500, 0, 40, 5)
+  expect drawn(Underline([], spans), frame) == drawn(Underline([], [last]), frame)
+}
+
+test "a wave glides into a heavier and lower one, with no step" {
+  heavy = Style { ..wavy(16), offset: 2, thickness: 2 }
+  line = Underline([], [span(0, 4, wavy(16)), span(4, 24, heavy)])
+  expect picture(line, Frame(0, 0, 24, 8)) == """
+    .279951.................
+    59411771................
+    71....771........379973.
+    1.....186......16######6
+    .......295....28#951159#
+    ........4#61159#82....28
+    .........5#####61......1
+    ..........49973.........
+    """
+}
+
+test "a glide keeps clear of ink that's near the earlier wave's rows" {
+  spans = [span(0, 4, wavy(16)), span(4, 24, Style { ..wavy(16), offset: 3 })]
+  expect piece_bounds(Underline([block(7, -1, 1, 1), block(20, -1, 1, 1)], spans))
+    == [(0, 6), (9, 24)]
+}
