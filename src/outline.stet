@@ -68,11 +68,13 @@ pub simd fn Outline.new(
   Outline { columns, tops, bottoms }
 }
 
-// Returns how far slice k of the pen reaches above and below its middle.
+// Returns how far slice k of the pen reaches above and below its middle. The pen is an ellipse,
+// stretched so that its two central slices have the full thickness.
 inline fn pen_half_height(k: Int, pen_width: Int, thickness: u16) -> i32 {
-  across = F64(2 * k + 1 - pen_width) / F64(pen_width)
+  across = 2 * k + 1 - pen_width
+  share = (F64(pen_width * pen_width - across * across) / F64(pen_width * pen_width - 1)).sqrt()
   radius = Int(thickness) * units_per_row / 2
-  i32((F64(radius) * (1.0 - across * across).sqrt() + 0.5).to_int_clamped(0, radius))
+  i32((F64(radius) * share + 0.5).to_int_clamped(0, radius))
 }
 
 inline fn widen(edit tops: [i32], edit bottoms: [i32], middles: [i32], half_height: i32) {
@@ -86,19 +88,20 @@ inline fn widen(edit tops: [i32], edit bottoms: [i32], middles: [i32], half_heig
 
 // Narrows the outline to a point at each end of `piece`, over `length` columns. The pen has to have
 // reached every slice.
-pub fn Outline.taper(edit self, curve: Curve, piece: Interval, length: Int) {
+pub fn Outline.taper(edit self, piece: Interval, length: Int) {
   first = @columns.start * slices_per_column
   full = length * slices_per_column
-  for i, middle in curve.heights_from(first, @tops.size) {
+  for i in 0..@tops.size {
     slice = first + i
     inset = min(slice - piece.start * slices_per_column, piece.end * slices_per_column - 1 - slice)
     if inset >= full { continue }
 
     // A parabola meets the rest of the line without a corner.
     along = (F64(inset) + 0.5) / F64(full)
-    share = along * (2.0 - along)
-    @tops[i] = between(middle, @tops[i], share)
-    @bottoms[i] = between(middle, @bottoms[i], share)
+    inward = (1.0 - along) * (1.0 - along) / 2.0
+    (top, bottom) = (@tops[i], @bottoms[i])
+    @tops[i] = between(top, bottom, inward)
+    @bottoms[i] = between(bottom, top, inward)
   }
 }
 

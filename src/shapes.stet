@@ -106,7 +106,7 @@ fn piece_outline(columns: Interval, curve: Curve, style: Style, piece: Interval)
     :round => Outline(columns, curve, style.thickness, piece)
     :tapered => {
       var shape = endless_outline(columns, curve, style)
-      shape.taper(curve, piece, end_length(style))
+      shape.taper(piece, end_length(style))
       shape
     }
   }

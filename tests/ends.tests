@@ -6,10 +6,10 @@ const thick = Style { offset: 0, thickness: 4, clearance: 1 }
 test "round ends face a gap as well as the outside" {
   line = Underline([block(10, 0, 1, 4)], [span(0, 21, thick)])
   expect picture(line, Frame(0, 0, 21, 4)) == """
-    3999#9993...3999#9993
+    39#####93...39#####93
     9#######9...9#######9
     9#######9...9#######9
-    3999#9993...3999#9993
+    39#####93...39#####93
     """
 }
 

@@ -1,5 +1,6 @@
 // A slow, plain version of the package, which works one column or one dot at a time.
 
+import math { tau }
 import underlines { Span }
 import ./scenes { Scene, is_too_close, page }
 
@@ -105,4 +106,81 @@ pub fn pieces(scene: Scene) -> List<(Int, Int)> {
       max(span.left, start) >= min(span.right, end) or end - start >= span.style.min_length
     })
   })
+}
+
+// Returns how many cycles the wave of `span` has run by x. A span that isn't wavy resets the count.
+fn cycles_at(scene: Scene, span: Span, x: F64) -> F64 {
+  :wavy(wave) = span.style.pattern else return 0.0
+  previous = scene.spans.last_where(other => other.left < other.right <= span.left)
+  earlier = if previous is some(other) { cycles_at(scene, other, F64(span.left)) } else { 0.0 }
+  earlier + (x - F64(span.left)) / F64(wave.wavelength)
+}
+
+// Returns the height of the middle of the line at x, with the place and size of `profile`.
+fn middle_at(scene: Scene, span: Span, profile: Span, x: F64) -> F64 {
+  amplitude = if profile.style.pattern is :wavy(wave) { F64(wave.amplitude) } else { 0.0 }
+  crest = F64(profile.baseline + profile.style.offset) + F64(profile.style.thickness) / 2.0
+  crest + amplitude * (1.0 - (tau * cycles_at(scene, span, x)).sin())
+}
+
+// Returns the top and bottom at x of a piece or a dot that has these bounds.
+fn edges_at(scene: Scene, span: Span, profile: Span, bounds: (Int, Int), x: F64) -> (F64, F64) {
+  (start, end) = (F64(bounds.0), F64(bounds.1))
+  thickness = F64(profile.style.thickness)
+  ends = if span.style.pattern is :dotted(_) { :round } else { span.style.ends }
+  radius = (if ends is :round { min(thickness, end - start) } else { thickness }) / 2.0
+
+  var top = F64.infinity(), bottom = -F64.infinity(), pen = x - radius + 0.125
+  while pen < x + radius {
+    if ends is not :round or start + radius <= pen <= end - radius {
+      widest = (radius.powi(2) - 0.125.powi(2)).sqrt()
+      half = thickness / 2.0 * (radius.powi(2) - (x - pen).powi(2)).sqrt() / widest
+      middle = middle_at(scene, span, profile, pen)
+      (top, bottom) = (min(top, middle - half), max(bottom, middle + half))
+    }
+
+    pen += 0.25
+  }
+
+  if ends is not :tapered { return (top, bottom) }
+  along = min(min(x - start, end - x) / (3.0 * thickness), 1.0)
+  middle = (top + bottom) / 2.0
+  mixed((middle, middle), (top, bottom), 1.0 - (1.0 - along).powi(2))
+}
+
+fn mixed(from: (F64, F64), to: (F64, F64), share: F64) -> (F64, F64) {
+  (from.0 + (to.0 - from.0) * share, from.1 + (to.1 - from.1) * share)
+}
+
+// Returns how much of each pixel of the page is covered, from 0 to 1, with no tiles or rounding.
+pub fn coverage(scene: Scene) -> List<F64> {
+  all_dots = dots(scene)
+  var covered = List.filled(page.buffer_size(), 0.0)
+  for piece in pieces(scene) {
+    for column in piece.0..piece.1 {
+      span = scene.span_at(column) else panic("a piece is inside the spans")
+      var bounds = piece
+      if span.style.pattern is :dotted(_) {
+        dot = all_dots.first_where(dot => dot.left <= column < dot.right) else continue
+        bounds = (dot.left, dot.right)
+      }
+
+      for fraction in [0.125, 0.375, 0.625, 0.875] {
+        x = F64(column) + fraction
+        var edges = edges_at(scene, span, span, bounds, x)
+        if glide_at(scene, column) is some(glide) {
+          along = (x - F64(glide.start)) / F64(glide.end - glide.start)
+          earlier = edges_at(scene, span, glide.from, bounds, x)
+          edges = mixed(earlier, edges, 3.0 * along.powi(2) - 2.0 * along.powi(3))
+        }
+
+        for y in page.top..page.top + page.height {
+          height = min(edges.1, F64(y + 1)) - max(edges.0, F64(y))
+          covered[(y - page.top) * page.width + column - page.left] += max(height, 0.0) / 4.0
+        }
+      }
+    }
+  }
+
+  covered
 }

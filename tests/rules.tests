@@ -64,3 +64,16 @@ test "splitting a span in two changes no pixel" (seed: u32) {
     expect drawn(split.underline(), page) == drawn(scene.underline(), page)
   }
 }
+
+// The package rounds each of a slice's two edges up to four times, each time by at most 1/512 of a
+// row, and then rounds the coverage to a byte.
+const rounding_error = 8.0 / 512.0 + 0.5 / 255.0
+
+test "every pixel has the plain version's coverage" (seed: u32) {
+  for scene in scenes_from(seed) {
+    expected = plain.coverage(scene)
+    for at, pixel in drawn(scene.underline(), page) {
+      expect (F64(pixel >> 24) / 255.0).is_near(expected[at], rounding_error)
+    }
+  }
+}

@@ -47,8 +47,8 @@ test "a wave glides into a heavier and lower one, with no step" {
   line = Underline([], [span(0, 4, wavy(16)), span(4, 24, heavy)])
   expect picture(line, Frame(0, 0, 24, 8)) == """
     .279951.................
-    59411771................
-    71....771........379973.
+    59412771................
+    71...1771........379973.
     1.....186......16######6
     .......295....28#951159#
     ........4#61159#82....28
