@@ -125,5 +125,6 @@ fn add_tile(edit sheet: Sheet, section: Section, shape: Outline) -> Tile {
 }
 
 fn add_stamp(edit sheet: Sheet, section: Section, columns: Interval, tile: Tile?) {
-  sheet.add(Stamp { columns, rows: section.band, color: section.style.color, tile })
+  dots = if section.layout is :dotted(grid) { some(grid) } else { none }
+  sheet.add(Stamp { columns, rows: section.band, color: section.style.color, tile, dots })
 }

@@ -4,14 +4,15 @@
 // columns are painted along with it, which is what lets a line be revealed in stages.
 
 import ./color { Color, blend }
+import ./dots { Grid }
 import ./frame { Frame }
 import ./interval { Interval }
 
 // A mask in a sheet's coverage. It's drawn for `columns`, and repeats to their left and right.
 pub type Tile { columns: Interval, offset: Size } where not columns.is_empty()
 
-// With no tile, a stamp covers its whole rectangle.
-pub data Stamp { columns: Interval, rows: Interval, color: Color, tile: Tile? }
+// With no tile, a stamp covers its whole rectangle. `dots` says where its dots are, if it has any.
+pub data Stamp { columns: Interval, rows: Interval, color: Color, tile: Tile?, dots: Grid? = none }
 
 // The tiles share one buffer, so that adding one seldom allocates.
 pub type Sheet { stamps: List<Stamp>, coverage: List<u8> }
@@ -31,12 +32,14 @@ pub fn Sheet.add(edit self, stamp: Stamp) {
   if not stamp.columns.is_empty() { @stamps.push(stamp) }
 }
 
-// Blends the part of the sheet that's in both `window` and the frame over the frame's pixels.
+// Blends the part of the sheet that's in both `window` and the frame over the frame's pixels. A dot
+// counts as being wholly in the window if its first column is.
 pub simd fn Sheet.paint(self, edit pixels: [u32], frame: Frame, window: Interval) {
   require pixels.size >= frame.buffer_size()
 
   for stamp in @stamps {
-    columns = stamp.columns.intersection(window).intersection(frame.columns())
+    wanted = if stamp.dots is some(grid) { grid.starting_in(window) } else { window }
+    columns = stamp.columns.intersection(wanted).intersection(frame.columns())
     rows = stamp.rows.intersection(frame.rows())
     if columns.is_empty() { continue }
 

@@ -39,3 +39,7 @@ test "closely spaced dots don't fill the gap after a widely spaced one" {
   line = Underline([], [span(0, 3, dotted), span(3, 8, dense)])
   expect picture(line, Frame(0, 1, 8, 1)) == "###..8.8"
 }
+
+test "a frame shows its part of a dot that starts outside it" {
+  expect picture(Underline([], [span(0, 18, dotted)]), Frame(1, 1, 6, 1)) == "##..##"
+}

@@ -1,7 +1,7 @@
 // Checks the rules in NOTES.md on the pixels of generated scenes.
 
 import random
-import underlines { Span }
+import underlines { Anchor, Reveal, Span }
 import ./pictures { drawn, piece_bounds }
 import ./plain
 import ./scenes { Scene, is_too_close, page }
@@ -74,6 +74,43 @@ test "every pixel has the plain version's coverage" (seed: u32) {
     expected = plain.coverage(scene)
     for at, pixel in drawn(scene.underline(), page) {
       expect (F64(pixel >> 24) / 255.0).is_near(expected[at], rounding_error)
+    }
+  }
+}
+
+test "revealing in stages ends with the pixels of drawing once" (seed: u32, from: Anchor) {
+  var rng = random.new(seed)
+  for opaque in scenes_from(seed) {
+    // With a translucent line, a pixel that's painted twice comes out darker.
+    var scene = copy opaque
+    for edit span in scene.spans { span.style.color.alpha = u8(rng.between(40, 200)) }
+
+    var once = List.filled_by(page.buffer_size(), _ => u32.wrap(rng.next()) | 0xff00_0000)
+    var staged = copy once, animation = Reveal(scene.underline(), from)
+    scene.underline().draw(edit once, page)
+    for _ in 0..rng.below(12) {
+      animation.advance(edit staged, page, rng.float() * 1.2 - 0.1)
+    }
+
+    animation.advance(edit staged, page, 1.0)
+    expect staged == once
+  }
+}
+
+test "each dot is whole or absent at every stage of a reveal" (seed: u32, from: Anchor) {
+  for scene in scenes_from(seed) {
+    finished = drawn(scene.underline(), page)
+    dots = plain.dots(scene)
+    var pixels = List.filled(page.buffer_size(), u32(0))
+    var animation = Reveal(scene.underline(), from)
+    for stage in 1..20 {
+      animation.advance(edit pixels, page, F64(stage) / 20.0)
+      for dot in dots {
+        size = dot.right - dot.left
+        top = dot.span.baseline + dot.span.style.offset
+        places = List.filled_by(size * size, i => page.index(dot.left + i % size, top + i / size))
+        expect places.all(at => pixels[at] == finished[at]) or places.all(at => pixels[at] == 0)
+      }
     }
   }
 }

@@ -1,0 +1,41 @@
+import underlines { Anchor, Frame, Reveal, ShortBuffer, Style, Underline }
+import ./pictures { block, sketch, span }
+
+const row = Frame(0, 0, 12, 1)
+
+fn line_with_gap() -> Underline {
+  style = Style { offset: 0, thickness: 1, clearance: 0, ends: :flat }
+  Underline([block(4, 0, 1, 1)], [span(0, 12, style)])
+}
+
+fn stages(from: Anchor, steps: [F64]) -> List<Text> {
+  var pixels = [u32(0); 12], animation = Reveal(line_with_gap(), from)
+  steps.map(progress => {
+    animation.advance(edit pixels, row, progress)
+    sketch(pixels, row)
+  })
+}
+
+test "a line grows from either side, or from its center" {
+  expect stages(:left, [0.0, 0.5, 1.0]) == ["............", "####.#......", "####.#######"]
+  expect stages(:right, [0.0, 0.5, 1.0]) == ["............", "......######", "####.#######"]
+  expect stages(:center, [0.0, 0.5, 1.0]) == ["............", "...#.####...", "####.#######"]
+}
+
+test "progress may overshoot, and going back erases nothing" {
+  expect stages(:left, [-F64.infinity(), 0.25, 0.1, F64.infinity()])
+    == ["............", "###.........", "###.........", "####.#######"]
+}
+
+test "a stage that's refused isn't lost" {
+  var pixels = [u32(0); 12], animation = Reveal(line_with_gap())
+  expect animation.advance(edit pixels[..11], row, 0.5) fails ShortBuffer { .. }
+  animation.advance(edit pixels, row, 1.0)
+  expect sketch(pixels, row) == "####.#######"
+}
+
+test "a line with no pieces reveals nothing" {
+  var pixels = [u32(0); 12], animation = Reveal(Underline([], []))
+  animation.advance(edit pixels, row, 1.0)
+  expect sketch(pixels, row) == "............"
+}
