@@ -4,7 +4,7 @@ import io
 import underlines { Color, Dots, Frame, Reveal, Span, Style, Underline, Wave }
 import ./lettering { Bitmap, Font }
 
-const page = Frame(0, 0, 1320, 570)
+const page = Frame(0, 0, 1320, 590)
 const regular = Font { x_height: 36.0 }
 const bold_italic = Font { x_height: 44.0, weight: 2.3, slant: 0.2 }
 const small = Font { x_height: 27.0 }
@@ -49,7 +49,7 @@ fn main() {
 
   // The wave keeps its phase where the font changes.
   mixed = [("jolly typo", small, wavy), ("graph", bold_italic, bold_wavy), ("ology", small, wavy)]
-  write_link(edit pixels, 40, 505, mixed).draw(edit pixels, page)
+  write_link(edit pixels, 40, 530, mixed).draw(edit pixels, page)
 
   // These are four moments of a hover. An app would keep one Reveal, and advance it on each frame.
   for row, progress in [0.2, 0.5, 0.8, 1.0] {

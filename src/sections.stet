@@ -105,7 +105,7 @@ fn Section.follow(edit self, previous: Section) {
 }
 
 // Where waves of different profiles join, the line would have a step in it. This gives the second
-// wave a glide instead, which lasts for half a cycle, or until the profile changes again.
+// wave a glide instead, which lasts for one cycle, or until the profile changes again.
 fn with_glides(sections: [Section]) -> List<Section> {
   var line = List<Section>()
   for alike in sections.chunks_by(
@@ -127,7 +127,7 @@ fn glide_into(alike: [Section], previous: Section) -> Glide? {
   if previous.stroke != first.stroke { return none }
   (:wavy(before), :wavy(wave)) = (previous.layout, first.layout) else return none
   start = first.columns.start
-  end = min(start + Int(wave.phase.wavelength).ceil_div(2), alike[alike.size - 1].columns.end)
+  end = min(start + wave.phase.wavelength, alike[alike.size - 1].columns.end)
   Glide { columns: Interval(start, end), from: before.profile }
 }
 

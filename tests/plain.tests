@@ -50,7 +50,7 @@ fn glide_at(scene: Scene, x: Int) -> Glide? {
   }
 
   :wavy(wave) = first.style.pattern else panic("only waves join waves")
-  end = min(first.left + (Int(wave.wavelength) + 1) / 2, last.right)
+  end = min(first.left + wave.wavelength, last.right)
   if x >= end or not is_joined_at(scene, first.left) { return none }
   Glide { start: first.left, end, from: try scene.span_at(first.left - 1) }
 }

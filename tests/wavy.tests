@@ -46,19 +46,20 @@ test "a wave glides into a heavier and lower one, with no step" {
   heavy = Style { ..wavy(16), offset: 2, thickness: 2 }
   line = Underline([], [span(0, 4, wavy(16)), span(4, 24, heavy)])
   expect picture(line, Frame(0, 0, 24, 8)) == """
-    .279951.................
-    59412771................
-    71...1771........379973.
-    1.....186......16######6
-    .......295....28#951159#
-    ........4#61159#82....28
-    .........5#####61......1
-    ..........49973.........
+    .279962.................
+    59411593................
+    71....394.......1489973.
+    1......295.....38######6
+    ........2972.26##841159#
+    .........28#9##951....28
+    ..........136641.......1
+    ........................
     """
 }
 
 test "a glide keeps clear of ink that's near the earlier wave's rows" {
+  // The glide ends at column 20, and from there on the same ink is far enough away.
   spans = [span(0, 4, wavy(16)), span(4, 24, Style { ..wavy(16), offset: 3 })]
   expect piece_bounds(Underline([block(7, -1, 1, 1), block(20, -1, 1, 1)], spans))
-    == [(0, 6), (9, 24)]
+    == [(0, 6), (9, 19), (20, 24)]
 }
