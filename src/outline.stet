@@ -9,20 +9,35 @@ pub const slices_per_column = 4
 
 // Heights are measured down from the top of the line's band, in these fractions of a row.
 pub const units_per_row = 256
+const pixel_area = slices_per_column * units_per_row
+
+// A band has fewer than 3 * 2^16 rows. With this range, the vector loops need no overflow checks.
+const max_height = 3 * (1 << 16) * units_per_row
+pub type Height = i32 where 0 <= it <= max_height
+
+// One Height plus or minus another.
+type Edge = i32 where -max_height <= it <= 2 * max_height
+
+// The part of one row that a slice covers.
+type Overlap = i32 where 0 <= it <= units_per_row
 
 // The middle of a line, as its height at the left edge of each slice. `heights` is one period,
 // which starts at the column `origin`.
-pub data Curve { origin: Int, heights: List<i32> } where not heights.is_empty()
+pub data Curve { origin: Int, heights: List<Height> } where not heights.is_empty()
 
 // A slice that the pen missed has its top below its bottom.
-pub type Outline { pub readonly columns: Interval, tops: List<i32>, bottoms: List<i32> }
+pub type Outline { pub readonly columns: Interval, tops: List<Edge>, bottoms: List<Edge> }
 
 pub fn Curve.straight(thickness: u16) -> Curve {
   Curve { origin: 0, heights: List.filled(slices_per_column, i32(thickness) * units_per_row / 2) }
 }
 
-fn Curve.heights_from(self, slice: Int, count: Size) -> List<i32> {
-  var heights = List<i32>(), from = (slice - @origin * slices_per_column).floor_mod(@heights.size)
+// Returns how many columns the curve takes to repeat.
+pub fn Curve.period(self) -> Int { @heights.size / slices_per_column }
+
+fn Curve.heights_from(self, slice: Int, count: Size) -> List<Height> {
+  var heights = List<Height>()
+  var from = (slice - @origin * slices_per_column).floor_mod(@heights.size)
   heights.reserve(count)
   while heights.size < count {
     heights.extend(@heights[from..].first_items(count - heights.size))
@@ -52,7 +67,7 @@ pub simd fn Outline.new(
   // With its left edge at slice i, the pen's middle is at the height middles[pen_width + i].
   middles = curve.heights_from(columns.start * slices_per_column - pen_width / 2, pen_width + count)
 
-  var tops = List.filled(count, i32.max_value()), bottoms = List.filled(count, i32(0))
+  var tops = List<Edge>.filled(count, max_height), bottoms = List<Edge>.filled(count, 0)
   for k in 0..pen_width {
     start = max(positions.start + k, 0)
     end = min(positions.end + k, count)
@@ -70,14 +85,14 @@ pub simd fn Outline.new(
 
 // Returns how far slice k of the pen reaches above and below its middle. The pen is an ellipse,
 // stretched so that its two central slices have the full thickness.
-inline fn pen_half_height(k: Int, pen_width: Int, thickness: u16) -> i32 {
+inline fn pen_half_height(k: Int, pen_width: Int, thickness: u16) -> Height {
   across = 2 * k + 1 - pen_width
   share = (F64(pen_width * pen_width - across * across) / F64(pen_width * pen_width - 1)).sqrt()
   radius = Int(thickness) * units_per_row / 2
   i32((F64(radius) * share + 0.5).to_int_clamped(0, radius))
 }
 
-inline fn widen(edit tops: [i32], edit bottoms: [i32], middles: [i32], half_height: i32) {
+inline fn widen(edit tops: [Edge], edit bottoms: [Edge], middles: [Height], half_height: Height) {
   require tops.size == middles.size, bottoms.size == middles.size
 
   for i, middle in middles {
@@ -124,16 +139,27 @@ fn between(from: i32, to: i32, share: F64) -> i32 {
 // Writes how much of each pixel the outline covers, row by row.
 pub simd fn Outline.rasterize(self, edit coverage: [u8]) {
   width = @columns.length()
-  whole_pixel = slices_per_column * units_per_row
+  var overlaps = List<Overlap>.filled(@tops.size, 0)
   for row in 0..coverage.size / width {
-    ceiling = row * units_per_row
+    measure_overlaps(edit overlaps, @tops, @bottoms, i32(row * units_per_row))
     for column in 0..width {
       var area = 0
-      for i in column * slices_per_column..(column + 1) * slices_per_column {
-        area += max(min(Int(@bottoms[i]), ceiling + units_per_row) - max(Int(@tops[i]), ceiling), 0)
-      }
-
-      coverage[row * width + column] = u8((area * 255 + whole_pixel / 2) / whole_pixel)
+      for overlap in overlaps.chunk(column, slices_per_column) { area += overlap }
+      coverage[row * width + column] = u8((area * 255 + pixel_area / 2) / pixel_area)
     }
+  }
+}
+
+// Finds how much of each slice is in the row that starts at the height `ceiling`.
+inline fn measure_overlaps(
+  edit overlaps: [Overlap],
+  tops: [Edge],
+  bottoms: [Edge],
+  ceiling: Height,
+) {
+  require tops.size == overlaps.size, bottoms.size == overlaps.size
+
+  for i in 0..overlaps.size {
+    overlaps[i] = max(min(bottoms[i] - ceiling, units_per_row) - max(tops[i] - ceiling, 0), 0)
   }
 }

@@ -67,27 +67,38 @@ fn add_glide(
   }
 }
 
-// Adds the section's share of each piece. The ends get tiles of their own, and `body` repeats
-// between them.
+// All that decides how a part of a piece looks, within one section. `before` and `after` are its
+// distances from the piece's ends, as far as those have any effect.
+data PartKey { place_in_period: Int, length: Int, before: Int, after: Int }
+
+// Adds the section's share of each piece. `body` repeats between the ends, and ends that look the
+// same share a tile.
 fn add_line(edit sheet: Sheet, section: Section, curve: Curve, body: Tile?, pieces: [Interval]) {
+  reach = end_length(section.style)
+  var tiles = Map<PartKey, Tile>()
   for piece in pieces {
-    middle = piece.widened(-end_length(section.style))
-    if middle.is_empty() {
-      add_shaped(edit sheet, section, curve, piece, piece)
-    } else {
-      add_shaped(edit sheet, section, curve, piece, Interval(piece.start, middle.start))
-      add_stamp(edit sheet, section, middle.intersection(section.columns), body)
-      add_shaped(edit sheet, section, curve, piece, Interval(middle.end, piece.end))
+    head = Interval(piece.start, min(piece.start + reach, piece.end))
+    tail = Interval(max(piece.end - reach, head.end), piece.end)
+    middle = Interval(head.end, tail.start)
+    add_stamp(edit sheet, section, middle.intersection(section.columns), body)
+
+    for part in [head, tail] {
+      columns = part.intersection(section.columns)
+      if columns.is_empty() { continue }
+      key = PartKey {
+        place_in_period: columns.start.floor_mod(curve.period()),
+        length: columns.length(),
+        before: min(columns.start - piece.start, reach),
+        after: min(piece.end - columns.end, reach),
+      }
+
+      tile = tiles.get_or_insert_by(key, () => {
+        add_tile(edit sheet, section, piece_outline(columns, curve, section.style, piece))
+      })
+
+      add_stamp(edit sheet, section, columns, tile.moved_to(columns.start))
     }
   }
-}
-
-// Adds the section's share of one part of a piece, with a tile that's made for it.
-fn add_shaped(edit sheet: Sheet, section: Section, curve: Curve, piece: Interval, part: Interval) {
-  columns = part.intersection(section.columns)
-  if columns.is_empty() { return }
-  tile = add_tile(edit sheet, section, piece_outline(columns, curve, section.style, piece))
-  add_stamp(edit sheet, section, columns, tile)
 }
 
 // Returns how many columns at each end of a piece may differ from its middle.

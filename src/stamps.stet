@@ -17,6 +17,10 @@ pub data Stamp { columns: Interval, rows: Interval, color: Color, tile: Tile?, d
 // The tiles share one buffer, so that adding one seldom allocates.
 pub type Sheet { stamps: List<Stamp>, coverage: List<u8> }
 
+pub fn Tile.moved_to(self, x: Int) -> Tile {
+  Tile { ..self, columns: Interval(x, x + @columns.length()) }
+}
+
 pub fn Sheet.new() -> Sheet { Sheet { stamps: [], coverage: [] } }
 
 // Adds a tile, which `draw` fills in row by row.

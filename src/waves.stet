@@ -1,7 +1,7 @@
 // Where a wave is in its cycle, and the curve that follows from that.
 
 import math { tau }
-import ./outline { Curve, slices_per_column, units_per_row }
+import ./outline { Curve, Height, slices_per_column, units_per_row }
 import ./style { Wavelength }
 import ./interval { Interval }
 
@@ -42,10 +42,10 @@ pub fn Phase.curve(self, profile: Profile, band_top: Int) -> Curve {
   middle =
     (profile.top - band_top) * units_per_row + Int(profile.thickness) * units_per_row / 2 + swing
   lag = F64(@origin.floor_mod(ticks_per_column)) / F64(ticks_per_column)
-  heights = List.filled_by(Int(@wavelength) * slices_per_column, slice => {
+  heights = List<Height>.filled_by(Int(@wavelength) * slices_per_column, slice => {
     angle = tau * (F64(slice) / F64(slices_per_column) - lag) / F64(@wavelength)
     rise = (F64(swing) * angle.sin()).round().to_int() else panic("a sine is finite")
-    i32(middle - rise)
+    Height(middle - rise)
   })
 
   Curve { origin: @origin.floor_div(ticks_per_column), heights }
