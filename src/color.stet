@@ -30,3 +30,8 @@ inline fn scaled_pair(pixel: u32, factor: u8) -> u32 {
   products = (pixel & 0x00ff_00ff) * u32(factor) + 0x0080_0080
   ((products + ((products >> 8) & 0x00ff_00ff)) >> 8) & 0x00ff_00ff
 }
+
+// Painting relies on this to leave alone the pixels that are beside a line, or between its dots.
+pub proof fn no_coverage_changes_nothing(source: u32, backdrop: u32) {
+  claim blend(source, 0, backdrop) == backdrop by bits
+}

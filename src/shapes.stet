@@ -32,7 +32,8 @@ fn add_dots(edit sheet: Sheet, section: Section, grid: Grid, pieces: [Interval])
   thickness = section.style.thickness
   dot = Interval(grid.origin, grid.origin + grid.diameter)
   period = Interval(grid.origin, grid.origin + grid.pitch)
-  tile = add_tile(edit sheet, section, Outline(period, Curve.straight(thickness), thickness, dot))
+  shape = Outline(period, Curve.straight(thickness), thickness, dot)
+  tile = add_repeating_tile(edit sheet, section, shape)
   share = grid.starting_in(section.columns)
   for piece in pieces {
     add_stamp(edit sheet, section, piece.intersection(share), tile)
@@ -43,7 +44,7 @@ fn add_wave(edit sheet: Sheet, section: Section, wave: PlacedWave, pieces: [Inte
   curve = wave.phase.curve(wave.profile, section.band.start)
   cycle = Interval(section.columns.start, section.columns.start + wave.phase.wavelength)
   body = endless_outline(cycle.intersection(section.columns), curve, section.style)
-  tile = add_tile(edit sheet, section, body)
+  tile = add_repeating_tile(edit sheet, section, body)
   add_line(edit sheet, section, curve, tile, pieces)
 }
 
@@ -133,6 +134,11 @@ fn add_tile(edit sheet: Sheet, section: Section, shape: Outline) -> Tile {
     section.band.length(),
     (edit coverage) => shape.rasterize(edit coverage),
   )
+}
+
+fn add_repeating_tile(edit sheet: Sheet, section: Section, shape: Outline) -> Tile {
+  tile = add_tile(edit sheet, section, shape)
+  sheet.unrolled(tile, section.band.length())
 }
 
 fn add_stamp(edit sheet: Sheet, section: Section, columns: Interval, tile: Tile?) {

@@ -63,3 +63,8 @@ test "a glide keeps clear of ink that's near the earlier wave's rows" {
   expect piece_bounds(Underline([block(7, -1, 1, 1), block(20, -1, 1, 1)], spans))
     == [(0, 6), (9, 19), (20, 24)]
 }
+
+test "a long wave is the same in every cycle" {
+  line = Underline([], [span(0, 1000, wavy(13))])
+  for row in drawn(line, Frame(0, 0, 1000, 5)).chunks(1000) { expect row[13..] == row[..987] }
+}
