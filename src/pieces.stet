@@ -2,7 +2,7 @@
 
 import ./ink { Glyph }
 import ./interval { Interval }
-import ./sections { Section, under }
+import ./sections { Section, is_in_order, under }
 
 // Returns the columns of each piece, from left to right.
 pub fn find_pieces(line: [Section], glyphs: [Glyph]) -> List<Interval> {
@@ -46,6 +46,15 @@ fn cut(stroke: [Section], take blocked: List<Interval>) -> List<Interval> {
 fn piece_in(room: Interval, stroke: [Section]) -> Interval? {
   require not stroke.is_empty()
   claim if result is some(piece) { room.start <= piece.start < piece.end <= room.end }
+  claim if result is some(piece) and is_in_order(stroke) { meets_minimums(piece, stroke) }
+  claim if result is some(piece) and stroke[0].layout is :dotted(grid) {
+    grid.is_start(piece.start) and grid.is_start(piece.end - grid.diameter)
+  }
+
+  // A solid or wavy line uses all the room that it may.
+  claim if stroke[0].layout is not :dotted(_) and is_in_order(stroke) and not room.is_empty() {
+    if meets_minimums(room, stroke) { result == room }
+  }
 
   // All the sections of a dotted stroke have the same grid.
   piece = if stroke[0].layout is :dotted(grid) { grid.whole_dots(room) } else { room }
@@ -54,5 +63,13 @@ fn piece_in(room: Interval, stroke: [Section]) -> Interval? {
 
 // A piece that runs through several sections has to be long enough for each of them.
 fn is_long_enough(piece: Interval, stroke: [Section]) -> Bool {
+  claim if is_in_order(stroke) and not piece.is_empty() { result == meets_minimums(piece, stroke) }
+
   under(stroke, piece).all(section => piece.length() >= section.style.min_length)
+}
+
+spec fn meets_minimums(piece: Interval, stroke: [Section]) -> Bool {
+  every section in stroke {
+    if section.columns.overlaps(piece) { piece.end - piece.start >= section.style.min_length }
+  }
 }

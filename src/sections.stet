@@ -150,6 +150,13 @@ fn Section.split_for(self, glide: Glide) -> List<Section> {
   [during, after].filter(part => not part.columns.is_empty())
 }
 
+pub spec fn is_in_order(sections: [Section]) -> Bool {
+  every j in 0..sections.size {
+    not sections[j].columns.is_empty()
+      and every i in 0..j { sections[i].columns.end <= sections[j].columns.start }
+  }
+}
+
 // Returns the sections that share a column with `columns`, which can't be empty.
 pub fn under(sections: [Section], columns: Interval) -> [Section] {
   rest = sections[sections.partition_point(section => section.columns.end <= columns.start)..]
