@@ -9,3 +9,14 @@
 3. A dot is drawn whole or not at all, even partway through a reveal.
 4. A wave keeps its phase across a change of font.
 5. Revealing a line in stages ends with exactly the same pixels as drawing it once.
+
+## Other rules
+- Clearance is the straight-line distance between the nearest edges of two pixels. At 0, the line may touch ink but not cover it. Each column keeps the clearance of the span that it's in.
+- A column is blocked if any row of the band is too close to ink, even where a wave is elsewhere in its band.
+- Solid or wavy spans join if they have the same kind of pattern, touch and share a row. Dotted ones also need the same rows and gap. A piece runs through a join without shaped ends, and has to meet each span's minimum. Empty spans are ignored.
+- A dotted piece is measured from its first dot to its last.
+- Dots and waves start at their first span's left edge, and a gap for ink doesn't move what comes after it. A span of another pattern starts them afresh.
+- A dot that lies across a join has the first span's color. Where dotted spans don't join, the second's first dot still leaves the first's gap.
+- A wave keeps its phase across a space between spans too.
+- Where joined waves differ in size or height, the second glides out of the first over one cycle, and keeps its clearance from both bands meanwhile. Solid lines just step.
+- A reveal's moving edge is a straight cut, so a piece that's partly revealed may be shorter than the minimum. A dot appears when the reveal takes in its leftmost column.
