@@ -42,6 +42,8 @@ pub fn Interval.without(self, take blocked: List<Interval>) -> List<Interval> {
   var parts = List<Interval>(), next = @start
   for i, block in blocked {
     invariant every done in blocked[..i] { done.is_empty() or done.end <= next }
+
+    // The blocks are sorted, so none that comes later can reach back into a finished part.
     invariant every part in parts {
       every other in blocked { not part.overlaps(other) }
     }
