@@ -65,6 +65,9 @@ test "a glide keeps clear of ink that's near the earlier wave's rows" {
 }
 
 test "a long wave is the same in every cycle" {
-  line = Underline([], [span(0, 1000, wavy(13))])
-  for row in drawn(line, Frame(0, 0, 1000, 5)).chunks(1000) { expect row[13..] == row[..987] }
+  wavelength = each(13, 150)
+  line = Underline([], [span(0, 1000, wavy(u16(wavelength)))])
+  for row in drawn(line, Frame(0, 0, 1000, 5)).chunks(1000) {
+    expect row.any(pixel => pixel != 0) and row[wavelength..] == row[..1000 - wavelength]
+  }
 }
