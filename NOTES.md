@@ -1,7 +1,7 @@
 # Notes
 
 ## Open questions
-- Does the clearance count upward and downward too? SPEC.md projects "the ink within the underline's band", but also says that a line never comes within the clearance of ink. The second wins here, so ink just outside the band opens a gap too. A line that's nearer to the baseline than its clearance therefore disappears under most letters.
+- Does the clearance count upward and downward too? SPEC.md projects "the ink within the underline's band", but also says that a line never comes within the clearance of ink. The second wins here, so ink just outside the band opens a gap too. A line that's nearer to the baseline than its clearance therefore disappears under most letters, and one that's exactly that far has gaps under the round ones, which dip below the baseline.
 
 ## Rules that always hold
 1. An underline never comes within the requested clearance of letter ink.

@@ -40,7 +40,7 @@ fn main() {
 
 Lengths are whole device pixels, and rows count downward. Pixels are `0xAARRGGBB` with premultiplied alpha. A negative offset gives an overline.
 
-**Keep `clearance` no larger than `offset`.** It counts in every direction, so otherwise the letters that stand on the baseline open gaps too.
+**Make `offset` larger than `clearance`, by at least as far as round letters dip below the baseline.** Clearance counts in every direction, so otherwise each o and e opens a gap too. In DejaVu Sans at 64 pixels they dip by one row, so a clearance of 4 needs an offset of 5. Larger text dips farther. To measure it, take `frame.rows().end - baseline` of an o.
 
 ## Demo and speed
 The demo draws each pattern, a change of font and four moments of a hover.

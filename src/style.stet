@@ -25,8 +25,9 @@ pub data Style {
   // From the baseline down to the line's top edge. It's negative for an overline.
   offset: Coordinate,
   thickness: Thickness,
-  // The least distance between the line and any ink, in every direction. Letters that stand on the
-  // baseline count too, so an underline's clearance should be no more than its offset.
+  // The least distance between the line and any ink, in every direction. Round letters such as o
+  // dip below the baseline, and open gaps unless `offset` is at least this much more than their
+  // dip.
   clearance: u16,
   // A piece that spans fewer columns than this is left out.
   min_length: Dimension = 0,

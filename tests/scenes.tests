@@ -6,9 +6,9 @@ import underlines { Color, Dots, Ends, Frame, Glyph, Pattern, Span, Style, Under
 // Every scene fits in this frame, with room to spare.
 pub const page = Frame(-30, -8, 150, 32)
 
-data Bitmap { frame: Frame, coverage: List<u8> }
+pub data Bitmap { frame: Frame, coverage: List<u8> }
 
-pub type Scene { bitmaps: List<Bitmap>, pub spans: List<Span> }
+pub data Scene { bitmaps: List<Bitmap>, spans: List<Span> }
 
 pub fn Scene.new(edit rng: Rng) -> Scene {
   bitmaps = List.filled_by(rng.below(7), _ => any_bitmap(edit rng))
