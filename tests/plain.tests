@@ -2,7 +2,7 @@
 
 import math { tau }
 import underlines { Span }
-import ./scenes { Scene, is_too_close, page }
+import ./scenes { Scene, is_too_close }
 
 // `span` is the one that the dot starts in.
 pub data Dot { left: Int, right: Int, span: Span }
@@ -57,6 +57,7 @@ fn glide_at(scene: Scene, x: Int) -> Glide? {
 
 // Lists the dots that there would be with no ink, by putting each in the first place where it fits.
 pub fn dots(scene: Scene) -> List<Dot> {
+  page = scene.page()
   var found = List<Dot>(), earliest = page.left
   for x in page.left..page.left + page.width {
     span = scene.span_at(x) else continue
@@ -76,6 +77,7 @@ pub fn dots(scene: Scene) -> List<Dot> {
 }
 
 fn clear_stretches(scene: Scene) -> List<(Int, Int)> {
+  page = scene.page()
   ink = scene.ink()
   var stretches = List<(Int, Int)>()
   for x in page.left..page.left + page.width {
@@ -155,6 +157,7 @@ fn mixed(from: (F64, F64), to: (F64, F64), share: F64) -> (F64, F64) {
 // Returns how much of each pixel of the page is covered, from 0 to 1, with no tiles or rounding.
 pub fn coverage(scene: Scene) -> List<F64> {
   all_dots = dots(scene)
+  page = scene.page()
   var covered = List.filled(page.buffer_size(), 0.0)
   for piece in pieces(scene) {
     for column in piece.0..piece.1 {

@@ -4,15 +4,16 @@ import random
 import underlines { Anchor, Reveal, Span }
 import ./pictures { drawn, piece_bounds }
 import ./plain
-import ./scenes { Scene, is_too_close, page }
+import ./scenes { Scene, is_too_close }
 
-// Each seed gives several scenes, since one is small.
+// Each seed gives several small scenes, and a large one.
 fn scenes_from(seed: u32) -> List<Scene> {
   var rng = random.new(seed)
-  List.filled_by(8, _ => Scene(edit rng))
+  List.filled_by(9, i => Scene(edit rng, if i < 8 { :small } else { :large }))
 }
 
 fn painted_pixels(scene: Scene) -> List<(Int, Int)> {
+  page = scene.page()
   var painted = List<(Int, Int)>()
   for at, pixel in drawn(scene.underline(), page) {
     if pixel != 0 {
@@ -40,6 +41,7 @@ test "the pieces are the clear stretches that are long enough" (seed: u32) {
 
 test "the painted columns are those of the pieces, less the gaps between dots" (seed: u32) {
   for scene in scenes_from(seed) {
+    page = scene.page()
     line = scene.underline()
     dots = plain.dots(scene)
     painted = Set.of(painted_pixels(scene).map(((x, _)) => x))
@@ -61,7 +63,7 @@ test "splitting a span in two changes no pixel" (seed: u32) {
       [Span { ..span, right: at }, Span { ..span, left: at }]
     })
 
-    expect drawn(split.underline(), page) == drawn(scene.underline(), page)
+    expect drawn(split.underline(), scene.page()) == drawn(scene.underline(), scene.page())
   }
 }
 
@@ -72,7 +74,7 @@ const rounding_error = 8.0 / 512.0 + 0.5 / 255.0
 test "every pixel has the plain version's coverage" (seed: u32) {
   for scene in scenes_from(seed) {
     expected = plain.coverage(scene)
-    for at, pixel in drawn(scene.underline(), page) {
+    for at, pixel in drawn(scene.underline(), scene.page()) {
       expect (F64(pixel >> 24) / 255.0).is_near(expected[at], rounding_error)
     }
   }
@@ -85,6 +87,7 @@ test "revealing in stages ends with the pixels of drawing once" (seed: u32, from
     var scene = copy opaque
     for edit span in scene.spans { span.style.color.alpha = u8(rng.between(40, 200)) }
 
+    page = scene.page()
     var once = List.filled_by(page.buffer_size(), _ => u32.wrap(rng.next()) | 0xff00_0000)
     var staged = copy once, animation = Reveal(scene.underline(), from)
     scene.underline().draw(edit once, page)
@@ -99,6 +102,7 @@ test "revealing in stages ends with the pixels of drawing once" (seed: u32, from
 
 test "each dot is whole or absent at every stage of a reveal" (seed: u32, from: Anchor) {
   for scene in scenes_from(seed) {
+    page = scene.page()
     finished = drawn(scene.underline(), page)
     dots = plain.dots(scene)
     var pixels = List.filled(page.buffer_size(), u32(0))

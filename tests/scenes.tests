@@ -3,58 +3,74 @@
 import random { Rng }
 import underlines { Color, Dots, Ends, Frame, Glyph, Pattern, Span, Style, Underline, Wave }
 
-// Every scene fits in this frame, with room to spare.
-pub const page = Frame(-30, -8, 150, 32)
+// The largest that each part of a scene can be. Small scenes are crowded with joins and gaps. Large
+// ones have spans that are several unrolled tiles long, and glyphs that are several strips wide.
+pub table Scale | span: Int | glyph: Int | thickness: Int | clearance: Int | gap: Int | wave: Int {
+  small         | 26        | 6          | 6              | 4              | 4        | 24
+  large         | 600       | 80         | 10             | 12             | 160      | 300
+}
 
 pub data Bitmap { frame: Frame, coverage: List<u8> }
 
 pub data Scene { bitmaps: List<Bitmap>, spans: List<Span> }
 
-pub fn Scene.new(edit rng: Rng) -> Scene {
-  bitmaps = List.filled_by(rng.below(7), _ => any_bitmap(edit rng))
-  var spans = List<Span>(), left = rng.between(-25, 0), style = any_style(edit rng)
-  for _ in 0..rng.between(1, 4) {
-    width = if rng.chance(0.25) { rng.below(4) } else { rng.between(4, 26) }
+pub fn Scene.new(edit rng: Rng, scale: Scale) -> Scene {
+  var spans = List<Span>(), left = rng.between(-scale.span, 0), style = any_style(edit rng, scale)
+  for _ in 0..rng.between(1, 5) {
+    width = if rng.chance(0.25) { rng.below(4) } else { rng.between(4, scale.span) }
     spans.push(Span { left, right: left + width, baseline: Int(rng.chance(0.1)), style })
     left += width + Int(rng.chance(0.15))
-    if rng.chance(0.6) { style = restyled(edit rng, style) }
+    if rng.chance(0.6) { style = restyled(edit rng, style, scale) }
   }
+
+  // Some glyphs are beyond the ends of the line.
+  margin = scale.glyph + scale.clearance
+  bitmaps = List.filled_by(rng.below(7), _ => {
+    x = rng.between(spans[0].left - margin, left + margin)
+    any_bitmap(edit rng, x, scale)
+  })
 
   Scene { bitmaps, spans }
 }
 
-fn any_bitmap(edit rng: Rng) -> Bitmap {
-  frame = Frame(rng.between(-28, 70), rng.between(-8, 12), rng.below(7), rng.below(9))
+// The padding between rows has ink too, as it would in an atlas.
+fn any_bitmap(edit rng: Rng, left: Int, scale: Scale) -> Bitmap {
+  top = rng.between(-4 - scale.clearance, 8 + scale.clearance)
+  var frame = Frame(left, top, rng.between(0, scale.glyph), rng.below(9))
+  frame.stride += rng.below(3)
+  density = if frame.width > 6 and rng.chance(0.5) { 0.02 } else { 0.3 }
   coverage = List.filled_by(frame.buffer_size(), _ => {
-    if rng.chance(0.3) { u8(rng.between(1, 255)) } else { 0 }
+    if rng.chance(density) { u8(rng.between(1, 255)) } else { 0 }
   })
 
   Bitmap { frame, coverage }
 }
 
-fn any_style(edit rng: Rng) -> Style {
+fn any_style(edit rng: Rng, scale: Scale) -> Style {
   Style {
-    pattern: any_pattern(edit rng),
-    color: Color(u8(rng.below(256)), 40, u8(rng.below(256))),
+    pattern: any_pattern(edit rng, scale),
+    color: Color(u8(rng.below(256)), u8(rng.below(256)), u8(rng.below(256))),
     offset: rng.between(-2, 4),
-    thickness: u16(rng.between(1, 6)),
-    clearance: u16(rng.below(5)),
-    min_length: rng.below(12),
+    thickness: u16(rng.between(1, scale.thickness)),
+    clearance: u16(rng.between(0, scale.clearance)),
+    min_length: rng.below(if rng.chance(0.75) { 12 } else { scale.span / 2 }),
     ends: Ends.all[rng.below(Ends.all.size)],
   }
 }
 
-fn any_pattern(edit rng: Rng) -> Pattern {
+// A short period is unrolled and a long one isn't, so a large scene has both.
+fn any_pattern(edit rng: Rng, scale: Scale) -> Pattern {
+  limits = if rng.chance(0.5) { scale } else { :small }
   match rng.below(3) {
     0 => :solid
-    1 => :wavy(Wave { amplitude: u16(rng.below(5)), wavelength: u16(rng.between(1, 24)) })
-    else => :dotted(Dots { gap: u16(rng.below(5)) })
+    1 => :wavy(Wave { amplitude: u16(rng.below(5)), wavelength: u16(rng.between(1, limits.wave)) })
+    else => :dotted(Dots { gap: u16(rng.between(0, limits.gap)) })
   }
 }
 
 // Often keeps the line's shape and place, since that's when spans join.
-fn restyled(edit rng: Rng, style: Style) -> Style {
-  other = any_style(edit rng)
+fn restyled(edit rng: Rng, style: Style, scale: Scale) -> Style {
+  other = any_style(edit rng, scale)
   match rng.below(3) {
     0 => other
     1 => Style { ..other, pattern: style.pattern }
@@ -65,6 +81,12 @@ fn restyled(edit rng: Rng, style: Style) -> Style {
       thickness: style.thickness,
     }
   }
+}
+
+// Returns a frame that holds the whole line, with room to spare.
+pub fn Scene.page(self) -> Frame {
+  left = @spans[0].left - 12
+  Frame(left, -8, @spans[@spans.size - 1].right + 12 - left, 34)
 }
 
 pub fn Scene.underline(self) -> Underline {
@@ -80,8 +102,8 @@ pub fn Scene.ink(self) -> List<(Int, Int)> {
   var pixels = List<(Int, Int)>()
   for Bitmap { frame, coverage } in @bitmaps {
     for at, byte in coverage {
-      if byte > 0 {
-        pixels.push((frame.left + at % frame.width, frame.top + at / frame.width))
+      if byte > 0 and at % frame.stride < frame.width {
+        pixels.push((frame.left + at % frame.stride, frame.top + at / frame.stride))
       }
     }
   }
