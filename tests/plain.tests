@@ -1,7 +1,7 @@
 // A slow, plain version of the package, which works one column or one dot at a time.
 
 import math { tau }
-import underlines { Span }
+import underlines { Color, Span }
 import ./scenes { Scene, is_too_close }
 
 // `span` is the one that the dot starts in.
@@ -186,4 +186,22 @@ pub fn coverage(scene: Scene) -> List<F64> {
   }
 
   covered
+}
+
+// Returns the line's color in each column of the page. It's transparent outside the spans.
+pub fn colors(scene: Scene) -> List<Color> {
+  all_dots = dots(scene)
+  page = scene.page()
+  List.filled_by(page.width, column => {
+    x = page.left + column
+    span = all_dots.first_where(dot => dot.left <= x < dot.right)?.span else scene.span_at(x)
+    span?.style.color else Color(0, 0, 0, 0)
+  })
+}
+
+// Returns the blue, green, red and alpha of a pixel once `color` covers that share of it.
+pub fn blended(color: Color, share: F64, backdrop: u32) -> List<F64> {
+  opacity = share * F64(color.alpha) / 255.0
+  channels = [color.blue, color.green, color.red, 255]
+  List.filled_by(4, i => F64(channels[i]) * opacity + F64(backdrop.le_bytes()[i]) * (1.0 - opacity))
 }

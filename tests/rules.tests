@@ -1,7 +1,7 @@
 // Checks the rules in NOTES.md on the pixels of generated scenes.
 
-import random
-import underlines { Anchor, Reveal, Span }
+import random { Rng }
+import underlines { Anchor, Frame, Reveal, Span }
 import ./pictures { drawn, piece_bounds }
 import ./plain
 import ./scenes { Scene, is_too_close }
@@ -10,6 +10,32 @@ import ./scenes { Scene, is_too_close }
 fn scenes_from(seed: u32) -> List<Scene> {
   var rng = random.new(seed)
   List.filled_by(9, i => Scene(edit rng, if i < 8 { :small } else { :large }))
+}
+
+// Opaque lines are painted by code of their own, so some stay opaque.
+fn with_any_alphas(edit rng: Rng, take scene: Scene) -> Scene {
+  for edit span in scene.spans {
+    if rng.chance(0.7) { span.style.color.alpha = u8(rng.below(256)) }
+  }
+
+  scene
+}
+
+// Returns premultiplied pixels, of any alpha.
+fn any_pixels(edit rng: Rng, count: Size) -> List<u32> {
+  List.filled_by(count, _ => {
+    pixel = u32.wrap(rng.next())
+    pixel & ((pixel >> 24) * 0x0101_0101)
+  })
+}
+
+// Returns a part of the page, which may cut the line on any side, and often has padding.
+fn any_frame(edit rng: Rng, page: Frame) -> Frame {
+  (left, top) = (rng.below(page.width), rng.below(page.height / 2))
+  width = rng.between(0, min(page.width - left, if rng.chance(0.3) { 10 } else { page.width }))
+  var frame = Frame(page.left + left, page.top + top, width, rng.between(0, page.height - top))
+  if rng.chance(0.7) { frame.stride += rng.between(1, 12) }
+  frame
 }
 
 fn painted_pixels(scene: Scene) -> List<(Int, Int)> {
@@ -76,6 +102,64 @@ test "every pixel has the plain version's coverage" (seed: u32) {
     expected = plain.coverage(scene)
     for at, pixel in drawn(scene.underline(), scene.page()) {
       expect (F64(pixel >> 24) / 255.0).is_near(expected[at], rounding_error)
+    }
+  }
+}
+
+// Blending rounds five times, each time by at most half a step.
+const blending_error = 2.5
+
+test "every channel is the plain version's, over any backdrop" (seed: u32) {
+  var rng = random.new(seed)
+  for opaque in scenes_from(seed) {
+    scene = with_any_alphas(edit rng, opaque)
+    page = scene.page()
+    backdrop = any_pixels(edit rng, page.buffer_size())
+    var pixels = copy backdrop
+    scene.underline().draw(edit pixels, page)
+
+    colors = plain.colors(scene)
+    for at, share in plain.coverage(scene) {
+      if share == 0.0 and pixels[at] == backdrop[at] { continue }
+      expected = plain.blended(colors[at % page.width], share, backdrop[at])
+      for i, channel in pixels[at].le_bytes() {
+        expect F64(channel).is_near(expected[i], 255.0 * rounding_error + blending_error)
+      }
+    }
+  }
+}
+
+test "a frame gets its part of the page, and its padding is left alone" (seed: u32, from: Anchor) {
+  var rng = random.new(seed)
+  for opaque in scenes_from(seed) {
+    line = with_any_alphas(edit rng, opaque).underline()
+    page = opaque.page()
+    backdrop = any_pixels(edit rng, page.buffer_size())
+    var whole = copy backdrop
+    line.draw(edit whole, page)
+
+    for _ in 0..4 {
+      // The buffer may go on after the frame's last pixel.
+      frame = any_frame(edit rng, page)
+      var once = any_pixels(edit rng, frame.buffer_size() + rng.below(2) * (frame.stride + 9))
+      var expected = copy once
+      for row in 0..frame.height {
+        for column in 0..frame.width {
+          at = (frame.top - page.top + row) * page.width + frame.left - page.left + column
+          once[row * frame.stride + column] = backdrop[at]
+          expected[row * frame.stride + column] = whole[at]
+        }
+      }
+
+      var staged = copy once, animation = Reveal(line, from)
+      line.draw(edit once, frame)
+      expect once == expected
+
+      for progress in [rng.float(), rng.float(), 1.0] {
+        animation.advance(edit staged, frame, progress)
+      }
+
+      expect staged == expected
     }
   }
 }
