@@ -5,7 +5,9 @@
 
 import masks
 import ./frame { Frame, ShortBuffer, check_buffer }
-import ./interval { Interval }
+import ./interval { Interval, covers, covers_one_more }
+
+part proofs/ink
 
 // A glyph is read in strips of this many columns, so that one row of a strip is one vector.
 const strip_width = 32
@@ -20,38 +22,158 @@ pub fn Glyph.new(frame: Frame, coverage: [u8]) -> Glyph fails ShortBuffer {
   Glyph { frame, coverage }
 }
 
-// Calls `block` with intervals that together cover exactly the columns where some row of `band` is
-// too close to the glyph's ink. They may overlap, and come in no particular order.
-pub simd fn project(glyph: Glyph, band: Interval, clearance: u16, block: fn(Interval)) {
-  columns = glyph.frame.columns()
-  rows = glyph.frame.rows()
-  inside = rows.intersection(band)
-  above = rows.intersection(Interval(band.start - clearance, band.start))
-  below = rows.intersection(Interval(band.end, band.end + clearance))
+pub spec fn Glyph.has_ink(self, x: Int, y: Int) -> Bool {
+  opaque
 
-  for x in columns.start..columns.end by strip_width {
-    var crossing: u32 = 0
-    for y in inside.start..inside.end { crossing |= ink_bits(glyph, x, y) }
-    block_runs(crossing, x, clearance, block)
+  claim if result {
+    @frame.left <= x < @frame.left + @frame.width and @frame.top <= y < @frame.top + @frame.height
+  }
 
-    // Only the nearest ink in each column matters, so these go outward from the band.
-    var seen = crossing
-    for y in reverse above.start..above.end {
-      found = ink_bits(glyph, x, y) & ~seen
-      if found != 0 {
-        block_runs(found, x, reach(clearance, band.start - 1 - y), block)
-      }
+  (column, row) = (x - @frame.left, y - @frame.top)
+  0 <= column < @frame.width
+    and 0 <= row < @frame.height
+    and (@coverage.get(row * @frame.stride + column) else 0) != 0
+}
 
-      seen |= found
-    }
-
-    seen = crossing
-    for y in below.start..below.end {
-      found = ink_bits(glyph, x, y) & ~seen
-      if found != 0 { block_runs(found, x, reach(clearance, y - band.end), block) }
-      seen |= found
+// Says whether the pixel (x, y) is within the clearance of any of the glyph's ink.
+pub spec fn Glyph.is_near(self, x: Int, y: Int, clearance: Int) -> Bool {
+  opaque
+  any ink_x in @frame.left..@frame.left + @frame.width {
+    any ink_y in @frame.top..@frame.top + @frame.height {
+      @has_ink(ink_x, ink_y) and is_too_close(x - ink_x, y - ink_y, clearance)
     }
   }
+}
+
+spec fn is_too_close(dx: Int, dy: Int, clearance: Int) -> Bool {
+  opaque
+  (across, down) = (max(dx.abs() - 1, 0), max(dy.abs() - 1, 0))
+  (dx == 0 and dy == 0) or across * across + down * down < clearance * clearance
+}
+
+// A rectangle that a line runs through, and how far it has to stay from ink there.
+pub data Lane { columns: Interval, band: Interval, clearance: u16 } where not band.is_empty()
+
+// Says whether x is a column of the lane, and one of its pixels there is too close to the ink.
+pub spec fn Lane.is_blocked(self, glyph: Glyph, x: Int) -> Bool {
+  opaque
+  @columns.start <= x < @columns.end
+    and any y in @band.start..@band.end { glyph.is_near(x, y, @clearance) }
+}
+
+// Adds intervals that together cover exactly the columns that the glyph blocks. They may overlap or
+// be empty, and come in no particular order.
+pub simd fn project(glyph: Glyph, lane: Lane, edit blocked: List<Interval>) {
+  claim every x: Int {
+    covers(blocked, x) == (covers(old blocked, x) or lane.is_blocked(glyph, x))
+  }
+
+  columns = glyph.frame.columns()
+  var left = columns.start
+  while left < columns.end {
+    invariant columns.start <= left
+    invariant only_adds_blocked(old blocked, blocked, glyph, lane)
+    invariant has_projected(blocked, glyph, lane, columns.start, left, glyph.frame.rows())
+
+    project_strip(glyph, lane, left, edit blocked)
+    left += strip_width
+  }
+
+  proof blocked_columns_are_margins(glyph, lane)
+}
+
+inline fn project_strip(glyph: Glyph, lane: Lane, left: Int, edit blocked: List<Interval>) {
+  proved require glyph.frame.columns().has(left)
+  claim only_adds_blocked(old blocked, blocked, glyph, lane)
+  claim has_projected(blocked, glyph, lane, left, left + strip_width, glyph.frame.rows())
+
+  Lane { band, clearance, .. } = lane
+  rows = glyph.frame.rows()
+  crossing = project_band(glyph, lane, left, edit blocked)
+
+  // Only the nearest ink in each column matters, so these go outward from the band.
+  spec with_band = blocked
+  above = rows.intersection(Interval(band.start - clearance, band.start))
+  var seen = crossing
+  for y in reverse above.start..above.end {
+    invariant only_adds_blocked(with_band, blocked, glyph, lane)
+    invariant has_projected(blocked, glyph, lane, left, left + strip_width, Interval(y, above.end))
+    invariant covers_bits(blocked, lane.columns, seen, left, margin_at(lane, y - 1))
+
+    proof margin_shrinks(lane, y, y - 1)
+    project_row(glyph, lane, left, y, edit seen, edit blocked)
+  }
+
+  spec with_above = blocked
+  below = rows.intersection(Interval(band.end, band.end + clearance))
+  seen = crossing
+  for y in below.start..below.end {
+    invariant only_adds_blocked(with_above, blocked, glyph, lane)
+    invariant has_projected(
+      blocked,
+      glyph,
+      lane,
+      left,
+      left + strip_width,
+      Interval(below.start, y),
+    )
+    invariant covers_bits(blocked, lane.columns, seen, left, margin_at(lane, y))
+
+    proof margin_shrinks(lane, y, y + 1)
+    project_row(glyph, lane, left, y, edit seen, edit blocked)
+  }
+}
+
+// Returns a bit for each column of the strip that has ink in the band.
+inline fn project_band(glyph: Glyph, lane: Lane, left: Int, edit blocked: List<Interval>) -> u32 {
+  proved require glyph.frame.columns().has(left)
+  claim only_adds_blocked(old blocked, blocked, glyph, lane)
+  claim has_projected(blocked, glyph, lane, left, left + strip_width, lane.band)
+  claim covers_bits(blocked, lane.columns, result, left, lane.clearance)
+
+  inside = glyph.frame.rows().intersection(lane.band)
+  var crossing: u32 = 0
+  for y in inside.start..inside.end {
+    invariant every x in left..left + strip_width {
+      has_bit(crossing, x - left) == any row in inside.start..y { glyph.has_ink(x, row) }
+    }
+
+    crossing |= ink_bits(glyph, left, y)
+  }
+
+  prove every y in inside.start..inside.end { margin_at(lane, y) == lane.clearance }
+  proof blocked_columns_are_margins(glyph, lane)
+  block_runs(crossing, left, lane.clearance, lane.columns, edit blocked)
+  crossing
+}
+
+// `seen` has a bit for each column of the strip that has ink nearer to the band than row y.
+inline fn project_row(
+  glyph: Glyph,
+  lane: Lane,
+  left: Int,
+  y: Int,
+  edit seen: u32,
+  edit blocked: List<Interval>,
+) {
+  proved require glyph.frame.columns().has(left), glyph.frame.rows().has(y)
+  proved require covers_bits(blocked, lane.columns, seen, left, margin_at(lane, y))
+  claim only_adds_blocked(old blocked, blocked, glyph, lane)
+  claim covers_bits(blocked, lane.columns, seen, left, margin_at(lane, y))
+  claim every x in left..left + strip_width {
+    if glyph.has_ink(x, y) { has_bit(seen, x - left) }
+  }
+
+  found = ink_bits(glyph, left, y) & ~seen
+  if found != 0 {
+    rows_between = max(lane.band.start - 1 - y, y - lane.band.end)
+    margin = reach(lane.clearance, rows_between)
+    prove margin == margin_at(lane, y)
+    proof blocked_columns_are_margins(glyph, lane)
+    block_runs(found, left, margin, lane.columns, edit blocked)
+  }
+
+  seen |= found
 }
 
 // Returns how many columns are blocked on each side of ink that has `rows_between` empty rows
@@ -68,6 +190,11 @@ fn reach(clearance: u16, rows_between: Int) -> Int {
 
 // Returns a bit for each pixel of ink in the strip that starts at (x, y), with the leftmost lowest.
 inline fn ink_bits(glyph: Glyph, x: Int, y: Int) -> u32 {
+  proved require glyph.frame.columns().has(x), glyph.frame.rows().has(y)
+  claim every column: Int {
+    has_bit(result, column - x) == (x <= column < x + strip_width and glyph.has_ink(column, y))
+  }
+
   bytes = glyph.coverage
   at = glyph.frame.index(x, y)
   count = min(glyph.frame.columns().end - x, strip_width)
@@ -85,14 +212,44 @@ inline fn ink_bits(glyph: Glyph, x: Int, y: Int) -> u32 {
   (bits >> (at - start)) & (u32.max_value() >> (strip_width - count))
 }
 
-// Blocks each run of set bits, widened by `margin`. The lowest bit stands for column x.
-inline fn block_runs(bits: u32, x: Int, margin: Int, block: fn(Interval)) {
+// Blocks each run of set bits, widened by `margin`, as far as it's `within` those columns. The
+// lowest bit stands for the column `left`.
+inline fn block_runs(
+  bits: u32,
+  left: Int,
+  margin: Int,
+  within: Interval,
+  edit blocked: List<Interval>,
+) {
+  proved require margin >= 0
+  claim every x: Int {
+    covers(blocked, x)
+      == (covers(old blocked, x)
+        or (within.has(x) and is_near_bit(bits, left, strip_width, margin, x)))
+  }
+
   var edges = u64(bits) ^ (u64(bits) << 1)
+  spec var done = 0
   while edges != 0 {
+    invariant are_edges_from(edges, bits, done) and not has_bit(bits, done - 1)
+    invariant every x: Int {
+      covers(blocked, x)
+        == (covers(old blocked, x) or (within.has(x) and is_near_bit(bits, left, done, margin, x)))
+    }
+
+    spec before = edges
     start = masks.first_set_bit(edges)
     edges = masks.clear_first_set_bit(edges)
+    proof next_edge(bits, before, done)
+    proof next_edge(bits, edges, start + 1)
     end = masks.first_set_bit(edges)
     edges = masks.clear_first_set_bit(edges)
-    block(Interval(x + start, x + end).widened(margin))
+    proof near_one_more_run(bits, left, done, start, end, margin)
+    run = Interval(left + start, left + end).widened(margin).intersection(within)
+    proof covers_one_more(blocked, run)
+    blocked.push(run)
+    spec done = end + 1
   }
+
+  proof next_edge(bits, edges, done)
 }

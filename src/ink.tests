@@ -1,10 +1,11 @@
 import random
 
 fn blocked_columns(glyph: Glyph, band: Interval, clearance: u16) -> List<Int> {
-  var columns = Set<Int>()
-  project(glyph, band, clearance, blocked => {
-    for x in blocked.start..blocked.end { columns.add(x) }
-  })
+  var blocked = List<Interval>(), columns = Set<Int>()
+  project(glyph, Lane { columns: Interval(-1000, 1000), band, clearance }, edit blocked)
+  for interval in blocked {
+    for x in interval.start..interval.end { columns.add(x) }
+  }
 
   columns.keys().sorted()
 }

@@ -59,5 +59,11 @@ pub fn Interval.without(self, take blocked: List<Interval>) -> List<Interval> {
 }
 
 pub spec fn covers(intervals: [Interval], at: Int) -> Bool {
-  any interval in intervals { interval.has(at) }
+  any interval in intervals { interval.start <= at < interval.end }
+}
+
+pub proof fn covers_one_more(intervals: [Interval], next: Interval) {
+  claim every at: Int {
+    covers(intervals + [next], at) == (covers(intervals, at) or next.has(at))
+  }
 }

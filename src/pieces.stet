@@ -22,9 +22,7 @@ fn blocked_by_stroke(line: [Section], stroke_count: Size, glyphs: [Glyph]) -> Li
   for glyph in glyphs {
     if glyph.frame.width == 0 { continue }
     for section in under(line, glyph.frame.columns().widened(widest.style.clearance)) {
-      ink.project(glyph, section.band, section.style.clearance, columns => {
-        blocked[section.stroke].push(columns.intersection(section.columns))
-      })
+      ink.project(glyph, section.lane(), edit blocked[section.stroke])
     }
   }
 

@@ -1,6 +1,7 @@
 // Places a run's spans on the page, and decides which of them join.
 
 import ./dots { Grid }
+import ./ink { Lane }
 import ./interval { Interval }
 import ./style { Span, Style }
 import ./waves { Phase, Profile }
@@ -16,6 +17,10 @@ pub data Glide { columns: Interval, from: Profile }
 // A stretch of the line that has one style, and stays within the rows of `band`. Neighbors that
 // join have the same `stroke`, and are cut into pieces as if they were one.
 pub data Section { columns: Interval, band: Interval, style: Style, layout: Layout, stroke: Size }
+
+pub fn Section.lane(self) -> Lane {
+  Lane { columns: @columns, band: @band, clearance: @style.clearance }
+}
 
 // The span at `index` ends before it starts, or starts before the previous one ends.
 pub data MisplacedSpan { index: Int }
