@@ -6,6 +6,8 @@ import ./interval { Interval }
 import ./style { Span, Style }
 import ./waves { Phase, Profile }
 
+part proofs/sections
+
 // A pattern that has its place on the page.
 pub type Layout = solid | dotted(Grid) | wavy(PlacedWave)
 
@@ -31,12 +33,16 @@ pub MisplacedSpan is Shown {
   }
 }
 
+pub spec fn go_rightward(spans: [Span]) -> Bool {
+  every i in 0..spans.size {
+    spans[i].left <= spans[i].right and (i == 0 or spans[i - 1].right <= spans[i].left)
+  }
+}
+
 // Fails unless the spans go from left to right. Overlapping ones would paint a pixel twice, and
 // leave it unclear which one a wave carries on from.
 fn check_order(spans: [Span]) {
-  claim succeeds == every i in 0..spans.size {
-    spans[i].left <= spans[i].right and (i == 0 or spans[i - 1].right <= spans[i].left)
-  }
+  claim succeeds == go_rightward(spans)
 
   for index, span in spans {
     if span.right < span.left { fail MisplacedSpan { index } }
@@ -44,12 +50,85 @@ fn check_order(spans: [Span]) {
   }
 }
 
-// Returns the sections from left to right, with their strokes numbered from 0. None is empty.
+// Says whether these are consecutive sections of a line, none of them empty.
+pub spec fn is_chain(sections: [Section]) -> Bool {
+  every i in 0..sections.size {
+    not sections[i].columns.is_empty() and (i == 0 or sections[i].follows(sections[i - 1]))
+  }
+}
+
+spec fn Section.follows(self, previous: Section) -> Bool {
+  if @stroke == previous.stroke {
+    previous.columns.end == @columns.start and @has_same_dots(previous)
+  } else {
+    previous.columns.end <= @columns.start and @stroke == previous.stroke + 1
+  }
+}
+
+// Says whether neither is dotted, or both have the same grid and band.
+pub spec fn Section.has_same_dots(self, other: Section) -> Bool {
+  if @layout is :dotted(_) {
+    @layout == other.layout and @band == other.band
+  } else {
+    other.layout is not :dotted(_)
+  }
+}
+
+// Only a glide's band has more rows than its span asks for.
+pub spec fn Section.is_from(self, span: Span) -> Bool {
+  span.left <= @columns.start
+    and @columns.end <= span.right
+    and @style == span.style
+    and (@layout is :dotted(_)) == (span.style.pattern is :dotted(_))
+    and if @layout is :wavy(wave) and wave.glide is some(glide) {
+      @band == span.rows().hull(glide.from.rows())
+    } else {
+      @band == span.rows()
+    }
+}
+
+pub spec fn has_column(sections: [Section], x: Int) -> Bool {
+  any section in sections { section.columns.start <= x < section.columns.end }
+}
+
+// Returns the sections from left to right, with their strokes numbered from 0.
 pub fn place(spans: [Span]) -> List<Section> {
+  claim succeeds == go_rightward(spans)
+  claim if succeeds {
+    is_chain(result) and is_in_order(result) and (result.is_empty() or result[0].stroke == 0)
+  }
+
+  // The sections cover the spans, and nothing else.
+  claim if succeeds {
+    every section in result {
+      any span in spans { section.is_from(span) }
+    }
+  }
+
+  claim if succeeds {
+    every span in spans {
+      every x in span.left..span.right { has_column(result, x) }
+    }
+  }
+
   check_order(spans)
 
   var sections = List<Section>()
-  for span in spans {
+  for index, span in spans {
+    invariant is_chain(sections)
+    invariant sections.is_empty()
+      or (index > 0
+        and sections[0].stroke == 0
+        and sections[sections.size - 1].columns.end <= spans[index - 1].right)
+    invariant every placed in sections {
+      not placed.glides() and any source in spans { placed.is_from(source) }
+    }
+
+    invariant every done in spans[..index] {
+      done.left == done.right
+        or any placed in sections { placed.columns == Interval(done.left, done.right) }
+    }
+
     if span.left == span.right { continue }
     var section = Section(span)
     if sections.last() is some(previous) { section.follow(previous) }
@@ -88,6 +167,10 @@ fn Section.new(span: Span) -> Section {
 
 // Carries on the pattern of the section before this one, and joins its stroke if it can.
 fn Section.follow(edit self, previous: Section) {
+  claim if previous.columns.end <= @columns.start { @follows(previous) }
+  claim @columns == old @columns, @band == old @band, @style == old @style
+  claim (@layout is :dotted(_)) == (old @layout is :dotted(_)), @glides() == (old self).glides()
+
   touches = previous.columns.end == @columns.start and previous.band.overlaps(@band)
   var joins = false
   match (previous.layout, @layout) {
@@ -112,19 +195,44 @@ fn Section.follow(edit self, previous: Section) {
 // Where waves of different profiles join, the line would have a step in it. This gives the second
 // wave a glide instead, which lasts for one cycle, or until the profile changes again.
 fn with_glides(sections: [Section]) -> List<Section> {
+  proved require is_chain(sections)
+  claim is_split_of(result, sections)
+  claim is_in_order(result)
+
+  proof chain_is_in_order(sections)
   var line = List<Section>()
-  for alike in sections.chunks_by(
-    section => (section.stroke, section.band, section.style.thickness)
-  ) {
+  runs = sections.chunks_by(profile_key)
+  spec var done = 0
+  for index, alike in runs {
+    invariant 0 <= done <= sections.size
+      and runs[index..] == sections[done..].chunks_by(profile_key)
+    invariant is_split_of(line, sections[..done])
+
+    prove alike == sections[done..done + alike.size]
     glide = if line.last() is some(previous) { glide_into(alike, previous) } else { none }
     if glide is some(found) {
-      for section in alike { line.append(section.split_for(found)) }
+      for at, section in alike {
+        invariant is_split_of(line, sections[..done + at])
+
+        prove section == sections[done + at]
+        parts = section.split_for(found)
+        proof splits_join(line, parts, sections, done + at, done + at + 1)
+        line.append(parts)
+      }
     } else {
+      proof splits_join(line, alike, sections, done, done + alike.size)
       line.extend(alike)
     }
+
+    spec done += alike.size
   }
 
+  proof chain_is_in_order(line)
   line
+}
+
+fn profile_key(section: Section) -> (Size, Interval, u16) {
+  (section.stroke, section.band, section.style.thickness)
 }
 
 fn glide_into(alike: [Section], previous: Section) -> Glide? {
@@ -139,6 +247,9 @@ fn glide_into(alike: [Section], previous: Section) -> Glide? {
 // Returns the part of a wavy section that's in the glide, and the part after it. The first has a
 // band that holds both profiles, so that it keeps its clearance all the way.
 fn Section.split_for(self, glide: Glide) -> List<Section> {
+  proved require glide.columns.start <= @columns.start < @columns.end
+  claim is_split_of(result, [self])
+
   :wavy(wave) = @layout else panic("a stroke has only one kind of pattern")
   during = Section {
     ..self,

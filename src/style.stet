@@ -2,6 +2,7 @@
 
 import ./color { Color }
 import ./frame { Coordinate, Dimension }
+import ./interval { Interval }
 
 pub type Thickness = u16 where it >= 1
 pub type Wavelength = u16 where it >= 1
@@ -37,3 +38,10 @@ pub data Style {
 // A stretch of the run that has one font and one style. It ends just before the column `right`.
 // `baseline` is the first row below the letters that stand on it.
 pub data Span { left: Coordinate, right: Coordinate, baseline: Coordinate, style: Style }
+
+// Returns the rows that the span's line runs through.
+pub spec fn Span.rows(self) -> Interval {
+  top = @baseline + @style.offset
+  swing = if @style.pattern is :wavy(wave) { 2 * Int(wave.amplitude) } else { 0 }
+  Interval(top, top + @style.thickness + swing)
+}
