@@ -58,11 +58,17 @@ pub spec fn is_chain(sections: [Section]) -> Bool {
 }
 
 spec fn Section.follows(self, previous: Section) -> Bool {
+  if not @keeps_phase_of(previous) { return false }
   if @stroke == previous.stroke {
     previous.columns.end == @columns.start and @has_same_dots(previous)
   } else {
     previous.columns.end <= @columns.start and @stroke == previous.stroke + 1
   }
+}
+
+spec fn Section.keeps_phase_of(self, previous: Section) -> Bool {
+  (:wavy(before), :wavy(wave)) = (previous.layout, @layout) else return true
+  wave.phase.continues(before.phase, @columns.start)
 }
 
 // Says whether neither is dotted, or both have the same grid and band.
@@ -79,12 +85,22 @@ pub spec fn Section.is_from(self, span: Span) -> Bool {
   span.left <= @columns.start
     and @columns.end <= span.right
     and @style == span.style
-    and (@layout is :dotted(_)) == (span.style.pattern is :dotted(_))
+    and @layout.is_for(span.style)
     and if @layout is :wavy(wave) and wave.glide is some(glide) {
       @band == span.rows().hull(glide.from.rows())
     } else {
       @band == span.rows()
     }
+}
+
+spec fn Layout.is_for(self, style: Style) -> Bool {
+  match style.pattern {
+    :solid => self is :solid
+    :dotted(dots) => self is :dotted(grid)
+      and grid.diameter == style.thickness
+      and grid.pitch == style.thickness + dots.gap
+    :wavy(wave) => self is :wavy(placed) and placed.phase.wavelength == wave.wavelength
+  }
 }
 
 pub spec fn has_column(sections: [Section], x: Int) -> Bool {
@@ -121,7 +137,7 @@ pub fn place(spans: [Span]) -> List<Section> {
         and sections[0].stroke == 0
         and sections[sections.size - 1].columns.end <= spans[index - 1].right)
     invariant every placed in sections {
-      not placed.glides() and any source in spans { placed.is_from(source) }
+      not placed.glides() and placed.fits_style() and any source in spans { placed.is_from(source) }
     }
 
     invariant every done in spans[..index] {
@@ -169,7 +185,8 @@ fn Section.new(span: Span) -> Section {
 fn Section.follow(edit self, previous: Section) {
   claim if previous.columns.end <= @columns.start { @follows(previous) }
   claim @columns == old @columns, @band == old @band, @style == old @style
-  claim (@layout is :dotted(_)) == (old @layout is :dotted(_)), @glides() == (old self).glides()
+  claim @glides() == (old self).glides()
+  claim if (old self).fits_style() and previous.fits_style() { @fits_style() }
 
   touches = previous.columns.end == @columns.start and previous.band.overlaps(@band)
   var joins = false

@@ -26,12 +26,29 @@ fn Phase.ticks_at(self, x: Int) -> Int {
   (x * ticks_per_column - @origin).floor_mod(Int(@wavelength) * ticks_per_column)
 }
 
+// Says whether both waves are the same fraction of the way through their cycles at the left edge of
+// column x, to within a tick.
+pub spec fn Phase.continues(self, earlier: Phase, x: Int) -> Bool {
+  opaque
+
+  claim if self == earlier { result }
+
+  0
+    <= earlier.exact_ticks_at(x) * @wavelength - @exact_ticks_at(x) * earlier.wavelength
+    < earlier.wavelength
+}
+
+spec fn Phase.exact_ticks_at(self, x: Int) -> Int {
+  (x * ticks_per_column - @origin).floor_mod(Int(@wavelength) * ticks_per_column)
+}
+
 // Returns the phase of a wave that takes over from this one at the column x.
 pub fn Phase.carried(self, x: Int, wavelength: Wavelength) -> Phase {
   claim result.wavelength == wavelength
 
   // Both are the same fraction of the way through their cycles, to within a tick.
   claim 0 <= @ticks_at(x) * wavelength - result.ticks_at(x) * @wavelength < @wavelength
+  claim result.continues(self, x)
 
   Phase { origin: x * ticks_per_column - @ticks_at(x) * wavelength / @wavelength, wavelength }
 }

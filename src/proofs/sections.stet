@@ -4,6 +4,10 @@ part of sections
 
 spec fn Section.glides(self) -> Bool { @layout is :wavy(wave) and wave.glide is not none }
 
+spec fn Section.fits_style(self) -> Bool {
+  @layout.is_for(@style) and (@layout is :wavy(_) or @band.end - @band.start == @style.thickness)
+}
+
 spec fn Section.is_part_of(self, whole: Section) -> Bool {
   whole.columns.start <= @columns.start
     and @columns.end <= whole.columns.end
