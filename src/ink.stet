@@ -61,6 +61,19 @@ pub spec fn Lane.is_blocked(self, glyph: Glyph, x: Int) -> Bool {
     and any y in @band.start..@band.end { glyph.is_near(x, y, @clearance) }
 }
 
+pub proof fn only_blocks_nearby(lane: Lane, glyph: Glyph, x: Int) {
+  about lane.is_blocked(glyph, x)
+  claim if lane.is_blocked(glyph, x) {
+    lane.columns.start <= x < lane.columns.end
+      and glyph.frame.width > 0
+      and glyph.frame.left - lane.clearance
+        <= x
+        < glyph.frame.left + glyph.frame.width + lane.clearance
+  }
+
+  blocked_is_in_margin(glyph, lane, x)
+}
+
 // Adds intervals that together cover exactly the columns that the glyph blocks. They may overlap or
 // be empty, and come in no particular order.
 pub simd fn project(glyph: Glyph, lane: Lane, edit blocked: List<Interval>) {

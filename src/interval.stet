@@ -36,6 +36,10 @@ pub fn Interval.without(self, take blocked: List<Interval>) -> List<Interval> {
 
   claim every at in @start..@end { covers(old blocked, at) or covers(result, at) }
   claim every i in 1..result.size { result[i - 1].end < result[i].start }
+  claim are_in_order(result)
+  claim every j in 0..result.size {
+    every i in 0..j { result[i].end < result[j].start }
+  }
 
   blocked.sort_by(block => block.start)
 
@@ -56,6 +60,13 @@ pub fn Interval.without(self, take blocked: List<Interval>) -> List<Interval> {
 
   if next < @end { parts.push(Interval(next, @end)) }
   parts
+}
+
+// Says whether these go from left to right, and none is empty or overlaps another.
+pub spec fn are_in_order(intervals: [Interval]) -> Bool {
+  every j in 0..intervals.size {
+    not intervals[j].is_empty() and every i in 0..j { intervals[i].end <= intervals[j].start }
+  }
 }
 
 pub spec fn covers(intervals: [Interval], at: Int) -> Bool {

@@ -1,15 +1,77 @@
 // Cuts a line into the pieces that are clear of ink and long enough to draw.
 
 import ./ink { Glyph }
-import ./interval { Interval }
-import ./sections { Section, is_in_order, under }
+import ./interval { Interval, are_in_order, covers }
+import ./sections { Layout, Section, has_column, is_chain, is_in_order, under }
+
+part proofs/pieces
+
+// Says whether a piece may be drawn, as far as the line's own rules go.
+pub spec fn fits_line(piece: Interval, line: [Section]) -> Bool {
+  meets_minimums(piece, line)
+    and (every x in piece.start..piece.end { has_column(line, x) })
+    and every section in line {
+      if section.columns.overlaps(piece) {
+        has_whole_dots(piece, section.layout) and every other in line {
+          if other.columns.overlaps(piece) {
+            other.stroke == section.stroke and other.has_same_dots(section)
+          }
+        }
+      }
+    }
+}
+
+spec fn has_whole_dots(piece: Interval, layout: Layout) -> Bool {
+  :dotted(grid) = layout else return true
+  grid.is_start(piece.start) and grid.is_start(piece.end - grid.diameter)
+}
+
+// Says whether any glyph blocks column x of the stroke that has this number.
+pub spec fn is_blocked(line: [Section], glyphs: [Glyph], stroke: Int, x: Int) -> Bool {
+  any section in line {
+    section.stroke == stroke and any glyph in glyphs { section.lane().is_blocked(glyph, x) }
+  }
+}
+
+pub spec fn is_clear(piece: Interval, line: [Section], glyphs: [Glyph]) -> Bool {
+  every x in piece.start..piece.end {
+    every section in line {
+      every glyph in glyphs { not section.lane().is_blocked(glyph, x) }
+    }
+  }
+}
 
 // Returns the columns of each piece, from left to right.
 pub fn find_pieces(line: [Section], glyphs: [Glyph]) -> List<Interval> {
+  proved require is_chain(line), is_in_order(line), line.is_empty() or line[0].stroke == 0
+  claim are_in_order(result)
+  claim every piece in result { fits_line(piece, line) and is_clear(piece, line, glyphs) }
+
   strokes = line.chunks_by(section => section.stroke)
   var pieces = List<Interval>()
+  spec var done = 0
   for index, blocked in take blocked_by_stroke(line, strokes.size, glyphs) {
-    pieces.append(cut(strokes[index], blocked))
+    invariant 0 <= done <= line.size
+      and strokes[index..] == line[done..].chunks_by(section => section.stroke)
+    invariant done == line.size or line[done].stroke == index
+    invariant are_in_order(pieces)
+    invariant every piece in pieces { done > 0 and piece.end <= line[done - 1].columns.end }
+    invariant every piece in pieces { fits_line(piece, line) and is_clear(piece, line, glyphs) }
+
+    stroke = strokes[index]
+    spec next = done + stroke.size
+    prove stroke == line[done..next]
+    prove every section in stroke { section.stroke == index }
+    prove next == line.size or line[next].stroke != index
+    prove every x: Int { covers(blocked, x) == is_blocked(line, glyphs, index, x) }
+    proof run_is_stroke(line, done, next)
+    found = cut(stroke, blocked)
+    prove every piece in found { fits_line(piece, line) and is_clear(piece, line, glyphs) } by {
+      fits_whole_line(piece, line, glyphs, done, next)
+    }
+
+    pieces.append(found)
+    spec done = next
   }
 
   pieces
@@ -17,16 +79,50 @@ pub fn find_pieces(line: [Section], glyphs: [Glyph]) -> List<Interval> {
 
 // Every glyph can block every section, since a tail may reach under a neighboring span.
 fn blocked_by_stroke(line: [Section], stroke_count: Size, glyphs: [Glyph]) -> List<List<Interval>> {
+  proved require is_in_order(line)
+  claim result.size == if line.is_empty() { 0 } else { stroke_count }
+  claim every stroke, intervals in result {
+    every x: Int { covers(intervals, x) == is_blocked(line, glyphs, stroke, x) }
+  }
+
   widest = line.max_by(section => section.style.clearance) else return []
   var blocked = List.filled(stroke_count, List<Interval>())
-  for glyph in glyphs {
-    if glyph.frame.width == 0 { continue }
-    for section in under(line, glyph.frame.columns().widened(widest.style.clearance)) {
-      ink.project(glyph, section.lane(), edit blocked[section.stroke])
+  for index, glyph in glyphs {
+    invariant blocked.size == stroke_count
+    invariant every stroke, intervals in blocked {
+      every x: Int {
+        covers(intervals, x) == is_blocked(line, glyphs[..index], stroke, x)
+      }
     }
+
+    block_near(glyph, line, widest.style.clearance, edit blocked)
   }
 
   blocked
+}
+
+// Shows the glyph to each section within `reach`, which is the line's largest clearance.
+inline fn block_near(glyph: Glyph, line: [Section], reach: u16, edit blocked: [List<Interval>]) {
+  proved require is_in_order(line), every section in line { section.style.clearance <= reach }
+  claim every stroke, intervals in blocked {
+    every x: Int {
+      covers(intervals, x)
+        == (covers((old blocked)[stroke], x) or is_blocked_by(line, glyph, stroke, x))
+    }
+  }
+
+  if glyph.frame.width == 0 { return }
+  near = under(line, glyph.frame.columns().widened(reach))
+  for index, section in near {
+    invariant every stroke, intervals in blocked {
+      every x: Int {
+        covers(intervals, x)
+          == (covers((old blocked)[stroke], x) or is_blocked_by(near[..index], glyph, stroke, x))
+      }
+    }
+
+    ink.project(glyph, section.lane(), edit blocked[section.stroke])
+  }
 }
 
 // Returns what's drawn of one stroke.
@@ -34,6 +130,11 @@ fn cut(stroke: [Section], take blocked: List<Interval>) -> List<Interval> {
   require not stroke.is_empty()
   claim every piece in result {
     every block in old blocked { not piece.overlaps(block) }
+  }
+
+  claim are_in_order(result)
+  claim if is_stroke(stroke) {
+    every piece in result { fits_stroke(piece, stroke) }
   }
 
   whole = stroke[0].columns.hull(stroke[stroke.size - 1].columns)

@@ -19,6 +19,7 @@ pub data Glide { columns: Interval, from: Profile }
 // A stretch of the line that has one style, and stays within the rows of `band`. Neighbors that
 // join have the same `stroke`, and are cut into pieces as if they were one.
 pub data Section { columns: Interval, band: Interval, style: Style, layout: Layout, stroke: Size }
+  where not band.is_empty()
 
 pub fn Section.lane(self) -> Lane {
   Lane { columns: @columns, band: @band, clearance: @style.clearance }
@@ -292,6 +293,13 @@ pub spec fn is_in_order(sections: [Section]) -> Bool {
 
 // Returns the sections that share a column with `columns`, which can't be empty.
 pub fn under(sections: [Section], columns: Interval) -> [Section] {
+  claim every section in result { sections.has(section) }
+  claim if is_in_order(sections) {
+    every section in sections {
+      if section.columns.overlaps(columns) { result.has(section) }
+    }
+  }
+
   rest = sections[sections.partition_point(section => section.columns.end <= columns.start)..]
   rest[..rest.find_where(section => section.columns.start >= columns.end) else rest.size]
 }

@@ -89,7 +89,8 @@ spec fn is_in_margin(glyph: Glyph, lane: Lane, x: Int) -> Bool {
 }
 
 proof fn blocked_is_in_margin(glyph: Glyph, lane: Lane, x: Int) {
-  claim lane.is_blocked(glyph, x) == (lane.columns.has(x) and is_in_margin(glyph, lane, x))
+  claim lane.is_blocked(glyph, x)
+    == (lane.columns.start <= x < lane.columns.end and is_in_margin(glyph, lane, x))
 
   prove every ink_x in glyph.frame.left..glyph.frame.left + glyph.frame.width {
     every ink_y in glyph.frame.top..glyph.frame.top + glyph.frame.height {

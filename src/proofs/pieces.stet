@@ -1,0 +1,45 @@
+// Why what's true of a piece within its stroke is true of it within the whole line.
+
+part of pieces
+
+spec fn is_blocked_by(line: [Section], glyph: Glyph, stroke: Int, x: Int) -> Bool {
+  any section in line {
+    section.stroke == stroke and section.lane().is_blocked(glyph, x)
+  }
+}
+
+// Says whether these sections all join, and leave no column out.
+spec fn is_stroke(run: [Section]) -> Bool {
+  run.size > 0
+    and is_in_order(run)
+    and (every section in run {
+      section.stroke == run[0].stroke and section.has_same_dots(run[0])
+    })
+    and every x in run[0].columns.start..run[run.size - 1].columns.end { has_column(run, x) }
+}
+
+spec fn fits_stroke(piece: Interval, stroke: [Section]) -> Bool {
+  stroke.size > 0
+    and stroke[0].columns.start <= piece.start < piece.end <= stroke[stroke.size - 1].columns.end
+    and meets_minimums(piece, stroke)
+    and has_whole_dots(piece, stroke[0].layout)
+}
+
+proof fn run_is_stroke(line: [Section], from: Int, to: Int) {
+  require is_chain(line), is_in_order(line), 0 <= from < to <= line.size
+  require every i in from..to { line[i].stroke == line[from].stroke }
+  claim is_stroke(line[from..to])
+
+  if to > from + 1 { run_is_stroke(line, from, to - 1) }
+}
+
+proof fn fits_whole_line(piece: Interval, line: [Section], glyphs: [Glyph], from: Int, to: Int) {
+  require is_in_order(line), 0 <= from < to <= line.size
+  require is_stroke(line[from..to]), fits_stroke(piece, line[from..to])
+  require every x in piece.start..piece.end { not is_blocked(line, glyphs, line[from].stroke, x) }
+  claim fits_line(piece, line), is_clear(piece, line, glyphs)
+
+  prove every i in 0..line.size {
+    if line[i].columns.overlaps(piece) { from <= i < to }
+  }
+}
