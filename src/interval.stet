@@ -37,6 +37,10 @@ pub fn Interval.without(self, take blocked: List<Interval>) -> List<Interval> {
   claim every at in @start..@end { covers(old blocked, at) or covers(result, at) }
   claim every i in 1..result.size { result[i - 1].end < result[i].start }
   claim are_in_order(result)
+  claim every part: Interval {
+    if @leaves(old blocked, part) { result.has(part) }
+  }
+
   claim every j in 0..result.size {
     every i in 0..j { result[i].end < result[j].start }
   }
@@ -46,6 +50,11 @@ pub fn Interval.without(self, take blocked: List<Interval>) -> List<Interval> {
   var parts = List<Interval>(), next = @start
   for i, block in blocked {
     invariant every done in blocked[..i] { done.is_empty() or done.end <= next }
+    invariant next == @start or covers(blocked, next - 1)
+    invariant every part in parts {
+      (part.start == @start or covers(blocked, part.start - 1))
+        and (part.end == @end or covers(blocked, part.end))
+    }
 
     // The blocks are sorted, so none that comes later can reach back into a finished part.
     invariant every part in parts {
@@ -59,7 +68,34 @@ pub fn Interval.without(self, take blocked: List<Interval>) -> List<Interval> {
   }
 
   if next < @end { parts.push(Interval(next, @end)) }
+  prove every part in parts { @leaves(old blocked, part) }
+  prove every part: Interval {
+    if @leaves(old blocked, part) { parts.has(part) }
+  } by {
+    has_each_stretch(self, old blocked, parts, part)
+  }
+
   parts
+}
+
+// Says whether `part` is a stretch that none of `blocked` covers, and can't grow at either end.
+pub spec fn Interval.leaves(self, blocked: [Interval], part: Interval) -> Bool {
+  @start <= part.start < part.end <= @end
+    and (part.start == @start or covers(blocked, part.start - 1))
+    and (part.end == @end or covers(blocked, part.end))
+    and every at in part.start..part.end { not covers(blocked, at) }
+}
+
+proof fn has_each_stretch(
+  whole: Interval,
+  blocked: [Interval],
+  parts: [Interval],
+  stretch: Interval,
+) {
+  require every part in parts { whole.leaves(blocked, part) }
+  require whole.leaves(blocked, stretch),
+    covers(blocked, stretch.start) or covers(parts, stretch.start)
+  claim parts.has(stretch)
 }
 
 // Says whether these go from left to right, and none is empty or overlaps another.

@@ -28,6 +28,7 @@ spec fn has_whole_dots(piece: Interval, layout: Layout) -> Bool {
 
 // Says whether any glyph blocks column x of the stroke that has this number.
 pub spec fn is_blocked(line: [Section], glyphs: [Glyph], stroke: Int, x: Int) -> Bool {
+  opaque
   any section in line {
     section.stroke == stroke and any glyph in glyphs { section.lane().is_blocked(glyph, x) }
   }
@@ -41,11 +42,55 @@ pub spec fn is_clear(piece: Interval, line: [Section], glyphs: [Glyph]) -> Bool 
   }
 }
 
+// Says whether `room` is a clear stretch of the stroke, which can't grow at either end.
+spec fn is_room(room: Interval, line: [Section], glyphs: [Glyph], stroke: Int) -> Bool {
+  not room.is_empty()
+    and (every x in room.start..room.end { is_free(line, glyphs, stroke, x) })
+    and not is_free(line, glyphs, stroke, room.start - 1)
+    and not is_free(line, glyphs, stroke, room.end)
+}
+
+spec fn is_free(line: [Section], glyphs: [Glyph], stroke: Int, x: Int) -> Bool {
+  not is_blocked(line, glyphs, stroke, x) and any section in line {
+    section.stroke == stroke and section.columns.start <= x < section.columns.end
+  }
+}
+
+// Says whether the piece is all of the room, or reaches from the first dot that fits to the last.
+spec fn fills(piece: Interval, room: Interval, layout: Layout) -> Bool {
+  :dotted(grid) = layout else return piece == room
+  room.start <= piece.start
+    and piece.start + grid.diameter <= piece.end <= room.end
+    and has_whole_dots(piece, layout)
+    and every x in room.start..room.end - grid.diameter + 1 {
+      if grid.is_start(x) { piece.start <= x and x + grid.diameter <= piece.end }
+    }
+}
+
+// Says whether `pieces` has each piece of the section's stroke that has room and is long enough.
+pub spec fn loses_nothing(
+  pieces: [Interval],
+  section: Section,
+  line: [Section],
+  glyphs: [Glyph],
+) -> Bool {
+  every room: Interval {
+    every piece: Interval {
+      if is_room(room, line, glyphs, section.stroke)
+          and fills(piece, room, section.layout)
+          and meets_minimums(piece, line) {
+        pieces.has(piece)
+      }
+    }
+  }
+}
+
 // Returns the columns of each piece, from left to right.
 pub fn find_pieces(line: [Section], glyphs: [Glyph]) -> List<Interval> {
   proved require is_chain(line), is_in_order(line), line.is_empty() or line[0].stroke == 0
   claim are_in_order(result)
   claim every piece in result { fits_line(piece, line) and is_clear(piece, line, glyphs) }
+  claim every section in line { loses_nothing(result, section, line, glyphs) }
 
   strokes = line.chunks_by(section => section.stroke)
   var pieces = List<Interval>()
@@ -57,6 +102,9 @@ pub fn find_pieces(line: [Section], glyphs: [Glyph]) -> List<Interval> {
     invariant are_in_order(pieces)
     invariant every piece in pieces { done > 0 and piece.end <= line[done - 1].columns.end }
     invariant every piece in pieces { fits_line(piece, line) and is_clear(piece, line, glyphs) }
+    invariant every section in line[..done] {
+      section.stroke < index and loses_nothing(pieces, section, line, glyphs)
+    }
 
     stroke = strokes[index]
     spec next = done + stroke.size
@@ -65,7 +113,10 @@ pub fn find_pieces(line: [Section], glyphs: [Glyph]) -> List<Interval> {
     prove next == line.size or line[next].stroke != index
     prove every x: Int { covers(blocked, x) == is_blocked(line, glyphs, index, x) }
     proof run_is_stroke(line, done, next)
+    spec cuts = blocked
     found = cut(stroke, blocked)
+    prove every i in next..line.size { line[i].stroke > index }
+    proof stroke_loses_nothing(found, cuts, line, glyphs, done, next)
     prove every piece in found { fits_line(piece, line) and is_clear(piece, line, glyphs) } by {
       fits_whole_line(piece, line, glyphs, done, next)
     }
@@ -137,6 +188,8 @@ fn cut(stroke: [Section], take blocked: List<Interval>) -> List<Interval> {
     every piece in result { fits_stroke(piece, stroke) }
   }
 
+  claim if is_stroke(stroke) { fills_every_room(result, stroke, old blocked) }
+
   whole = stroke[0].columns.hull(stroke[stroke.size - 1].columns)
   whole.without(blocked).filter_map(room => piece_in(room, stroke))
 }
@@ -153,6 +206,15 @@ fn piece_in(room: Interval, stroke: [Section]) -> Interval? {
   // A solid or wavy line uses all the room that it may.
   claim if stroke[0].layout is not :dotted(_) and is_in_order(stroke) and not room.is_empty() {
     if meets_minimums(room, stroke) { result == room }
+  }
+
+  claim every piece: Interval {
+    if is_in_order(stroke)
+        and not room.is_empty()
+        and fills(piece, room, stroke[0].layout)
+        and meets_minimums(piece, stroke) {
+      result == piece
+    }
   }
 
   // All the sections of a dotted stroke have the same grid.

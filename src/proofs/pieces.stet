@@ -43,3 +43,48 @@ proof fn fits_whole_line(piece: Interval, line: [Section], glyphs: [Glyph], from
     if line[i].columns.overlaps(piece) { from <= i < to }
   }
 }
+
+spec fn fills_every_room(pieces: [Interval], stroke: [Section], blocked: [Interval]) -> Bool {
+  if stroke.size == 0 { return true }
+  whole = Interval(stroke[0].columns.start, stroke[stroke.size - 1].columns.end)
+  every room: Interval {
+    every piece: Interval {
+      if whole.leaves(blocked, room)
+          and fills(piece, room, stroke[0].layout)
+          and meets_minimums(piece, stroke) {
+        pieces.has(piece)
+      }
+    }
+  }
+}
+
+proof fn stroke_loses_nothing(
+  pieces: [Interval],
+  blocked: [Interval],
+  line: [Section],
+  glyphs: [Glyph],
+  from: Int,
+  to: Int,
+) {
+  require 0 <= from < to <= line.size, is_stroke(line[from..to])
+  require every i in 0..line.size { (line[i].stroke == line[from].stroke) == (from <= i < to) }
+  require every x: Int {
+    covers(blocked, x) == is_blocked(line, glyphs, line[from].stroke, x)
+  }
+
+  require fills_every_room(pieces, line[from..to], blocked)
+  claim every section in line[from..to] { loses_nothing(pieces, section, line, glyphs) }
+
+  whole = Interval(line[from].columns.start, line[to - 1].columns.end)
+  prove every room: Interval {
+    if is_room(room, line, glyphs, line[from].stroke) { whole.leaves(blocked, room) }
+  } by {
+    prove is_free(line, glyphs, line[from].stroke, room.start)
+    prove is_free(line, glyphs, line[from].stroke, room.end - 1)
+    prove whole.start <= room.start and room.end <= whole.end
+    prove room.start == whole.start or has_column(line[from..to], room.start - 1)
+    prove room.end == whole.end or has_column(line[from..to], room.end)
+    prove room.start == whole.start or is_blocked(line, glyphs, line[from].stroke, room.start - 1)
+    prove room.end == whole.end or is_blocked(line, glyphs, line[from].stroke, room.end)
+  }
+}
