@@ -35,3 +35,12 @@ inline fn scaled_pair(pixel: u32, factor: u8) -> u32 {
 pub proof fn no_coverage_changes_nothing(source: u32, backdrop: u32) {
   claim blend(source, 0, backdrop) == backdrop by bits
 }
+
+// Painting relies on this to fill an opaque line without reading the pixels.
+pub proof fn opaque_color_hides_backdrop(color: Color) {
+  claim every backdrop: u32 {
+    if color.alpha == 255 { blend(color.pixel(), 255, backdrop) == color.pixel() }
+  } by {
+    prove color.alpha != 255 or blend(color.pixel(), 255, backdrop) == color.pixel() by bits
+  }
+}

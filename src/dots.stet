@@ -9,6 +9,11 @@ pub spec fn Grid.is_start(self, x: Int) -> Bool {
   x >= @origin and (x - @origin).floor_mod(@pitch) == 0
 }
 
+// Says whether column x belongs to a dot that starts in `window`, or to the gap after one.
+pub spec fn Grid.dot_starts_in(self, x: Int, window: Interval) -> Bool {
+  x >= @origin and window.start <= x - (x - @origin).floor_mod(@pitch) < window.end
+}
+
 // Returns the first column from x on where a dot starts.
 fn Grid.next_start(self, x: Int) -> Int {
   claim @is_start(result) and x <= result and (result < x + @pitch or result == @origin)
@@ -41,6 +46,8 @@ pub fn Grid.starting_in(self, window: Interval) -> Interval {
   claim every x: Int {
     if @is_start(x) { result.has(x) == window.has(x) }
   }
+
+  claim every x: Int { result.has(x) == @dot_starts_in(x, window) }
 
   Interval(@next_start(window.start), @next_start(window.end))
 }

@@ -38,6 +38,31 @@ pub fn Frame.rows(self) -> Interval { Interval(@top, @top + @height) }
 // Returns the position in the buffer of a pixel of the page that's inside this frame.
 pub fn Frame.index(self, x: Int, y: Int) -> Int { (y - @top) * @stride + (x - @left) }
 
+// These say where a position in the buffer is on the page. Padding is to the right of the frame.
+pub spec fn column_at(frame: Frame, at: Int) -> Int {
+  opaque
+  frame.left + at % max(frame.stride, 1)
+}
+
+pub spec fn row_at(frame: Frame, at: Int) -> Int {
+  opaque
+  frame.top + at / max(frame.stride, 1)
+}
+
+// The positions between two indexes of a row hold those columns of that row, and no others do.
+pub proof fn row_is_contiguous(frame: Frame, columns: Interval, y: Int) {
+  require frame.left <= columns.start < columns.end <= frame.left + frame.width, frame.rows().has(y)
+
+  spec start = frame.index(columns.start, y)
+  claim every at: Size {
+    if start <= at < start + columns.end - columns.start {
+      row_at(frame, at) == y and column_at(frame, at) == columns.start + at - start
+    } else {
+      not (row_at(frame, at) == y and columns.start <= column_at(frame, at) < columns.end)
+    }
+  }
+}
+
 // Returns the fewest pixels that a buffer can have. Its last row needs no padding.
 pub fn Frame.buffer_size(self) -> Int {
   if @width == 0 or @height == 0 { 0 } else { (@height - 1) * @stride + @width }

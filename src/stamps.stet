@@ -3,10 +3,12 @@
 // Every pixel's coverage is settled before painting starts. So a pixel comes out the same whichever
 // columns are painted along with it, which is what lets a line be revealed in stages.
 
-import ./color { Color, blend }
+import ./color { Color, blend, no_coverage_changes_nothing, opaque_color_hides_backdrop }
 import ./dots { Grid }
-import ./frame { Frame }
+import ./frame { Frame, column_at, row_at, row_is_contiguous }
 import ./interval { Interval }
+
+part proofs/stamps
 
 // The number of pixels in a vector.
 const lanes = 8
@@ -57,18 +59,83 @@ pub fn Sheet.add(edit self, stamp: Stamp) {
   if not stamp.columns.is_empty() { @stamps.push(stamp) }
 }
 
+// Returns what painting `window` makes of the pixel at this position in a frame's buffer.
+pub spec fn Sheet.painted(self, window: Interval, frame: Frame, at: Int, backdrop: u32) -> u32 {
+  (x, y) = (column_at(frame, at), row_at(frame, at))
+  if is_inside(frame.columns(), frame.rows(), x, y) {
+    stamped(@stamps, @coverage, window, x, y, backdrop)
+  } else {
+    backdrop
+  }
+}
+
+spec fn stamped(
+  stamps: [Stamp],
+  coverage: [u8],
+  window: Interval,
+  x: Int,
+  y: Int,
+  backdrop: u32,
+) -> u32 {
+  last = stamps.last() else return backdrop
+  below = stamped(stamps[..stamps.size - 1], coverage, window, x, y, backdrop)
+  if last.has(x, y) and last.shows(x, window) { last.over(coverage, x, y, below) } else { below }
+}
+
+pub spec fn Stamp.has(self, x: Int, y: Int) -> Bool { is_inside(@columns, @rows, x, y) }
+
+spec fn is_inside(columns: Interval, rows: Interval, x: Int, y: Int) -> Bool {
+  columns.start <= x < columns.end and rows.start <= y < rows.end
+}
+
+spec fn Stamp.shows(self, x: Int, window: Interval) -> Bool {
+  if @dots is some(grid) { grid.dot_starts_in(x, window) } else { window.start <= x < window.end }
+}
+
+spec fn Stamp.over(self, coverage: [u8], x: Int, y: Int, backdrop: u32) -> u32 {
+  opaque
+  tile = @tile else return blend(@color.pixel(), 255, backdrop)
+  at = tile.offset + (y - @rows.start) * (tile.columns.end - tile.columns.start) + tile.place_of(x)
+  blend(@color.pixel(), coverage.get(at) else 0, backdrop)
+}
+
+// Returns which of the tile's columns is drawn at x.
+spec fn Tile.place_of(self, x: Int) -> Int {
+  opaque
+  (x - @columns.start).floor_mod(@columns.end - @columns.start)
+}
+
 // Blends the part of the sheet that's in both `window` and the frame over the frame's pixels. A dot
 // counts as being wholly in the window if its first column is.
 pub simd fn Sheet.paint(self, edit pixels: [u32], frame: Frame, window: Interval) {
   require pixels.size >= frame.buffer_size()
+  claim every at, pixel in pixels { pixel == @painted(window, frame, at, (old pixels)[at]) }
 
-  if window.is_empty() { return }
-  for stamp in @stamps {
+  if window.is_empty() {
+    prove every at, pixel in pixels { pixel == @painted(window, frame, at, pixel) } by {
+      empty_window_paints_nothing(self, window, frame, at, pixel)
+    }
+
+    return
+  }
+
+  for index, stamp in @stamps {
+    invariant every at, pixel in pixels {
+      (x, y) = (column_at(frame, at), row_at(frame, at))
+      pixel
+        == if is_inside(frame.columns(), frame.rows(), x, y) {
+          stamped(@stamps[..index], @coverage, window, x, y, (old pixels)[at])
+        } else {
+          (old pixels)[at]
+        }
+    }
+
     wanted = if stamp.dots is some(grid) { grid.starting_in(window) } else { window }
+    prove every x: Int { wanted.has(x) == stamp.shows(x, window) }
     columns = stamp.columns.intersection(wanted).intersection(frame.columns())
     if columns.is_empty() { continue }
     if stamp.tile is some(tile) {
-      paint_tiled(edit pixels, frame, stamp, columns, tile.columns, @coverage[tile.offset..])
+      paint_tiled(edit pixels, frame, stamp, columns, tile, @coverage)
     } else {
       paint_filled(edit pixels, frame, stamp, columns)
     }
@@ -76,9 +143,23 @@ pub simd fn Sheet.paint(self, edit pixels: [u32], frame: Frame, window: Interval
 }
 
 inline fn paint_filled(edit pixels: [u32], frame: Frame, stamp: Stamp, columns: Interval) {
+  proved require frame.left <= columns.start < columns.end <= frame.left + frame.width
+  claim has_filled(
+    old pixels,
+    pixels,
+    frame,
+    stamp.color,
+    columns,
+    stamp.rows.intersection(frame.rows()),
+  )
+
   source = stamp.color.pixel()
   rows = stamp.rows.intersection(frame.rows())
+  proof opaque_color_hides_backdrop(stamp.color)
   for y in rows.start..rows.end {
+    invariant has_filled(old pixels, pixels, frame, stamp.color, columns, Interval(rows.start, y))
+
+    proof row_is_contiguous(frame, columns, y)
     edit row = pixels[frame.index(columns.start, y)..frame.index(columns.end, y)]
     if stamp.color.alpha == 255 {
       for edit pixel in row { pixel = source }
@@ -88,29 +169,65 @@ inline fn paint_filled(edit pixels: [u32], frame: Frame, stamp: Stamp, columns: 
   }
 }
 
-// `masks` starts with the stamp's tile, which was drawn for the columns of `period`.
 inline fn paint_tiled(
   edit pixels: [u32],
   frame: Frame,
   stamp: Stamp,
   columns: Interval,
-  period: Interval,
-  masks: [u8],
+  tile: Tile,
+  coverage: [u8],
 ) {
+  proved require stamp.tile == tile,
+    frame.left <= columns.start < columns.end <= frame.left + frame.width
+  claim has_tiled(
+    old pixels,
+    pixels,
+    frame,
+    stamp,
+    coverage,
+    columns,
+    stamp.rows.intersection(frame.rows()),
+  )
+
   source = stamp.color.pixel()
   rows = stamp.rows.intersection(frame.rows())
-  width = period.length()
+  width = tile.columns.length()
+  masks = coverage[tile.offset..]
 
   // This finishes each repeat before the next. Going along a row, each load would overlap the store
   // just before it, and have to wait.
-  var x = columns.start, from = (columns.start - period.start).floor_mod(width)
+  var x = columns.start, from = (columns.start - tile.columns.start).floor_mod(width)
   while x < columns.end {
+    invariant columns.start <= x <= columns.end,
+      0 <= from < width,
+      x == columns.end or from == tile.place_of(x)
+    invariant has_tiled(
+      old pixels,
+      pixels,
+      frame,
+      stamp,
+      coverage,
+      Interval(columns.start, x),
+      rows,
+    )
+
     count = min(width - from, columns.end - x)
     room = frame.columns().end - x
+    proof tile_repeats(tile, x)
+    spec before = pixels
+    spec repeat = Interval(x, x + count)
     for y in rows.start..rows.end {
+      invariant has_tiled(before, pixels, frame, stamp, coverage, repeat, Interval(rows.start, y))
+
+      proof row_is_contiguous(frame, repeat, y)
       at = frame.index(x, y)
       mask = masks[(y - stamp.rows.start) * width + from..]
       blend_masked(edit pixels[at..at + room], source, mask, count)
+      prove every column in x..x + count {
+        every backdrop: u32 {
+          stamp.over(coverage, column, y, backdrop) == blend(source, mask[column - x], backdrop)
+        }
+      }
     }
 
     x += count
@@ -122,9 +239,16 @@ inline fn paint_tiled(
 // the last vector runs on past them with no coverage, which leaves those pixels as they were.
 inline fn blend_masked(edit row: [u32], source: u32, mask: [u8], count: Size) {
   require count <= row.size, count <= mask.size
+  claim has_blended(old row, row, source, mask, count)
+
+  prove every backdrop: u32 { blend(source, 0, backdrop) == backdrop } by {
+    no_coverage_changes_nothing(source, backdrop)
+  }
 
   var x: Size = 0
   while x < count and x + lanes <= row.size and x + lanes <= mask.size {
+    invariant has_blended(old row, row, source, mask, min(x, count))
+
     wanted = u32(min(count - x, lanes))
     var coverage = [u8(0); lanes], blended = [u32(0); lanes]
     for k in 0..lanes {
