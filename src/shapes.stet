@@ -1,19 +1,52 @@
 // Turns the pieces of a line into stamps.
 
 import ./dots { Grid }
-import ./interval { Interval }
+import ./interval { Interval, are_in_order }
 import ./outline { Curve, Outline }
-import ./sections { Glide, PlacedWave, Section }
-import ./stamps { Sheet, Stamp, Tile }
+import ./pieces { fits_line }
+import ./sections { Glide, PlacedWave, Section, is_in_order }
+import ./stamps { Sheet, Stamp, Tile, are_apart }
 import ./style { Style }
 
-// Both lists go from left to right.
+part proofs/shapes
+
+// Says whether the stamp is within a piece, and has the band of each section that it's in.
+pub spec fn stays_within(stamp: Stamp, line: [Section], pieces: [Interval]) -> Bool {
+  (any piece in pieces {
+    piece.start <= stamp.columns.start and stamp.columns.end <= piece.end
+  })
+    and every section in line {
+      if section.columns.overlaps(stamp.columns) {
+        stamp.rows == section.band and has_dots_of(stamp, section)
+      }
+    }
+}
+
+// A stamp of dots cuts none of them, and tells painting where they are.
+spec fn has_dots_of(stamp: Stamp, section: Section) -> Bool {
+  :dotted(grid) = section.layout else return stamp.dots is none
+  stamp.dots == grid
+    and grid.is_start(stamp.columns.start)
+    and (grid.is_start(stamp.columns.end) or grid.is_start(stamp.columns.end - grid.diameter))
+}
+
 pub fn sheet_for(line: [Section], pieces: [Interval]) -> Sheet {
+  proved require is_in_order(line), are_in_order(pieces)
+  proved require every piece in pieces { fits_line(piece, line) }
+  claim every stamp in result.stamps { stays_within(stamp, line, pieces) }
+  claim are_apart(result.stamps)
+
   var sheet = Sheet()
-  for section in line {
+  for index, section in line {
+    invariant are_apart(sheet.stamps)
+    invariant every stamp in sheet.stamps {
+      any done in line[..index] { is_stamp_of(stamp, done, pieces) }
+    }
+
     rest = pieces[pieces.partition_point(piece => piece.end <= section.columns.start)..]
     crossing = rest[..rest.partition_point(piece => piece.start < section.columns.end)]
     if crossing.is_empty() { continue }
+    spec before = sheet.stamps
     match section.layout {
       :solid =>
         add_line(edit sheet, section, Curve.straight(section.style.thickness), none, crossing)
@@ -22,6 +55,8 @@ pub fn sheet_for(line: [Section], pieces: [Interval]) -> Sheet {
         add_glide(edit sheet, section, wave, glide, crossing)
       :wavy(wave) => add_wave(edit sheet, section, wave, crossing)
     }
+
+    proof stays_apart(before, sheet.stamps, line, index, pieces)
   }
 
   sheet
@@ -29,18 +64,30 @@ pub fn sheet_for(line: [Section], pieces: [Interval]) -> Sheet {
 
 // Adds the dots that start in the section, so one that lies across a border has just one color.
 fn add_dots(edit sheet: Sheet, section: Section, grid: Grid, pieces: [Interval]) {
+  proved require are_in_order(pieces), section.layout == :dotted(grid)
+  proved require every piece in pieces {
+    grid.is_start(piece.start) and grid.is_start(piece.end - grid.diameter)
+  }
+
+  claim adds_stamps(old sheet.stamps, sheet.stamps, section, pieces)
+
   thickness = section.style.thickness
   dot = Interval(grid.origin, grid.origin + grid.diameter)
   period = Interval(grid.origin, grid.origin + grid.pitch)
   shape = Outline(period, Curve.straight(thickness), thickness, dot)
   tile = add_repeating_tile(edit sheet, section, shape)
   share = grid.starting_in(section.columns)
-  for piece in pieces {
+  for index, piece in pieces {
+    invariant adds_stamps(old sheet.stamps, sheet.stamps, section, pieces[..index])
+
     add_stamp(edit sheet, section, piece.intersection(share), tile)
   }
 }
 
 fn add_wave(edit sheet: Sheet, section: Section, wave: PlacedWave, pieces: [Interval]) {
+  proved require are_in_order(pieces), section.layout is not :dotted(_)
+  claim adds_stamps(old sheet.stamps, sheet.stamps, section, pieces)
+
   curve = wave.phase.curve(wave.profile, section.band.start)
   cycle = Interval(section.columns.start, section.columns.start + wave.phase.wavelength)
   body = endless_outline(cycle.intersection(section.columns), curve, section.style)
@@ -56,10 +103,15 @@ fn add_glide(
   glide: Glide,
   pieces: [Interval],
 ) {
+  proved require are_in_order(pieces), section.layout is not :dotted(_)
+  claim adds_stamps(old sheet.stamps, sheet.stamps, section, pieces)
+
   curve = wave.phase.curve(wave.profile, section.band.start)
   earlier_curve = wave.phase.curve(glide.from, section.band.start)
   earlier_style = Style { ..section.style, thickness: glide.from.thickness }
-  for piece in pieces {
+  for index, piece in pieces {
+    invariant adds_stamps(old sheet.stamps, sheet.stamps, section, pieces[..index])
+
     columns = piece.intersection(section.columns)
     var shape = piece_outline(columns, curve, section.style, piece)
     shape.ease_from(piece_outline(columns, earlier_curve, earlier_style, piece), glide.columns)
@@ -75,9 +127,14 @@ data PartKey { place_in_period: Int, length: Int, before: Int, after: Int }
 // Adds the section's share of each piece. `body` repeats between the ends, and ends that look the
 // same share a tile.
 fn add_line(edit sheet: Sheet, section: Section, curve: Curve, body: Tile?, pieces: [Interval]) {
+  proved require are_in_order(pieces), section.layout is not :dotted(_)
+  claim adds_stamps(old sheet.stamps, sheet.stamps, section, pieces)
+
   reach = end_length(section.style)
   var tiles = Map<PartKey, Tile>()
-  for piece in pieces {
+  for index, piece in pieces {
+    invariant adds_stamps(old sheet.stamps, sheet.stamps, section, pieces[..index])
+
     head = Interval(piece.start, min(piece.start + reach, piece.end))
     tail = Interval(max(piece.end - reach, head.end), piece.end)
     middle = Interval(head.end, tail.start)

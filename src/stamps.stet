@@ -23,7 +23,7 @@ pub type Tile { columns: Interval, offset: Size } where not columns.is_empty()
 pub data Stamp { columns: Interval, rows: Interval, color: Color, tile: Tile?, dots: Grid? = none }
 
 // The tiles share one buffer, so that adding one seldom allocates.
-pub type Sheet { stamps: List<Stamp>, coverage: List<u8> }
+pub type Sheet { pub readonly stamps: List<Stamp>, coverage: List<u8> }
 
 pub fn Tile.moved_to(self, x: Int) -> Tile {
   Tile { ..self, columns: Interval(x, x + @columns.length()) }
@@ -84,11 +84,17 @@ spec fn stamped(
 
 pub spec fn Stamp.has(self, x: Int, y: Int) -> Bool { is_inside(@columns, @rows, x, y) }
 
+pub spec fn are_apart(stamps: [Stamp]) -> Bool {
+  every j in 0..stamps.size {
+    every i in 0..j { not stamps[i].columns.overlaps(stamps[j].columns) }
+  }
+}
+
 spec fn is_inside(columns: Interval, rows: Interval, x: Int, y: Int) -> Bool {
   columns.start <= x < columns.end and rows.start <= y < rows.end
 }
 
-spec fn Stamp.shows(self, x: Int, window: Interval) -> Bool {
+pub spec fn Stamp.shows(self, x: Int, window: Interval) -> Bool {
   if @dots is some(grid) { grid.dot_starts_in(x, window) } else { window.start <= x < window.end }
 }
 

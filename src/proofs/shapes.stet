@@ -1,0 +1,45 @@
+// Why no two stamps share a column, though a dot's may reach into the next section.
+
+part of shapes
+
+// Says whether the stamp is a part of the section's share of one of the pieces.
+spec fn is_stamp_of(stamp: Stamp, section: Section, pieces: [Interval]) -> Bool {
+  stamp.rows == section.band
+    and has_dots_of(stamp, section)
+    and section.columns.has(stamp.columns.start)
+    and (every x in stamp.columns.start..stamp.columns.end { stamp.shows(x, section.columns) })
+    and any piece in pieces {
+      piece.start <= stamp.columns.start < stamp.columns.end <= piece.end
+    }
+}
+
+spec fn adds_stamps(before: [Stamp], after: [Stamp], section: Section, pieces: [Interval]) -> Bool {
+  before.is_prefix_of(after) and every j in before.size..after.size {
+    is_stamp_of(after[j], section, pieces)
+      and every i in before.size..j { not after[i].columns.overlaps(after[j].columns) }
+  }
+}
+
+proof fn stays_apart(
+  before: [Stamp],
+  after: [Stamp],
+  line: [Section],
+  index: Int,
+  pieces: [Interval],
+) {
+  require 0 <= index < line.size, is_in_order(line), are_in_order(pieces)
+  require every piece in pieces { fits_line(piece, line) }
+  require every stamp in before {
+    any done in line[..index] { is_stamp_of(stamp, done, pieces) }
+  }
+
+  require are_apart(before), adds_stamps(before, after, line[index], pieces)
+  claim are_apart(after)
+
+  prove every j in before.size..after.size {
+    every i in 0..before.size { not before[i].columns.overlaps(after[j].columns) }
+  } by {
+    x = max(before[i].columns.start, after[j].columns.start)
+    prove after[j].shows(x, line[index].columns)
+  }
+}
