@@ -8,7 +8,7 @@ import ./src/color
 import ./src/frame as frames
 import ./src/ink
 import ./src/interval
-import ./src/pieces { find_pieces }
+import ./src/pieces { find_pieces, loses_nothing }
 import ./src/reveals { Sweep }
 import ./src/sections
 import ./src/shapes
@@ -40,12 +40,71 @@ pub type Underline {
   pub readonly pieces: List<Interval>,
   sheet: Sheet,
 }
+  claim interval.are_in_order(@pieces)
+
+// Says whether drawing or revealing the line can change the pixel (x, y) of the page.
+pub spec fn Underline.may_paint(self, x: Int, y: Int) -> Bool {
+  any stamp in @sheet.stamps { stamp.has(x, y) }
+}
+
+// Says whether two buffers are the same, apart from the frame's pixels that the line may paint.
+spec fn Underline.accounts_for(self, before: [u32], after: [u32], frame: Frame) -> Bool {
+  before.size == after.size and every at, pixel in after {
+    (x, y) = (frames.column_at(frame, at), frames.row_at(frame, at))
+    pixel == before[at] or (@may_paint(x, y) and x < frame.columns().end and y < frame.rows().end)
+  }
+}
 
 // Lays out a line along `spans` that avoids the ink of `glyphs`, which may be in any order. Fails
 // with MisplacedSpan unless the spans go from left to right without overlapping.
 pub fn Underline.new(glyphs: [Glyph], spans: [Span]) -> Underline fails MisplacedSpan {
+  claim succeeds == sections.go_rightward(spans)
+
+  // Paint stays within the pieces and the spans, and keeps its span's clearance from all ink. Only
+  // a wave can leave its span's rows, as it does in a glide.
+  claim if succeeds {
+    every x: Int {
+      every y: Int {
+        if result.may_paint(x, y) {
+          interval.covers(result.pieces, x) and any span in spans {
+            span.left <= x < span.right
+              and (span.rows().has(y) or span.style.pattern is :wavy(_))
+              and every glyph in glyphs { not glyph.is_near(x, y, span.style.clearance) }
+          }
+        }
+      }
+    }
+  }
+
+  // A piece is as long as the minimum of each span that it runs through.
+  claim if succeeds {
+    every piece in result.pieces {
+      every span in spans {
+        if piece.overlaps(Interval(span.left, span.right)) {
+          piece.end - piece.start >= span.style.min_length
+        }
+      }
+    }
+  }
+
+  // No piece is lost, and each is stamped within its band.
+  claim if succeeds and sections.place(spans) returns placed {
+    (every section in placed { loses_nothing(result.pieces, section, placed, glyphs) })
+      and every stamp in result.sheet.stamps { shapes.stays_within(stamp, placed, result.pieces) }
+  }
+
   line = sections.place(spans)
   pieces = find_pieces(line, glyphs)
+  prove every piece in pieces {
+    every span in spans {
+      if piece.overlaps(Interval(span.left, span.right)) {
+        piece.end - piece.start >= span.style.min_length
+      }
+    }
+  } by {
+    sections.column_has_style(line, spans, span, max(piece.start, span.left))
+  }
+
   Underline { sheet: shapes.sheet_for(line, pieces), pieces }
 }
 
@@ -58,6 +117,10 @@ fn Underline.columns(self) -> Interval {
 // Blends the line over `pixels`, which are 0xAARRGGBB with premultiplied alpha, and hold the part
 // of the page that `frame` describes. Fails with ShortBuffer if there are too few of them.
 pub fn Underline.draw(self, edit pixels: [u32], frame: Frame) fails ShortBuffer {
+  claim fails == (pixels.size < frame.buffer_size())
+  claim if fails { pixels == old pixels }
+  claim @accounts_for(old pixels, pixels, frame)
+
   frames.check_buffer(frame, pixels.size)
   @sheet.paint(edit pixels, frame, @columns())
 }

@@ -49,6 +49,15 @@ pub spec fn row_at(frame: Frame, at: Int) -> Int {
   frame.top + at / max(frame.stride, 1)
 }
 
+pub proof fn positions_are_in_rows(frame: Frame) {
+  claim every row in 0..frame.height {
+    every column in 0..frame.width {
+      at = row * frame.stride + column
+      column_at(frame, at) == frame.left + column and row_at(frame, at) == frame.top + row
+    }
+  }
+}
+
 // The positions between two indexes of a row hold those columns of that row, and no others do.
 pub proof fn row_is_contiguous(frame: Frame, columns: Interval, y: Int) {
   require frame.left <= columns.start < columns.end <= frame.left + frame.width, frame.rows().has(y)

@@ -77,6 +77,8 @@ spec fn stamped(
   y: Int,
   backdrop: u32,
 ) -> u32 {
+  claim result == backdrop or any stamp in stamps { stamp.has(x, y) and stamp.shows(x, window) }
+
   last = stamps.last() else return backdrop
   below = stamped(stamps[..stamps.size - 1], coverage, window, x, y, backdrop)
   if last.has(x, y) and last.shows(x, window) { last.over(coverage, x, y, below) } else { below }
@@ -117,14 +119,7 @@ pub simd fn Sheet.paint(self, edit pixels: [u32], frame: Frame, window: Interval
   require pixels.size >= frame.buffer_size()
   claim every at, pixel in pixels { pixel == @painted(window, frame, at, (old pixels)[at]) }
 
-  if window.is_empty() {
-    prove every at, pixel in pixels { pixel == @painted(window, frame, at, pixel) } by {
-      empty_window_paints_nothing(self, window, frame, at, pixel)
-    }
-
-    return
-  }
-
+  if window.is_empty() { return }
   for index, stamp in @stamps {
     invariant every at, pixel in pixels {
       (x, y) = (column_at(frame, at), row_at(frame, at))

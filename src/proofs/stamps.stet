@@ -53,35 +53,3 @@ proof fn tile_repeats(tile: Tile, x: Int) {
   claim every column in x..next { tile.place_of(column) == tile.place_of(x) + column - x }
   claim tile.place_of(next) == 0
 }
-
-proof fn unstamped_is_unchanged(
-  stamps: [Stamp],
-  coverage: [u8],
-  window: Interval,
-  x: Int,
-  y: Int,
-  backdrop: u32,
-) {
-  claim stamped(stamps, coverage, window, x, y, backdrop) == backdrop
-    or any stamp in stamps { stamp.has(x, y) and stamp.shows(x, window) }
-}
-
-pub proof fn empty_window_paints_nothing(
-  sheet: Sheet,
-  window: Interval,
-  frame: Frame,
-  at: Int,
-  backdrop: u32,
-) {
-  require window.is_empty()
-  claim sheet.painted(window, frame, at, backdrop) == backdrop
-
-  unstamped_is_unchanged(
-    sheet.stamps,
-    sheet.coverage,
-    window,
-    column_at(frame, at),
-    row_at(frame, at),
-    backdrop,
-  )
-}
