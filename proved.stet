@@ -2,7 +2,7 @@
 
 import ./src/frame as frames
 import ./src/sections
-import ./underlines { Frame, Glyph, Span, Underline }
+import ./underlines { Anchor, Frame, Glyph, Progress, Reveal, Span, Underline }
 
 // An underline never comes within the requested clearance of letter ink.
 pub fn draws_clear_of_ink(glyphs: [Glyph], spans: [Span], edit pixels: [u32], frame: Frame) {
@@ -11,6 +11,59 @@ pub fn draws_clear_of_ink(glyphs: [Glyph], spans: [Span], edit pixels: [u32], fr
   Underline(glyphs, spans).draw(edit pixels, frame)
   proof sections.spans_are_apart(spans)
   proof frames.positions_are_in_rows(frame)
+}
+
+// Nor does it at any stage of a reveal.
+pub fn reveals_clear_of_ink(
+  glyphs: [Glyph],
+  spans: [Span],
+  from: Anchor,
+  stages: [Progress],
+  edit pixels: [u32],
+  frame: Frame,
+) {
+  claim if succeeds { is_clear_of_ink(old pixels, pixels, frame, glyphs, spans) }
+
+  _ = reveal_in_stages(Underline(glyphs, spans), from, stages, edit pixels, frame)
+  proof sections.spans_are_apart(spans)
+  proof frames.positions_are_in_rows(frame)
+}
+
+// Revealing a line in stages ends with exactly the same pixels as drawing it once.
+pub fn reveal_ends_as_one_draw(
+  line: Underline,
+  from: Anchor,
+  stages: [Progress],
+  backdrop: [u32],
+  frame: Frame,
+) -> Bool {
+  claim if backdrop.size >= frame.buffer_size() { succeeds and result }
+
+  var once = copy backdrop, staged = copy backdrop
+  line.draw(edit once, frame)
+  var animation = reveal_in_stages(line, from, stages, edit staged, frame)
+  animation.advance(edit staged, frame, 1.0)
+  staged == once
+}
+
+fn reveal_in_stages(
+  line: Underline,
+  from: Anchor,
+  stages: [Progress],
+  edit pixels: [u32],
+  frame: Frame,
+) -> Reveal {
+  claim if pixels.size >= frame.buffer_size() { succeeds }
+  claim if succeeds { result.has_shown(line, old pixels, pixels, frame) }
+
+  var animation = Reveal(line, from)
+  for progress in stages {
+    invariant animation.has_shown(line, old pixels, pixels, frame)
+
+    animation.advance(edit pixels, frame, progress)
+  }
+
+  animation
 }
 
 // Says whether each pixel that has changed is in a span, and that span's clearance from all ink.

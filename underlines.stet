@@ -12,7 +12,7 @@ import ./src/pieces { find_pieces, loses_nothing }
 import ./src/reveals { Sweep }
 import ./src/sections
 import ./src/shapes
-import ./src/stamps { Sheet }
+import ./src/stamps { Sheet, are_apart, two_windows_paint_as_one }
 import ./src/style
 
 pub type Anchor = reveals.Anchor
@@ -41,6 +41,7 @@ pub type Underline {
   sheet: Sheet,
 }
   claim interval.are_in_order(@pieces)
+  claim are_apart(@sheet.stamps)
 
 // Says whether drawing or revealing the line can change the pixel (x, y) of the page.
 pub spec fn Underline.may_paint(self, x: Int, y: Int) -> Bool {
@@ -53,6 +54,11 @@ spec fn Underline.accounts_for(self, before: [u32], after: [u32], frame: Frame) 
     (x, y) = (frames.column_at(frame, at), frames.row_at(frame, at))
     pixel == before[at] or (@may_paint(x, y) and x < frame.columns().end and y < frame.rows().end)
   }
+}
+
+// Says whether `pixels` is the whole line over `backdrop`.
+pub spec fn Underline.is_drawn(self, backdrop: [u32], pixels: [u32], frame: Frame) -> Bool {
+  @sheet.is_painted(@columns(), frame, backdrop, pixels)
 }
 
 // Lays out a line along `spans` that avoids the ink of `glyphs`, which may be in any order. Fails
@@ -120,6 +126,7 @@ pub fn Underline.draw(self, edit pixels: [u32], frame: Frame) fails ShortBuffer 
   claim fails == (pixels.size < frame.buffer_size())
   claim if fails { pixels == old pixels }
   claim @accounts_for(old pixels, pixels, frame)
+  claim if succeeds { @is_drawn(old pixels, pixels, frame) }
 
   frames.check_buffer(frame, pixels.size)
   @sheet.paint(edit pixels, frame, @columns())
@@ -127,6 +134,19 @@ pub fn Underline.draw(self, edit pixels: [u32], frame: Frame) fails ShortBuffer 
 
 // A line that's being drawn a little at a time, as when the pointer moves onto a link.
 pub type Reveal { line: Underline, sweep: Sweep }
+  claim @sweep.whole == @line.columns()
+
+// Says whether this is a reveal of `line`, and `pixels` is what it has shown so far over
+// `backdrop`.
+pub spec fn Reveal.has_shown(
+  self,
+  line: Underline,
+  backdrop: [u32],
+  pixels: [u32],
+  frame: Frame,
+) -> Bool {
+  @line == line and line.sheet.is_painted(@sweep.shown, frame, backdrop, pixels)
+}
 
 // Returns a reveal that has drawn nothing yet.
 pub fn Reveal.new(take line: Underline, from: Anchor = :left) -> Reveal {
@@ -140,8 +160,27 @@ pub fn Reveal.new(take line: Underline, from: Anchor = :left) -> Reveal {
 // Fails with ShortBuffer as `draw` does, and then changes nothing.
 pub fn Reveal.advance(edit self, edit pixels: [u32], frame: Frame, progress: Progress)
     fails ShortBuffer {
+  claim fails == (pixels.size < frame.buffer_size())
+  claim if fails { pixels == old pixels and self == old self }
+  claim @line == old @line and @line.accounts_for(old pixels, pixels, frame)
+  claim if succeeds and progress >= 1.0 { @sweep.shown == @line.columns() }
+
+  // However it was reached, a stage looks as if all that it shows had been painted at once.
+  claim if succeeds {
+    every at, pixel in pixels {
+      every backdrop: u32 {
+        if (old pixels)[at] == @line.sheet.painted(old @sweep.shown, frame, at, backdrop) {
+          pixel == @line.sheet.painted(@sweep.shown, frame, at, backdrop)
+        }
+      }
+    }
+  }
+
   frames.check_buffer(frame, pixels.size)
   (leftward, rightward) = @sweep.advance(progress)
+  spec with_left = Interval(@sweep.shown.start, (old @sweep.shown).end)
+  proof two_windows_paint_as_one(@line.sheet, frame, old @sweep.shown, leftward, with_left)
+  proof two_windows_paint_as_one(@line.sheet, frame, with_left, rightward, @sweep.shown)
   @line.sheet.paint(edit pixels, frame, leftward)
   @line.sheet.paint(edit pixels, frame, rightward)
 }

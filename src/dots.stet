@@ -14,6 +14,14 @@ pub spec fn Grid.dot_starts_in(self, x: Int, window: Interval) -> Bool {
   x >= @origin and window.start <= x - (x - @origin).floor_mod(@pitch) < window.end
 }
 
+// So a window shows either all of a dot's columns or none of them.
+pub proof fn no_window_cuts_a_dot(grid: Grid, start: Int, window: Interval) {
+  require grid.is_start(start)
+  claim every x in start..start + grid.diameter {
+    grid.dot_starts_in(x, window) == window.has(start)
+  }
+}
+
 // Returns the first column from x on where a dot starts.
 fn Grid.next_start(self, x: Int) -> Int {
   claim @is_start(result) and x <= result and (result < x + @pitch or result == @origin)

@@ -98,6 +98,11 @@ proof fn has_each_stretch(
   claim parts.has(stretch)
 }
 
+// Says whether cutting this interval in two gives these, either of which may be empty.
+pub spec fn Interval.splits_into(self, left: Interval, right: Interval) -> Bool {
+  @start <= left.end <= @end and (left.start, left.end, right.end) == (@start, right.start, @end)
+}
+
 // Says whether these go from left to right, and none is empty or overlaps another.
 pub spec fn are_in_order(intervals: [Interval]) -> Bool {
   every j in 0..intervals.size {

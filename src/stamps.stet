@@ -69,6 +69,46 @@ pub spec fn Sheet.painted(self, window: Interval, frame: Frame, at: Int, backdro
   }
 }
 
+pub spec fn Sheet.is_painted(
+  self,
+  window: Interval,
+  frame: Frame,
+  before: [u32],
+  after: [u32],
+) -> Bool {
+  before.size == after.size
+    and every at, pixel in after { pixel == @painted(window, frame, at, before[at]) }
+}
+
+// Painting two windows that make up `both`, in either order, gives the pixels of painting it once.
+pub proof fn two_windows_paint_as_one(
+  sheet: Sheet,
+  frame: Frame,
+  first: Interval,
+  second: Interval,
+  both: Interval,
+) {
+  require are_apart(sheet.stamps)
+  require both.splits_into(first, second) or both.splits_into(second, first)
+  claim every at: Size {
+    every backdrop: u32 {
+      sheet.painted(second, frame, at, sheet.painted(first, frame, at, backdrop))
+        == sheet.painted(both, frame, at, backdrop)
+    }
+  } by {
+    stamping_adds_up(
+      sheet.stamps,
+      sheet.coverage,
+      first,
+      second,
+      both,
+      column_at(frame, at),
+      row_at(frame, at),
+      backdrop,
+    )
+  }
+}
+
 spec fn stamped(
   stamps: [Stamp],
   coverage: [u8],
@@ -117,7 +157,7 @@ spec fn Tile.place_of(self, x: Int) -> Int {
 // counts as being wholly in the window if its first column is.
 pub simd fn Sheet.paint(self, edit pixels: [u32], frame: Frame, window: Interval) {
   require pixels.size >= frame.buffer_size()
-  claim every at, pixel in pixels { pixel == @painted(window, frame, at, (old pixels)[at]) }
+  claim @is_painted(window, frame, old pixels, pixels)
 
   if window.is_empty() { return }
   for index, stamp in @stamps {

@@ -53,3 +53,33 @@ proof fn tile_repeats(tile: Tile, x: Int) {
   claim every column in x..next { tile.place_of(column) == tile.place_of(x) + column - x }
   claim tile.place_of(next) == 0
 }
+
+// At most one stamp has the pixel, and at most one of the two windows shows it.
+proof fn stamping_adds_up(
+  stamps: [Stamp],
+  coverage: [u8],
+  first: Interval,
+  second: Interval,
+  both: Interval,
+  x: Int,
+  y: Int,
+  backdrop: u32,
+) {
+  require are_apart(stamps)
+  require both.splits_into(first, second) or both.splits_into(second, first)
+  claim stamped(stamps, coverage, second, x, y, stamped(stamps, coverage, first, x, y, backdrop))
+    == stamped(stamps, coverage, both, x, y, backdrop)
+
+  if stamps.last() is some(last) {
+    earlier = stamps[..stamps.size - 1]
+    if last.has(x, y) {
+      prove every stamp in earlier { not stamp.has(x, y) }
+      dot = if last.dots is some(grid) { x - (x - grid.origin).floor_mod(grid.pitch) } else { x }
+      prove Int(first.start <= dot < first.end) + Int(second.start <= dot < second.end)
+        == Int(both.start <= dot < both.end)
+      prove Int(last.shows(x, first)) + Int(last.shows(x, second)) == Int(last.shows(x, both))
+    } else {
+      stamping_adds_up(earlier, coverage, first, second, both, x, y, backdrop)
+    }
+  }
+}
