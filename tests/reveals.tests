@@ -22,6 +22,20 @@ test "a line grows from either side, or from its center" {
   expect stages(:center, [0.0, 0.5, 1.0]) == ["............", "...#.####...", "####.#######"]
 }
 
+test "progress is a share of the columns from the first piece to the last, to the nearest" {
+  // The ink leaves the columns from 4 to 11.
+  style = Style { offset: 0, thickness: 1, clearance: 0, ends: :flat }
+  line = Underline([block(-20, 0, 24, 1)], [span(-20, 12, style)])
+  (from, expected) = each(
+    (Anchor.left, "....###....."),
+    (Anchor.center, ".......##..."),
+    (Anchor.right, ".........###"),
+  )
+  var pixels = [u32(0); 12], animation = Reveal(line, from)
+  animation.advance(edit pixels, row, 0.35)
+  expect sketch(pixels, row) == expected
+}
+
 test "progress may overshoot, and going back erases nothing" {
   expect stages(:left, [-F64.infinity(), 0.25, 0.1, F64.infinity()])
     == ["............", "###.........", "###.........", "####.#######"]

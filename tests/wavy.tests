@@ -57,6 +57,17 @@ test "a wave glides into a heavier and lower one, with no step" {
     """
 }
 
+test "a wave glides into a heavier one that takes up the same rows" {
+  flatter = Wave { amplitude: 1, wavelength: 16 }
+  heavy = Style { ..wavy(16), pattern: :wavy(flatter), thickness: 3 }
+  line = Underline([], [span(0, 4, wavy(16)), span(4, 40, heavy)])
+
+  // The join is at a crest, where the light wave has one row and the heavy one would have three.
+  expect picture(line, Frame(3, 2, 2, 1)) == ".."
+  after = Frame(20, 0, 20, 5)
+  expect drawn(line, after) == drawn(Underline([], [span(0, 40, heavy)]), after)
+}
+
 test "a glide keeps clear of ink that's near the earlier wave's rows" {
   // The glide ends at column 20, and from there on the same ink is far enough away.
   spans = [span(0, 4, wavy(16)), span(4, 24, Style { ..wavy(16), offset: 3 })]
