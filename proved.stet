@@ -10,6 +10,8 @@ pub fn draws_clear_of_ink(glyphs: [Glyph], spans: [Span], edit pixels: [u32], fr
 
   Underline(glyphs, spans).draw(edit pixels, frame)
   proof sections.spans_are_apart(spans)
+
+  // This ties the buffer's rows and columns to the page's.
   proof frames.positions_are_in_rows(frame)
 }
 
@@ -58,6 +60,7 @@ fn reveal_in_stages(
 
   var animation = Reveal(line, from)
   for progress in stages {
+    // The pixels depend on how much is shown, and not on the stages that led there.
     invariant animation.has_shown(line, old pixels, pixels, frame)
 
     animation.advance(edit pixels, frame, progress)

@@ -40,7 +40,5 @@ pub proof fn no_coverage_changes_nothing(source: u32, backdrop: u32) {
 pub proof fn opaque_color_hides_backdrop(color: Color) {
   claim every backdrop: u32 {
     if color.alpha == 255 { blend(color.pixel(), 255, backdrop) == color.pixel() }
-  } by {
-    prove color.alpha != 255 or blend(color.pixel(), 255, backdrop) == color.pixel() by bits
   }
 }

@@ -5,7 +5,7 @@
 
 import masks
 import ./frame { Frame, ShortBuffer, check_buffer }
-import ./interval { Interval, covers, covers_one_more }
+import ./interval { Interval, covers }
 
 part proofs/ink
 
@@ -70,8 +70,6 @@ pub proof fn only_blocks_nearby(lane: Lane, glyph: Glyph, x: Int) {
         <= x
         < glyph.frame.left + glyph.frame.width + lane.clearance
   }
-
-  blocked_is_in_margin(glyph, lane, x)
 }
 
 // Adds intervals that together cover exactly the columns that the glyph blocks. They may overlap or
@@ -84,8 +82,7 @@ pub simd fn project(glyph: Glyph, lane: Lane, edit blocked: List<Interval>) {
   columns = glyph.frame.columns()
   var left = columns.start
   while left < columns.end {
-    invariant columns.start <= left
-    invariant only_adds_blocked(old blocked, blocked, glyph, lane)
+    // All the ink in the earlier strips is accounted for.
     invariant has_projected(blocked, glyph, lane, columns.start, left, glyph.frame.rows())
 
     project_strip(glyph, lane, left, edit blocked)
@@ -105,23 +102,20 @@ inline fn project_strip(glyph: Glyph, lane: Lane, left: Int, edit blocked: List<
   crossing = project_band(glyph, lane, left, edit blocked)
 
   // Only the nearest ink in each column matters, so these go outward from the band.
-  spec with_band = blocked
   above = rows.intersection(Interval(band.start - clearance, band.start))
   var seen = crossing
   for y in reverse above.start..above.end {
-    invariant only_adds_blocked(with_band, blocked, glyph, lane)
     invariant has_projected(blocked, glyph, lane, left, left + strip_width, Interval(y, above.end))
+
+    // Nearer ink has already blocked all that this row's could in the same column.
     invariant covers_bits(blocked, lane.columns, seen, left, margin_at(lane, y - 1))
 
-    proof margin_shrinks(lane, y, y - 1)
     project_row(glyph, lane, left, y, edit seen, edit blocked)
   }
 
-  spec with_above = blocked
   below = rows.intersection(Interval(band.end, band.end + clearance))
   seen = crossing
   for y in below.start..below.end {
-    invariant only_adds_blocked(with_above, blocked, glyph, lane)
     invariant has_projected(
       blocked,
       glyph,
@@ -130,7 +124,6 @@ inline fn project_strip(glyph: Glyph, lane: Lane, left: Int, edit blocked: List<
       left + strip_width,
       Interval(below.start, y),
     )
-    invariant covers_bits(blocked, lane.columns, seen, left, margin_at(lane, y))
 
     proof margin_shrinks(lane, y, y + 1)
     project_row(glyph, lane, left, y, edit seen, edit blocked)
@@ -259,7 +252,6 @@ inline fn block_runs(
     edges = masks.clear_first_set_bit(edges)
     proof near_one_more_run(bits, left, done, start, end, margin)
     run = Interval(left + start, left + end).widened(margin).intersection(within)
-    proof covers_one_more(blocked, run)
     blocked.push(run)
     spec done = end + 1
   }

@@ -113,9 +113,3 @@ pub spec fn are_in_order(intervals: [Interval]) -> Bool {
 pub spec fn covers(intervals: [Interval], at: Int) -> Bool {
   any interval in intervals { interval.start <= at < interval.end }
 }
-
-pub proof fn covers_one_more(intervals: [Interval], next: Interval) {
-  claim every at: Int {
-    covers(intervals + [next], at) == (covers(intervals, at) or next.has(at))
-  }
-}

@@ -138,14 +138,7 @@ fn blocked_by_stroke(line: [Section], stroke_count: Size, glyphs: [Glyph]) -> Li
 
   widest = line.max_by(section => section.style.clearance) else return []
   var blocked = List.filled(stroke_count, List<Interval>())
-  for index, glyph in glyphs {
-    invariant blocked.size == stroke_count
-    invariant every stroke, intervals in blocked {
-      every x: Int {
-        covers(intervals, x) == is_blocked(line, glyphs[..index], stroke, x)
-      }
-    }
-
+  for glyph in glyphs {
     block_near(glyph, line, widest.style.clearance, edit blocked)
   }
 

@@ -132,18 +132,12 @@ pub fn place(spans: [Span]) -> List<Section> {
 
   var sections = List<Section>()
   for index, span in spans {
-    invariant is_chain(sections)
     invariant sections.is_empty()
       or (index > 0
         and sections[0].stroke == 0
         and sections[sections.size - 1].columns.end <= spans[index - 1].right)
     invariant every placed in sections {
       not placed.glides() and placed.fits_style() and any source in spans { placed.is_from(source) }
-    }
-
-    invariant every done in spans[..index] {
-      done.left == done.right
-        or any placed in sections { placed.columns == Interval(done.left, done.right) }
     }
 
     if span.left == span.right { continue }

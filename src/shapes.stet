@@ -38,7 +38,6 @@ pub fn sheet_for(line: [Section], pieces: [Interval]) -> Sheet {
 
   var sheet = Sheet()
   for index, section in line {
-    invariant are_apart(sheet.stamps)
     invariant every stamp in sheet.stamps {
       any done in line[..index] { is_stamp_of(stamp, done, pieces) }
     }

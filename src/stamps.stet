@@ -282,6 +282,7 @@ inline fn blend_masked(edit row: [u32], source: u32, mask: [u8], count: Size) {
   require count <= row.size, count <= mask.size
   claim has_blended(old row, row, source, mask, count)
 
+  // The lanes past `count` keep their pixels.
   prove every backdrop: u32 { blend(source, 0, backdrop) == backdrop } by {
     no_coverage_changes_nothing(source, backdrop)
   }

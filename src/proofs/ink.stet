@@ -73,11 +73,6 @@ proof fn margin_is_exact(lane: Lane, dx: Int, ink_y: Int) {
 
   nearest = max(lane.band.start, min(ink_y, lane.band.end - 1))
   prove (dx.abs() <= margin_at(lane, ink_y)) == is_too_close(dx, nearest - ink_y, lane.clearance)
-  prove every y in lane.band.start..lane.band.end {
-    if is_too_close(dx, y - ink_y, lane.clearance) {
-      is_too_close(dx, nearest - ink_y, lane.clearance)
-    }
-  }
 }
 
 spec fn is_in_margin(glyph: Glyph, lane: Lane, x: Int) -> Bool {
@@ -146,8 +141,5 @@ proof fn near_one_more_run(bits: u32, left: Int, done: Int, start: Int, end: Int
     is_near_bit(bits, left, end + 1, margin, x)
       == (is_near_bit(bits, left, done, margin, x)
         or left + start - margin <= x < left + end + margin)
-  } by {
-    nearest = max(left + start, min(x, left + end - 1))
-    prove has_bit(bits, nearest - left)
   }
 }

@@ -38,10 +38,6 @@ proof fn fits_whole_line(piece: Interval, line: [Section], glyphs: [Glyph], from
   require is_stroke(line[from..to]), fits_stroke(piece, line[from..to])
   require every x in piece.start..piece.end { not is_blocked(line, glyphs, line[from].stroke, x) }
   claim fits_line(piece, line), is_clear(piece, line, glyphs)
-
-  prove every i in 0..line.size {
-    if line[i].columns.overlaps(piece) { from <= i < to }
-  }
 }
 
 spec fn fills_every_room(pieces: [Interval], stroke: [Section], blocked: [Interval]) -> Bool {
@@ -79,12 +75,7 @@ proof fn stroke_loses_nothing(
   prove every room: Interval {
     if is_room(room, line, glyphs, line[from].stroke) { whole.leaves(blocked, room) }
   } by {
-    prove is_free(line, glyphs, line[from].stroke, room.start)
     prove is_free(line, glyphs, line[from].stroke, room.end - 1)
-    prove whole.start <= room.start and room.end <= whole.end
     prove room.start == whole.start or has_column(line[from..to], room.start - 1)
-    prove room.end == whole.end or has_column(line[from..to], room.end)
-    prove room.start == whole.start or is_blocked(line, glyphs, line[from].stroke, room.start - 1)
-    prove room.end == whole.end or is_blocked(line, glyphs, line[from].stroke, room.end)
   }
 }

@@ -63,6 +63,4 @@ pub proof fn column_has_style(line: [Section], spans: [Span], span: Span, x: Int
 
   require spans.has(span), span.left <= x < span.right, has_column(line, x)
   claim any section in line { section.columns.has(x) and section.style == span.style }
-
-  spans_are_apart(spans)
 }

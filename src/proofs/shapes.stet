@@ -38,8 +38,5 @@ proof fn stays_apart(
 
   prove every j in before.size..after.size {
     every i in 0..before.size { not before[i].columns.overlaps(after[j].columns) }
-  } by {
-    x = max(before[i].columns.start, after[j].columns.start)
-    prove after[j].shows(x, line[index].columns)
   }
 }

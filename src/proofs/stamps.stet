@@ -74,10 +74,6 @@ proof fn stamping_adds_up(
     earlier = stamps[..stamps.size - 1]
     if last.has(x, y) {
       prove every stamp in earlier { not stamp.has(x, y) }
-      dot = if last.dots is some(grid) { x - (x - grid.origin).floor_mod(grid.pitch) } else { x }
-      prove Int(first.start <= dot < first.end) + Int(second.start <= dot < second.end)
-        == Int(both.start <= dot < both.end)
-      prove Int(last.shows(x, first)) + Int(last.shows(x, second)) == Int(last.shows(x, both))
     } else {
       stamping_adds_up(earlier, coverage, first, second, both, x, y, backdrop)
     }
