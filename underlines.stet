@@ -116,6 +116,8 @@ pub fn Underline.new(glyphs: [Glyph], spans: [Span]) -> Underline fails Misplace
 
 // Returns the columns from the start of the first piece to the end of the last.
 fn Underline.columns(self) -> Interval {
+  claim every piece in @pieces { result.start <= piece.start and piece.end <= result.end }
+
   first = @pieces.first() else return Interval(0, 0)
   first.hull(@pieces[@pieces.size - 1])
 }

@@ -22,6 +22,10 @@ pub data Section { columns: Interval, band: Interval, style: Style, layout: Layo
   where not band.is_empty()
 
 pub fn Section.lane(self) -> Lane {
+  // The claims that no piece is lost call this too, so they wouldn't notice a lane that's too
+  // large.
+  claim result.columns == @columns, result.band == @band, result.clearance == @style.clearance
+
   Lane { columns: @columns, band: @band, clearance: @style.clearance }
 }
 
