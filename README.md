@@ -51,14 +51,24 @@ The demo draws each pattern, a change of font and four moments of a hover.
 On one core of a shared Xeon server, a link of 15 glyphs and 605 pixels took 5 to 23 µs to lay out and 3 to 11 µs to draw, with waves the slowest. An Underline stores its ends and a few periods of its pattern, at a byte a pixel. So length costs little memory, but the largest dot, 65,535 pixels across, takes 4 GB. Bound any style that comes from someone you don't trust.
 
 ## What's proved
-These hold for every call that returns.
-- Given the columns that ink blocks, no piece includes one. Finding those columns in the bitmaps is only tested, apart from how far to the side a pixel above or below the line reaches.
-- Given joined spans in order, a piece is as long as the minimum of each one that it runs through, and a clear stretch of a solid or wavy line that's long enough is kept whole. Joining the spans is only tested.
-- A dotted piece starts and ends on a whole dot.
-- Carrying a wave over to a new wavelength keeps its place in the cycle, to within 1/65,536 of a pixel. That each span's wave is carried over, and drawn from that place, is only tested.
-- A reveal passes each column on to be painted at most once, and has passed on all of them at a progress of 1.
+These hold for every call that returns. proved.stet and the claims in underlines.stet state the main ones, of the calls that you make.
+- **Clearance.** Neither `draw` nor any stage of a reveal changes a pixel that's within its span's clearance of any ink. This runs from your bitmaps' bytes to your buffer.
+- **Bounds.** They only change pixels that are in a piece's columns, in the line's band there, and in the frame. Padding is left alone. The band is the span's own rows, except where one wave glides into another.
+- **Minimums.** A piece is as long as the minimum of each span that it runs through.
+- **No needless gaps.** Given which spans join, their bands and where their dots fall, each clear stretch that's long enough is in `pieces`, whole or from its first dot to its last.
+- **Whole dots.** No gap, join or stage of a reveal cuts through a dot's columns. The frame's edge can.
+- **Phase.** Each wave is laid out at the place in its cycle that a wave just before it had reached, to within 1/65,536 of a pixel.
+- **Reveals.** After any stages, from any anchor, a progress of 1 leaves exactly the pixels of one `draw`.
+- **Refusals.** Spans fail with `MisplacedSpan` just when they're backward, overlapping or out of order. A buffer fails with `ShortBuffer` just when it's smaller than `frame.buffer_size()`, and then nothing changes.
 
 ## What's only tested
-Shaping and painting the pixels isn't proved. Generated scenes check each painted pixel's distance from each pixel of ink, and compare the pieces and the coverage with a slow, plain version (tests/plain.tests). They also check that splitting a span changes no pixel, that dots are whole at every stage of a reveal, and that a reveal ends with the pixels of one `draw`.
+The proofs say where paint may go, and not that it arrives or how it looks. So these are only tested:
+- that every piece is painted, in the right color, and is blended correctly
+- the shapes of ends, dots and waves, and that a wave is drawn from the phase that it was given
+- which spans join, where the first dot falls, and a glide's length and the rows that it adds to the band
+- how much a reveal shows before its end
 
-A buffer that's too small fails with `ShortBuffer`, and spans that overlap or are out of order fail with `MisplacedSpan`. A number outside its type's range, or a progress of NaN, panics. Indexes and sums that the compiler can't prove safe are checked at run time.
+Generated scenes compare the pieces, and all four channels of each pixel, with a slow, plain version (tests/plain.tests). Their spans are up to 600 columns long. They're also split, revealed in stages, and drawn in frames that cut the line or have padding. The advice on `offset` is tested on DejaVu Sans at 64 pixels.
+
+## What's checked at run time
+A number outside its type's range, or a progress of NaN, panics. Indexes and sums that the compiler can't prove safe are checked on each call, so it isn't proved that a call never panics.
