@@ -65,7 +65,7 @@ These hold for every call that returns. proved.stet and the claims in underlines
 The proofs say where paint may go, and not that it arrives or how it looks. So these are only tested:
 - that every piece is painted, in the right color, and is blended correctly
 - the shapes of ends, dots and waves, and that a wave is drawn from the phase that it was given
-- which spans join, where the first dot falls, and a glide's length and the rows that it adds to the band
+- which spans join, where the first dot falls, where a wave glides, and the rows that a glide adds to the band
 - how much a reveal shows before its end
 
 Generated scenes compare the pieces, and all four channels of each pixel, with a slow, plain version (tests/plain.tests). Their spans are up to 600 columns long. They're also split, revealed in stages, and drawn in frames that cut the line or have padding. The advice on `offset` is tested on DejaVu Sans at 64 pixels.

@@ -61,22 +61,27 @@ pub spec fn Underline.is_drawn(self, backdrop: [u32], pixels: [u32], frame: Fram
   @sheet.is_painted(@columns(), frame, backdrop, pixels)
 }
 
+// Says whether the pixel is in a span, and keeps that span's clearance from all ink. Only a wave
+// can leave its span's rows, as it does in a glide.
+spec fn is_fit_to_paint(glyphs: [Glyph], spans: [Span], x: Int, y: Int) -> Bool {
+  any span in spans {
+    span.left <= x < span.right
+      and (span.rows().has(y) or span.style.pattern is :wavy(_))
+      and every glyph in glyphs { not glyph.is_near(x, y, span.style.clearance) }
+  }
+}
+
 // Lays out a line along `spans` that avoids the ink of `glyphs`, which may be in any order. Fails
 // with MisplacedSpan unless the spans go from left to right without overlapping.
 pub fn Underline.new(glyphs: [Glyph], spans: [Span]) -> Underline fails MisplacedSpan {
   claim succeeds == sections.go_rightward(spans)
 
-  // Paint stays within the pieces and the spans, and keeps its span's clearance from all ink. Only
-  // a wave can leave its span's rows, as it does in a glide.
+  // Paint stays within the pieces and the spans, and clear of ink.
   claim if succeeds {
     every x: Int {
       every y: Int {
         if result.may_paint(x, y) {
-          interval.covers(result.pieces, x) and any span in spans {
-            span.left <= x < span.right
-              and (span.rows().has(y) or span.style.pattern is :wavy(_))
-              and every glyph in glyphs { not glyph.is_near(x, y, span.style.clearance) }
-          }
+          interval.covers(result.pieces, x) and is_fit_to_paint(glyphs, spans, x, y)
         }
       }
     }
@@ -109,6 +114,15 @@ pub fn Underline.new(glyphs: [Glyph], spans: [Span]) -> Underline fails Misplace
     }
   } by {
     sections.column_has_style(line, spans, span, max(piece.start, span.left))
+  }
+
+  // A piece is clear of ink in every row of the band, and the stamps stay within those.
+  prove every section in line {
+    every x in section.columns.start..section.columns.end {
+      every y in section.band.start..section.band.end {
+        if interval.covers(pieces, x) { is_fit_to_paint(glyphs, spans, x, y) }
+      }
+    }
   }
 
   Underline { sheet: shapes.sheet_for(line, pieces), pieces }
