@@ -45,3 +45,14 @@ test "the tallest and the longest waves can be drawn" {
   line = Underline([], [span(0, 4, style)])
   expect drawn(line, Frame(0, Int(wave.amplitude) + 1, 4, 1)).all(pixel => pixel == 0xff00_0000)
 }
+
+test "the tallest waves can glide into each other, when they share just one row" {
+  wave = Wave { amplitude: 65_535, wavelength: 1 }
+  style = Style { pattern: :wavy(wave), offset: 0, thickness: 3, clearance: 0, ends: :flat }
+  moved = Style { ..style, offset: each(131_072, -131_072) }
+  line = Underline([], [span(0, 2, style), span(2, 4, moved)])
+
+  // The first of these columns is the glide, which ends at the second wave's height.
+  middle = Frame(2, moved.offset + 65_536, 2, 1)
+  expect drawn(line, middle).all(pixel => pixel != 0)
+}
