@@ -65,7 +65,9 @@ pub spec fn is_chain(sections: [Section]) -> Bool {
 spec fn Section.follows(self, previous: Section) -> Bool {
   if not @keeps_phase_of(previous) { return false }
   if @stroke == previous.stroke {
-    previous.columns.end == @columns.start and @has_same_dots(previous)
+    previous.columns.end == @columns.start
+      and previous.band.overlaps(@band)
+      and @has_same_dots(previous)
   } else {
     previous.columns.end <= @columns.start and @stroke == previous.stroke + 1
   }
@@ -85,14 +87,14 @@ pub spec fn Section.has_same_dots(self, other: Section) -> Bool {
   }
 }
 
-// Only a glide's band has more rows than its span asks for.
+// Only a glide's band has more rows than its span asks for, and it comes from rows that meet those.
 pub spec fn Section.is_from(self, span: Span) -> Bool {
   span.left <= @columns.start
     and @columns.end <= span.right
     and @style == span.style
     and @layout.is_for(span.style)
     and if @layout is :wavy(wave) and wave.glide is some(glide) {
-      @band == span.rows().hull(glide.from.rows())
+      @band == span.rows().hull(glide.from.rows()) and glide.from.rows().overlaps(span.rows())
     } else {
       @band == span.rows()
     }
@@ -211,7 +213,7 @@ fn Section.follow(edit self, previous: Section) {
 // Where waves of different profiles join, the line would have a step in it. This gives the second
 // wave a glide instead, which lasts for one cycle, or until the profile changes again.
 fn with_glides(sections: [Section]) -> List<Section> {
-  proved require is_chain(sections)
+  proved require is_chain(sections), every section in sections { section.fits_style() }
   claim is_split_of(result, sections)
   claim is_in_order(result)
 
@@ -227,6 +229,8 @@ fn with_glides(sections: [Section]) -> List<Section> {
     prove alike == sections[done..done + alike.size]
     glide = if line.last() is some(previous) { glide_into(alike, previous) } else { none }
     if glide is some(found) {
+      prove found.from.rows() == sections[done - 1].band
+      prove every section in alike { section.band == sections[done].band }
       for at, section in alike {
         invariant is_split_of(line, sections[..done + at])
 
@@ -252,6 +256,13 @@ fn profile_key(section: Section) -> (Size, Interval, u16) {
 }
 
 fn glide_into(alike: [Section], previous: Section) -> Glide? {
+  claim if result is some(glide) {
+    glide.columns.start == alike[0].columns.start
+      and previous.stroke == alike[0].stroke
+      and previous.layout is :wavy(before)
+      and glide.from == before.profile
+  }
+
   first = alike[0]
   if previous.stroke != first.stroke { return none }
   (:wavy(before), :wavy(wave)) = (previous.layout, first.layout) else return none
@@ -264,6 +275,7 @@ fn glide_into(alike: [Section], previous: Section) -> Glide? {
 // band that holds both profiles, so that it keeps its clearance all the way.
 fn Section.split_for(self, glide: Glide) -> List<Section> {
   proved require glide.columns.start <= @columns.start < @columns.end
+  proved require glide.from.rows().overlaps(@band)
   claim is_split_of(result, [self])
 
   :wavy(wave) = @layout else panic("a stroke has only one kind of pattern")

@@ -2,7 +2,7 @@
 
 import ./dots { Grid }
 import ./interval { Interval, are_in_order }
-import ./outline { Curve, Outline }
+import ./outline { Curve, Outline, max_rows }
 import ./pieces { fits_line }
 import ./sections { Glide, PlacedWave, Section, is_in_order }
 import ./stamps { Sheet, Stamp, Tile, are_apart }
@@ -33,6 +33,7 @@ spec fn has_dots_of(stamp: Stamp, section: Section) -> Bool {
 pub fn sheet_for(line: [Section], pieces: [Interval]) -> Sheet {
   proved require is_in_order(line), are_in_order(pieces)
   proved require every piece in pieces { fits_line(piece, line) }
+  proved require every section in line { section.band.end - section.band.start <= max_rows }
   claim every stamp in result.stamps { stays_within(stamp, line, pieces) }
   claim are_apart(result.stamps)
 

@@ -1,3 +1,4 @@
+import random { Rng }
 import underlines { Anchor, Dots, Ends, Frame, Pattern, Reveal, Span, Style, Underline, Wave }
 import ./pictures { block, drawn, piece_bounds, span }
 
@@ -55,4 +56,48 @@ test "the tallest waves can glide into each other, when they share just one row"
   // The first of these columns is the glide, which ends at the second wave's height.
   middle = Frame(2, moved.offset + 65_536, 2, 1)
   expect drawn(line, middle).all(pixel => pixel != 0)
+}
+
+fn any_extreme(edit rng: Rng, least: u16) -> u16 {
+  if rng.chance(0.5) { least } else { 65_535 }
+}
+
+fn height_of(style: Style) -> Int {
+  style.thickness + if style.pattern is :wavy(wave) { 2 * Int(wave.amplitude) } else { 0 }
+}
+
+// The style's rows begin at the last row of `before`, or end at its first.
+fn extreme_after(edit rng: Rng, before: Style) -> Style {
+  wave = Wave { amplitude: any_extreme(edit rng, 0), wavelength: any_extreme(edit rng, 1) }
+  var style = Style {
+    pattern: if before.pattern is :wavy(_) { :wavy(wave) } else { :solid },
+    offset: before.offset,
+    thickness: any_extreme(edit rng, 1),
+    clearance: any_extreme(edit rng, 0),
+    ends: Ends.all[rng.below(Ends.all.size)],
+  }
+
+  style.offset += if rng.chance(0.5) { height_of(before) - 1 } else { 1 - height_of(style) }
+  style
+}
+
+test "spans of the least and the greatest sizes join, and are drawn" (seed: u32) {
+  var rng = random.new(seed)
+  left = [lowest, 0, highest - 3][rng.below(3)]
+  pattern = if rng.chance(0.8) { patterns[2] } else { :solid }
+  var style = Style { pattern, offset: 0, thickness: 1, clearance: 0 }, spans = List<Span>()
+  for x in left..left + 3 {
+    style = extreme_after(edit rng, style)
+    spans.push(span(x, x + 1, style))
+  }
+
+  line = Underline([], spans)
+  expect piece_bounds(line) == [(left, left + 3)]
+
+  // A glide is somewhere in its own span's rows or those of the span before.
+  for i, Span { left: x, style: own, .. } in spans {
+    expect [own, spans[max(i - 1, 0)].style].any(near => {
+      drawn(line, Frame(x, near.offset, 1, height_of(near))).any(pixel => pixel != 0)
+    })
+  }
 }

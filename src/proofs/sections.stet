@@ -5,7 +5,11 @@ part of sections
 spec fn Section.glides(self) -> Bool { @layout is :wavy(wave) and wave.glide is not none }
 
 spec fn Section.fits_style(self) -> Bool {
-  @layout.is_for(@style) and (@layout is :wavy(_) or @band.end - @band.start == @style.thickness)
+  @layout.is_for(@style) and if @layout is :wavy(wave) {
+    @band == wave.profile.rows()
+  } else {
+    @band.end - @band.start == @style.thickness
+  }
 }
 
 spec fn Section.is_part_of(self, whole: Section) -> Bool {
@@ -19,7 +23,9 @@ spec fn Section.is_part_of(self, whole: Section) -> Bool {
 spec fn Section.is_glide_of(self, whole: Section) -> Bool {
   (:wavy(wave), :wavy(original)) = (@layout, whole.layout) else return false
   wave.phase == original.phase
+    and wave.profile == original.profile
     and wave.glide is some(glide)
+    and glide.from.rows().overlaps(whole.band)
     and @band == whole.band.hull(glide.from.rows())
 }
 
