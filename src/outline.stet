@@ -11,8 +11,9 @@ pub const slices_per_column = 4
 pub const units_per_row = 256
 const pixel_area = slices_per_column * units_per_row
 
-// The most rows that a band can have. With this range, the vector loops need no overflow checks.
-pub const max_rows = 3 * (1 << 16)
+// A wave has fewer than 3 * 2^16 rows, and a glide's band holds two waves. With this range, the
+// vector loops need no overflow checks.
+pub const max_rows = 2 * 3 * (1 << 16)
 const max_height = max_rows * units_per_row
 pub type Height = i32 where 0 <= it <= max_height
 

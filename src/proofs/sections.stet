@@ -5,11 +5,12 @@ part of sections
 spec fn Section.glides(self) -> Bool { @layout is :wavy(wave) and wave.glide is not none }
 
 spec fn Section.fits_style(self) -> Bool {
-  @layout.is_for(@style) and if @layout is :wavy(wave) {
-    @band == wave.profile.rows()
-  } else {
-    @band.end - @band.start == @style.thickness
-  }
+  @layout.is_for(@style)
+    and if @layout is :wavy(wave) {
+      @band == wave.profile.rows()
+    } else {
+      @band.end - @band.start == @style.thickness
+    }
 }
 
 spec fn Section.is_part_of(self, whole: Section) -> Bool {
