@@ -94,6 +94,12 @@ pub simd fn project(glyph: Glyph, lane: Lane, edit blocked: List<Interval>) {
 
 inline fn project_strip(glyph: Glyph, lane: Lane, left: Int, edit blocked: List<Interval>) {
   proved require glyph.frame.columns().has(left)
+
+  // A strip is only read if it's near the lane, or a glyph would cost its whole width in each lane.
+  proved require lane.columns.start - lane.clearance <= left < lane.columns.end + lane.clearance
+  proved require max(glyph.frame.top, lane.band.start - lane.clearance)
+    < min(glyph.frame.top + glyph.frame.height, lane.band.end + lane.clearance)
+
   claim only_adds_blocked(old blocked, blocked, glyph, lane)
   claim has_projected(blocked, glyph, lane, left, left + strip_width, glyph.frame.rows())
 
