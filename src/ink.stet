@@ -79,7 +79,10 @@ pub simd fn project(glyph: Glyph, lane: Lane, edit blocked: List<Interval>) {
     covers(blocked, x) == (covers(old blocked, x) or lane.is_blocked(glyph, x))
   }
 
-  columns = glyph.frame.columns()
+  proof blocked_columns_are_margins(glyph, lane)
+  if not glyph.frame.rows().overlaps(lane.band.widened(lane.clearance)) { return }
+
+  columns = glyph.frame.columns().intersection(lane.columns.widened(lane.clearance))
   var left = columns.start
   while left < columns.end {
     // All the ink in the earlier strips is accounted for.
@@ -88,8 +91,6 @@ pub simd fn project(glyph: Glyph, lane: Lane, edit blocked: List<Interval>) {
     project_strip(glyph, lane, left, edit blocked)
     left += strip_width
   }
-
-  proof blocked_columns_are_margins(glyph, lane)
 }
 
 inline fn project_strip(glyph: Glyph, lane: Lane, left: Int, edit blocked: List<Interval>) {
