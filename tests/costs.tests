@@ -1,7 +1,7 @@
 // Checks that laying out a line costs about as much as the glyphs and spans that it's given.
 
 import tasks { Limits }
-import underlines { Frame, Glyph, Span, Style, Underline }
+import underlines { Dots, Frame, Glyph, Span, Style, Underline, Wave }
 import ./pictures { block, span }
 
 const plain = Style { offset: 2, thickness: 2, clearance: 2 }
@@ -36,4 +36,19 @@ test "one span's large clearance doesn't make the others store distant ink" {
   var spans = span_for_each_letter(plain)
   spans[0].style.clearance = 65_535
   expect piece_count(stems, spans) == letters
+}
+
+test "a span doesn't pay for dots that are outside it" {
+  sparse = Style { ..plain, pattern: :dotted(Dots { gap: 30_000 }) }
+  expect piece_count([], span_for_each_letter(sparse)) == 1
+}
+
+test "a short span doesn't pay for a whole cycle of a long wave" {
+  long = Style { ..plain, pattern: :wavy(Wave { amplitude: 2, wavelength: 65_535 }) }
+  expect piece_count([], span_for_each_letter(long)) == 1
+}
+
+test "a short span doesn't pay for many cycles of a tall wave" {
+  tall = Style { ..plain, pattern: :wavy(Wave { amplitude: 20_000, wavelength: 1 }) }
+  expect piece_count([], List.filled_by(5, x => span(x, x + 1, tall))) == 1
 }
