@@ -1,7 +1,8 @@
 // Checks that laying out a line costs about as much as the glyphs and spans that it's given.
 
+import random { Rng }
 import tasks { Limits }
-import underlines { Dots, Frame, Glyph, Span, Style, Underline, Wave }
+import underlines { Dots, Ends, Frame, Glyph, Pattern, Span, Style, Underline, Wave }
 import ./pictures { block, span }
 
 const plain = Style { offset: 2, thickness: 2, clearance: 2 }
@@ -51,4 +52,36 @@ test "a short span doesn't pay for a whole cycle of a long wave" {
 test "a short span doesn't pay for many cycles of a tall wave" {
   tall = Style { ..plain, pattern: :wavy(Wave { amplitude: 20_000, wavelength: 1 }) }
   expect piece_count([], List.filled_by(5, x => span(x, x + 1, tall))) == 1
+}
+
+// Returns a number of up to this many bits, which is as likely to have few as many.
+fn any_size(edit rng: Rng, bits: Int) -> u16 { u16(rng.between(1, (2 << rng.below(bits)) - 1)) }
+
+fn any_pattern(edit rng: Rng) -> Pattern {
+  match rng.below(3) {
+    0 => :solid
+    1 => :dotted(Dots { gap: any_size(edit rng, 16) })
+    else => :wavy(Wave { amplitude: any_size(edit rng, 7), wavelength: any_size(edit rng, 16) })
+  }
+}
+
+test "a line takes a few bytes for each pixel of its spans, whatever its patterns" (seed: u32) {
+  var rng = random.new(seed), spans = List<Span>(), style = plain, left = 0, area = 0, height = 0
+  for _ in 0..60 {
+    if rng.chance(0.3) {
+      (thickness, ends) = (any_size(edit rng, 3), Ends.all[rng.below(Ends.all.size)])
+      style = Style { ..plain, pattern: any_pattern(edit rng), thickness, ends }
+    }
+
+    // A glide can be as high as any wave before it.
+    swing = if style.pattern is :wavy(wave) { 2 * Int(wave.amplitude) } else { 0 }
+    height = max(swing + style.thickness, if swing > 0 { height } else { 0 })
+    width = any_size(edit rng, 5)
+    spans.push(span(left, left + width, style))
+    left += width
+    area += width * height
+  }
+
+  budget = Limits { cpu: :total(200ms), memory: 4 * area + 2048 * spans.size }
+  expect tasks.isolated(budget, () => Underline([], spans).pieces.size) succeeds
 }
