@@ -64,19 +64,22 @@ pub fn sheet_for(line: [Section], pieces: [Interval]) -> Sheet {
 
 // Adds the dots that start in the section, so one that lies across a border has just one color.
 fn add_dots(edit sheet: Sheet, section: Section, grid: Grid, pieces: [Interval]) {
-  proved require are_in_order(pieces), section.layout == :dotted(grid)
+  proved require not pieces.is_empty(), are_in_order(pieces), section.layout == :dotted(grid)
   proved require every piece in pieces {
     grid.is_start(piece.start) and grid.is_start(piece.end - grid.diameter)
   }
 
   claim adds_stamps(old sheet.stamps, sheet.stamps, section, pieces)
 
-  thickness = section.style.thickness
-  dot = Interval(grid.origin, grid.origin + grid.diameter)
-  period = Interval(grid.origin, grid.origin + grid.pitch)
-  shape = Outline(period, Curve.straight(thickness), thickness, dot)
-  tile = add_repeating_tile(edit sheet, section, shape)
   share = grid.starting_in(section.columns)
+  drawn = share.intersection(pieces[0].hull(pieces[pieces.size - 1]))
+  if drawn.is_empty() { return }
+
+  thickness = section.style.thickness
+  dot = Interval(drawn.start, drawn.start + grid.diameter)
+  period = Interval(drawn.start, drawn.start + grid.pitch)
+  shape = Outline(period.intersection(drawn), Curve.straight(thickness), thickness, dot)
+  tile = add_repeating_tile(edit sheet, section, shape, drawn.length())
   for index, piece in pieces {
     invariant adds_stamps(old sheet.stamps, sheet.stamps, section, pieces[..index])
 
@@ -88,10 +91,10 @@ fn add_wave(edit sheet: Sheet, section: Section, wave: PlacedWave, pieces: [Inte
   proved require are_in_order(pieces), section.layout is not :dotted(_)
   claim adds_stamps(old sheet.stamps, sheet.stamps, section, pieces)
 
-  curve = wave.phase.curve(wave.profile, section.band.start)
+  curve = wave.phase.curve(wave.profile, section.band.start, section.columns)
   cycle = Interval(section.columns.start, section.columns.start + wave.phase.wavelength)
   body = endless_outline(cycle.intersection(section.columns), curve, section.style)
-  tile = add_repeating_tile(edit sheet, section, body)
+  tile = add_repeating_tile(edit sheet, section, body, section.columns.length())
   add_line(edit sheet, section, curve, tile, pieces)
 }
 
@@ -106,8 +109,8 @@ fn add_glide(
   proved require are_in_order(pieces), section.layout is not :dotted(_)
   claim adds_stamps(old sheet.stamps, sheet.stamps, section, pieces)
 
-  curve = wave.phase.curve(wave.profile, section.band.start)
-  earlier_curve = wave.phase.curve(glide.from, section.band.start)
+  curve = wave.phase.curve(wave.profile, section.band.start, section.columns)
+  earlier_curve = wave.phase.curve(glide.from, section.band.start, section.columns)
   earlier_style = Style { ..section.style, thickness: glide.from.thickness }
   for index, piece in pieces {
     invariant adds_stamps(old sheet.stamps, sheet.stamps, section, pieces[..index])
@@ -193,9 +196,10 @@ fn add_tile(edit sheet: Sheet, section: Section, shape: Outline) -> Tile {
   )
 }
 
-fn add_repeating_tile(edit sheet: Sheet, section: Section, shape: Outline) -> Tile {
+// Adds a tile that will be repeated over at most `length` columns.
+fn add_repeating_tile(edit sheet: Sheet, section: Section, shape: Outline, length: Int) -> Tile {
   tile = add_tile(edit sheet, section, shape)
-  sheet.unrolled(tile, section.band.length())
+  sheet.unrolled(tile, section.band.length(), length)
 }
 
 fn add_stamp(edit sheet: Sheet, section: Section, columns: Interval, tile: Tile?) {

@@ -39,11 +39,11 @@ pub fn Sheet.add_tile(edit self, columns: Interval, height: Size, draw: fn(edit 
   Tile { columns, offset }
 }
 
-// Returns a tile that paints the same pixels as `tile`, but faster over a long stretch.
-pub fn Sheet.unrolled(edit self, tile: Tile, height: Size) -> Tile {
+// Returns a tile that paints the same pixels as `tile`, but faster over `length` columns.
+pub fn Sheet.unrolled(edit self, tile: Tile, height: Size, length: Int) -> Tile {
   width = tile.columns.length()
-  copies = efficient_width.ceil_div(width)
-  if copies == 1 { return tile }
+  copies = min(length, efficient_width).ceil_div(width)
+  if copies <= 1 { return tile }
 
   original = copy @coverage[tile.offset..tile.offset + width * height]
   offset = @coverage.size

@@ -53,17 +53,23 @@ pub fn Phase.carried(self, x: Int, wavelength: Wavelength) -> Phase {
   Phase { origin: x * ticks_per_column - @ticks_at(x) * wavelength / @wavelength, wavelength }
 }
 
-// Returns the middle of a wave, in a band that starts at the row `band_top`.
-pub fn Phase.curve(self, profile: Profile, band_top: Int) -> Curve {
+// Returns the middle of a wave, in a band that starts at the row `band_top`. It may be less than a
+// cycle, and is then only right as far as a pen that draws in `columns` can reach.
+pub fn Phase.curve(self, profile: Profile, band_top: Int, columns: Interval) -> Curve {
   swing = Int(profile.amplitude) * units_per_row
   middle =
     (profile.top - band_top) * units_per_row + Int(profile.thickness) * units_per_row / 2 + swing
   lag = F64(@origin.floor_mod(ticks_per_column)) / F64(ticks_per_column)
-  heights = List<Height>.filled_by(Int(@wavelength) * slices_per_column, slice => {
+  path = columns.widened(profile.thickness)
+  cycle = Int(@wavelength) * slices_per_column
+  first = ((path.start - @origin.floor_div(ticks_per_column)) * slices_per_column).floor_mod(cycle)
+  heights = List<Height>.filled_by(min(path.length() * slices_per_column, cycle), i => {
+    // The angle stays within one cycle, so that it rounds the same wherever the path starts.
+    slice = if first + i < cycle { first + i } else { first + i - cycle }
     angle = tau * (F64(slice) / F64(slices_per_column) - lag) / F64(@wavelength)
     rise = (F64(swing) * angle.sin()).round().to_int() else panic("a sine is finite")
     Height(middle - rise)
   })
 
-  Curve { origin: @origin.floor_div(ticks_per_column), heights }
+  Curve { origin: path.start, heights }
 }
