@@ -66,6 +66,8 @@ fn height_of(style: Style) -> Int {
   style.thickness + if style.pattern is :wavy(wave) { 2 * Int(wave.amplitude) } else { 0 }
 }
 
+fn profile_of(style: Style) -> (Int, Int, u16) { (style.offset, height_of(style), style.thickness) }
+
 // The style's rows begin at the last row of `before`, or end at its first.
 fn extreme_after(edit rng: Rng, before: Style) -> Style {
   wave = Wave { amplitude: any_extreme(edit rng, 0), wavelength: any_extreme(edit rng, 1) }
@@ -94,9 +96,11 @@ test "spans of the least and the greatest sizes join, and are drawn" (seed: u32)
   line = Underline([], spans)
   expect piece_bounds(line) == [(left, left + 3)]
 
-  // A glide is somewhere in its own span's rows or those of the span before.
+  // A glide is somewhere in its own span's rows, or those of the last span that was different.
   for i, Span { left: x, style: own, .. } in spans {
-    expect [own, spans[max(i - 1, 0)].style].any(near => {
+    from =
+      spans[..i].last_where(other => profile_of(other.style) != profile_of(own))?.style else own
+    expect [own, from].any(near => {
       drawn(line, Frame(x, near.offset, 1, height_of(near))).any(pixel => pixel != 0)
     })
   }
