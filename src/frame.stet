@@ -28,6 +28,9 @@ pub ShortBuffer is Shown {
 
 // Returns a frame with nothing between its rows.
 pub fn Frame.new(left: Coordinate, top: Coordinate, width: Dimension, height: Dimension) -> Frame {
+  claim result.left == left, result.top == top, result.width == width, result.height == height
+  claim result.stride == width
+
   Frame { left, top, width, height, stride: width }
 }
 
@@ -74,6 +77,13 @@ pub proof fn row_is_contiguous(frame: Frame, columns: Interval, y: Int) {
 
 // Returns the fewest pixels that a buffer can have. Its last row needs no padding.
 pub fn Frame.buffer_size(self) -> Int {
+  // The claims about ShortBuffer call this too, so they wouldn't notice if it asked for too much.
+  claim every size: Size {
+    (size >= result) == every row in 0..@height {
+      every column in 0..@width { row * @stride + column < size }
+    }
+  }
+
   if @width == 0 or @height == 0 { 0 } else { (@height - 1) * @stride + @width }
 }
 

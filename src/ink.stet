@@ -18,6 +18,11 @@ pub type Glyph { pub readonly frame: Frame, pub readonly coverage: [u8] }
 
 // Borrows the bitmap. Fails with ShortBuffer if it's too small for the frame.
 pub fn Glyph.new(frame: Frame, coverage: [u8]) -> Glyph fails ShortBuffer {
+  claim fails == (coverage.size < frame.buffer_size())
+
+  // The clearance is proved of a Glyph's ink, so that has to be the ink that the caller gave.
+  claim if succeeds { result.frame == frame and result.coverage == coverage }
+
   check_buffer(frame, coverage.size)
   Glyph { frame, coverage }
 }
