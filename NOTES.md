@@ -2,6 +2,7 @@
 
 ## Open questions
 - Does the clearance count upward and downward too? SPEC.md projects "the ink within the underline's band", but also says that a line never comes within the clearance of ink. The second wins here, so ink just outside the band opens a gap too. A line that's nearer to the baseline than its clearance therefore disappears under most letters, and one that's exactly that far has gaps under the round ones, which dip below the baseline.
+- Should a change to a larger font be allowed to open a gap in a wave? Today it can, under letters with no descenders. A wave at offset 3 and clearance 2, followed by one at 6 and 4, loses up to a cycle, since the glide keeps the second's clearance from the first's rows. SPEC.md only asks for the phase to be kept. The wave could instead glide within whichever span is nearer to the letters, or step where a glide doesn't fit. Either would change today's pictures.
 
 ## Rules that always hold
 1. An underline never comes within the requested clearance of letter ink.

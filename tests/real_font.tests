@@ -1,6 +1,7 @@
 // Underlines a link in DejaVu Sans at 64 pixels, whose round letters dip a row below the baseline.
 
-import underlines { Frame, Span, Style }
+import underlines { Frame, Span, Style, Wave }
+import ./pictures { piece_bounds, span }
 import ./scenes { Bitmap, Scene }
 
 // fonts/render.c made this, and describes it.
@@ -44,4 +45,20 @@ test "letters on the baseline open no gaps once the offset allows for their dip"
   expect piece_count("Elixir", offset: clearance, clearance) == 1
   expect piece_count("our idea", offset: clearance, clearance) > 1
   expect piece_count("our idea", offset: clearance + 1, clearance) == 1
+}
+
+test "a glide opens a gap under an o, unless the earlier offset allows for the later clearance" {
+  wave = Wave { amplitude: 3, wavelength: 28 }
+  large = Style { pattern: :wavy(wave), offset: 6, thickness: 3, clearance: 4 }
+  var scene = typeset("our idea", large)
+  right = scene.spans[0].right
+  expect piece_bounds(scene.underline()) == [(0, right)]
+
+  // An offset of 3 is enough for a clearance of 2, but the glide keeps the larger one from there.
+  small = Style { ..large, offset: 3, thickness: 2, clearance: 2 }
+  scene.spans = [span(-40, 0, small), span(0, right, large)]
+  expect piece_bounds(scene.underline()) == [(-40, 8), (28, right)]
+
+  scene.spans[0].style.offset = 5
+  expect piece_bounds(scene.underline()) == [(-40, right)]
 }
