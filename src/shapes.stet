@@ -39,6 +39,7 @@ pub fn sheet_for(line: [Section], pieces: [Interval]) -> Sheet {
 
   var sheet = Sheet()
   for index, section in line {
+    // Each stamp so far belongs to an earlier section, so this one's can't share its columns.
     invariant every stamp in sheet.stamps {
       any done in line[..index] { is_stamp_of(stamp, done, pieces) }
     }

@@ -284,6 +284,7 @@ inline fn blend_masked(edit row: [u32], source: u32, mask: [u8], count: Size) {
 
   // The lanes past `count` keep their pixels.
   prove every backdrop: u32 { blend(source, 0, backdrop) == backdrop } by {
+    // They're blended with a coverage of 0.
     no_coverage_changes_nothing(source, backdrop)
   }
 
