@@ -1,20 +1,18 @@
 # Notes
 
 ## Open questions
-- Does the clearance count upward and downward too? SPEC.md projects "the ink within the underline's band", but also says that a line never comes within the clearance of ink. The second wins here, so ink just outside the band opens a gap too. A line that's nearer to the baseline than its clearance therefore disappears under most letters, and one that's exactly that far has gaps under the round ones, which dip below the baseline.
 - Should a change to a larger font be allowed to open a gap in a wave? Today it can, under letters with no descenders. A wave at offset 3 and clearance 2, followed by one at 6 and 4, loses up to a cycle, since the glide keeps the second's clearance from the first's rows. SPEC.md only asks for the phase to be kept. The wave could instead glide within whichever span is nearer to the letters, or step where a glide doesn't fit. Either would change today's pictures.
-- Does the minimum apply partway through a reveal? Today it doesn't. The moving edge is a straight cut, so a piece grows from one column. It could instead wait until the minimum is shown, and appear with a jump.
 - Which shape should an end have when it's close to a join between spans whose `ends` differ? Today each span shapes its own columns, so a flat end two columns before a tapered span has a notch after the join. The span that the end is in could decide instead.
 
 ## Rules that always hold
-1. An underline never comes within the requested clearance of letter ink.
-2. No piece is shorter than the minimum, and a piece that has room and is long enough is never lost.
+1. An underline never comes within the requested clearance of letter ink, in any direction.
+2. No piece of the finished line is shorter than the minimum, and a piece that has room and is long enough is never lost.
 3. A dot is drawn whole or not at all, even partway through a reveal.
 4. A wave keeps its phase across a change of font.
 5. Revealing a line in stages ends with exactly the same pixels as drawing it once.
 
 ## Other rules
-- Clearance is the straight-line distance between the nearest edges of two pixels. At 0, the line may touch ink but not cover it. Each column keeps the clearance of the span that it's in.
+- Clearance counts in every direction, so ink just above or below the band opens a gap too. It's the straight-line distance between the nearest edges of two pixels. At 0, the line may touch ink but not cover it. Each column keeps the clearance of the span that it's in.
 - A column is blocked if any row of the band is too close to ink, even where a wave is elsewhere in its band.
 - Solid or wavy spans join if they have the same kind of pattern, touch and share a row. Dotted ones also need the same rows and gap. A piece runs through a join without shaped ends, and has to meet each span's minimum. An empty span has to be in order like any other, but doesn't come between its neighbors.
 - A dotted piece is measured from its first dot to its last.
@@ -22,4 +20,5 @@
 - A dot that lies across a join has the first span's color. Where dotted spans don't join, the second's first dot still leaves the first's gap.
 - A wave keeps its phase across a space between spans too.
 - Where joined waves differ in size or height, the second glides out of the first over one cycle, and keeps its clearance from both bands meanwhile. Solid lines just step.
+- The minimum is for the finished line, so partway through a reveal a piece may be shorter.
 - A reveal's moving edge is a straight cut. A dot appears when the reveal takes in its leftmost column.
