@@ -21,4 +21,5 @@
 - A wave keeps its phase across a space between spans too.
 - Where joined waves differ in size or height, the second glides out of the first over one cycle, and keeps its clearance from both bands meanwhile. Solid lines just step.
 - The minimum is for the finished line, so partway through a reveal a piece may be shorter.
+- A reveal from the center starts at the middle of the line. If the length is odd, the middle column belongs to the right half.
 - A reveal's moving edge is a straight cut. A dot appears when the reveal takes in its leftmost column.

@@ -2,7 +2,8 @@
 
 import ./interval { Interval }
 
-// Where a reveal starts. From the center, it grows both ways.
+// Where a reveal starts. From the center, it grows both ways, and the middle column of an odd
+// length belongs to the right half.
 pub type Anchor = left | center | right
 
 // How far along a reveal is, from 0 to 1. An easing curve may overshoot, so anything less than 0
@@ -16,6 +17,11 @@ pub type Sweep { pub readonly whole: Interval, anchor: Int, pub readonly shown: 
 pub fn Sweep.new(whole: Interval, from: Anchor) -> Sweep {
   require whole.start <= whole.end
   claim result.whole == whole and result.shown.is_empty()
+
+  // The halves are equal, or the right one has the middle column too.
+  spec left_half = result.anchor - whole.start
+  spec right_half = whole.end - result.anchor
+  claim if from is :center { left_half <= right_half <= left_half + 1 }
 
   anchor = match from {
     :left => whole.start

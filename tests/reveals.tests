@@ -22,6 +22,13 @@ test "a line grows from either side, or from its center" {
   expect stages(:center, [0.0, 0.5, 1.0]) == ["............", "...#.####...", "####.#######"]
 }
 
+test "the middle column of an odd length belongs to the right half" {
+  style = Style { offset: 0, thickness: 1, clearance: 0, ends: :flat }
+  var pixels = [u32(0); 12], animation = Reveal(Underline([], [span(0, 11, style)]), :center)
+  animation.advance(edit pixels, row, 0.2)
+  expect sketch(pixels, row) == "....##......"
+}
+
 test "progress is a share of the columns from the first piece to the last, to the nearest" {
   // The ink leaves the columns from 4 to 11.
   style = Style { offset: 0, thickness: 1, clearance: 0, ends: :flat }
