@@ -1,7 +1,7 @@
 // A slow, plain version of the package, which works one column or one dot at a time.
 
 import math { tau }
-import underlines { Color, Span }
+import underlines { Color, Ends, Span }
 import ./scenes { Scene, is_too_close }
 
 // `span` is the one that the dot starts in.
@@ -125,16 +125,23 @@ fn middle_at(scene: Scene, span: Span, profile: Span, x: F64) -> F64 {
   crest + amplitude * (1.0 - (tau * cycles_at(scene, span, x)).sin())
 }
 
+// Returns the shape of an end that's in column x.
+fn ends_at(scene: Scene, x: Int) -> Ends {
+  span = scene.span_at(x) else panic("a piece is inside the spans")
+  if span.style.pattern is :dotted(_) { :round } else { span.style.ends }
+}
+
 // Returns the top and bottom at x of a piece or a dot that has these bounds.
 fn edges_at(scene: Scene, span: Span, profile: Span, bounds: (Int, Int), x: F64) -> (F64, F64) {
   (start, end) = (F64(bounds.0), F64(bounds.1))
   thickness = F64(profile.style.thickness)
-  ends = if span.style.pattern is :dotted(_) { :round } else { span.style.ends }
-  radius = (if ends is :round { min(thickness, end - start) } else { thickness }) / 2.0
+  (head, tail) = (ends_at(scene, bounds.0), ends_at(scene, bounds.1 - 1))
+  is_squeezed = head is :round and tail is :round and end - start < thickness
+  radius = (if is_squeezed { end - start } else { thickness }) / 2.0
 
   var top = F64.infinity(), bottom = -F64.infinity(), pen = x - radius + 0.125
   while pen < x + radius {
-    if ends is not :round or start + radius <= pen <= end - radius {
+    if (head is not :round or start + radius <= pen) and (tail is not :round or pen <= end - radius) {
       widest = (radius.powi(2) - 0.125.powi(2)).sqrt()
       half = thickness / 2.0 * (radius.powi(2) - (x - pen).powi(2)).sqrt() / widest
       middle = middle_at(scene, span, profile, pen)
@@ -144,8 +151,9 @@ fn edges_at(scene: Scene, span: Span, profile: Span, bounds: (Int, Int), x: F64)
     pen += 0.25
   }
 
-  if ends is not :tapered { return (top, bottom) }
-  along = min(min(x - start, end - x) / (3.0 * thickness), 1.0)
+  var along = 1.0
+  if head is :tapered { along = min(along, (x - start) / (3.0 * thickness)) }
+  if tail is :tapered { along = min(along, (end - x) / (3.0 * thickness)) }
   middle = (top + bottom) / 2.0
   mixed((middle, middle), (top, bottom), 1.0 - (1.0 - along).powi(2))
 }

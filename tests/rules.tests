@@ -1,7 +1,7 @@
 // Checks the rules in NOTES.md on the pixels of generated scenes.
 
 import random { Rng }
-import underlines { Anchor, Frame, Reveal, Span }
+import underlines { Anchor, Ends, Frame, Reveal, Span }
 import ./pictures { drawn, piece_bounds }
 import ./plain
 import ./scenes { Scene, is_too_close }
@@ -90,6 +90,21 @@ test "splitting a span in two changes no pixel" (seed: u32) {
     })
 
     expect drawn(split.underline(), scene.page()) == drawn(scene.underline(), scene.page())
+  }
+}
+
+test "a span's ends only matter if it holds a piece's first or last column" (seed: u32) {
+  var rng = random.new(seed)
+  for scene in scenes_from(seed) {
+    line = scene.underline()
+    outermost = line.pieces.flat_map(piece => [piece.start, piece.end - 1])
+    var changed = copy scene
+    for edit span in changed.spans {
+      if outermost.any(x => span.left <= x < span.right) { continue }
+      span.style.ends = Ends.all[rng.below(Ends.all.size)]
+    }
+
+    expect drawn(changed.underline(), scene.page()) == drawn(line, scene.page())
   }
 }
 
