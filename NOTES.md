@@ -2,7 +2,6 @@
 
 ## Open questions
 - Should a change to a larger font be allowed to open a gap in a wave? Today it can, under letters with no descenders. A wave at offset 3 and clearance 2, followed by one at 6 and 4, loses up to a cycle, since the glide keeps the second's clearance from the first's rows. SPEC.md only asks for the phase to be kept. The wave could instead glide within whichever span is nearer to the letters, or step where a glide doesn't fit. Either would change today's pictures.
-- Which shape should an end have when it's close to a join between spans whose `ends` differ? Today each span shapes its own columns, so a flat end two columns before a tapered span has a notch after the join. The span that the end is in could decide instead.
 
 ## Rules that always hold
 1. An underline never comes within the requested clearance of letter ink, in any direction.
@@ -15,6 +14,8 @@
 - Clearance counts in every direction, so ink just above or below the band opens a gap too. It's the straight-line distance between the nearest edges of two pixels. At 0, the line may touch ink but not cover it. Each column keeps the clearance of the span that it's in.
 - A column is blocked if any row of the band is too close to ink, even where a wave is elsewhere in its band.
 - Solid or wavy spans join if they have the same kind of pattern, touch and share a row. Dotted ones also need the same rows and gap. A piece runs through a join without shaped ends, and has to meet each span's minimum. An empty span has to be in order like any other, but doesn't come between its neighbors.
+- The span that holds a piece's first column decides whether that end is flat, round or tapered, however far past a join the shape runs. Likewise for its last column. Each span sizes the shape by its own thickness.
+- In a piece that's shorter than it's thick, a round end is squeezed to fit, whatever the other end is. A taper keeps its length, and the other end may cut it off.
 - A dotted piece is measured from its first dot to its last.
 - Dots and waves start at their first span's left edge, and a gap for ink doesn't move what comes after it. A span of another pattern starts them afresh.
 - A dot that lies across a join has the first span's color. Where dotted spans don't join, the second's first dot still leaves the first's gap.

@@ -50,15 +50,17 @@ fn Curve.heights_from(self, slice: Int, count: Size) -> List<Height> {
 }
 
 // Returns the part in `columns` of the mark that a pen leaves as it follows the curve from one side
-// of `path` to the other. If the path is narrower than the pen, the pen is squeezed to fit.
+// of `path` to the other. If the path or `room` is narrower than the pen, the pen is squeezed to
+// fit.
 pub simd fn Outline.new(
   columns: Interval,
   curve: Curve,
   thickness: u16,
   path: Interval,
+  room: Int = Int.max_value(),
 ) -> Outline {
   count = columns.length() * slices_per_column
-  pen_width = min(Int(thickness), path.length()) * slices_per_column
+  pen_width = min(Int(thickness), min(path.length(), room)) * slices_per_column
 
   // The slices where the pen's left edge can be, counted from the first slice of `columns`.
   positions = Interval(

@@ -6,7 +6,7 @@ import ./outline { Curve, Outline, max_rows }
 import ./pieces { fits_line }
 import ./sections { Glide, PlacedWave, Section, is_in_order }
 import ./stamps { Sheet, Stamp, Tile, are_apart }
-import ./style { Style }
+import ./style { Ends }
 
 part proofs/shapes
 
@@ -50,11 +50,11 @@ pub fn sheet_for(line: [Section], pieces: [Interval]) -> Sheet {
     spec before = sheet.stamps
     match section.layout {
       :solid =>
-        add_line(edit sheet, section, Curve.straight(section.style.thickness), none, crossing)
+        add_line(edit sheet, section, Curve.straight(section.style.thickness), none, crossing, line)
       :dotted(grid) => add_dots(edit sheet, section, grid, crossing)
       :wavy(wave) if wave.glide is some(glide) =>
-        add_glide(edit sheet, section, wave, glide, crossing)
-      :wavy(wave) => add_wave(edit sheet, section, wave, crossing)
+        add_glide(edit sheet, section, wave, glide, crossing, line)
+      :wavy(wave) => add_wave(edit sheet, section, wave, crossing, line)
     }
 
     proof stays_apart(before, sheet.stamps, line, index, pieces)
@@ -88,15 +88,21 @@ fn add_dots(edit sheet: Sheet, section: Section, grid: Grid, pieces: [Interval])
   }
 }
 
-fn add_wave(edit sheet: Sheet, section: Section, wave: PlacedWave, pieces: [Interval]) {
+fn add_wave(
+  edit sheet: Sheet,
+  section: Section,
+  wave: PlacedWave,
+  pieces: [Interval],
+  line: [Section],
+) {
   proved require are_in_order(pieces), section.layout is not :dotted(_)
   claim adds_stamps(old sheet.stamps, sheet.stamps, section, pieces)
 
   curve = wave.phase.curve(wave.profile, section.band.start, section.columns)
   cycle = Interval(section.columns.start, section.columns.start + wave.phase.wavelength)
-  body = endless_outline(cycle.intersection(section.columns), curve, section.style)
+  body = endless_outline(cycle.intersection(section.columns), curve, section.style.thickness)
   tile = add_repeating_tile(edit sheet, section, body, section.columns.length())
-  add_line(edit sheet, section, curve, tile, pieces)
+  add_line(edit sheet, section, curve, tile, pieces, line)
 }
 
 // A glide doesn't repeat, so each piece's share of it gets its own tile.
@@ -106,39 +112,72 @@ fn add_glide(
   wave: PlacedWave,
   glide: Glide,
   pieces: [Interval],
+  line: [Section],
 ) {
   proved require are_in_order(pieces), section.layout is not :dotted(_)
   claim adds_stamps(old sheet.stamps, sheet.stamps, section, pieces)
 
   curve = wave.phase.curve(wave.profile, section.band.start, section.columns)
   earlier_curve = wave.phase.curve(glide.from, section.band.start, section.columns)
-  earlier_style = Style { ..section.style, thickness: glide.from.thickness }
   for index, piece in pieces {
     invariant adds_stamps(old sheet.stamps, sheet.stamps, section, pieces[..index])
 
     columns = piece.intersection(section.columns)
-    var shape = piece_outline(columns, curve, section.style, piece)
-    shape.ease_from(piece_outline(columns, earlier_curve, earlier_style, piece), glide.columns)
+    tips = Tips(piece, line)
+    var shape = piece_outline(columns, curve, section.style.thickness, piece, tips)
+    earlier = piece_outline(columns, earlier_curve, glide.from.thickness, piece, tips)
+    shape.ease_from(earlier, glide.columns)
     tile = add_tile(edit sheet, section, shape)
     add_stamp(edit sheet, section, columns, tile)
   }
 }
 
+// The shapes of a piece's left and right ends.
+data Tips { head: Ends, tail: Ends }
+
+// The span that holds an end's outermost column decides its shape, however far that runs.
+fn Tips.new(piece: Interval, line: [Section]) -> Tips {
+  Tips { head: ends_at(line, piece.start), tail: ends_at(line, piece.end - 1) }
+}
+
+fn Tips.has(self, shape: Ends) -> Bool { @head == shape or @tail == shape }
+
+// Returns the bounds of `piece` on each side that has this shape, and those of `other` elsewhere.
+fn Tips.bounds_for(self, shape: Ends, piece: Interval, other: Interval) -> Interval {
+  Interval(
+    if @head == shape { piece.start } else { other.start },
+    if @tail == shape { piece.end } else { other.end },
+  )
+}
+
+fn ends_at(line: [Section], x: Int) -> Ends {
+  line[line.partition_point(section => section.columns.end <= x)].style.ends
+}
+
 // All that decides how a part of a piece looks, within one section. `before` and `after` are its
 // distances from the piece's ends, as far as those have any effect.
-data PartKey { place_in_period: Int, length: Int, before: Int, after: Int }
+data PartKey { place_in_period: Int, length: Int, before: Int, after: Int, tips: Tips }
 
 // Adds the section's share of each piece. `body` repeats between the ends, and ends that look the
 // same share a tile.
-fn add_line(edit sheet: Sheet, section: Section, curve: Curve, body: Tile?, pieces: [Interval]) {
+fn add_line(
+  edit sheet: Sheet,
+  section: Section,
+  curve: Curve,
+  body: Tile?,
+  pieces: [Interval],
+  line: [Section],
+) {
   proved require are_in_order(pieces), section.layout is not :dotted(_)
   claim adds_stamps(old sheet.stamps, sheet.stamps, section, pieces)
 
-  reach = end_length(section.style)
+  thickness = section.style.thickness
   var tiles = Map<PartKey, Tile>()
   for index, piece in pieces {
     invariant adds_stamps(old sheet.stamps, sheet.stamps, section, pieces[..index])
 
+    tips = Tips(piece, line)
+    reach = max(end_length(tips.head, thickness), end_length(tips.tail, thickness))
     head = Interval(piece.start, min(piece.start + reach, piece.end))
     tail = Interval(max(piece.end - reach, head.end), piece.end)
     middle = Interval(head.end, tail.start)
@@ -152,10 +191,11 @@ fn add_line(edit sheet: Sheet, section: Section, curve: Curve, body: Tile?, piec
         length: columns.length(),
         before: min(columns.start - piece.start, reach),
         after: min(piece.end - columns.end, reach),
+        tips,
       }
 
       tile = tiles.get_or_insert_by(key, () => {
-        add_tile(edit sheet, section, piece_outline(columns, curve, section.style, piece))
+        add_tile(edit sheet, section, piece_outline(columns, curve, thickness, piece, tips))
       })
 
       add_stamp(edit sheet, section, columns, tile.moved_to(columns.start))
@@ -163,30 +203,37 @@ fn add_line(edit sheet: Sheet, section: Section, curve: Curve, body: Tile?, piec
   }
 }
 
-// Returns how many columns at each end of a piece may differ from its middle.
-fn end_length(style: Style) -> Int {
-  match style.ends {
+// Returns how many columns at an end of a piece may differ from its middle.
+fn end_length(ends: Ends, thickness: u16) -> Int {
+  match ends {
     :flat => 0
-    :round => Int(style.thickness)
-    :tapered => 3 * Int(style.thickness)
+    :round => Int(thickness)
+    :tapered => 3 * Int(thickness)
   }
 }
 
 // Returns the part of a piece's outline that's in `columns`.
-fn piece_outline(columns: Interval, curve: Curve, style: Style, piece: Interval) -> Outline {
-  match style.ends {
-    :flat => endless_outline(columns, curve, style)
-    :round => Outline(columns, curve, style.thickness, piece)
-    :tapered => {
-      var shape = endless_outline(columns, curve, style)
-      shape.taper(piece, end_length(style))
-      shape
-    }
+fn piece_outline(
+  columns: Interval,
+  curve: Curve,
+  thickness: u16,
+  piece: Interval,
+  tips: Tips,
+) -> Outline {
+  taper_length = end_length(:tapered, thickness)
+  out_of_reach = columns.widened(taper_length)
+  path = tips.bounds_for(:round, piece, out_of_reach)
+  room = if tips.has(:round) { piece.length() } else { path.length() }
+  var shape = Outline(columns, curve, thickness, path, room)
+  if tips.has(:tapered) {
+    shape.taper(tips.bounds_for(:tapered, piece, out_of_reach), taper_length)
   }
+
+  shape
 }
 
-fn endless_outline(columns: Interval, curve: Curve, style: Style) -> Outline {
-  Outline(columns, curve, style.thickness, columns.widened(style.thickness))
+fn endless_outline(columns: Interval, curve: Curve, thickness: u16) -> Outline {
+  Outline(columns, curve, thickness, columns.widened(thickness))
 }
 
 fn add_tile(edit sheet: Sheet, section: Section, shape: Outline) -> Tile {

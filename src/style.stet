@@ -16,8 +16,8 @@ pub data Wave { amplitude: u16, wavelength: Wavelength }
 
 pub type Pattern = solid | dotted(Dots) | wavy(Wave)
 
-// How both ends of every piece are shaped. The shape is carved out of the piece, and adds nothing.
-// A dotted line ignores this, since it ends in a whole dot.
+// The shape of a piece's end, if its first or last column is in this span. The shape is carved out
+// of the piece, and adds nothing. A dotted line ignores this, since it ends in a whole dot.
 pub type Ends = flat | round | tapered
 
 pub data Style {

@@ -1,4 +1,4 @@
-import underlines { Ends, Frame, Style, Underline }
+import underlines { Ends, Frame, Style, Underline, Wave }
 import ./pictures { block, drawn, picture, span }
 
 const thick = Style { offset: 0, thickness: 4, clearance: 1 }
@@ -42,4 +42,27 @@ test "a tapered end runs on into a flat span" {
   head = Frame(0, 0, 18, 6)
   expect drawn(line, head) == drawn(Underline([], [span(0, 60, tapered)]), head)
   expect is_fully_painted(line, Frame(18, 0, 42, 6))
+}
+
+test "a wave's end keeps its shape past a join, and through a glide" {
+  (outer, inner) = (each(Ends.all), each(Ends.all))
+  light = Style { ..thick, pattern: :wavy(Wave { amplitude: 2, wavelength: 9 }), ends: outer }
+  heavy = Style { ..light, thickness: 6 }
+  alike = [span(0, 2, light), span(2, 58, heavy), span(58, 60, light)]
+  mixed = [alike[0], span(2, 58, Style { ..heavy, ends: inner }), alike[2]]
+  frame = Frame(0, 0, 60, 10)
+  expect drawn(Underline([], mixed), frame) == drawn(Underline([], alike), frame)
+}
+
+test "a round end is squeezed into a short piece, and leaves its flat end whole" {
+  line = Underline([], [span(0, 1, thick), span(1, 2, Style { ..thick, ends: :flat })])
+  head = Frame(0, 0, 1, 4)
+  expect drawn(line, head) == drawn(Underline([], [span(0, 2, thick)]), head)
+  expect is_fully_painted(line, Frame(1, 0, 1, 4))
+}
+
+test "a taper and a round end leave paint in each column of a short, thick piece" {
+  widest = Style { ..tapered, thickness: 65_535 }
+  line = Underline([], [span(0, 1, widest), span(1, 3, Style { ..widest, ends: :round })])
+  expect drawn(line, Frame(0, 32_767, 3, 1)).all(pixel => pixel >> 24 >= 64)
 }

@@ -136,12 +136,13 @@ fn edges_at(scene: Scene, span: Span, profile: Span, bounds: (Int, Int), x: F64)
   (start, end) = (F64(bounds.0), F64(bounds.1))
   thickness = F64(profile.style.thickness)
   (head, tail) = (ends_at(scene, bounds.0), ends_at(scene, bounds.1 - 1))
-  is_squeezed = head is :round and tail is :round and end - start < thickness
+  is_squeezed = (head is :round or tail is :round) and end - start < thickness
   radius = (if is_squeezed { end - start } else { thickness }) / 2.0
 
   var top = F64.infinity(), bottom = -F64.infinity(), pen = x - radius + 0.125
   while pen < x + radius {
-    if (head is not :round or start + radius <= pen) and (tail is not :round or pen <= end - radius) {
+    if (head is not :round or start + radius <= pen)
+        and (tail is not :round or pen <= end - radius) {
       widest = (radius.powi(2) - 0.125.powi(2)).sqrt()
       half = thickness / 2.0 * (radius.powi(2) - (x - pen).powi(2)).sqrt() / widest
       middle = middle_at(scene, span, profile, pen)
