@@ -47,18 +47,15 @@ test "letters on the baseline open no gaps once the offset allows for their dip"
   expect piece_count("our idea", offset: clearance + 1, clearance) == 1
 }
 
-test "a glide opens a gap under an o, unless the earlier offset allows for the later clearance" {
+test "a wave has no gap where a small font changes to a large one" {
   wave = Wave { amplitude: 3, wavelength: 28 }
   large = Style { pattern: :wavy(wave), offset: 6, thickness: 3, clearance: 4 }
-  var scene = typeset("our idea", large)
+  var scene = typeset("{each("Eadehilortux".char_list())}ur idea", large)
   right = scene.spans[0].right
   expect piece_bounds(scene.underline()) == [(0, right)]
 
-  // An offset of 3 is enough for a clearance of 2, but the glide keeps the larger one from there.
-  small = Style { ..large, offset: 3, thickness: 2, clearance: 2 }
+  // An offset of 3 is enough for a clearance of 2, and needn't allow for the larger one.
+  small = Style { ..large, offset: each(3, 5), thickness: 2, clearance: 2 }
   scene.spans = [span(-40, 0, small), span(0, right, large)]
-  expect piece_bounds(scene.underline()) == [(-40, 8), (28, right)]
-
-  scene.spans[0].style.offset = 5
   expect piece_bounds(scene.underline()) == [(-40, right)]
 }
