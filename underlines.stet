@@ -98,6 +98,13 @@ pub fn Underline.new(glyphs: [Glyph], spans: [Span]) -> Underline fails Misplace
     }
   }
 
+  // Only a span's own rows and clearance decide which of its columns are blocked.
+  claim if succeeds and sections.place(spans) returns placed {
+    every section in placed {
+      any span in spans { section.is_from(span) and section.band == span.rows() }
+    }
+  }
+
   // No piece is lost, and each is stamped within its band.
   claim if succeeds and sections.place(spans) returns placed {
     (every section in placed { loses_nothing(result.pieces, section, placed, glyphs) })

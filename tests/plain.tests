@@ -26,6 +26,10 @@ fn is_joined_at(scene: Scene, x: Int) -> Bool {
   }
 }
 
+fn is_blocked(ink: [(Int, Int)], span: Span, rows: [Int], x: Int) -> Bool {
+  rows.any(y => is_too_close(ink, x, y, span.style.clearance))
+}
+
 fn has_same_profile(a: Span, b: Span) -> Bool {
   rows_of(a) == rows_of(b) and a.style.thickness == b.style.thickness
 }
@@ -82,9 +86,7 @@ fn clear_stretches(scene: Scene) -> List<(Int, Int)> {
   var stretches = List<(Int, Int)>()
   for x in page.left..page.left + page.width {
     span = scene.span_at(x) else continue
-    var rows = rows_of(span)
-    if glide_at(scene, x) is some(glide) { rows.append(rows_of(glide.from)) }
-    if rows.any(y => is_too_close(ink, x, y, span.style.clearance)) { continue }
+    if is_blocked(ink, span, rows_of(span), x) { continue }
     if edit stretches.last() is some(last) and last.1 == x and is_joined_at(scene, x) {
       last.1 = x + 1
     } else {

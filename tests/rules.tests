@@ -1,15 +1,16 @@
 // Checks the rules in NOTES.md on the pixels of generated scenes.
 
 import random { Rng }
-import underlines { Anchor, Ends, Frame, Reveal, Span }
+import underlines { Anchor, Ends, Frame, Interval, Reveal, Span }
 import ./pictures { drawn, piece_bounds }
 import ./plain
 import ./scenes { Scene, is_too_close }
 
-// Each seed gives several small scenes, and a large one.
+// Each seed gives several small scenes, a large one, and some that are all waves.
 fn scenes_from(seed: u32) -> List<Scene> {
   var rng = random.new(seed)
-  List.filled_by(9, i => Scene(edit rng, if i < 8 { :small } else { :large }))
+  mixed = List.filled_by(9, i => Scene(edit rng, if i < 8 { :small } else { :large }))
+  mixed + List.filled_by(3, _ => Scene.with_changing_wave(edit rng))
 }
 
 // Opaque lines are painted by code of their own, so some stay opaque.
@@ -62,6 +63,20 @@ test "no pixel is painted within the clearance of ink, or outside the spans" (se
 test "the pieces are the clear stretches that are long enough" (seed: u32) {
   for scene in scenes_from(seed) {
     expect piece_bounds(scene.underline()) == plain.pieces(scene)
+  }
+}
+
+test "with no minimum, a span has the same gaps as it would have alone" (seed: u32) {
+  for scene in scenes_from(seed) {
+    var whole = copy scene
+    for edit span in whole.spans { span.style.min_length = 0 }
+
+    pieces = whole.underline().pieces
+    for span in whole.spans.filter(span => span.style.pattern is not :dotted(_)) {
+      shares = pieces.map(piece => piece.intersection(Interval(span.left, span.right)))
+      alone = Scene { ..scene, spans: [span] }
+      expect shares.filter(share => not share.is_empty()) == alone.underline().pieces
+    }
   }
 }
 

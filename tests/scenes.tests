@@ -33,6 +33,32 @@ pub fn Scene.new(edit rng: Rng, scale: Scale) -> Scene {
   Scene { bitmaps, spans }
 }
 
+// Returns a wave whose font changes often, among specks of ink that are seldom near all its rows.
+pub fn Scene.with_changing_wave(edit rng: Rng) -> Scene {
+  var spans = List<Span>(), left = 0, style = any_style(edit rng, :small)
+  for _ in 0..rng.between(2, 7) {
+    other = any_style(edit rng, :small)
+    var wave = any_wave(edit rng, :small)
+    if rng.chance(0.3) and style.pattern is :wavy(earlier) {
+      wave.amplitude = earlier.amplitude
+      style = Style { ..other, offset: style.offset, thickness: style.thickness }
+    } else {
+      style = other
+    }
+
+    style.pattern = :wavy(wave)
+    width = rng.below(if rng.chance(0.3) { 4 } else { 20 })
+    spans.push(Span { left, right: left + width, baseline: 0, style })
+    left += width + Int(rng.chance(0.05))
+  }
+
+  bitmaps = List.filled_by(rng.between(1, 8), _ => {
+    Bitmap { frame: Frame(rng.between(0, left), rng.between(-6, 18), 1, 1), coverage: [255] }
+  })
+
+  Scene { bitmaps, spans }
+}
+
 // The padding between rows has ink too, as it would in an atlas.
 fn any_bitmap(edit rng: Rng, left: Int, scale: Scale) -> Bitmap {
   top = rng.between(-4 - scale.clearance, 8 + scale.clearance)
@@ -63,9 +89,13 @@ fn any_pattern(edit rng: Rng, scale: Scale) -> Pattern {
   limits = if rng.chance(0.5) { scale } else { :small }
   match rng.below(3) {
     0 => :solid
-    1 => :wavy(Wave { amplitude: u16(rng.below(5)), wavelength: u16(rng.between(1, limits.wave)) })
+    1 => :wavy(any_wave(edit rng, limits))
     else => :dotted(Dots { gap: u16(rng.between(0, limits.gap)) })
   }
+}
+
+fn any_wave(edit rng: Rng, scale: Scale) -> Wave {
+  Wave { amplitude: u16(rng.below(5)), wavelength: u16(rng.between(1, scale.wave)) }
 }
 
 // Often keeps the line's shape and place, since that's when spans join.
