@@ -1,18 +1,19 @@
 # Notes
 
 ## Open questions
-- Should a change to a larger font be allowed to open a gap in a wave? Today it can, under letters with no descenders. A wave at offset 3 and clearance 2, followed by one at 6 and 4, loses up to a cycle, since the glide keeps the second's clearance from the first's rows. SPEC.md only asks for the phase to be kept. The wave could instead glide within whichever span is nearer to the letters, or step where a glide doesn't fit. Either would change today's pictures.
+None.
 
 ## Rules that always hold
-1. An underline never comes within the requested clearance of letter ink, in any direction.
+1. An underline never comes within the requested clearance of letter ink, in any direction, even in a glide or at a step.
 2. No piece of the finished line is shorter than the minimum, and a piece that has room and is long enough is never lost.
 3. A dot is drawn whole or not at all, even partway through a reveal.
-4. A wave keeps its phase across a change of font.
+4. A wave keeps its phase across a change of font, wherever the glide goes.
 5. Revealing a line in stages ends with exactly the same pixels as drawing it once.
+6. A glide never costs the line a column.
 
 ## Other rules
 - Clearance counts in every direction, so ink just above or below the band opens a gap too. It's the straight-line distance between the nearest edges of two pixels. At 0, the line may touch ink but not cover it. Each column keeps the clearance of the span that it's in.
-- A column is blocked if any row of the band is too close to ink, even where a wave is elsewhere in its band.
+- Only a span's own rows and clearance decide which of its columns are blocked. A column is blocked if any of those rows is too close to ink, even where a wave is elsewhere in them.
 - Solid or wavy spans join if they have the same kind of pattern, touch and share a row. Dotted ones also need the same rows and gap. A piece runs through a join without shaped ends, and has to meet each span's minimum. An empty span has to be in order like any other, but doesn't come between its neighbors.
 - The span that holds a piece's first column decides whether that end is flat, round or tapered, however far past a join the shape runs. Likewise for its last column. Each span sizes the shape by its own thickness.
 - In a piece that's shorter than it's thick, a round end is squeezed to fit, whatever the other end is. A taper keeps its length, and the other end may cut it off.
@@ -20,7 +21,8 @@
 - Dots and waves start at their first span's left edge, and a gap for ink doesn't move what comes after it. A span of another pattern starts them afresh.
 - A dot that lies across a join has the first span's color. Where dotted spans don't join, the second's first dot still leaves the first's gap.
 - A wave keeps its phase across a space between spans too.
-- Where joined waves differ in size or height, the second glides out of the first over one cycle, and keeps its clearance from both bands meanwhile. Solid lines just step.
+- Where joined waves differ in size or height, the second glides out of the first over one cycle, if that fits. Otherwise the wave steps, as a solid line does, and the piece runs on through it.
+- A glide fits if the rows of both waves together block none of its columns that their own span's rows leave clear. Each column keeps its own span's clearance, color, wavelength and phase.
 - The minimum is for the finished line, so partway through a reveal a piece may be shorter.
 - A reveal from the center starts at the middle of the line. If the length is odd, the middle column belongs to the right half.
 - A reveal's moving edge is a straight cut. A dot appears when the reveal takes in its leftmost column.

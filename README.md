@@ -42,8 +42,6 @@ Lengths are whole device pixels, and rows count downward. Pixels are `0xAARRGGBB
 
 **Make `offset` larger than `clearance`, by at least as far as round letters dip below the baseline.** Clearance counts in every direction, so otherwise each o and e opens a gap too. In DejaVu Sans at 64 pixels they dip by one row, so a clearance of 4 needs an offset of 5. Larger text dips farther. To measure it, take `frame.rows().end - baseline` of an o.
 
-**Where waves join, the first one's `offset` has to allow for the second's `clearance` too.** The second glides out of the first one's rows, and keeps its own clearance there. Otherwise up to a cycle goes missing where a small font changes to a larger one, even under letters with no descenders.
-
 ## Demo and speed
 The demo draws each pattern, a change of font and four moments of a hover.
 

@@ -6,6 +6,7 @@ pub module
 
 import ./src/color
 import ./src/frame as frames
+import ./src/glides { with_glides }
 import ./src/ink
 import ./src/interval
 import ./src/pieces { find_pieces, loses_nothing }
@@ -105,10 +106,16 @@ pub fn Underline.new(glyphs: [Glyph], spans: [Span]) -> Underline fails Misplace
     }
   }
 
-  // No piece is lost, and each is stamped within its band.
+  // No piece is lost, wherever the glides go.
   claim if succeeds and sections.place(spans) returns placed {
-    (every section in placed { loses_nothing(result.pieces, section, placed, glyphs) })
-      and every stamp in result.sheet.stamps { shapes.stays_within(stamp, placed, result.pieces) }
+    every section in placed { loses_nothing(result.pieces, section, placed, glyphs) }
+  }
+
+  // Each piece is stamped within its band.
+  claim if succeeds
+      and sections.place(spans) returns placed
+      and with_glides(placed, glyphs) returns parts {
+    every stamp in result.sheet.stamps { shapes.stays_within(stamp, parts, result.pieces) }
   }
 
   line = sections.place(spans)
@@ -123,8 +130,10 @@ pub fn Underline.new(glyphs: [Glyph], spans: [Span]) -> Underline fails Misplace
     sections.column_has_style(line, spans, span, max(piece.start, span.left))
   }
 
+  parts = with_glides(line, glyphs)
+
   // A piece is clear of ink in every row of the band, and the stamps stay within those.
-  prove every section in line {
+  prove every section in parts {
     every x in section.columns.start..section.columns.end {
       every y in section.band.start..section.band.end {
         if interval.covers(pieces, x) { is_fit_to_paint(glyphs, spans, x, y) }
@@ -132,7 +141,7 @@ pub fn Underline.new(glyphs: [Glyph], spans: [Span]) -> Underline fails Misplace
     }
   }
 
-  Underline { sheet: shapes.sheet_for(line, pieces), pieces }
+  Underline { sheet: shapes.sheet_for(parts, pieces), pieces }
 }
 
 // Returns the columns from the start of the first piece to the end of the last.

@@ -129,7 +129,11 @@ pub fn find_pieces(line: [Section], glyphs: [Glyph]) -> List<Interval> {
 }
 
 // Every glyph can block every section, since a tail may reach under a neighboring span.
-fn blocked_by_stroke(line: [Section], stroke_count: Size, glyphs: [Glyph]) -> List<List<Interval>> {
+pub fn blocked_by_stroke(
+  line: [Section],
+  stroke_count: Size,
+  glyphs: [Glyph],
+) -> List<List<Interval>> {
   proved require is_in_order(line)
   claim result.size == if line.is_empty() { 0 } else { stroke_count }
   claim every stroke, intervals in result {

@@ -13,8 +13,10 @@ pub type Layout = solid | dotted(Grid) | wavy(PlacedWave)
 
 pub data PlacedWave { phase: Phase, profile: Profile, glide: Glide? = none }
 
-// Over `columns`, a wave eases from the previous span's profile into its own.
-pub data Glide { columns: Interval, from: Profile }
+// Over `columns`, which are on one side of a join, a wave eases from one profile into another.
+pub data Glide { columns: Interval, from: Profile, to: Profile }
+
+pub fn Glide.rows(self) -> Interval { @from.rows().hull(@to.rows()) }
 
 // A stretch of the line that has one style, and stays within the rows of `band`. Neighbors that
 // join have the same `stroke`, and are cut into pieces as if they were one.
@@ -87,17 +89,13 @@ pub spec fn Section.has_same_dots(self, other: Section) -> Bool {
   }
 }
 
-// Only a glide's band has more rows than its span asks for, and it comes from rows that meet those.
 pub spec fn Section.is_from(self, span: Span) -> Bool {
   span.left <= @columns.start
     and @columns.end <= span.right
     and @style == span.style
     and @layout.is_for(span.style)
-    and if @layout is :wavy(wave) and wave.glide is some(glide) {
-      @band == span.rows().hull(glide.from.rows()) and glide.from.rows().overlaps(span.rows())
-    } else {
-      @band == span.rows()
-    }
+    and @band == span.rows()
+    and not @glides()
 }
 
 spec fn Layout.is_for(self, style: Style) -> Bool {
@@ -124,7 +122,7 @@ pub fn place(spans: [Span]) -> List<Section> {
   // The sections cover the spans, and nothing else.
   claim if succeeds {
     every section in result {
-      any span in spans { section.is_from(span) }
+      section.fits_style() and any span in spans { section.is_from(span) }
     }
   }
 
@@ -143,7 +141,7 @@ pub fn place(spans: [Span]) -> List<Section> {
         and sections[0].stroke == 0
         and sections[sections.size - 1].columns.end <= spans[index - 1].right)
     invariant every placed in sections {
-      not placed.glides() and placed.fits_style() and any source in spans { placed.is_from(source) }
+      placed.fits_style() and any source in spans { placed.is_from(source) }
     }
 
     if span.left == span.right { continue }
@@ -153,7 +151,8 @@ pub fn place(spans: [Span]) -> List<Section> {
     sections.push(section)
   }
 
-  with_glides(sections)
+  proof chain_is_in_order(sections)
+  sections
 }
 
 // Returns the section that a span would be if it were alone.
@@ -208,90 +207,6 @@ fn Section.follow(edit self, previous: Section) {
   }
 
   @stroke = if joins { previous.stroke } else { previous.stroke + 1 }
-}
-
-// Where waves of different profiles join, the line would have a step in it. This gives the second
-// wave a glide instead, which lasts for one cycle, or until the profile changes again.
-fn with_glides(sections: [Section]) -> List<Section> {
-  proved require is_chain(sections), every section in sections { section.fits_style() }
-  claim is_split_of(result, sections)
-  claim is_in_order(result)
-
-  proof chain_is_in_order(sections)
-  var line = List<Section>()
-  runs = sections.chunks_by(profile_key)
-  spec var done = 0
-  for index, alike in runs {
-    invariant 0 <= done <= sections.size
-      and runs[index..] == sections[done..].chunks_by(profile_key)
-    invariant is_split_of(line, sections[..done])
-
-    prove alike == sections[done..done + alike.size]
-    glide = if line.last() is some(previous) { glide_into(alike, previous) } else { none }
-    if glide is some(found) {
-      prove found.from.rows() == sections[done - 1].band
-      prove every section in alike { section.band == sections[done].band }
-      for at, section in alike {
-        invariant is_split_of(line, sections[..done + at])
-
-        prove section == sections[done + at]
-        parts = section.split_for(found)
-        proof splits_join(line, parts, sections, done + at, done + at + 1)
-        line.append(parts)
-      }
-    } else {
-      proof splits_join(line, alike, sections, done, done + alike.size)
-      line.extend(alike)
-    }
-
-    spec done += alike.size
-  }
-
-  proof chain_is_in_order(line)
-  line
-}
-
-fn profile_key(section: Section) -> (Size, Interval, u16) {
-  (section.stroke, section.band, section.style.thickness)
-}
-
-fn glide_into(alike: [Section], previous: Section) -> Glide? {
-  claim if result is some(glide) {
-    glide.columns.start == alike[0].columns.start
-      and previous.stroke == alike[0].stroke
-      and previous.layout is :wavy(before)
-      and glide.from == before.profile
-  }
-
-  first = alike[0]
-  if previous.stroke != first.stroke { return none }
-  (:wavy(before), :wavy(wave)) = (previous.layout, first.layout) else return none
-  start = first.columns.start
-  end = min(start + wave.phase.wavelength, alike[alike.size - 1].columns.end)
-  Glide { columns: Interval(start, end), from: before.profile }
-}
-
-// Returns the part of a wavy section that's in the glide, and the part after it. The first has a
-// band that holds both profiles, so that it keeps its clearance all the way.
-fn Section.split_for(self, glide: Glide) -> List<Section> {
-  proved require glide.columns.start <= @columns.start < @columns.end
-  proved require glide.from.rows().overlaps(@band)
-  claim is_split_of(result, [self])
-
-  :wavy(wave) = @layout else panic("a stroke has only one kind of pattern")
-  during = Section {
-    ..self,
-    columns: @columns.intersection(glide.columns),
-    band: @band.hull(glide.from.rows()),
-    layout: :wavy(PlacedWave { ..wave, glide }),
-  }
-
-  after = Section {
-    ..self,
-    columns: Interval(max(@columns.start, glide.columns.end), @columns.end),
-  }
-
-  [during, after].filter(part => not part.columns.is_empty())
 }
 
 pub spec fn is_in_order(sections: [Section]) -> Bool {

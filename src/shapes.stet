@@ -117,14 +117,14 @@ fn add_glide(
   proved require are_in_order(pieces), section.layout is not :dotted(_)
   claim adds_stamps(old sheet.stamps, sheet.stamps, section, pieces)
 
-  curve = wave.phase.curve(wave.profile, section.band.start, section.columns)
+  curve = wave.phase.curve(glide.to, section.band.start, section.columns)
   earlier_curve = wave.phase.curve(glide.from, section.band.start, section.columns)
   for index, piece in pieces {
     invariant adds_stamps(old sheet.stamps, sheet.stamps, section, pieces[..index])
 
     columns = piece.intersection(section.columns)
     tips = Tips(piece, line)
-    var shape = piece_outline(columns, curve, section.style.thickness, piece, tips)
+    var shape = piece_outline(columns, curve, glide.to.thickness, piece, tips)
     earlier = piece_outline(columns, earlier_curve, glide.from.thickness, piece, tips)
     shape.ease_from(earlier, glide.columns)
     tile = add_tile(edit sheet, section, shape)

@@ -34,29 +34,43 @@ fn has_same_profile(a: Span, b: Span) -> Bool {
   rows_of(a) == rows_of(b) and a.style.thickness == b.style.thickness
 }
 
-data Glide { start: Int, end: Int, from: Span }
+data Glide { start: Int, end: Int, from: Span, to: Span }
 
-// Returns the glide that column x is in, if it's in one.
-fn glide_at(scene: Scene, x: Int) -> Glide? {
-  span = try scene.span_at(x)
-  if span.style.pattern is not :wavy(_) { return none }
-  var first = span, last = span
-  while is_joined_at(scene, first.left)
-      and scene.span_at(first.left - 1) is some(before)
-      and has_same_profile(before, span) {
-    first = before
-  }
-
+// Returns the last of the joined spans from this one on that have its size and height.
+fn last_alike(scene: Scene, span: Span) -> Span {
+  var last = span
   while is_joined_at(scene, last.right)
       and scene.span_at(last.right) is some(after)
       and has_same_profile(after, span) {
     last = after
   }
 
-  :wavy(wave) = first.style.pattern else panic("only waves join waves")
-  end = min(first.left + wave.wavelength, last.right)
-  if x >= end or not is_joined_at(scene, first.left) { return none }
-  Glide { start: first.left, end, from: try scene.span_at(first.left - 1) }
+  last
+}
+
+fn fits(scene: Scene, glide: Glide) -> Bool {
+  ink = scene.ink()
+  both = rows_of(glide.from) + rows_of(glide.to)
+  (glide.end - glide.start).all_below(k => {
+    x = glide.start + k
+    span = scene.span_at(x) else panic("a glide is inside the spans")
+    is_blocked(ink, span, rows_of(span), x) or not is_blocked(ink, span, both, x)
+  })
+}
+
+fn glides(scene: Scene) -> List<Glide> {
+  var found = List<Glide>()
+  for to in scene.spans.filter(span => span.left < span.right) {
+    join = to.left
+    from = scene.span_at(join - 1) else continue
+    :wavy(second) = to.style.pattern else continue
+    if not is_joined_at(scene, join) or has_same_profile(from, to) { continue }
+    end = min(join + second.wavelength, last_alike(scene, to).right)
+    after = Glide { start: join, end, from, to }
+    if fits(scene, after) { found.push(after) }
+  }
+
+  found
 }
 
 // Lists the dots that there would be with no ink, by putting each in the first place where it fits.
@@ -168,6 +182,7 @@ fn mixed(from: (F64, F64), to: (F64, F64), share: F64) -> (F64, F64) {
 // Returns how much of each pixel of the page is covered, from 0 to 1, with no tiles or rounding.
 pub fn coverage(scene: Scene) -> List<F64> {
   all_dots = dots(scene)
+  all_glides = glides(scene)
   page = scene.page()
   var covered = List.filled(page.buffer_size(), 0.0)
   for piece in pieces(scene) {
@@ -182,10 +197,11 @@ pub fn coverage(scene: Scene) -> List<F64> {
       for fraction in [0.125, 0.375, 0.625, 0.875] {
         x = F64(column) + fraction
         var edges = edges_at(scene, span, span, bounds, x)
-        if glide_at(scene, column) is some(glide) {
+        if all_glides.first_where(glide => glide.start <= column < glide.end) is some(glide) {
           along = (x - F64(glide.start)) / F64(glide.end - glide.start)
           earlier = edges_at(scene, span, glide.from, bounds, x)
-          edges = mixed(earlier, edges, 3.0 * along.powi(2) - 2.0 * along.powi(3))
+          later = edges_at(scene, span, glide.to, bounds, x)
+          edges = mixed(earlier, later, 3.0 * along.powi(2) - 2.0 * along.powi(3))
         }
 
         for y in page.top..page.top + page.height {

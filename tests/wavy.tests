@@ -68,11 +68,17 @@ test "a wave glides into a heavier one that takes up the same rows" {
   expect drawn(line, after) == drawn(Underline([], [span(0, 40, heavy)]), after)
 }
 
-test "a glide keeps clear of ink that's near the earlier wave's rows" {
-  // The glide ends at column 20, and from there on the same ink is far enough away.
-  spans = [span(0, 4, wavy(16)), span(4, 24, Style { ..wavy(16), offset: 3 })]
-  expect piece_bounds(Underline([block(7, -1, 1, 1), block(20, -1, 1, 1)], spans))
-    == [(0, 6), (9, 19), (20, 24)]
+test "a wave doesn't glide into ink that's near the earlier wave's rows" {
+  // The glide's last column is 19, so a speck at 20 is in its way, and one at 21 isn't.
+  lower = Style { ..wavy(16), offset: 3 }
+  spans = [span(0, 4, wavy(16)), span(4, 24, lower)]
+  line = Underline([block(each(7, 20), -1, 1, 1)], spans)
+  expect piece_bounds(line) == [(0, 24)]
+  after = Frame(4, 0, 20, 8)
+  expect drawn(line, after) == drawn(Underline([], [span(0, 24, lower)]), after)
+
+  page = Frame(0, 0, 24, 8)
+  expect drawn(Underline([block(21, -1, 1, 1)], spans), page) == drawn(Underline([], spans), page)
 }
 
 test "a long wave is the same in every cycle" {
