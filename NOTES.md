@@ -21,7 +21,10 @@ None.
 - Dots and waves start at their first span's left edge, and a gap for ink doesn't move what comes after it. A span of another pattern starts them afresh.
 - A dot that lies across a join has the first span's color. Where dotted spans don't join, the second's first dot still leaves the first's gap.
 - A wave keeps its phase across a space between spans too.
-- Where joined waves differ in size or height, the second glides out of the first over one cycle, if that fits. Otherwise the wave steps, as a solid line does, and the piece runs on through it.
+- Where joined waves differ in size or height, the changes are taken from left to right, and each uses the first of these that fits:
+  1. A glide just after the join. It lasts one wavelength of the span that starts there, and is shortened to lie within the joined spans that have the second wave's size and height.
+  2. A glide just before the join, which reaches the second wave's size and height there. It lasts one wavelength of the span that ends there. It's shortened to lie within the joined spans that have the first wave's size and height, and to share no column with an earlier glide. It needs at least one column.
+  3. No glide. The wave steps, as a solid line does, and the piece runs on through it.
 - A glide fits if the rows of both waves together block none of its columns that their own span's rows leave clear. Each column keeps its own span's clearance, color, wavelength and phase.
 - The minimum is for the finished line, so partway through a reveal a piece may be shorter.
 - A reveal from the center starts at the middle of the line. If the length is odd, the middle column belongs to the right half.

@@ -8,7 +8,7 @@ import ./sections { Glide, PlacedWave, Section, has_column, is_in_order, under }
 part proofs/glides
 
 // Returns the line with each glide split off into sections of its own, whose band holds both waves.
-// Where no glide fits, the wave steps.
+// A glide goes just after its join if it fits there, or else just before. Otherwise the wave steps.
 pub fn with_glides(line: [Section], glyphs: [Glyph]) -> List<Section> {
   proved require is_in_order(line), is_placed(line)
   claim is_in_order(result)
@@ -24,22 +24,34 @@ pub fn with_glides(line: [Section], glyphs: [Glyph]) -> List<Section> {
   split(line, choose_glides(line, glyphs))
 }
 
+// The two places for a glide where waves of different profiles join. Each lasts for one cycle of
+// the wave on its side, or until the profile changes again.
+data Change { before: Glide, after: Glide }
+
 fn choose_glides(line: [Section], glyphs: [Glyph]) -> List<Glide> {
-  wanted = find_changes(line)
-  lost = lost_columns(wanted, line, glyphs)
+  changes = find_changes(line)
+  lost_after = lost_columns(changes.map(change => change.after), line, glyphs)
+  lost_before = lost_columns(changes.map(change => change.before), line, glyphs)
   var glides = List<Glide>()
-  for index, glide in wanted {
-    if lost[index].is_empty() { glides.push(glide) }
+  for index, change in changes {
+    if lost_after[index].is_empty() {
+      glides.push(change.after)
+      continue
+    }
+
+    var columns = change.before.columns
+    if glides.last() is some(earlier) { columns.start = max(columns.start, earlier.columns.end) }
+    if not columns.is_empty() and not lost_before[index].any(lost => lost.overlaps(columns)) {
+      glides.push(Glide { ..change.before, columns })
+    }
   }
 
   glides
 }
 
-// Returns a glide for each place where waves of different profiles join. It lasts for one cycle, or
-// until the profile changes again.
-fn find_changes(line: [Section]) -> List<Glide> {
+fn find_changes(line: [Section]) -> List<Change> {
   runs = line.chunks_by(profile_key)
-  var changes = List<Glide>()
+  var changes = List<Change>()
   for index in 1..runs.size {
     if change_between(runs[index - 1], runs[index]) is some(change) { changes.push(change) }
   }
@@ -51,13 +63,15 @@ fn profile_key(section: Section) -> (Size, Interval, u16) {
   (section.stroke, section.band, section.style.thickness)
 }
 
-fn change_between(earlier: [Section], later: [Section]) -> Glide? {
+fn change_between(earlier: [Section], later: [Section]) -> Change? {
   (last, first) = (earlier[earlier.size - 1], later[0])
   if last.stroke != first.stroke { return none }
   (:wavy(from), :wavy(to)) = (last.layout, first.layout) else return none
   join = first.columns.start
+  start = max(join - from.phase.wavelength, earlier[0].columns.start)
   end = min(join + to.phase.wavelength, later[later.size - 1].columns.end)
-  Glide { columns: Interval(join, end), from: from.profile, to: to.profile }
+  after = Glide { columns: Interval(join, end), from: from.profile, to: to.profile }
+  Change { before: Glide { ..after, columns: Interval(start, join) }, after }
 }
 
 // Returns the columns that each glide would cost, which are those that the rows of both waves block

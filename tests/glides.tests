@@ -1,7 +1,7 @@
 // Changes of font in a wave, where ink is near the rows of one wave and not the other's.
 
-import underlines { Span, Style, Underline, Wave }
-import ./pictures { block, piece_bounds, span }
+import underlines { Frame, Glyph, Span, Style, Underline, Wave }
+import ./pictures { block, drawn, picture, piece_bounds, span }
 
 // Its rows are 3 to 8.
 const small = Style {
@@ -25,27 +25,104 @@ fn small_between_large(end: Int) -> List<Span> {
   [span(0, 40, large), span(40, end, small), span(end, 120, large)]
 }
 
-test "a wave stays whole under a letter that's near the earlier wave's rows" {
-  line = Underline([block(48, -10, 12, 11)], small_then_large())
-  expect piece_bounds(line) == [(0, 100)]
+// Returns the span with the size and height of `other`, and its own wavelength.
+fn resized(own: Span, other: Span) -> Span {
+  (:wavy(wave), :wavy(like)) = (own.style.pattern, other.style.pattern) else panic("both are waves")
+  pattern = Wave { ..wave, amplitude: like.amplitude }
+  span(own.left, own.right, Style { ..other.style, pattern: :wavy(pattern) })
 }
 
-test "a wave stays whole if ink is near on both sides of the join" {
-  line = Underline([block(48, -10, 12, 11), block(30, 13, 1, 1)], small_then_large())
-  expect piece_bounds(line) == [(0, 100)]
+// Lists the columns that wouldn't look the same if the whole wave had their span's size and height.
+fn gliding_columns(glyphs: [Glyph], spans: [Span]) -> List<Int> {
+  line = Underline(glyphs, spans)
+  spans.flat_map(own => {
+    level = Underline(glyphs, spans.map(other => resized(other, own)))
+    columns(own.left, own.right).filter(x => {
+      drawn(line, Frame(x, 0, 1, 18)) != drawn(level, Frame(x, 0, 1, 18))
+    })
+  })
 }
 
-test "a descender opens its own gap in a glide" {
-  line = Underline([block(50, -10, 2, 25)], small_then_large())
+fn columns(start: Int, end: Int) -> List<Int> { List.filled_by(end - start, k => start + k) }
+
+fn is_blank(line: Underline, frame: Frame) -> Bool { drawn(line, frame).all(pixel => pixel == 0) }
+
+test "a wave glides before the join, if a letter after it is near the earlier wave's rows" {
+  glyphs = [block(48, -10, 12, 11)]
+  line = Underline(glyphs, small_then_large())
+  expect piece_bounds(line) == [(0, 100)]
+  expect gliding_columns(glyphs, small_then_large()) == columns(24, 40)
+  expect is_blank(line, Frame(40, -10, 60, 16))
+  expect picture(line, Frame(16, 2, 44, 14)) == """
+    ............................................
+    .379973.....................................
+    6######61...................................
+    #951159#82.......35531......................
+    82....28#92....38####83..................368
+    1......16#95236#######93...............38###
+    .........49#######747##91............16#####
+    ..........27####83...6##93..........39###963
+    ............2442.....18###61......16####61..
+    ......................29###96311369###93....
+    .......................36############61.....
+    .........................38########83.......
+    ...........................36899863.........
+    ............................................
+    """
+}
+
+test "a wave steps if ink is near on both sides of the join" {
+  glyphs = [block(48, -10, 12, 11), block(30, 13, 1, 1)]
+  line = Underline(glyphs, small_then_large())
+  expect piece_bounds(line) == [(0, 100)]
+  expect gliding_columns(glyphs, small_then_large()) == []
+  for outside in [
+    Frame(0, 0, 40, 3),
+    Frame(0, 9, 40, 9),
+    Frame(40, 0, 60, 6),
+    Frame(40, 15, 60, 3),
+  ] {
+    expect is_blank(line, outside)
+  }
+}
+
+test "a descender opens its own gap in a glide, which stays after the join" {
+  glyphs = [block(50, -10, 2, 25)]
+  line = Underline(glyphs, small_then_large())
   expect piece_bounds(line) == [(0, 46), (56, 100)]
+  expect gliding_columns(glyphs, small_then_large()) == columns(40, 46) + columns(56, 68)
 }
 
-test "a wave stays whole after a short word in a small font" {
-  line = Underline([block(70, -10, 12, 11)], small_between_large(62))
-  expect piece_bounds(line) == [(0, 120)]
+test "a glide before a join starts where an earlier one ends" {
+  glyphs = [block(70, -10, 12, 11)]
+  expect piece_bounds(Underline(glyphs, small_between_large(62))) == [(0, 120)]
+  expect gliding_columns(glyphs, small_between_large(62)) == columns(40, 62)
+
+  // The first glide is in 40 to 55, as it is with no ink, and the second has the rest.
+  first = Frame(40, 0, 16, 18)
+  expect drawn(Underline(glyphs, small_between_large(62)), first)
+    == drawn(Underline([], small_between_large(62)), first)
 }
 
-test "a wave stays whole after a word that's shorter than its glide" {
-  line = Underline([block(58, -10, 12, 11)], small_between_large(50))
-  expect piece_bounds(line) == [(0, 120)]
+test "a wave steps if an earlier glide leaves no column before the join" {
+  glyphs = [block(58, -10, 12, 11)]
+  expect piece_bounds(Underline(glyphs, small_between_large(50))) == [(0, 120)]
+  expect gliding_columns(glyphs, small_between_large(50)) == columns(40, 50)
+}
+
+test "a glide before a join isn't stopped by ink that's only near an earlier glide's columns" {
+  // This wave is lower than the first, so the speck is only near its rows.
+  lower = Style { ..large, offset: 8 }
+  spans = [span(0, 40, large), span(40, 62, small), span(62, 120, lower)]
+  glyphs = [block(70, -10, 12, 11), block(50, 17, 1, 1)]
+  expect gliding_columns(glyphs, spans) == columns(40, 62)
+}
+
+test "a glide before a join has the last wavelength, and stays in the spans of its size" {
+  quick = Style { ..small, pattern: :wavy(Wave { amplitude: 2, wavelength: 10 }) }
+  glyphs = [block(48, -10, 12, 11)]
+  spans = [span(0, 36, small), span(36, 40, quick), span(40, 100, large)]
+  expect gliding_columns(glyphs, spans) == columns(30, 40)
+  expect gliding_columns(glyphs, [span(0, 33, small), span(34, 40, small), spans[2]])
+    == columns(34, 40)
 }

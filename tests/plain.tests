@@ -67,7 +67,23 @@ fn glides(scene: Scene) -> List<Glide> {
     if not is_joined_at(scene, join) or has_same_profile(from, to) { continue }
     end = min(join + second.wavelength, last_alike(scene, to).right)
     after = Glide { start: join, end, from, to }
-    if fits(scene, after) { found.push(after) }
+    if fits(scene, after) {
+      found.push(after)
+      continue
+    }
+
+    :wavy(first) = from.style.pattern else panic("only waves join waves")
+    var start = join
+    while join - start < first.wavelength
+        and is_joined_at(scene, start)
+        and scene.span_at(start - 1) is some(span)
+        and has_same_profile(span, from)
+        and not found.any(glide => glide.start <= start - 1 < glide.end) {
+      start -= 1
+    }
+
+    before = Glide { start, end: join, from, to }
+    if start < join and fits(scene, before) { found.push(before) }
   }
 
   found
