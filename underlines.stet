@@ -133,11 +133,27 @@ pub fn Underline.new(glyphs: [Glyph], spans: [Span]) -> Underline fails Misplace
   parts = with_glides(line, glyphs)
 
   // A piece is clear of ink in every row of the band, and the stamps stay within those.
-  prove every section in parts {
-    every x in section.columns.start..section.columns.end {
-      every y in section.band.start..section.band.end {
+  prove every part in parts {
+    every x in part.columns.start..part.columns.end {
+      every y in part.band.start..part.band.end {
         if interval.covers(pieces, x) { is_fit_to_paint(glyphs, spans, x, y) }
       }
+    }
+  } by {
+    prove any section in line {
+      glides.is_part_of(part, section) and glides.is_as_clear(part, section, glyphs)
+    }
+
+    prove if interval.covers(pieces, x) {
+      every section in line {
+        if section.columns.has(x) {
+          not glides.blocks(glyphs, section.band, section.style.clearance, x)
+        }
+      }
+    }
+
+    prove if interval.covers(pieces, x) {
+      not glides.blocks(glyphs, part.band, part.style.clearance, x)
     }
   }
 

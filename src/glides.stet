@@ -1,8 +1,8 @@
 // Eases a wave from one size and height into another, where the ink leaves room for that.
 
 import ./ink { Glyph }
-import ./interval { Interval }
-import ./pieces { blocked_by_stroke }
+import ./interval { Interval, covers }
+import ./pieces { blocked_by_stroke, is_blocked }
 import ./sections { Glide, PlacedWave, Section, has_column, is_in_order, under }
 
 part proofs/glides
@@ -29,11 +29,21 @@ pub fn with_glides(line: [Section], glyphs: [Glyph]) -> List<Section> {
 data Change { before: Glide, after: Glide }
 
 fn choose_glides(line: [Section], glyphs: [Glyph]) -> List<Glide> {
+  proved require is_in_order(line), is_placed(line)
+  claim are_apart(result)
+  claim every glide in result { belongs(glide, line) and fits(glide, line, glyphs) }
+
   changes = find_changes(line)
   lost_after = lost_columns(changes.map(change => change.after), line, glyphs)
   lost_before = lost_columns(changes.map(change => change.before), line, glyphs)
   var glides = List<Glide>()
   for index, change in changes {
+    invariant are_apart(glides)
+    invariant every glide in glides { belongs(glide, line) and fits(glide, line, glyphs) }
+    invariant every glide in glides {
+      index > 0 and glide.columns.end <= changes[index - 1].after.columns.end
+    }
+
     if lost_after[index].is_empty() {
       glides.push(change.after)
       continue
@@ -50,10 +60,40 @@ fn choose_glides(line: [Section], glyphs: [Glyph]) -> List<Glide> {
 }
 
 fn find_changes(line: [Section]) -> List<Change> {
+  proved require is_in_order(line), is_placed(line)
+  claim go_rightward(result), every change in result { change.belongs(line) }
+
   runs = line.chunks_by(profile_key)
   var changes = List<Change>()
-  for index in 1..runs.size {
-    if change_between(runs[index - 1], runs[index]) is some(change) { changes.push(change) }
+  spec var from = 0
+  spec var done = 0
+  for index, run in runs {
+    invariant 0 <= from <= done <= line.size
+      and runs[index..] == line[done..].chunks_by(profile_key)
+    invariant if index == 0 {
+      done == 0
+    } else {
+      is_run(line, from, done) and runs[index - 1] == line[from..done]
+    }
+
+    invariant go_rightward(changes), every change in changes { change.belongs(line) }
+    invariant every change in changes {
+      index > 0
+        and change.before.columns.end <= line[from].columns.start
+        and change.after.columns.end <= line[done - 1].columns.end
+    }
+
+    spec next = done + run.size
+    prove run == line[done..next]
+    prove is_run(line, done, next)
+    if index > 0 and change_between(runs[index - 1], run) is some(change) {
+      proof glide_belongs(change.before, line, from, done)
+      proof glide_belongs(change.after, line, done, next)
+      changes.push(change)
+    }
+
+    spec from = done
+    spec done = next
   }
 
   changes
@@ -77,15 +117,34 @@ fn change_between(earlier: [Section], later: [Section]) -> Change? {
 // Returns the columns that each glide would cost, which are those that the rows of both waves block
 // and their own span's rows don't.
 fn lost_columns(glides: [Glide], line: [Section], glyphs: [Glyph]) -> List<List<Interval>> {
+  proved require is_in_order(line), are_apart(glides)
+  claim result.size == glides.size
+  claim every i, glide in glides {
+    every x in glide.columns.start..glide.columns.end {
+      covers(result[i], x) == costs(glide.rows(), line, glyphs, x)
+    }
+  }
+
   // Each glide is tried as a stroke of its own, so that one pass over the glyphs serves them all.
   var own = List<Section>()
   for stroke, glide in glides {
+    invariant is_in_order(own) and are_trials(own, glides[..stroke], line)
+
     own.append(clipped(line, glide.columns).map(section => Section { ..section, stroke }))
   }
 
   both = own.map(section => Section { ..section, band: glides[section.stroke].rows() })
   blocked_by_own = blocked_by_stroke(own, glides.size, glyphs)
   blocked_by_both = blocked_by_stroke(both, glides.size, glyphs)
+  prove every i, glide in glides {
+    every x in glide.columns.start..glide.columns.end {
+      costs(glide.rows(), line, glyphs, x)
+        == (is_blocked(both, glyphs, i, x) and not is_blocked(own, glyphs, i, x))
+    }
+  } by {
+    trials_show_cost(own, both, glides, line, glyphs, i, x)
+  }
+
   List.filled_by(glides.size, stroke => {
     columns = glides[stroke].columns
     columns.without(blocked_by_own[stroke] + columns.without(blocked_by_both[stroke]))
@@ -93,8 +152,14 @@ fn lost_columns(glides: [Glide], line: [Section], glyphs: [Glyph]) -> List<List<
 }
 
 fn split(line: [Section], glides: [Glide]) -> List<Section> {
+  proved require is_in_order(line), are_apart(glides)
+  claim is_split_of(result, line, glides, Int.max_value())
+
   var parts = List<Section>(), next = Int.min_value()
-  for glide in glides {
+  for index, glide in glides {
+    invariant next == if index == 0 { Int.min_value() } else { glides[index - 1].columns.end }
+    invariant is_split_of(parts, line, glides, next)
+
     parts.append(clipped(line, Interval(next, glide.columns.start)))
     parts.append(clipped(line, glide.columns).map(section => in_glide(section, glide)))
     next = glide.columns.end
@@ -106,6 +171,18 @@ fn split(line: [Section], glides: [Glide]) -> List<Section> {
 
 // Returns the share of each section that's in `columns`.
 fn clipped(line: [Section], columns: Interval) -> List<Section> {
+  proved require is_in_order(line)
+  claim is_in_order(result)
+  claim every part in result {
+    any section in line { is_share_of(part, section, columns) }
+  }
+
+  claim every section in line {
+    if section.columns.overlaps(columns) {
+      any part in result { is_share_of(part, section, columns) }
+    }
+  }
+
   if columns.is_empty() { return [] }
   under(line, columns).map(section => {
     Section { ..section, columns: section.columns.intersection(columns) }
