@@ -37,6 +37,7 @@ pub fn sheet_for(line: [Section], pieces: [Interval]) -> Sheet {
   claim every stamp in result.stamps { stays_within(stamp, line, pieces) }
   claim are_apart(result.stamps)
 
+  all_tips = pieces.map(piece => Tips(piece, line))
   var sheet = Sheet()
   for index, section in line {
     // Each stamp so far belongs to an earlier section, so this one's can't share its columns.
@@ -44,17 +45,19 @@ pub fn sheet_for(line: [Section], pieces: [Interval]) -> Sheet {
       any done in line[..index] { is_stamp_of(stamp, done, pieces) }
     }
 
-    rest = pieces[pieces.partition_point(piece => piece.end <= section.columns.start)..]
+    first = pieces.partition_point(piece => piece.end <= section.columns.start)
+    rest = pieces[first..]
     crossing = rest[..rest.partition_point(piece => piece.start < section.columns.end)]
     if crossing.is_empty() { continue }
+    tips = all_tips[first..first + crossing.size]
     spec before = sheet.stamps
     match section.layout {
       :solid =>
-        add_line(edit sheet, section, Curve.straight(section.style.thickness), none, crossing, line)
+        add_line(edit sheet, section, Curve.straight(section.style.thickness), none, crossing, tips)
       :dotted(grid) => add_dots(edit sheet, section, grid, crossing)
       :wavy(wave) if wave.glide is some(glide) =>
-        add_glide(edit sheet, section, wave, glide, crossing, line)
-      :wavy(wave) => add_wave(edit sheet, section, wave, crossing, line)
+        add_glide(edit sheet, section, wave, glide, crossing, tips)
+      :wavy(wave) => add_wave(edit sheet, section, wave, crossing, tips)
     }
 
     proof stays_apart(before, sheet.stamps, line, index, pieces)
@@ -93,7 +96,7 @@ fn add_wave(
   section: Section,
   wave: PlacedWave,
   pieces: [Interval],
-  line: [Section],
+  tips: [Tips],
 ) {
   proved require are_in_order(pieces), section.layout is not :dotted(_)
   claim adds_stamps(old sheet.stamps, sheet.stamps, section, pieces)
@@ -102,7 +105,7 @@ fn add_wave(
   cycle = Interval(section.columns.start, section.columns.start + wave.phase.wavelength)
   body = endless_outline(cycle.intersection(section.columns), curve, section.style.thickness)
   tile = add_repeating_tile(edit sheet, section, body, section.columns.length())
-  add_line(edit sheet, section, curve, tile, pieces, line)
+  add_line(edit sheet, section, curve, tile, pieces, tips)
 }
 
 // A glide doesn't repeat, so each piece's share of it gets its own tile.
@@ -112,7 +115,7 @@ fn add_glide(
   wave: PlacedWave,
   glide: Glide,
   pieces: [Interval],
-  line: [Section],
+  tips: [Tips],
 ) {
   proved require are_in_order(pieces), section.layout is not :dotted(_)
   claim adds_stamps(old sheet.stamps, sheet.stamps, section, pieces)
@@ -123,9 +126,8 @@ fn add_glide(
     invariant adds_stamps(old sheet.stamps, sheet.stamps, section, pieces[..index])
 
     columns = piece.intersection(section.columns)
-    tips = Tips(piece, line)
-    var shape = piece_outline(columns, curve, glide.to.thickness, piece, tips)
-    earlier = piece_outline(columns, earlier_curve, glide.from.thickness, piece, tips)
+    var shape = piece_outline(columns, curve, glide.to.thickness, piece, tips[index])
+    earlier = piece_outline(columns, earlier_curve, glide.from.thickness, piece, tips[index])
     shape.ease_from(earlier, glide.columns)
     tile = add_tile(edit sheet, section, shape)
     add_stamp(edit sheet, section, columns, tile)
@@ -158,15 +160,15 @@ fn ends_at(line: [Section], x: Int) -> Ends {
 // distances from the piece's ends, as far as those have any effect.
 data PartKey { place_in_period: Int, length: Int, before: Int, after: Int, tips: Tips }
 
-// Adds the section's share of each piece. `body` repeats between the ends, and ends that look the
-// same share a tile.
+// Adds the section's share of each piece, whose ends have the `tips` at its index. `body` repeats
+// between the ends, and ends that look the same share a tile.
 fn add_line(
   edit sheet: Sheet,
   section: Section,
   curve: Curve,
   body: Tile?,
   pieces: [Interval],
-  line: [Section],
+  tips: [Tips],
 ) {
   proved require are_in_order(pieces), section.layout is not :dotted(_)
   claim adds_stamps(old sheet.stamps, sheet.stamps, section, pieces)
@@ -176,8 +178,7 @@ fn add_line(
   for index, piece in pieces {
     invariant adds_stamps(old sheet.stamps, sheet.stamps, section, pieces[..index])
 
-    tips = Tips(piece, line)
-    reach = max(end_length(tips.head, thickness), end_length(tips.tail, thickness))
+    reach = max(end_length(tips[index].head, thickness), end_length(tips[index].tail, thickness))
     head = Interval(piece.start, min(piece.start + reach, piece.end))
     tail = Interval(max(piece.end - reach, head.end), piece.end)
     middle = Interval(head.end, tail.start)
@@ -191,11 +192,11 @@ fn add_line(
         length: columns.length(),
         before: min(columns.start - piece.start, reach),
         after: min(piece.end - columns.end, reach),
-        tips,
+        tips: tips[index],
       }
 
       tile = tiles.get_or_insert_by(key, () => {
-        add_tile(edit sheet, section, piece_outline(columns, curve, thickness, piece, tips))
+        add_tile(edit sheet, section, piece_outline(columns, curve, thickness, piece, key.tips))
       })
 
       add_stamp(edit sheet, section, columns, tile.moved_to(columns.start))

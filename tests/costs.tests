@@ -85,3 +85,15 @@ test "a line takes a few bytes for each pixel of its spans, whatever its pattern
   budget = Limits { cpu: :total(200ms), memory: 4 * area + 2048 * spans.size }
   expect tasks.isolated(budget, () => Underline([], spans).pieces.size) succeeds
 }
+
+test "a wave may change its size at each letter, and try both places for every glide" {
+  small = Style { ..plain, pattern: :wavy(Wave { amplitude: 1, wavelength: 4 }), offset: 3 }
+  large = Style { ..small, offset: 6, clearance: 4 }
+  var spans = span_for_each_letter(small)
+  for i in 1..letters by 2 { spans[i].style = large }
+
+  stems = List.filled_by(letters, i => block(i * advance + 1, -3, 1, 4))
+  frame = Frame(0, -3, letters * advance, 4)
+  whole_line = List.filled_by(frame.buffer_size(), at => u8(Int(at % advance == 1)))
+  expect piece_count(stems + [Glyph(frame, whole_line)], spans) == 1
+}
