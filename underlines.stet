@@ -99,16 +99,13 @@ pub fn Underline.new(glyphs: [Glyph], spans: [Span]) -> Underline fails Misplace
     }
   }
 
-  // Only a span's own rows and clearance decide which of its columns are blocked.
+  // No piece is lost. Only a span's own rows and clearance decide which of its columns are blocked,
+  // so a glide never costs the line a column.
   claim if succeeds and sections.place(spans) returns placed {
     every section in placed {
-      any span in spans { section.is_from(span) and section.band == span.rows() }
+      (any span in spans { section.is_from(span) and section.band == span.rows() })
+        and loses_nothing(result.pieces, section, placed, glyphs)
     }
-  }
-
-  // No piece is lost, wherever the glides go.
-  claim if succeeds and sections.place(spans) returns placed {
-    every section in placed { loses_nothing(result.pieces, section, placed, glyphs) }
   }
 
   // Each piece is stamped within its band.

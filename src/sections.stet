@@ -151,7 +151,6 @@ pub fn place(spans: [Span]) -> List<Section> {
     sections.push(section)
   }
 
-  proof chain_is_in_order(sections)
   sections
 }
 

@@ -176,6 +176,7 @@ fn add_line(
   thickness = section.style.thickness
   var tiles = Map<PartKey, Tile>()
   for index, piece in pieces {
+    // A piece's head, middle and tail share no column, with each other or with an earlier piece.
     invariant adds_stamps(old sheet.stamps, sheet.stamps, section, pieces[..index])
 
     reach = max(end_length(tips[index].head, thickness), end_length(tips[index].tail, thickness))

@@ -150,20 +150,8 @@ proof fn trials_show_cost(
   claim costs(glides[i].rows(), line, glyphs, x)
     == (is_blocked(both, glyphs, i, x) and not is_blocked(own, glyphs, i, x))
 
-  rows = glides[i].rows()
+  // In both trials, one part has column x, with the clearance of the section that it came from.
   stroke_is_blocked(own, glyphs, i, x)
-  stroke_is_blocked(both, glyphs, i, x)
-  prove is_blocked(own, glyphs, i, x) == any section in line {
-    section.columns.has(x) and blocks(glyphs, section.band, section.style.clearance, x)
-  }
-
-  prove is_blocked(both, glyphs, i, x) == any k in 0..own.size {
-    own[k].stroke == i and own[k].columns.has(x) and blocks(glyphs, rows, own[k].style.clearance, x)
-  }
-
-  prove is_blocked(both, glyphs, i, x) == any section in line {
-    section.columns.has(x) and blocks(glyphs, rows, section.style.clearance, x)
-  }
 }
 
 proof fn stroke_is_blocked(parts: [Section], glyphs: [Glyph], stroke: Int, x: Int) {

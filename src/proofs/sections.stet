@@ -13,11 +13,6 @@ pub spec fn Section.fits_style(self) -> Bool {
     }
 }
 
-pub proof fn chain_is_in_order(sections: [Section]) {
-  require is_chain(sections)
-  claim is_in_order(sections)
-}
-
 pub proof fn spans_are_apart(spans: [Span]) {
   require go_rightward(spans)
   claim every j in 0..spans.size {
