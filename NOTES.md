@@ -1,7 +1,7 @@
 # Notes
 
 ## Open questions
-None.
+- How should a very short piece look if its two ends have different shapes? Today a round end is squeezed to fit, as two round ends are. At its full size it would thin a flat end, and with a taper it could leave a column bare.
 
 ## Rules that always hold
 1. An underline never comes within the requested clearance of letter ink, in any direction, even in a glide or at a step.
