@@ -1,15 +1,17 @@
 # Notes
 
 ## Open questions
-- How should a very short piece look if its two ends have different shapes? Today a round end is squeezed to fit, as two round ends are. At its full size it would thin a flat end, and with a taper it could leave a column bare.
+- Which side of a link's anchor has a dot that lies across it? Today the side that holds its leftmost column does. A step returns the whole dot in that side's rectangle, which then reaches past the anchor, and doesn't split it in two.
 
 ## Rules that always hold
-1. An underline never comes within the requested clearance of letter ink, in any direction, even in a glide or at a step.
+1. An underline never comes within the requested clearance of letter ink, in any direction, even in a glide or at a step. At every progress, no line of a link comes within its clearance of any line's ink.
 2. No piece of the finished line is shorter than the minimum, and a piece that has room and is long enough is never lost.
-3. A dot is drawn whole or not at all, even partway through a reveal.
+3. A dot is drawn whole or not at all, even partway through a reveal or a hover.
 4. A wave keeps its phase across a change of font, wherever the glide goes.
 5. Revealing a line in stages ends with exactly the same pixels as drawing it once.
 6. A glide never costs the line a column.
+7. After any steps of a hover, forward or back, the page is exactly as if the link had been drawn once at the last progress. At 0 it's untouched, and at 1 every line is whole.
+8. Every pixel that a step changes is in a rectangle that it returns.
 
 ## Other rules
 - Clearance counts in every direction, so ink just above or below the band opens a gap too. It's the straight-line distance between the nearest edges of two pixels. At 0, the line may touch ink but not cover it. Each column keeps the clearance of the span that it's in.
@@ -29,3 +31,14 @@
 - The minimum is for the finished line, so partway through a reveal a piece may be shorter.
 - A reveal from the center starts at the middle of the line. If the length is odd, the middle column belongs to the right half.
 - A reveal's moving edge is a straight cut. A dot appears when the reveal takes in its leftmost column.
+
+## Links and hovers
+- Each line of a link has the pieces and pixels that it would have alone among all the link's glyphs.
+- A line's box is the smallest rectangle that holds the columns and rows of its nonempty spans. A link is refused for the first line that has a misplaced span, or whose box shares a pixel with an earlier line's. If that line has both faults, the refusal is for the span.
+- A link's track is its lines end to end, each taken in the reading direction. A line gives the columns from its first piece to its last, gaps included, or none if it has no piece.
+- The underline grows from the track's start, middle or end. The middle column of an odd length belongs to the later half, in either direction.
+- Each side of the anchor shows the progress times its own length, to the nearest column, with halves rounded up. As in a reveal, that product is a 64-bit float, the moving edge is a straight cut, and a dot shows just when its leftmost column does.
+- Going back puts each pixel that the hover painted back as it was just before it was last painted, and touches no other. A pixel counts as painted if the line would leave a mark there on a transparent page, so a wholly transparent line paints none.
+- A step returns a rectangle for each line and side of the anchor where it showed or hid part of a piece, in track order. That runs from the first such column to the last, counting only the dots of a dotted piece, and has the rows of the line's box. It's then cut to the frame, and left out if that empties it.
+- A hover serves one frame. A step that fails changes neither the pixels nor the hover.
+- A step's time goes with what it shows or hides, and not with the link's length or the page's size. A hover's memory goes with the underline's area, and not the page's.
