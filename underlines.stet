@@ -13,7 +13,7 @@ import ./src/pieces { find_pieces, loses_nothing }
 import ./src/reveals { Sweep }
 import ./src/sections
 import ./src/shapes
-import ./src/stamps { Sheet, are_apart, two_windows_paint_as_one }
+import ./src/stamps { Sheet, two_windows_paint_as_one }
 import ./src/style
 
 pub type Anchor = reveals.Anchor
@@ -42,7 +42,7 @@ pub type Underline {
   sheet: Sheet,
 }
   claim interval.are_in_order(@pieces)
-  claim are_apart(@sheet.stamps)
+  claim stamps.go_rightward(@sheet.stamps)
 
 // Says whether drawing or revealing the line can change the pixel (x, y) of the page.
 pub spec fn Underline.may_paint(self, x: Int, y: Int) -> Bool {

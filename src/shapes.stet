@@ -5,7 +5,7 @@ import ./interval { Interval, are_in_order }
 import ./outline { Curve, Outline, max_rows }
 import ./pieces { fits_line }
 import ./sections { Glide, PlacedWave, Section, is_in_order }
-import ./stamps { Sheet, Stamp, Tile, are_apart }
+import ./stamps { Sheet, Stamp, Tile, go_rightward }
 import ./style { Ends }
 
 part proofs/shapes
@@ -35,12 +35,12 @@ pub fn sheet_for(line: [Section], pieces: [Interval]) -> Sheet {
   proved require every piece in pieces { fits_line(piece, line) }
   proved require every section in line { section.band.end - section.band.start <= max_rows }
   claim every stamp in result.stamps { stays_within(stamp, line, pieces) }
-  claim are_apart(result.stamps)
+  claim go_rightward(result.stamps)
 
   all_tips = pieces.map(piece => Tips(piece, line))
   var sheet = Sheet()
   for index, section in line {
-    // Each stamp so far belongs to an earlier section, so this one's can't share its columns.
+    // Each stamp so far belongs to an earlier section, so this one's come after it.
     invariant every stamp in sheet.stamps {
       any done in line[..index] { is_stamp_of(stamp, done, pieces) }
     }
@@ -60,7 +60,7 @@ pub fn sheet_for(line: [Section], pieces: [Interval]) -> Sheet {
       :wavy(wave) => add_wave(edit sheet, section, wave, crossing, tips)
     }
 
-    proof stays_apart(before, sheet.stamps, line, index, pieces)
+    proof stays_in_order(before, sheet.stamps, line, index, pieces)
   }
 
   sheet
@@ -176,18 +176,21 @@ fn add_line(
   thickness = section.style.thickness
   var tiles = Map<PartKey, Tile>()
   for index, piece in pieces {
-    // A piece's head, middle and tail share no column, with each other or with an earlier piece.
+    // A piece's head, middle and tail go from left to right, after any earlier piece.
     invariant adds_stamps(old sheet.stamps, sheet.stamps, section, pieces[..index])
 
     reach = max(end_length(tips[index].head, thickness), end_length(tips[index].tail, thickness))
     head = Interval(piece.start, min(piece.start + reach, piece.end))
     tail = Interval(max(piece.end - reach, head.end), piece.end)
     middle = Interval(head.end, tail.start)
-    add_stamp(edit sheet, section, middle.intersection(section.columns), body)
-
-    for part in [head, tail] {
+    for (part, is_end) in [(head, true), (middle, false), (tail, true)] {
       columns = part.intersection(section.columns)
       if columns.is_empty() { continue }
+      if not is_end {
+        add_stamp(edit sheet, section, columns, body)
+        continue
+      }
+
       key = PartKey {
         place_in_period: columns.start.floor_mod(curve.period()),
         length: columns.length(),

@@ -54,7 +54,8 @@ pub fn Sheet.unrolled(edit self, tile: Tile, height: Size, length: Int) -> Tile 
   Tile { columns: Interval(tile.columns.start, tile.columns.start + width * copies), offset }
 }
 
-// The stamp's tile has to come from this sheet, and be as high as the stamp.
+// The stamp has to be to the right of the others. Its tile has to come from this sheet, and be as
+// high as the stamp.
 pub fn Sheet.add(edit self, stamp: Stamp) {
   if not stamp.columns.is_empty() { @stamps.push(stamp) }
 }
@@ -88,7 +89,7 @@ pub proof fn two_windows_paint_as_one(
   second: Interval,
   both: Interval,
 ) {
-  require are_apart(sheet.stamps)
+  require go_rightward(sheet.stamps)
   require both.splits_into(first, second) or both.splits_into(second, first)
   claim every at: Size {
     every backdrop: u32 {
@@ -126,9 +127,13 @@ spec fn stamped(
 
 pub spec fn Stamp.has(self, x: Int, y: Int) -> Bool { is_inside(@columns, @rows, x, y) }
 
-pub spec fn are_apart(stamps: [Stamp]) -> Bool {
+// Says whether the stamps go from left to right without sharing a column, and none is empty or
+// starts partway through a dot.
+pub spec fn go_rightward(stamps: [Stamp]) -> Bool {
   every j in 0..stamps.size {
-    every i in 0..j { not stamps[i].columns.overlaps(stamps[j].columns) }
+    not stamps[j].columns.is_empty()
+      and (if stamps[j].dots is some(grid) { grid.is_start(stamps[j].columns.start) })
+      and every i in 0..j { stamps[i].columns.end <= stamps[j].columns.start }
   }
 }
 
@@ -153,14 +158,32 @@ spec fn Tile.place_of(self, x: Int) -> Int {
   (x - @columns.start).floor_mod(@columns.end - @columns.start)
 }
 
+// Returns the indexes of the stamps that `window` can show anything of.
+pub fn Sheet.reached_by(self, window: Interval) -> Interval {
+  Interval(
+    @stamps.partition_point(stamp => stamp.columns.end <= window.start),
+    @stamps.partition_point(stamp => stamp.columns.start < window.end),
+  )
+}
+
+// Returns the stamp's columns that are in `window`. A dot, with the gap after it, counts as being
+// wholly in the window if its first column is.
+pub inline fn Stamp.columns_in(self, window: Interval) -> Interval {
+  claim every x: Int { result.has(x) == (@columns.has(x) and @shows(x, window)) }
+
+  @columns.intersection(if @dots is some(grid) { grid.starting_in(window) } else { window })
+}
+
 // Blends the part of the sheet that's in both `window` and the frame over the frame's pixels. A dot
 // counts as being wholly in the window if its first column is.
 pub simd fn Sheet.paint(self, edit pixels: [u32], frame: Frame, window: Interval) {
   require pixels.size >= frame.buffer_size()
+  proved require go_rightward(@stamps)
   claim @is_painted(window, frame, old pixels, pixels)
 
   if window.is_empty() { return }
-  for index, stamp in @stamps {
+  reached = @reached_by(window)
+  for index in reached.start..reached.end {
     invariant every at, pixel in pixels {
       (x, y) = (column_at(frame, at), row_at(frame, at))
       pixel
@@ -171,9 +194,8 @@ pub simd fn Sheet.paint(self, edit pixels: [u32], frame: Frame, window: Interval
         }
     }
 
-    wanted = if stamp.dots is some(grid) { grid.starting_in(window) } else { window }
-    prove every x: Int { wanted.has(x) == stamp.shows(x, window) }
-    columns = stamp.columns.intersection(wanted).intersection(frame.columns())
+    stamp = @stamps[index]
+    columns = stamp.columns_in(window).intersection(frame.columns())
     if columns.is_empty() { continue }
     if stamp.tile is some(tile) {
       paint_tiled(edit pixels, frame, stamp, columns, tile, @coverage)

@@ -1,8 +1,9 @@
-// Checks that laying out a line costs about as much as the glyphs and spans that it's given.
+// Checks that laying out a line costs about as much as the glyphs and spans that it's given, and
+// that a stage costs about as much as it shows.
 
 import random { Rng }
 import tasks { Limits }
-import underlines { Dots, Ends, Frame, Glyph, Pattern, Span, Style, Underline, Wave }
+import underlines { Dots, Ends, Frame, Glyph, Pattern, Reveal, Span, Style, Underline, Wave }
 import ./pictures { block, span }
 
 const plain = Style { offset: 2, thickness: 2, clearance: 2 }
@@ -96,4 +97,20 @@ test "a wave may change its size at each letter, and try both places for every g
   frame = Frame(0, -3, letters * advance, 4)
   whole_line = List.filled_by(frame.buffer_size(), at => u8(Int(at % advance == 1)))
   expect piece_count(stems + [Glyph(frame, whole_line)], spans) == 1
+}
+
+test "a stage of a reveal doesn't pay for the rest of the line" {
+  count = 100_000
+  frame = Frame(0, 2, count, 1)
+  line = Underline([], List.filled_by(count, x => span(x, x + 1, Style { ..plain, ends: :flat })))
+  shown = tasks.isolated(Limits { cpu: :total(2s) }, () => {
+    var pixels = List.filled(count, u32(0)), animation = Reveal(line)
+    for stage in 1..=count {
+      animation.advance(edit pixels, frame, F64(stage) / F64(count))
+    }
+
+    pixels.count(pixel => pixel != 0)
+  })
+
+  expect shown == count
 }

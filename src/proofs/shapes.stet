@@ -1,4 +1,4 @@
-// Why no two stamps share a column, though a dot's may reach into the next section.
+// Why the stamps go from left to right, though a dot's may reach into the next section.
 
 part of shapes
 
@@ -16,11 +16,11 @@ spec fn is_stamp_of(stamp: Stamp, section: Section, pieces: [Interval]) -> Bool 
 spec fn adds_stamps(before: [Stamp], after: [Stamp], section: Section, pieces: [Interval]) -> Bool {
   before.is_prefix_of(after) and every j in before.size..after.size {
     is_stamp_of(after[j], section, pieces)
-      and every i in before.size..j { not after[i].columns.overlaps(after[j].columns) }
+      and every i in before.size..j { after[i].columns.end <= after[j].columns.start }
   }
 }
 
-proof fn stays_apart(
+proof fn stays_in_order(
   before: [Stamp],
   after: [Stamp],
   line: [Section],
@@ -33,10 +33,10 @@ proof fn stays_apart(
     any done in line[..index] { is_stamp_of(stamp, done, pieces) }
   }
 
-  require are_apart(before), adds_stamps(before, after, line[index], pieces)
-  claim are_apart(after)
+  require go_rightward(before), adds_stamps(before, after, line[index], pieces)
+  claim go_rightward(after)
 
   prove every j in before.size..after.size {
-    every i in 0..before.size { not before[i].columns.overlaps(after[j].columns) }
+    every i in 0..before.size { before[i].columns.end <= after[j].columns.start }
   }
 }

@@ -65,7 +65,7 @@ proof fn stamping_adds_up(
   y: Int,
   backdrop: u32,
 ) {
-  require are_apart(stamps)
+  require go_rightward(stamps)
   require both.splits_into(first, second) or both.splits_into(second, first)
   claim stamped(stamps, coverage, second, x, y, stamped(stamps, coverage, first, x, y, backdrop))
     == stamped(stamps, coverage, both, x, y, backdrop)
