@@ -10,11 +10,14 @@ import ./src/glides { with_glides }
 import ./src/ink
 import ./src/interval
 import ./src/pieces { find_pieces, loses_nothing }
+import ./src/rectangle
 import ./src/reveals { Sweep }
 import ./src/sections
 import ./src/shapes
 import ./src/stamps { Sheet, two_windows_paint_as_one }
 import ./src/style
+
+part src/links
 
 pub type Anchor = reveals.Anchor
 pub type Color = color.Color
@@ -28,6 +31,7 @@ pub type Interval = interval.Interval
 pub type MisplacedSpan = sections.MisplacedSpan
 pub type Pattern = style.Pattern
 pub type Progress = reveals.Progress
+pub type Rectangle = rectangle.Rectangle
 pub type ShortBuffer = frames.ShortBuffer
 pub type Span = style.Span
 pub type Style = style.Style

@@ -45,3 +45,12 @@ pub spec fn Span.rows(self) -> Interval {
   swing = if @style.pattern is :wavy(wave) { 2 * Int(wave.amplitude) } else { 0 }
   Interval(top, top + @style.thickness + swing)
 }
+
+// Returns the same rows, for code to use. The claims keep their own version to check it by.
+pub fn Span.band(self) -> Interval {
+  claim result == @rows()
+
+  amplitude = if @style.pattern is :wavy(wave) { Int(wave.amplitude) } else { 0 }
+  top = @baseline + @style.offset
+  Interval(top, top + 2 * amplitude + @style.thickness)
+}

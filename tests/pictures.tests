@@ -34,3 +34,11 @@ pub fn picture(line: Underline, frame: Frame) -> Text { sketch(drawn(line, frame
 fn shade(alpha: u32) -> Text {
   if alpha == 0 { "." } else if alpha == 255 { "#" } else { "{1 + alpha * 9 / 255}" }
 }
+
+// The style of the links in the tests. On baseline 10, its rows are 12 and 13.
+pub const link_style = Style { offset: 2, thickness: 2, clearance: 1, ends: :flat }
+
+// Returns a line of a link that has one span, from the column `first` to the column `last`.
+pub fn text_line(first: Int, last: Int, baseline: Int, style: Style = link_style) -> List<Span> {
+  [Span { left: first, right: last + 1, baseline, style }]
+}

@@ -1,0 +1,60 @@
+// The underline of a link that may wrap onto several lines of text.
+
+part of underlines
+
+// A link's line at the index `line` can't be laid out.
+pub data RefusedLine { line: Int, fault: LineFault }
+
+// Either the line's span at this index is misplaced, or its box shares a pixel with an earlier
+// line's. Such lines could paint a pixel twice, and going back couldn't undo just one of them.
+pub type LineFault = misplaced_span(Int) | overlap
+
+pub RefusedLine is Shown {
+  fn text(self) -> Text {
+    match @fault {
+      :misplaced_span(index) => "in line {@line}, {MisplacedSpan { index }}"
+      :overlap => "line {@line} overlaps an earlier line"
+    }
+  }
+}
+
+// A link's underline, ready to draw. It doesn't hold on to the glyphs.
+pub type Link {
+  // The underline of each line of text, in reading order.
+  pub readonly lines: List<Underline>,
+  boxes: List<Rectangle>,
+}
+
+// Lays out each of `lines` among all the link's glyphs. The lines are in reading order, and each
+// one's spans go from left to right. Fails for the first line that has a misplaced span, or whose
+// box shares a pixel with an earlier line's.
+pub fn Link.new(glyphs: [Glyph], lines: [List<Span>]) -> Link fails RefusedLine {
+  var underlines = List<Underline>(), boxes = List<Rectangle>(), bounds = Rectangle.empty()
+  for line, spans in lines {
+    underline = Underline(glyphs, spans) catch misplaced {
+      fail RefusedLine { line, fault: :misplaced_span(misplaced.index) }
+    }
+
+    // A line is usually beyond all the earlier ones, and then needn't be compared with each.
+    box = box_of(spans)
+    if box.overlaps(bounds) and boxes.any(earlier => box.overlaps(earlier)) {
+      fail RefusedLine { line, fault: :overlap }
+    }
+
+    underlines.push(underline)
+    boxes.push(box)
+    bounds = bounds.union(box)
+  }
+
+  Link { lines: underlines, boxes }
+}
+
+// Returns the smallest rectangle that holds the columns and rows of the nonempty spans.
+fn box_of(spans: [Span]) -> Rectangle {
+  var box = Rectangle.empty()
+  for span in spans {
+    box = box.union(Rectangle { columns: Interval(span.left, span.right), rows: span.band() })
+  }
+
+  box
+}

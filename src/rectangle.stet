@@ -1,0 +1,23 @@
+// Rectangles of the page.
+
+import ./interval { Interval }
+
+// The pixels that are in both these columns and these rows.
+pub data Rectangle { columns: Interval, rows: Interval }
+
+pub fn Rectangle.empty() -> Rectangle {
+  Rectangle { columns: Interval(0, 0), rows: Interval(0, 0) }
+}
+
+pub fn Rectangle.is_empty(self) -> Bool { @columns.is_empty() or @rows.is_empty() }
+
+pub fn Rectangle.overlaps(self, other: Rectangle) -> Bool {
+  @columns.overlaps(other.columns) and @rows.overlaps(other.rows)
+}
+
+// Returns the smallest rectangle that holds every pixel of both.
+pub fn Rectangle.union(self, other: Rectangle) -> Rectangle {
+  if @is_empty() { return other }
+  if other.is_empty() { return self }
+  Rectangle { columns: @columns.hull(other.columns), rows: @rows.hull(other.rows) }
+}
