@@ -16,6 +16,7 @@ import ./src/sections
 import ./src/shapes
 import ./src/stamps { Sheet, two_windows_paint_as_one }
 import ./src/style
+import ./src/tracks { Track }
 
 part src/links
 
@@ -23,11 +24,13 @@ pub type Anchor = reveals.Anchor
 pub type Color = color.Color
 pub type Coordinate = frames.Coordinate
 pub type Dimension = frames.Dimension
+pub type Direction = tracks.Direction
 pub type Dots = style.Dots
 pub type Ends = style.Ends
 pub type Frame = frames.Frame
 pub type Glyph = ink.Glyph
 pub type Interval = interval.Interval
+pub type LinkAnchor = tracks.LinkAnchor
 pub type MisplacedSpan = sections.MisplacedSpan
 pub type Pattern = style.Pattern
 pub type Progress = reveals.Progress

@@ -23,12 +23,18 @@ pub type Link {
   // The underline of each line of text, in reading order.
   pub readonly lines: List<Underline>,
   boxes: List<Rectangle>,
+  track: Track,
 }
 
 // Lays out each of `lines` among all the link's glyphs. The lines are in reading order, and each
-// one's spans go from left to right. Fails for the first line that has a misplaced span, or whose
-// box shares a pixel with an earlier line's.
-pub fn Link.new(glyphs: [Glyph], lines: [List<Span>]) -> Link fails RefusedLine {
+// one's spans go from left to right, in either direction. Fails for the first line that has a
+// misplaced span, or whose box shares a pixel with an earlier line's.
+pub fn Link.new(
+  glyphs: [Glyph],
+  lines: [List<Span>],
+  direction: Direction = :left_to_right,
+  from: LinkAnchor = :start,
+) -> Link fails RefusedLine {
   var underlines = List<Underline>(), boxes = List<Rectangle>(), bounds = Rectangle.empty()
   for line, spans in lines {
     underline = Underline(glyphs, spans) catch misplaced {
@@ -46,7 +52,8 @@ pub fn Link.new(glyphs: [Glyph], lines: [List<Span>]) -> Link fails RefusedLine 
     bounds = bounds.union(box)
   }
 
-  Link { lines: underlines, boxes }
+  track = Track(underlines.map(underline => underline.columns()), direction, from)
+  Link { lines: underlines, boxes, track }
 }
 
 // Returns the smallest rectangle that holds the columns and rows of the nonempty spans.
@@ -57,4 +64,15 @@ fn box_of(spans: [Span]) -> Rectangle {
   }
 
   box
+}
+
+// Blends what shows of the link at `progress` over the pixels, as `Underline.draw` does a line.
+// Fails with ShortBuffer if there are too few of them.
+pub fn Link.draw(self, edit pixels: [u32], frame: Frame, progress: Progress = 1.0)
+    fails ShortBuffer {
+  frames.check_buffer(frame, pixels.size)
+  shown = @track.shown_at(progress)
+  for index, line in @lines {
+    line.sheet.paint(edit pixels, frame, @track.legs[index].window(shown))
+  }
 }

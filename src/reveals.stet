@@ -53,6 +53,7 @@ pub fn Sweep.advance(edit self, progress: Progress) -> (Interval, Interval) {
   (Interval(@shown.start, before.start), Interval(before.end, @shown.end))
 }
 
-fn share(length: Int, progress: Progress) -> Int {
+// Returns how many of `length` columns show, to the nearest, with halves rounded up.
+pub fn share(length: Int, progress: Progress) -> Int {
   if progress >= 1.0 { length } else { (F64(length) * progress).round().to_int_clamped(0, length) }
 }

@@ -1,5 +1,5 @@
-import underlines { Link, RefusedLine, Span, Style, Wave }
-import ./pictures { block, link_style, piece_bounds, text_line }
+import underlines { Direction, Dots, Link, LinkAnchor, RefusedLine, ShortBuffer, Span, Style, Wave }
+import ./pictures { block, drawn_at, link_page, link_style, piece_bounds, runs, text_line }
 
 const first = text_line(40, 99, 10)
 const second = text_line(0, 39, 30)
@@ -54,4 +54,55 @@ test "a refusal reads as a sentence" {
   expect "{RefusedLine { line: 1, fault: :overlap }}" == "line 1 overlaps an earlier line"
   expect "{RefusedLine { line: 2, fault: :misplaced_span(1) }}"
     == "in line 2, span 1 is backward, or starts before the previous one ends"
+}
+
+// Returns what shows of the lines on baselines 10 and 30.
+fn shown(link: Link, progress: F64) -> List<List<(Int, Int)>> {
+  pixels = drawn_at(link, progress)
+  [runs(pixels, 13), runs(pixels, 33)]
+}
+
+test "the lines share one progress, in either direction, and a line with no spans takes none" {
+  lines = each([first, second][..], [first, [], second][..])
+  expect shown(Link([], lines), 0.3) == [[(40, 69)], []]
+  expect shown(Link([], lines), 0.75) == [[(40, 99)], [(0, 14)]]
+  expect shown(Link([], lines, :right_to_left), 0.75) == [[(40, 99)], [(25, 39)]]
+  expect shown(Link([], lines, from: :end), 0.5) == [[(90, 99)], [(0, 39)]]
+}
+
+test "the middle column of an odd length belongs to the later half, and halves round up" {
+  lines = [first, text_line(0, 40, 30)]
+  expect shown(Link([], lines, from: :middle), 0.5) == [[(65, 99)], [(0, 15)]]
+  expect shown(Link([], lines, :right_to_left, :middle), 0.5) == [[(40, 74)], [(25, 40)]]
+}
+
+test "a line gives the track its gaps, but not what's beyond its outermost pieces" {
+  // The pieces are 50 to 58 and 63 to 99, so the track is 90 long.
+  link = Link([block(40, 12, 9, 1), block(60, 14, 2, 16)], [first, second])
+  expect shown(link, 0.2) == [[(50, 58), (63, 67)], []]
+}
+
+test "a dot shows just when its leftmost column does" {
+  dotted =
+    text_line(0, 39, 30, Style { ..link_style, pattern: :dotted(Dots { gap: 2 }), thickness: 4 })
+  expect shown(Link([], [dotted]), 0.3)[1] == [(0, 3), (6, 9)]
+  expect shown(Link([], [dotted]), 0.325)[1] == [(0, 3), (6, 9), (12, 15)]
+  expect shown(Link([], [dotted], :right_to_left), 0.075)[1] == []
+  expect shown(Link([], [dotted], :right_to_left), 0.1)[1] == [(36, 39)]
+}
+
+test "progress may overshoot" {
+  link = Link([], [first, second], each(Direction.all), each(LinkAnchor.all))
+  expect shown(link, each(0.0, -0.5, -F64.infinity())) == [[], []]
+  expect shown(link, each(1.0, 1.3, F64.infinity())) == [[(40, 99)], [(0, 39)]]
+}
+
+test "a link isn't drawn in too short a buffer" {
+  var pixels = List.filled(link_page.buffer_size() - 1, u32(0))
+  expect Link([], [first]).draw(edit pixels, link_page) fails ShortBuffer { .. }
+  expect pixels.all(pixel => pixel == 0)
+}
+
+test "a link with no lines draws nothing" {
+  expect drawn_at(Link([], []), 1.0).all(pixel => pixel == 0)
 }

@@ -1,6 +1,6 @@
 // Helpers for drawing a line and looking at the result.
 
-import underlines { Frame, Glyph, Span, Style, Underline }
+import underlines { Frame, Glyph, Link, Span, Style, Underline }
 
 const full_ink = [u8(255); 256]
 
@@ -41,4 +41,28 @@ pub const link_style = Style { offset: 2, thickness: 2, clearance: 1, ends: :fla
 // Returns a line of a link that has one span, from the column `first` to the column `last`.
 pub fn text_line(first: Int, last: Int, baseline: Int, style: Style = link_style) -> List<Span> {
   [Span { left: first, right: last + 1, baseline, style }]
+}
+
+// Holds all of any link in the tests.
+pub const link_page = Frame(0, 0, 110, 40)
+
+pub fn drawn_at(link: Link, progress: F64) -> List<u32> {
+  var pixels = List.filled(link_page.buffer_size(), u32(0))
+  link.draw(edit pixels, link_page, progress)
+  pixels
+}
+
+// Returns the first and the last column of each run that's painted in row y of `link_page`.
+pub fn runs(pixels: [u32], y: Int) -> List<(Int, Int)> {
+  var found = List<(Int, Int)>()
+  for x, pixel in pixels.chunk(y, link_page.width) {
+    if pixel == 0 { continue }
+    if edit found.last() is some(last) and last.1 == x - 1 {
+      last.1 = x
+    } else {
+      found.push((x, x))
+    }
+  }
+
+  found
 }

@@ -1,0 +1,49 @@
+// Lays a link's lines end to end, so that they share one progress.
+//
+// A position counts columns along the track, from its start and in the reading direction.
+
+import ./interval { Interval }
+import ./reveals { Progress, share }
+
+pub type Direction = left_to_right | right_to_left
+
+// Where on its track a link's underline grows from. From the middle, it grows both ways, and the
+// middle column of an odd length belongs to the later half.
+pub type LinkAnchor = start | middle | end
+
+// One line's part of the track, which has a position for each of its columns.
+pub data Leg { positions: Interval, columns: Interval, direction: Direction }
+
+// Returns the columns that are at any of these positions.
+pub fn Leg.window(self, positions: Interval) -> Interval {
+  own = positions.intersection(@positions)
+  (near, far) = (own.start - @positions.start, own.end - @positions.start)
+  match @direction {
+    :left_to_right => Interval(@columns.start + near, @columns.start + far)
+    :right_to_left => Interval(@columns.end - far, @columns.end - near)
+  }
+}
+
+pub type Track { pub readonly legs: List<Leg>, length: Int, anchor: Int }
+
+// `lines` has each line's columns, in reading order.
+pub fn Track.new(lines: [Interval], direction: Direction, from: LinkAnchor) -> Track {
+  var legs = List<Leg>(), length = 0
+  for columns in lines {
+    legs.push(Leg { positions: Interval(length, length + columns.length()), columns, direction })
+    length += columns.length()
+  }
+
+  anchor = match from {
+    :start => 0
+    :middle => length / 2
+    :end => length
+  }
+
+  Track { legs, length, anchor }
+}
+
+// Returns the positions that show at this progress.
+pub fn Track.shown_at(self, progress: Progress) -> Interval {
+  Interval(@anchor - share(@anchor, progress), @anchor + share(@length - @anchor, progress))
+}
