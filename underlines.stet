@@ -14,11 +14,11 @@ import ./src/rectangle
 import ./src/reveals { Sweep }
 import ./src/sections
 import ./src/shapes
-import ./src/stamps { Sheet, two_windows_paint_as_one }
+import ./src/stamps { Backdrop, Sheet, two_windows_paint_as_one }
 import ./src/style
-import ./src/tracks { Track }
+import ./src/tracks { Change, Track }
 
-part src/links
+part src/hovers, src/links
 
 pub type Anchor = reveals.Anchor
 pub type Color = color.Color

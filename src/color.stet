@@ -20,6 +20,9 @@ pub inline fn blend(source: u32, coverage: u8, backdrop: u32) -> u32 {
   covering +% scaled(backdrop, u8(255 - (covering >> 24)))
 }
 
+// Says whether `source` would show on a transparent page, at this coverage.
+pub inline fn leaves_mark(source: u32, coverage: u8) -> Bool { scaled(source, coverage) != 0 }
+
 // Multiplies each channel by factor / 255, rounded to the nearest.
 inline fn scaled(pixel: u32, factor: u8) -> u32 {
   scaled_pair(pixel, factor) | (scaled_pair(pixel >> 8, factor) << 8)

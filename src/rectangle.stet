@@ -1,5 +1,6 @@
 // Rectangles of the page.
 
+import ./frame { Frame }
 import ./interval { Interval }
 
 // The pixels that are in both these columns and these rows.
@@ -10,6 +11,20 @@ pub fn Rectangle.empty() -> Rectangle {
 }
 
 pub fn Rectangle.is_empty(self) -> Bool { @columns.is_empty() or @rows.is_empty() }
+
+pub fn Rectangle.area(self) -> Int { @columns.length() * @rows.length() }
+
+// Returns how many of the rectangle's pixels come before (x, y), counting row by row.
+pub fn Rectangle.index(self, x: Int, y: Int) -> Int {
+  (y - @rows.start) * (@columns.end - @columns.start) + (x - @columns.start)
+}
+
+pub fn Rectangle.cut_to(self, frame: Frame) -> Rectangle {
+  Rectangle {
+    columns: @columns.intersection(frame.columns()),
+    rows: @rows.intersection(frame.rows()),
+  }
+}
 
 pub fn Rectangle.overlaps(self, other: Rectangle) -> Bool {
   @columns.overlaps(other.columns) and @rows.overlaps(other.rows)

@@ -3,12 +3,15 @@
 // Every pixel's coverage is settled before painting starts. So a pixel comes out the same whichever
 // columns are painted along with it, which is what lets a line be revealed in stages.
 
-import ./color { Color, blend, no_coverage_changes_nothing, opaque_color_hides_backdrop }
+import ./color {
+  Color, blend, leaves_mark, no_coverage_changes_nothing, opaque_color_hides_backdrop,
+}
 import ./dots { Grid }
 import ./frame { Frame, column_at, row_at, row_is_contiguous }
 import ./interval { Interval }
+import ./rectangle { Rectangle }
 
-part proofs/stamps
+part backdrops, proofs/stamps
 
 // The number of pixels in a vector.
 const lanes = 8

@@ -47,3 +47,22 @@ pub fn Track.new(lines: [Interval], direction: Direction, from: LinkAnchor) -> T
 pub fn Track.shown_at(self, progress: Progress) -> Interval {
   Interval(@anchor - share(@anchor, progress), @anchor + share(@length - @anchor, progress))
 }
+
+// Returns the index of the leg that has this position.
+pub fn Track.leg_at(self, position: Int) -> Int {
+  @legs.partition_point(leg => leg.positions.end <= position)
+}
+
+// The positions that a step shows, or else hides, on one side of the anchor.
+pub data Change { positions: Interval, shows: Bool }
+
+// Returns what changes before the anchor and after it, when a step goes from showing `before` to
+// showing `after`.
+pub fn changes(before: Interval, after: Interval) -> (Change, Change) {
+  (
+    Change { positions: between(before.start, after.start), shows: after.start < before.start },
+    Change { positions: between(before.end, after.end), shows: after.end > before.end },
+  )
+}
+
+fn between(a: Int, b: Int) -> Interval { Interval(min(a, b), max(a, b)) }
