@@ -22,17 +22,32 @@ pub fn Hover.new(take link: Link, frame: Frame) -> Hover {
 // pixels each time. They end up as if the link had been drawn on them once, at this progress. If
 // the page has been repainted, step a new Hover instead.
 //
+// Returns rectangles of the page, in track order, that hold every pixel that has changed. There's
+// one for each line and side of the anchor where part of a piece was shown or hidden. It has the
+// rows of the line's box, and is cut to the frame, or left out if none of it is inside.
+//
 // Fails with ShortBuffer as `Link.draw` does, and then changes nothing.
-pub fn Hover.step(edit self, edit pixels: [u32], progress: Progress) fails ShortBuffer {
+pub fn Hover.step(edit self, edit pixels: [u32], progress: Progress) -> List<Rectangle>
+    fails ShortBuffer {
   frames.check_buffer(@frame, pixels.size)
   shown = @link.track.shown_at(progress)
   (earlier, later) = tracks.changes(@shown, shown)
-  @link.apply(earlier, edit @backdrops, edit pixels, @frame)
-  @link.apply(later, edit @backdrops, edit pixels, @frame)
+  var changed = List<Rectangle>()
+  @link.apply(earlier, edit @backdrops, edit pixels, @frame, edit changed)
+  @link.apply(later, edit @backdrops, edit pixels, @frame, edit changed)
   @shown = shown
+  changed
 }
 
-fn Link.apply(self, change: Change, edit backdrops: [Backdrop], edit pixels: [u32], frame: Frame) {
+// Shows or hides each line's share of the change, and adds its rectangle to `changed`.
+fn Link.apply(
+  self,
+  change: Change,
+  edit backdrops: [Backdrop],
+  edit pixels: [u32],
+  frame: Frame,
+  edit changed: List<Rectangle>,
+) {
   // Going by position skips the lines that have no piece, however many there are.
   var position = change.positions.start
   while position < change.positions.end {
@@ -47,6 +62,8 @@ fn Link.apply(self, change: Change, edit backdrops: [Backdrop], edit pixels: [u3
       backdrops[index].restore(sheet, edit pixels, frame, window)
     }
 
+    part = Rectangle { columns: sheet.extent(window), rows: @boxes[index].rows }.cut_to(frame)
+    if not part.is_empty() { changed.push(part) }
     position = leg.positions.end
   }
 }

@@ -177,6 +177,22 @@ pub inline fn Stamp.columns_in(self, window: Interval) -> Interval {
   @columns.intersection(if @dots is some(grid) { grid.starting_in(window) } else { window })
 }
 
+// Returns the columns from the first that `window` shows to the last. Of a stamp of dots, only the
+// dots count.
+pub fn Sheet.extent(self, window: Interval) -> Interval {
+  var extent = Interval(0, 0)
+  reached = @reached_by(window)
+  for index in reached.start..reached.end {
+    stamp = @stamps[index]
+    shown = stamp.columns_in(window)
+    columns = if stamp.dots is some(grid) { grid.whole_dots(shown) } else { shown }
+    if columns.is_empty() { continue }
+    extent = if extent.is_empty() { columns } else { extent.hull(columns) }
+  }
+
+  extent
+}
+
 // Blends the part of the sheet that's in both `window` and the frame over the frame's pixels. A dot
 // counts as being wholly in the window if its first column is.
 pub simd fn Sheet.paint(self, edit pixels: [u32], frame: Frame, window: Interval) {

@@ -1,4 +1,4 @@
-import underlines { Color, Dots, Frame, Hover, Link, ShortBuffer, Style, Wave }
+import underlines { Color, Dots, Frame, Hover, Interval, Link, Rectangle, ShortBuffer, Style, Wave }
 import ./pictures { block, link_page, link_style, runs, text_line }
 
 const first = text_line(40, 99, 10)
@@ -21,31 +21,71 @@ fn busy_page() -> List<u32> {
   List.filled_by(link_page.buffer_size(), at => 0xff00_0000 | u32(at * 3001))
 }
 
+// Both ranges include their ends.
+fn rectangle(columns: (Int, Int), rows: (Int, Int)) -> Rectangle {
+  Rectangle { columns: Interval(columns.0, columns.1 + 1), rows: Interval(rows.0, rows.1 + 1) }
+}
+
+fn in_first(left: Int, right: Int) -> Rectangle { rectangle((left, right), (12, 13)) }
+
+fn in_second(left: Int, right: Int) -> Rectangle { rectangle((left, right), (32, 33)) }
+
 test "a hover goes forward and back over the lines" {
   var pixels = blank_page(), hover = Hover(Link([], [first, second]), link_page)
-  hover.step(edit pixels, 0.3)
+  expect hover.step(edit pixels, 0.3) == [in_first(40, 69)]
   expect (runs(pixels, 12), runs(pixels, 32)) == ([(40, 69)], [])
-  hover.step(edit pixels, 0.75)
+  expect hover.step(edit pixels, 0.75) == [in_first(70, 99), in_second(0, 14)]
   expect (runs(pixels, 12), runs(pixels, 32)) == ([(40, 99)], [(0, 14)])
-  hover.step(edit pixels, 0.5)
+  expect hover.step(edit pixels, 0.5) == [in_first(90, 99), in_second(0, 14)]
   expect (runs(pixels, 12), runs(pixels, 32)) == ([(40, 89)], [])
+  expect hover.step(edit pixels, 0.5) == []
+}
+
+test "each side of the anchor has its own rectangles, in track order" {
+  lines = [first, text_line(0, 40, 30)]
+  var pixels = blank_page(), hover = Hover(Link([], lines, from: :middle), link_page)
+  expect hover.step(edit pixels, 0.5) == [in_first(65, 89), in_first(90, 99), in_second(0, 15)]
+  expect (runs(pixels, 12), runs(pixels, 32)) == ([(65, 99)], [(0, 15)])
+
+  pixels = blank_page()
+  hover = Hover(Link([], lines, :right_to_left, :middle), link_page)
+  expect hover.step(edit pixels, 0.5) == [in_first(50, 74), in_first(40, 49), in_second(25, 40)]
+}
+
+test "a rectangle has all the rows of its line's box" {
+  stepped = text_line(40, 69, 10) + text_line(70, 99, 15)
+  var pixels = blank_page(), hover = Hover(Link([], [stepped]), link_page)
+  expect hover.step(edit pixels, 0.5) == [rectangle((40, 69), (12, 18))]
+}
+
+test "a dot that lies across the anchor goes with the side that has its leftmost column" {
+  // The anchor is between the columns 19 and 20.
+  link = Link([], [text_line(0, 39, 30, dotted)], from: :middle)
+  var pixels = blank_page(), hover = Hover(link, link_page)
+  expect hover.step(edit pixels, 0.1) == [rectangle((18, 21), (32, 35))]
+}
+
+test "a hover of a link with no lines returns no rectangles" {
+  var pixels = blank_page(), hover = Hover(Link([], []), link_page)
+  expect hover.step(edit pixels, 1.0) == []
+  expect pixels == blank_page()
 }
 
 test "a step within a gap changes nothing" {
   var pixels = blank_page(), hover = Hover(Link([block(60, 14, 2, 16)], [first, second]), link_page)
-  hover.step(edit pixels, 0.19)
+  _ = hover.step(edit pixels, 0.19)
   before = copy pixels
-  hover.step(edit pixels, 0.23)
+  expect hover.step(edit pixels, 0.23) == []
   expect pixels == before
-  hover.step(edit pixels, 0.3)
+  expect hover.step(edit pixels, 0.3) == [in_first(63, 69)]
   expect runs(pixels, 12) == [(40, 58), (63, 69)]
 }
 
 test "going back takes a dot away whole" {
   var pixels = blank_page(), hover = Hover(Link([], [text_line(0, 39, 30, dotted)]), link_page)
-  hover.step(edit pixels, 0.325)
+  _ = hover.step(edit pixels, 0.325)
   expect runs(pixels, 33) == [(0, 3), (6, 9), (12, 15)]
-  hover.step(edit pixels, 0.3)
+  expect hover.step(edit pixels, 0.3) == [rectangle((12, 15), (32, 35))]
   for y in 32..=35 { expect runs(pixels, y) == [(0, 3), (6, 9)] }
 }
 
@@ -55,38 +95,38 @@ test "each step leaves the page as one draw would, and a pixel that isn't painte
   for progress in [1.0, 0.2, 0.9, -0.5, 1.3] {
     var once = busy_page()
     link.draw(edit once, link_page, progress)
-    hover.step(edit pixels, progress)
+    _ = hover.step(edit pixels, progress)
     expect pixels == once
   }
 
   var expected = busy_page()
   expected[link_page.index(44, 17)] = red
   pixels[link_page.index(44, 17)] = red
-  hover.step(edit pixels, 0.0)
+  _ = hover.step(edit pixels, 0.0)
   expect pixels == expected
 }
 
 test "a pixel goes back to what it was just before it was last painted" {
   var pixels = busy_page(), hover = Hover(Link([], [first, second]), link_page)
   var expected = busy_page()
-  hover.step(edit pixels, 1.0)
-  hover.step(edit pixels, 0.3)
+  _ = hover.step(edit pixels, 1.0)
+  _ = hover.step(edit pixels, 0.3)
 
   // The first of these is under the line now, and the second isn't.
   pixels[link_page.index(69, 12)] = red
   pixels[link_page.index(70, 12)] = red
   expected[link_page.index(70, 12)] = red
-  hover.step(edit pixels, 1.0)
-  hover.step(edit pixels, 0.0)
+  _ = hover.step(edit pixels, 1.0)
+  _ = hover.step(edit pixels, 0.0)
   expect pixels == expected
 }
 
 test "a transparent line paints nothing, so going back touches nothing" {
   clear = Style { ..each(link_style, dotted, wavy), color: Color(255, 255, 255, 0) }
   var pixels = blank_page(), hover = Hover(Link([], [text_line(40, 99, 10, clear)]), link_page)
-  hover.step(edit pixels, 1.0)
+  _ = hover.step(edit pixels, 1.0)
   pixels = busy_page()
-  hover.step(edit pixels, 0.0)
+  _ = hover.step(edit pixels, 0.0)
   expect pixels == busy_page()
 }
 
@@ -95,6 +135,6 @@ test "a step that fails changes neither the pixels nor the hover" {
   var pixels = List.filled(30 * 13, u32(0)), hover = Hover(Link([], [first, second]), frame)
   expect hover.step(edit pixels[1..], 1.0) fails ShortBuffer { needed: 390, given: 389 }
   expect pixels.all(pixel => pixel == 0)
-  hover.step(edit pixels, 1.0)
+  expect hover.step(edit pixels, 1.0) == [rectangle((50, 79), (12, 12))]
   expect pixels == List.filled(30 * 12, u32(0)) + List.filled(30, u32(0xff00_0000))
 }
