@@ -7,7 +7,7 @@ import ./scenes { Scene, is_too_close }
 // `span` is the one that the dot starts in.
 pub data Dot { left: Int, right: Int, span: Span }
 
-fn rows_of(span: Span) -> List<Int> {
+pub fn rows_of(span: Span) -> List<Int> {
   amplitude = if span.style.pattern is :wavy(wave) { Int(wave.amplitude) } else { 0 }
   List.filled_by(
     2 * amplitude + span.style.thickness,

@@ -1,10 +1,10 @@
 // Checks the rules in NOTES.md on the pixels of generated scenes.
 
 import random { Rng }
-import underlines { Anchor, Ends, Frame, Interval, Reveal, Span }
+import underlines { Anchor, Ends, Interval, Reveal, Span }
 import ./pictures { drawn, piece_bounds }
 import ./plain
-import ./scenes { Scene, is_too_close }
+import ./scenes { Scene, any_frame, any_pixels, is_too_close }
 
 // Each seed gives several small scenes, a large one, and some that are all waves.
 fn scenes_from(seed: u32) -> List<Scene> {
@@ -20,23 +20,6 @@ fn with_any_alphas(edit rng: Rng, take scene: Scene) -> Scene {
   }
 
   scene
-}
-
-// Returns premultiplied pixels, of any alpha.
-fn any_pixels(edit rng: Rng, count: Size) -> List<u32> {
-  List.filled_by(count, _ => {
-    pixel = u32.wrap(rng.next())
-    pixel & ((pixel >> 24) * 0x0101_0101)
-  })
-}
-
-// Returns a part of the page, which may cut the line on any side, and often has padding.
-fn any_frame(edit rng: Rng, page: Frame) -> Frame {
-  (left, top) = (rng.below(page.width), rng.below(page.height / 2))
-  width = rng.between(0, min(page.width - left, if rng.chance(0.3) { 10 } else { page.width }))
-  var frame = Frame(page.left + left, page.top + top, width, rng.between(0, page.height - top))
-  if rng.chance(0.7) { frame.stride += rng.between(1, 12) }
-  frame
 }
 
 fn painted_pixels(scene: Scene) -> List<(Int, Int)> {

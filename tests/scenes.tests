@@ -148,3 +148,20 @@ pub fn is_too_close(ink: [(Int, Int)], x: Int, y: Int, clearance: Int) -> Bool {
     (x, y) == (ink_x, ink_y) or across * across + down * down < clearance * clearance
   })
 }
+
+// Returns premultiplied pixels, of any alpha.
+pub fn any_pixels(edit rng: Rng, count: Size) -> List<u32> {
+  List.filled_by(count, _ => {
+    pixel = u32.wrap(rng.next())
+    pixel & ((pixel >> 24) * 0x0101_0101)
+  })
+}
+
+// Returns a part of the page, which may cut the line on any side, and often has padding.
+pub fn any_frame(edit rng: Rng, page: Frame) -> Frame {
+  (left, top) = (rng.below(page.width), rng.below(page.height / 2))
+  width = rng.between(0, min(page.width - left, if rng.chance(0.3) { 10 } else { page.width }))
+  var frame = Frame(page.left + left, page.top + top, width, rng.between(0, page.height - top))
+  if rng.chance(0.7) { frame.stride += rng.between(1, 12) }
+  frame
+}
