@@ -1,6 +1,6 @@
-// Times laying out, drawing and revealing the underline of a large link, and of a very long one.
+// Times laying out, drawing, revealing and hovering over a large link, and a very long one.
 
-import underlines { Dots, Frame, Reveal, Span, Style, Underline, Wave }
+import underlines { Dots, Frame, Hover, Link, Reveal, Span, Style, Underline, Wave }
 import extra/timing
 import /demo/lettering { Bitmap, Font }
 
@@ -41,13 +41,23 @@ fn time_link(text: Str) {
         pixels[0]
       })
 
-      bench.time("{name}: whole hover", lines, line => {
-        var hover = Reveal(line)
+      bench.time("{name}: whole reveal", lines, line => {
+        var animation = Reveal(line)
         for stage in 1..=hover_stages {
-          hover.advance(edit pixels, frame, F64(stage) / F64(hover_stages))
+          animation.advance(edit pixels, frame, F64(stage) / F64(hover_stages))
         }
 
         pixels[0]
+      })
+
+      bench.time("{name}: hover in and out", timing.inputs([Link(glyphs, [[span]])]), link => {
+        var hover = Hover(link, frame), count = 0
+        for stage in 1..=2 * hover_stages {
+          progress = 1.0 - F64((stage - hover_stages).abs()) / F64(hover_stages)
+          count += hover.step(edit pixels, progress).size
+        }
+
+        count
       })
     }
   })

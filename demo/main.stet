@@ -1,10 +1,10 @@
 // Draws a page of links, and writes it to standard output as a BMP picture.
 
 import io
-import underlines { Color, Dots, Frame, Reveal, Span, Style, Underline, Wave }
+import underlines { Color, Dots, Frame, Hover, Link, Reveal, Span, Style, Underline, Wave }
 import ./lettering { Bitmap, Font }
 
-const page = Frame(0, 0, 1320, 590)
+const page = Frame(0, 0, 1320, 1000)
 const regular = Font { x_height: 36.0 }
 const bold_italic = Font { x_height: 44.0, weight: 2.3, slant: 0.2 }
 const small = Font { x_height: 27.0 }
@@ -51,11 +51,20 @@ fn main() {
   mixed = [("jolly typo", small, wavy), ("graph", bold_italic, bold_wavy), ("ology", small, wavy)]
   write_link(edit pixels, 40, 530, mixed).draw(edit pixels, page)
 
-  // These are four moments of a hover. An app would keep one Reveal, and advance it on each frame.
+  // These are four moments of a reveal. An app would keep one Reveal, and advance it on each frame.
   for row, progress in [0.2, 0.5, 0.8, 1.0] {
     line = write_link(edit pixels, 670, 85 + 105 * row, [("jolly typography", regular, bold_wavy)])
-    var hover = Reveal(line, from: :center)
-    hover.advance(edit pixels, page, progress)
+    var animation = Reveal(line, from: :center)
+    animation.advance(edit pixels, page, progress)
+  }
+
+  // A link that wraps hovers in along one row, and out along the next. Each moment has been through
+  // all the steps before it, so the second row is what's left after going back.
+  steps = [0.3, 0.75, 1.0, 0.7, 0.25, 0.0]
+  for moment in 0..steps.size {
+    link = write_wrapped_link(edit pixels, 40 + 430 * (moment % 3), 680 + 190 * (moment / 3))
+    var hover = Hover(link, page)
+    for progress in steps[..moment + 1] { _ = hover.step(edit pixels, progress) }
   }
 
   io.write_stdout(bmp(pixels))
@@ -77,6 +86,22 @@ fn write_link(
 
   for bitmap in bitmaps { darken(edit pixels, bitmap) }
   Underline(bitmaps.map(bitmap => bitmap.glyph()), spans)
+}
+
+// Draws the letters of a link that starts partway along one line and ends on the next. The second
+// line's ascenders come near enough to cut the first line's underline.
+fn write_wrapped_link(edit pixels: [u32], left: Int, top_baseline: Int) -> Link {
+  var bitmaps = List<Bitmap>(), lines = List<List<Span>>()
+  for (text, x, baseline) in [
+    ("a jolly royal", left + 70, top_baseline),
+    ("photography", left, top_baseline + 58),
+  ] {
+    right = lettering.typeset(edit bitmaps, text, small, x, baseline)
+    lines.push([Span { left: x, right, baseline, style: wavy }])
+  }
+
+  for bitmap in bitmaps { darken(edit pixels, bitmap) }
+  Link(bitmaps.map(bitmap => bitmap.glyph()), lines)
 }
 
 // Draws a black letter on a part of the page that's still white or gray.
