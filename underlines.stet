@@ -95,6 +95,17 @@ pub fn Underline.new(glyphs: [Glyph], spans: [Span]) -> Underline fails Misplace
     }
   }
 
+  // Even in a glide, it stays within rows that the nonempty spans have.
+  claim if succeeds {
+    every x: Int {
+      every y: Int {
+        if result.may_paint(x, y) {
+          any span in spans { span.left < span.right and span.rows().has(y) }
+        }
+      }
+    }
+  }
+
   // A piece is as long as the minimum of each span that it runs through.
   claim if succeeds {
     every piece in result.pieces {

@@ -21,6 +21,13 @@ pub fn with_glides(line: [Section], glyphs: [Glyph]) -> List<Section> {
     }
   }
 
+  // Nor does it go through a row that no section has.
+  claim every part in result {
+    every y in part.band.start..part.band.end {
+      any section in line { section.band.has(y) }
+    }
+  }
+
   split(line, choose_glides(line, glyphs))
 }
 

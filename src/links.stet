@@ -25,6 +25,29 @@ pub type Link {
   boxes: List<Rectangle>,
   track: Track,
 }
+  claim @boxes.size == @lines.size, @track.legs.size == @lines.size
+  claim are_apart(@boxes), every index, line in @lines { line.stays_in(@boxes[index]) }
+  claim every index, line in @lines { @track.legs[index].columns == line.columns() }
+
+spec fn are_apart(boxes: [Rectangle]) -> Bool {
+  every j in 0..boxes.size {
+    every i in 0..j { not boxes[i].overlaps(boxes[j]) }
+  }
+}
+
+spec fn Underline.stays_in(self, box: Rectangle) -> Bool {
+  every x: Int {
+    every y: Int {
+      if @may_paint(x, y) { box.has(x, y) }
+    }
+  }
+}
+
+// Says whether the line at this index is misplaced, or overlaps an earlier one.
+spec fn is_faulty(lines: [List<Span>], index: Int) -> Bool {
+  not sections.go_rightward(lines[index])
+    or any earlier in 0..index { box_of(lines[earlier]).overlaps(box_of(lines[index])) }
+}
 
 // Lays out each of `lines` among all the link's glyphs. The lines are in reading order, and each
 // one's spans go from left to right, in either direction. Fails for the first line that has a
@@ -35,8 +58,25 @@ pub fn Link.new(
   direction: Direction = :left_to_right,
   from: LinkAnchor = :start,
 ) -> Link fails RefusedLine {
+  claim fails == any index in 0..lines.size { is_faulty(lines, index) }
+
+  // Each line is what it would be alone.
+  claim if succeeds {
+    result.lines.size == lines.size
+      and every index, spans in lines { result.lines[index] == Underline(glyphs, spans) }
+  }
+
   var underlines = List<Underline>(), boxes = List<Rectangle>(), bounds = Rectangle.empty()
   for line, spans in lines {
+    invariant underlines.size == line, boxes.size == line, are_apart(boxes)
+    invariant every index in 0..line {
+      boxes[index] == box_of(lines[index]) and not is_faulty(lines, index)
+    }
+
+    invariant every index in 0..line { underlines[index] == Underline(glyphs, lines[index]) }
+    invariant every index in 0..line { underlines[index].stays_in(boxes[index]) }
+    invariant every box in boxes { bounds.holds(box) }
+
     underline = Underline(glyphs, spans) catch misplaced {
       fail RefusedLine { line, fault: :misplaced_span(misplaced.index) }
     }
@@ -58,6 +98,10 @@ pub fn Link.new(
 
 // Returns the smallest rectangle that holds the columns and rows of the nonempty spans.
 fn box_of(spans: [Span]) -> Rectangle {
+  claim every span in spans {
+    result.holds(Rectangle { columns: Interval(span.left, span.right), rows: span.rows() })
+  }
+
   var box = Rectangle.empty()
   for span in spans {
     box = box.union(Rectangle { columns: Interval(span.left, span.right), rows: span.band() })

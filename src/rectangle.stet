@@ -12,6 +12,8 @@ pub fn Rectangle.empty() -> Rectangle {
 
 pub fn Rectangle.is_empty(self) -> Bool { @columns.is_empty() or @rows.is_empty() }
 
+pub fn Rectangle.has(self, x: Int, y: Int) -> Bool { @columns.has(x) and @rows.has(y) }
+
 pub fn Rectangle.area(self) -> Int { @columns.length() * @rows.length() }
 
 // Returns how many of the rectangle's pixels come before (x, y), counting row by row.
@@ -28,6 +30,14 @@ pub fn Rectangle.cut_to(self, frame: Frame) -> Rectangle {
 
 pub fn Rectangle.overlaps(self, other: Rectangle) -> Bool {
   @columns.overlaps(other.columns) and @rows.overlaps(other.rows)
+}
+
+pub spec fn Rectangle.holds(self, other: Rectangle) -> Bool {
+  other.is_empty()
+    or (@columns.start <= other.columns.start
+      and other.columns.end <= @columns.end
+      and @rows.start <= other.rows.start
+      and other.rows.end <= @rows.end)
 }
 
 // Returns the smallest rectangle that holds every pixel of both.

@@ -25,11 +25,30 @@ pub fn Leg.window(self, positions: Interval) -> Interval {
 }
 
 pub type Track { pub readonly legs: List<Leg>, length: Int, anchor: Int }
+  claim are_end_to_end(@legs, @length), 0 <= @anchor <= @length
+
+// Says whether the legs share out the positions up to `length` in order, one for each column.
+spec fn are_end_to_end(legs: [Leg], length: Int) -> Bool {
+  (length == if legs.is_empty() { 0 } else { legs[legs.size - 1].positions.end })
+    and every j, leg in legs {
+      0 <= leg.positions.start <= leg.positions.end <= length
+        and leg.positions.start == (if j == 0 { 0 } else { legs[j - 1].positions.end })
+        and leg.positions.end - leg.positions.start == max(leg.columns.end - leg.columns.start, 0)
+        and every i in 0..j { legs[i].positions.end <= leg.positions.start }
+    }
+}
 
 // `lines` has each line's columns, in reading order.
 pub fn Track.new(lines: [Interval], direction: Direction, from: LinkAnchor) -> Track {
+  claim result.legs.size == lines.size
+  claim every index, leg in result.legs {
+    leg.columns == lines[index] and leg.direction == direction
+  }
+
   var legs = List<Leg>(), length = 0
-  for columns in lines {
+  for index, columns in lines {
+    invariant legs.size == index and are_end_to_end(legs, length)
+
     legs.push(Leg { positions: Interval(length, length + columns.length()), columns, direction })
     length += columns.length()
   }

@@ -63,11 +63,16 @@ spec fn fits(glide: Glide, line: [Section], glyphs: [Glyph]) -> Bool {
   every x in glide.columns.start..glide.columns.end { not costs(glide.rows(), line, glyphs, x) }
 }
 
-// Says whether each section that the glide is in has the rows of one of its two waves.
+// Says whether both waves have the rows of a section, and each section that the glide is in has
+// those of one of them.
 spec fn belongs(glide: Glide, line: [Section]) -> Bool {
-  every section in line {
+  has_band(line, glide.from.rows()) and has_band(line, glide.to.rows()) and every section in line {
     if section.columns.overlaps(glide.columns) { goes_through(glide, section.band) }
   }
+}
+
+spec fn has_band(line: [Section], band: Interval) -> Bool {
+  any section in line { section.band == band }
 }
 
 spec fn Change.belongs(self, line: [Section]) -> Bool {
@@ -99,6 +104,7 @@ spec fn is_run(line: [Section], from: Int, to: Int) -> Bool {
 
 proof fn glide_belongs(glide: Glide, line: [Section], from: Int, to: Int) {
   require is_in_order(line), is_run(line, from, to), goes_through(glide, line[from].band)
+  require has_band(line, glide.from.rows()), has_band(line, glide.to.rows())
   require line[from].columns.start <= glide.columns.start
   require glide.columns.end <= line[to - 1].columns.end
   claim belongs(glide, line)
