@@ -21,7 +21,7 @@ pub inline fn blend(source: u32, coverage: u8, backdrop: u32) -> u32 {
 }
 
 // Says whether `source` would show on a transparent page, at this coverage.
-pub inline fn leaves_mark(source: u32, coverage: u8) -> Bool { scaled(source, coverage) != 0 }
+pub inline fn leaves_mark(source: u32, coverage: u8) -> Bool { blend(source, coverage, 0) != 0 }
 
 // Multiplies each channel by factor / 255, rounded to the nearest.
 inline fn scaled(pixel: u32, factor: u8) -> u32 {
@@ -44,4 +44,12 @@ pub proof fn opaque_color_hides_backdrop(color: Color) {
   claim every backdrop: u32 {
     if color.alpha == 255 { blend(color.pixel(), 255, backdrop) == color.pixel() }
   }
+}
+
+// Going back relies on this to skip the pixels that have no mark.
+pub proof fn no_mark_changes_nothing(source: u32, coverage: u8, backdrop: u32) {
+  claim if blend(source, coverage, 0) == 0 { blend(source, coverage, backdrop) == backdrop }
+
+  prove every factor: u8 { scaled(0, factor) == 0 } by bits
+  prove scaled(backdrop, 255) == backdrop by bits
 }

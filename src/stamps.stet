@@ -4,14 +4,15 @@
 // columns are painted along with it, which is what lets a line be revealed in stages.
 
 import ./color {
-  Color, blend, leaves_mark, no_coverage_changes_nothing, opaque_color_hides_backdrop,
+  Color, blend, leaves_mark, no_coverage_changes_nothing, no_mark_changes_nothing,
+  opaque_color_hides_backdrop,
 }
 import ./dots { Grid }
 import ./frame { Frame, column_at, row_at, row_is_contiguous }
 import ./interval { Interval }
 import ./rectangle { Rectangle }
 
-part backdrops, proofs/stamps
+part backdrops, proofs/backdrops, proofs/stamps
 
 // The number of pixels in a vector.
 const lanes = 8
