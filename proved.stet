@@ -2,7 +2,9 @@
 
 import ./src/frame as frames
 import ./src/sections
-import ./underlines { Anchor, Frame, Glyph, Progress, Reveal, Span, Underline }
+import ./underlines {
+  Anchor, Direction, Frame, Glyph, Hover, Link, LinkAnchor, Progress, Reveal, Span, Underline,
+}
 
 // An underline never comes within the requested clearance of letter ink.
 pub fn draws_clear_of_ink(glyphs: [Glyph], spans: [Span], edit pixels: [u32], frame: Frame) {
@@ -67,6 +69,66 @@ fn reveal_in_stages(
   }
 
   animation
+}
+
+// After any steps, forward or back, the page is exactly as if the link had been drawn once at the
+// last progress.
+pub fn hover_ends_as_one_draw(
+  link: Link,
+  steps: [Progress],
+  last: Progress,
+  backdrop: [u32],
+  frame: Frame,
+) -> Bool {
+  claim if backdrop.size >= frame.buffer_size() { succeeds and result }
+
+  var once = copy backdrop, stepped = copy backdrop, hover = Hover(link, frame)
+  link.draw(edit once, frame, last)
+  for progress in steps {
+    // The pixels depend on how much is shown, and not on the steps that led there.
+    invariant hover.has_shown(link, backdrop, stepped, frame)
+
+    _ = hover.step(edit stepped, progress)
+  }
+
+  _ = hover.step(edit stepped, last)
+  stepped == once
+}
+
+// So this holds after any steps too: no line comes within its clearance of any line's ink.
+pub fn link_draws_clear_of_ink(
+  glyphs: [Glyph],
+  lines: [List<Span>],
+  direction: Direction,
+  from: LinkAnchor,
+  progress: Progress,
+  edit pixels: [u32],
+  frame: Frame,
+) {
+  claim if succeeds {
+    every row in 0..frame.height {
+      every column in 0..frame.width {
+        at = row * frame.stride + column
+        if pixels.get(at) != (old pixels).get(at) {
+          any spans in lines {
+            is_clear_in_line(glyphs, spans, frame.left + column, frame.top + row)
+          }
+        }
+      }
+    }
+  }
+
+  link = Link(glyphs, lines, direction, from)
+  link.draw(edit pixels, frame, progress)
+  proof frames.positions_are_in_rows(frame)
+}
+
+// Says whether the pixel is in the line's columns and rows, and its span's clearance from all ink.
+spec fn is_clear_in_line(glyphs: [Glyph], spans: [Span], x: Int, y: Int) -> Bool {
+  (any span in spans { span.left < span.right and span.rows().has(y) }) and any span in spans {
+    span.left <= x < span.right
+      and every glyph in glyphs { not glyph.is_near(x, y, span.style.clearance) }
+  }
 }
 
 // Says whether each pixel that has changed is in a span, and that span's clearance from all ink.

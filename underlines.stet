@@ -18,7 +18,7 @@ import ./src/stamps { Backdrop, Sheet, two_windows_paint_as_one }
 import ./src/style
 import ./src/tracks { Change, Track }
 
-part src/hovers, src/links
+part src/hovers, src/links, src/proofs/links
 
 pub type Anchor = reveals.Anchor
 pub type Color = color.Color
@@ -79,6 +79,10 @@ spec fn is_fit_to_paint(glyphs: [Glyph], spans: [Span], x: Int, y: Int) -> Bool 
   }
 }
 
+spec fn has_row(spans: [Span], y: Int) -> Bool {
+  any span in spans { span.left < span.right and span.rows().has(y) }
+}
+
 // Lays out a line along `spans` that avoids the ink of `glyphs`, which may be in any order. Fails
 // with MisplacedSpan unless the spans go from left to right without overlapping.
 pub fn Underline.new(glyphs: [Glyph], spans: [Span]) -> Underline fails MisplacedSpan {
@@ -99,9 +103,7 @@ pub fn Underline.new(glyphs: [Glyph], spans: [Span]) -> Underline fails Misplace
   claim if succeeds {
     every x: Int {
       every y: Int {
-        if result.may_paint(x, y) {
-          any span in spans { span.left < span.right and span.rows().has(y) }
-        }
+        if result.may_paint(x, y) { has_row(spans, y) }
       }
     }
   }

@@ -11,6 +11,29 @@ pub type Hover {
   // There's one for each line.
   backdrops: List<Backdrop>,
 }
+  claim @link.track.can_show(@shown)
+
+// Says whether this is a hover of `link` in `frame`, and `pixels` is what it's showing over
+// `backdrop`.
+pub spec fn Hover.has_shown(
+  self,
+  link: Link,
+  backdrop: [u32],
+  pixels: [u32],
+  frame: Frame,
+) -> Bool {
+  @link == link
+    and @frame == frame
+    and backdrop.size == pixels.size
+    and every at, pixel in pixels { @is_showing(at, backdrop[at], pixel) }
+}
+
+// Says whether the pixel is what shows of the link over `backdrop`, and the hover could go back to
+// that.
+spec fn Hover.is_showing(self, at: Int, backdrop: u32, pixel: u32) -> Bool {
+  pixel == @link.painted(@shown, @frame, at, backdrop)
+    and if @link.shows(@shown, @frame, at) { @link.saved(@backdrops, @frame, at) == backdrop }
+}
 
 // Returns a hover at the progress 0, for the pixels that `frame` describes.
 pub fn Hover.new(take link: Link, frame: Frame) -> Hover {
@@ -29,6 +52,43 @@ pub fn Hover.new(take link: Link, frame: Frame) -> Hover {
 // Fails with ShortBuffer as `Link.draw` does, and then changes nothing.
 pub fn Hover.step(edit self, edit pixels: [u32], progress: Progress) -> List<Rectangle>
     fails ShortBuffer {
+  claim fails == (pixels.size < @frame.buffer_size())
+  claim if fails { pixels == old pixels and self == old self }
+  claim @link == old @link
+    and @frame == old @frame
+    and @link.accounts_for(old pixels, pixels, @frame)
+  claim if succeeds { @shown == @link.track.shown_at(progress) }
+  claim if succeeds { @link.has_reported(old pixels, pixels, @frame, result) }
+
+  // Whatever the caller has done to the page, a step only paints what it shows, and only puts back
+  // the pixels that it hides and had left a mark on.
+  claim if succeeds {
+    every at, pixel in pixels {
+      (was_shown, is_shown) = (@link.shows(old @shown, @frame, at), @link.shows(@shown, @frame, at))
+      (was_saved, saved) =
+        (@link.saved(old @backdrops, @frame, at), @link.saved(@backdrops, @frame, at))
+      if is_shown and not was_shown {
+        pixel == @link.over(@frame, at, (old pixels)[at]) and saved == (old pixels)[at]
+      } else if was_shown and not is_shown and @link.over(@frame, at, 0) != 0 {
+        was_saved == pixel
+      } else {
+        pixel == (old pixels)[at] and if is_shown { saved == was_saved }
+      }
+    }
+  }
+
+  // So the page goes from one draw of the link to another.
+  claim if succeeds {
+    every at, pixel in pixels {
+      every backdrop: u32 {
+        if (old self).is_showing(at, backdrop, (old pixels)[at]) {
+          @is_showing(at, backdrop, pixel)
+        }
+      }
+    }
+  }
+
+  proof only_marks_change_pixels(@link, @frame)
   frames.check_buffer(@frame, pixels.size)
   shown = @link.track.shown_at(progress)
   (earlier, later) = tracks.changes(@shown, shown)
@@ -48,13 +108,40 @@ fn Link.apply(
   frame: Frame,
   edit changed: List<Rectangle>,
 ) {
+  proved require change.positions.start >= 0
+  claim @has_reported(old pixels, pixels, frame, changed), (old changed).is_prefix_of(changed)
+  claim @has_applied(
+    change.positions,
+    change.shows,
+    frame,
+    old backdrops,
+    backdrops,
+    old pixels,
+    pixels,
+  )
+
   // Going by position skips the lines that have no piece, however many there are.
   var position = change.positions.start
   while position < change.positions.end {
+    invariant position >= change.positions.start
+    invariant position == change.positions.start
+      or every leg in @track.legs { not (leg.positions.start < position < leg.positions.end) }
+    invariant @has_reported(old pixels, pixels, frame, changed), (old changed).is_prefix_of(changed)
+    invariant @has_applied(
+      Interval(change.positions.start, min(position, change.positions.end)),
+      change.shows,
+      frame,
+      old backdrops,
+      backdrops,
+      old pixels,
+      pixels,
+    )
+
     index = @track.leg_at(position)
     leg = @track.legs[index]
     sheet = @lines[index].sheet
     window = leg.window(change.positions)
+    proof line_paints_its_box(self, index, change.positions, window, frame)
     if change.shows {
       backdrops[index].save(sheet, pixels, frame, window)
       sheet.paint(edit pixels, frame, window)

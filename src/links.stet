@@ -43,6 +43,37 @@ spec fn Underline.stays_in(self, box: Rectangle) -> Bool {
   }
 }
 
+// Says whether the line only paints in its spans' columns and rows, and clear of all this ink.
+spec fn Underline.keeps_clear(self, glyphs: [Glyph], spans: [Span]) -> Bool {
+  every x: Int {
+    every y: Int {
+      if @may_paint(x, y) { is_fit_to_paint(glyphs, spans, x, y) and has_row(spans, y) }
+    }
+  }
+}
+
+// Says whether `pixels` is the link at this progress over `backdrop`.
+pub spec fn Link.is_drawn(
+  self,
+  progress: Progress,
+  backdrop: [u32],
+  pixels: [u32],
+  frame: Frame,
+) -> Bool {
+  @is_painted(@track.shown_at(progress), frame, backdrop, pixels)
+}
+
+// Says whether two buffers are the same, apart from the frame's pixels that a line may paint.
+spec fn Link.accounts_for(self, before: [u32], after: [u32], frame: Frame) -> Bool {
+  before.size == after.size and every at, pixel in after {
+    (x, y) = (frames.column_at(frame, at), frames.row_at(frame, at))
+    pixel == before[at]
+      or (x < frame.columns().end
+        and y < frame.rows().end
+        and any line in @lines { line.may_paint(x, y) })
+  }
+}
+
 // Says whether the line at this index is misplaced, or overlaps an earlier one.
 spec fn is_faulty(lines: [List<Span>], index: Int) -> Bool {
   not sections.go_rightward(lines[index])
@@ -66,6 +97,11 @@ pub fn Link.new(
       and every index, spans in lines { result.lines[index] == Underline(glyphs, spans) }
   }
 
+  // So it keeps clear of every line's ink.
+  claim if succeeds {
+    every index, spans in lines { result.lines[index].keeps_clear(glyphs, spans) }
+  }
+
   var underlines = List<Underline>(), boxes = List<Rectangle>(), bounds = Rectangle.empty()
   for line, spans in lines {
     invariant underlines.size == line, boxes.size == line, are_apart(boxes)
@@ -74,6 +110,7 @@ pub fn Link.new(
     }
 
     invariant every index in 0..line { underlines[index] == Underline(glyphs, lines[index]) }
+    invariant every index in 0..line { underlines[index].keeps_clear(glyphs, lines[index]) }
     invariant every index in 0..line { underlines[index].stays_in(boxes[index]) }
     invariant every box in boxes { bounds.holds(box) }
 
@@ -114,9 +151,37 @@ fn box_of(spans: [Span]) -> Rectangle {
 // Fails with ShortBuffer if there are too few of them.
 pub fn Link.draw(self, edit pixels: [u32], frame: Frame, progress: Progress = 1.0)
     fails ShortBuffer {
+  claim fails == (pixels.size < frame.buffer_size())
+  claim if fails { pixels == old pixels }
+  claim if succeeds { @is_drawn(progress, old pixels, pixels, frame) }
+  claim @accounts_for(old pixels, pixels, frame)
+
+  // At 0 the page is untouched, and at 1 each line's box is as drawing that line would leave it.
+  claim if progress <= 0.0 { pixels == old pixels }
+  claim every index, line in @lines {
+    every at, pixel in pixels {
+      if succeeds and progress >= 1.0 and has_pixel(@boxes[index], frame, at) {
+        pixel == line.sheet.painted(line.columns(), frame, at, (old pixels)[at])
+      }
+    }
+  } by {
+    stamps.painting_shows_pixels(line.sheet, line.columns(), frame, at, (old pixels)[at])
+  }
+
   frames.check_buffer(frame, pixels.size)
   shown = @track.shown_at(progress)
   for index, line in @lines {
-    line.sheet.paint(edit pixels, frame, @track.legs[index].window(shown))
+    invariant every at, pixel in pixels {
+      pixel
+        == if @is_before(index, frame, at) {
+          @painted(shown, frame, at, (old pixels)[at])
+        } else {
+          (old pixels)[at]
+        }
+    }
+
+    window = @track.legs[index].window(shown)
+    proof line_paints_its_box(self, index, shown, window, frame)
+    line.sheet.paint(edit pixels, frame, window)
   }
 }

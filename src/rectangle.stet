@@ -12,7 +12,9 @@ pub fn Rectangle.empty() -> Rectangle {
 
 pub fn Rectangle.is_empty(self) -> Bool { @columns.is_empty() or @rows.is_empty() }
 
-pub fn Rectangle.has(self, x: Int, y: Int) -> Bool { @columns.has(x) and @rows.has(y) }
+pub spec fn Rectangle.has(self, x: Int, y: Int) -> Bool {
+  @columns.start <= x < @columns.end and @rows.start <= y < @rows.end
+}
 
 pub fn Rectangle.area(self) -> Int { @columns.length() * @rows.length() }
 

@@ -55,5 +55,6 @@ pub fn Sweep.advance(edit self, progress: Progress) -> (Interval, Interval) {
 
 // Returns how many of `length` columns show, to the nearest, with halves rounded up.
 pub fn share(length: Int, progress: Progress) -> Int {
+  if progress <= 0.0 { return 0 }
   if progress >= 1.0 { length } else { (F64(length) * progress).round().to_int_clamped(0, length) }
 }

@@ -132,13 +132,26 @@ spec fn stamped(
 pub spec fn Stamp.has(self, x: Int, y: Int) -> Bool { is_inside(@columns, @rows, x, y) }
 
 // Says whether the stamps go from left to right without sharing a column, and none is empty or
-// starts partway through a dot.
+// cuts a dot.
 pub spec fn go_rightward(stamps: [Stamp]) -> Bool {
   every j in 0..stamps.size {
     not stamps[j].columns.is_empty()
-      and (if stamps[j].dots is some(grid) { grid.is_start(stamps[j].columns.start) })
+      and stamps[j].cuts_no_dot()
       and every i in 0..j { stamps[i].columns.end <= stamps[j].columns.start }
   }
+}
+
+spec fn Stamp.cuts_no_dot(self) -> Bool {
+  grid = @dots else return true
+  grid.is_start(@columns.start)
+    and (grid.is_start(@columns.end) or grid.is_start(@columns.end - grid.diameter))
+}
+
+// Says whether x is in the stamp and shown by the window, but not in the gap after a dot.
+spec fn Stamp.draws(self, x: Int, window: Interval) -> Bool {
+  @columns.start <= x < @columns.end
+    and @shows(x, window)
+    and if @dots is some(grid) { (x - grid.origin).floor_mod(grid.pitch) < grid.diameter }
 }
 
 spec fn is_inside(columns: Interval, rows: Interval, x: Int, y: Int) -> Bool {
@@ -181,17 +194,46 @@ pub inline fn Stamp.columns_in(self, window: Interval) -> Interval {
 // Returns the columns from the first that `window` shows to the last. Of a stamp of dots, only the
 // dots count.
 pub fn Sheet.extent(self, window: Interval) -> Interval {
+  proved require go_rightward(@stamps)
+  claim every stamp in @stamps {
+    every x: Int {
+      if stamp.draws(x, window) { result.has(x) }
+    }
+  }
+
   var extent = Interval(0, 0)
   reached = @reached_by(window)
   for index in reached.start..reached.end {
-    stamp = @stamps[index]
-    shown = stamp.columns_in(window)
-    columns = if stamp.dots is some(grid) { grid.whole_dots(shown) } else { shown }
+    invariant every stamp in @stamps[..index] {
+      every x: Int {
+        if stamp.draws(x, window) { extent.has(x) }
+      }
+    }
+
+    columns = @stamps[index].extent(window)
     if columns.is_empty() { continue }
     extent = if extent.is_empty() { columns } else { extent.hull(columns) }
   }
 
   extent
+}
+
+fn Stamp.extent(self, window: Interval) -> Interval {
+  proved require @cuts_no_dot()
+  claim every x: Int {
+    if @draws(x, window) { result.has(x) }
+  }
+
+  shown = @columns_in(window)
+  grid = @dots else return shown
+  prove every x: Int {
+    start = x - (x - grid.origin).floor_mod(grid.pitch)
+    if @draws(x, window) {
+      grid.is_start(start) and shown.start <= start and start + grid.diameter <= shown.end
+    }
+  }
+
+  grid.whole_dots(shown)
 }
 
 // Blends the part of the sheet that's in both `window` and the frame over the frame's pixels. A dot

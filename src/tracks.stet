@@ -14,8 +14,26 @@ pub type LinkAnchor = start | middle | end
 // One line's part of the track, which has a position for each of its columns.
 pub data Leg { positions: Interval, columns: Interval, direction: Direction }
 
+// Returns the position of column x, if the leg has it.
+pub spec fn Leg.position_of(self, x: Int) -> Int? {
+  if not (@columns.start <= x < @columns.end) { return none }
+  @positions.start
+    + if @direction is :left_to_right { x - @columns.start } else { @columns.end - 1 - x }
+}
+
+pub spec fn Leg.is_window(self, window: Interval, positions: Interval) -> Bool {
+  every x: Int {
+    window.has(x)
+      == (@position_of(x) is some(position) and positions.start <= position < positions.end)
+  }
+}
+
 // Returns the columns that are at any of these positions.
 pub fn Leg.window(self, positions: Interval) -> Interval {
+  claim if @positions.end - @positions.start == max(@columns.end - @columns.start, 0) {
+    @is_window(result, positions)
+  }
+
   own = positions.intersection(@positions)
   (near, far) = (own.start - @positions.start, own.end - @positions.start)
   match @direction {
@@ -62,13 +80,24 @@ pub fn Track.new(lines: [Interval], direction: Direction, from: LinkAnchor) -> T
   Track { legs, length, anchor }
 }
 
+// Says whether these positions are on the track, and reach out from its anchor.
+pub spec fn Track.can_show(self, positions: Interval) -> Bool {
+  0 <= positions.start <= @anchor <= positions.end <= @length
+}
+
 // Returns the positions that show at this progress.
 pub fn Track.shown_at(self, progress: Progress) -> Interval {
+  claim @can_show(result)
+  claim if progress <= 0.0 { result.is_empty() }
+  claim if progress >= 1.0 { result == Interval(0, @length) }
+
   Interval(@anchor - share(@anchor, progress), @anchor + share(@length - @anchor, progress))
 }
 
 // Returns the index of the leg that has this position.
 pub fn Track.leg_at(self, position: Int) -> Int {
+  claim if result < @legs.size and position >= 0 { @legs[result].positions.has(position) }
+
   @legs.partition_point(leg => leg.positions.end <= position)
 }
 

@@ -28,7 +28,7 @@ pub spec fn Sheet.key_column(self, frame: Frame, at: Int) -> Int? {
   opaque
 
   claim if result is not none {
-    any stamp in @stamps { stamp.has(column_at(frame, at), row_at(frame, at)) }
+    any stamp in @stamps { stamp.has_pixel(frame, at) }
   }
 
   x = column_at(frame, at)
@@ -38,6 +38,13 @@ pub spec fn Sheet.key_column(self, frame: Frame, at: Int) -> Int? {
 
 pub spec fn Sheet.shows(self, window: Interval, frame: Frame, at: Int) -> Bool {
   @key_column(frame, at) is some(x) and window.start <= x < window.end
+}
+
+// Says whether the pixel is in a stamp of dots, but in no dot's columns.
+pub spec fn Sheet.is_between_dots(self, frame: Frame, at: Int) -> Bool {
+  @stamp_at(frame, at) is some(index)
+    and @stamps[index].dots is some(grid)
+    and (column_at(frame, at) - grid.origin).floor_mod(grid.pitch) >= grid.diameter
 }
 
 // Returns what painting makes of this pixel, if it's shown.
