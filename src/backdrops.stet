@@ -66,6 +66,7 @@ fn save_patch(edit patch: [u32], part: Rectangle, pixels: [u32], frame: Frame, c
       Interval(part.rows.start, y),
     )
 
+    // One run of the buffer is copied to one run of the patch, which holds no other row.
     proof row_is_contiguous(frame, columns, y)
     proof places_are_contiguous(part, columns, y)
     row = pixels[frame.index(columns.start, y)..frame.index(columns.end, y)]
@@ -171,6 +172,8 @@ inline fn restore_row(edit row: [u32], saved: [u32], stamp: Stamp, coverage: [u8
     invariant 0 <= done <= row.size,
       0 <= from < width,
       done == row.size or from == tile.place_of(x + done)
+
+    // The repeats before this one have been restored.
     invariant has_restored_row(old row, row, saved, stamp, coverage, x, y, done)
 
     proof tile_repeats(tile, x + done)

@@ -50,6 +50,5 @@ pub proof fn opaque_color_hides_backdrop(color: Color) {
 pub proof fn no_mark_changes_nothing(source: u32, coverage: u8, backdrop: u32) {
   claim if blend(source, coverage, 0) == 0 { blend(source, coverage, backdrop) == backdrop }
 
-  prove every factor: u8 { scaled(0, factor) == 0 } by bits
   prove scaled(backdrop, 255) == backdrop by bits
 }

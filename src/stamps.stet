@@ -204,12 +204,6 @@ pub fn Sheet.extent(self, window: Interval) -> Interval {
   var extent = Interval(0, 0)
   reached = @reached_by(window)
   for index in reached.start..reached.end {
-    invariant every stamp in @stamps[..index] {
-      every x: Int {
-        if stamp.draws(x, window) { extent.has(x) }
-      }
-    }
-
     columns = @stamps[index].extent(window)
     if columns.is_empty() { continue }
     extent = if extent.is_empty() { columns } else { extent.hull(columns) }

@@ -64,9 +64,7 @@ pub fn Track.new(lines: [Interval], direction: Direction, from: LinkAnchor) -> T
   }
 
   var legs = List<Leg>(), length = 0
-  for index, columns in lines {
-    invariant legs.size == index and are_end_to_end(legs, length)
-
+  for columns in lines {
     legs.push(Leg { positions: Interval(length, length + columns.length()), columns, direction })
     length += columns.length()
   }

@@ -131,8 +131,6 @@ proof fn one_stamp_decides(
   earlier = stamps[..stamps.size - 1]
   if index < earlier.size {
     one_stamp_decides(earlier, coverage, window, index, x, y, backdrop)
-  } else {
-    prove every stamp in earlier { not stamp.has(x, y) }
   }
 }
 

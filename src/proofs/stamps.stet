@@ -73,6 +73,7 @@ proof fn stamping_adds_up(
   if stamps.last() is some(last) {
     earlier = stamps[..stamps.size - 1]
     if last.has(x, y) {
+      // No other stamp has the pixel.
       prove every stamp in earlier { not stamp.has(x, y) }
     } else {
       stamping_adds_up(earlier, coverage, first, second, both, x, y, backdrop)
