@@ -1,6 +1,6 @@
 # underlines
 
-A Stet package that draws solid, dotted and wavy underlines, and leaves tidy gaps where letters cross them. You give it positioned glyph bitmaps and a style for each span of a run, and it blends the line into your own pixel buffer, all at once or a little at a time. It uses no ports.
+A Stet package that draws solid, dotted and wavy underlines, and leaves tidy gaps where letters cross them. You give it positioned glyph bitmaps and a style for each span of a run, and it blends the line into your own pixel buffer, all at once or a little at a time. A link may wrap onto several lines, and be hovered in and out. It uses no ports.
 
 ## Using it
 Add it to your project with `stet add PATH/TO/THIS/FOLDER text/underlines`.
@@ -22,9 +22,9 @@ fn main() {
   row = pixels.chunk(12, page.width).map(pixel => if pixel == 0 { "." } else { "#" })
   Console.print(row.join(""))  // #########......#########
 
-  // For a hover, keep a Reveal, and advance it on each frame.
-  var staged = List.filled(page.buffer_size(), u32(0)), hover = Reveal(line, from: :center)
-  for progress in [0.25, 0.6, 1.0] { hover.advance(edit staged, page, progress) }
+  // To draw it in stages, keep a Reveal, and advance it on each frame.
+  var staged = List.filled(page.buffer_size(), u32(0)), animation = Reveal(line, from: :center)
+  for progress in [0.25, 0.6, 1.0] { animation.advance(edit staged, page, progress) }
   Console.print("{staged == pixels}")  // true
 }
 ```
@@ -36,7 +36,7 @@ fn main() {
 | `Span` | The columns that have one font, with their baseline and `Style`. List spans from left to right, even for right-to-left text. |
 | `Style` | A `pattern` (`:solid`, `:dotted(Dots { gap })` or `:wavy(Wave { amplitude, wavelength })`), `color`, `offset` below the baseline, `thickness`, `clearance`, `min_length` and `ends` (`:round`, `:flat` or `:tapered`). |
 | `Underline(glyphs, spans)` | One line of text's decoration, with its `pieces` and `draw`. Include the next line's glyphs to avoid its ascenders too. |
-| `Reveal(line, from)` | An animation from the `:left`, `:center` or `:right`. `advance` draws only what's new, and never erases. If you repaint the page on each frame, or shrink the line, advance a new Reveal each time. |
+| `Reveal(line, from)` | An animation from the `:left`, `:center` or `:right`. `advance` draws only what's new, and never erases. To go back too, use a `Link` and a `Hover`. |
 
 Lengths are whole device pixels, and rows count downward. Pixels are `0xAARRGGBB` with premultiplied alpha. A negative offset gives an overline.
 
@@ -44,16 +44,55 @@ Lengths are whole device pixels, and rows count downward. Pixels are `0xAARRGGBB
 
 Where joined waves differ in size or height, the line glides from one to the other just after the join. If that would bring it too near the ink, it glides just before the join, or else steps. So each span's `offset` only has to suit its own font. Each end of a piece has the shape of the span that holds its outermost column. NOTES.md has the exact rules.
 
+## Hovering over a link that wraps
+```stet
+import text/underlines { Frame, Hover, Link, Span, Style }
+
+fn main() {
+  // The link starts at the end of one line of text, and wraps onto the next.
+  style = Style { offset: 2, thickness: 2, clearance: 1, ends: :flat }
+  first = Span { left: 40, right: 100, baseline: 10, style }
+  second = Span { left: 0, right: 40, baseline: 30, style }
+  link = Link(glyphs: [], lines: [[first], [second]])
+
+  page = Frame(0, 0, 100, 40)
+  var pixels = List.filled(page.buffer_size(), u32(0xffff_ffff)), hover = Hover(link, page)
+
+  // The pointer comes, and leaves again. Only the rectangles have to be sent to the screen.
+  for progress in [0.3, 0.75, 0.0] {
+    changed = hover.step(edit pixels, progress)
+    Console.print("{changed.map(part => (part.columns.start, part.columns.end))}")
+  }
+
+  // [(40, 70)]
+  // [(70, 100), (0, 15)]
+  // [(40, 100), (0, 15)]
+  Console.print("{pixels.all(pixel => pixel == 0xffff_ffff)}")  // true
+}
+```
+
+| Type | What it is |
+|-|-|
+| `Link(glyphs, lines, direction, from)` | The underline of any number of lines, each a list of spans, in reading order. It reads `:left_to_right` or `:right_to_left`, and grows from its `:start`, `:middle` or `:end`. The first of each is the default. `link.lines[i].pieces` has a line's pieces, and `draw(edit pixels, frame, progress)` draws any progress at once. |
+| `Hover(link, frame)` | An animation on that frame's pixels, which starts at 0. `step` goes to any progress, and returns the `Rectangle`s that it changed, as `columns` and `rows` of the page. Going back puts back the pixels that it painted, and touches no others. |
+| `RefusedLine` | Why a link can't be made. It has the first bad `line`, and its `fault`, which is `:misplaced_span(index)` or `:overlap`. Lines overlap if their boxes share a pixel, and a box is the smallest rectangle that holds a line's nonempty spans. |
+
+The lines share one progress, as if they were laid end to end from each one's first piece to its last. An `Interval` doesn't include its `end`.
+
+**If the page is repainted under a hover, make a new Hover, and step it to the current progress.** The old one would put back pixels of the old page. That needs a repaint that has wiped out all of the underline, so to repaint just a part, step to 0 first, and step forward again afterward. If you repaint on every frame, just call `link.draw`.
+
 ## Demo and speed
-The demo draws each pattern, a change of font and four moments of a hover.
+The demo draws each pattern, a change of font, four moments of a reveal, and a wrapped link hovering in and out.
 
     stet build demo/main.stet -o tmp/demo && tmp/demo > tmp/demo.bmp
     stet build bench/main.stet -o tmp/bench && tmp/bench
 
 On one core of a shared Xeon server, a link of 15 glyphs and 605 pixels took 5 to 23 µs to lay out and 3 to 11 µs to draw, with waves the slowest. For each span, an Underline stores its ends and a few periods of its pattern, or as much of those as the span shows, at a byte a pixel. So length costs little memory, but thickness costs its square: at 65,535 pixels, a dot takes 4 GB and two tapered ends take 26 GB. Each glyph is also compared with every span that's within the line's largest clearance of it, and up to four more times where a wave might glide. Bound any style that comes from someone you don't trust.
 
+Making a hover of that link, and taking 12 steps in and 12 out, took 14 to 38 µs. A step finds its lines and pieces by binary search, and then only visits the columns that it shows or hides. A hover stores its link, and 4 bytes for each pixel of the frame that's in a piece's columns and rows. Laying out a link compares every line with every glyph, so 1,000 lines of 50 glyphs took 0.8 s. A line that's among the earlier ones, and not beyond them, is also compared with each of those.
+
 ## What's proved
-These hold for every call that returns. proved.stet and the claims in underlines.stet state the main ones, of the calls that you make.
+These hold for every call that returns. proved.stet and the claims in underlines.stet, src/links.stet and src/hovers.stet state the main ones, of the calls that you make.
 - **Clearance.** Neither `draw` nor any stage of a reveal changes a pixel that's within its span's clearance of any ink, even in a glide or at a step. This runs from your bitmaps' bytes to your buffer.
 - **Bounds.** They only change pixels that are in a piece's columns, in the line's band there, and in the frame. Padding is left alone. The band is the span's own rows, though a wave's may have more for a glide.
 - **Minimums.** A piece is as long as the minimum of each span that it runs through.
@@ -63,15 +102,24 @@ These hold for every call that returns. proved.stet and the claims in underlines
 - **Reveals.** After any stages, from any anchor, a progress of 1 leaves exactly the pixels of one `draw`. The halves of a reveal from the center are equal, or the right one is a column longer.
 - **Refusals.** Spans fail with `MisplacedSpan` just when they're backward, overlapping or out of order. A buffer or a glyph's bitmap fails with `ShortBuffer` just when it ends before its frame's last pixel, and then nothing changes.
 
+And for links:
+- **Lines.** Each line is the Underline that it would be alone among all the glyphs, and paints only in its own box. At any progress, a link only changes pixels that one of its lines may paint, so it keeps that line's clearance from every line's ink. A pixel of a dot shows just when the dot's leftmost column does.
+- **Hovers.** After any steps, forward or back, the page is exactly one `draw` at the last progress. At 0 that changes nothing, and at 1 each line's box is as drawing that line would leave it.
+- **Going back.** A step paints only what it newly shows. It puts each painted pixel that it hides back as it was just before, and touches no other, whatever you've done to the page in between.
+- **Rectangles.** Every pixel that a step changes is in a rectangle that it returns, unless it's in the gap between two dots. That those gaps are blank is only tested.
+- **Refusals.** A link fails just when a line has a misplaced span, or two boxes share a pixel. A draw or a step fails just when the buffer is short, and then changes neither the pixels nor the hover.
+
 ## What's only tested
 The proofs say where paint may go, and not that it arrives or how it looks. So these are only tested:
 - that every piece is painted, in the right color, and is blended correctly
 - the shapes of ends, dots and waves, which span decides an end's shape, and that a wave is drawn from the phase that it was given
 - which spans join, where the first dot falls, whether and where a wave glides, and the rows that a glide adds to the band
-- how much a reveal shows before its end
-- how much time and memory a layout takes
+- how much a reveal shows before its end, and which part of a link shows between 0 and 1
+- that a box is no larger than it has to be, and which line and fault a refusal names
+- that a step's rectangles are no larger or more numerous than they should be, are cut to the frame, and are in track order
+- how much time and memory a layout, a step or a hover takes
 
-Generated scenes compare the pieces, and all four channels of each pixel, with a slow, plain version (tests/plain.tests). Their spans are up to 600 columns long, and some are waves that change often among specks of ink. They're also split, revealed in stages, and drawn in frames that cut the line or have padding. Other generated lines have each size at an end of its range, or a budget for time and memory. The advice on `offset` is tested on DejaVu Sans at 64 pixels.
+Generated scenes compare the pieces, and all four channels of each pixel, with a slow, plain version (tests/plain.tests). Their spans are up to 600 columns long, and some are waves that change often among specks of ink. They're also split, revealed in stages, and drawn in frames that cut the line or have padding. Generated links are stepped back and forth while the caller paints on the page too, and each step's pixels and rectangles are compared with those of tests/plain_links.tests. Other generated lines have each size at an end of its range, or a budget for time and memory. The advice on `offset` is tested on DejaVu Sans at 64 pixels.
 
 ## What's checked at run time
 A number outside its type's range, or a progress of NaN, panics. Indexes and sums that the compiler can't prove safe are checked on each call, so it isn't proved that a call never panics.

@@ -1,6 +1,7 @@
 // Draws solid, dotted and wavy text decorations, with gaps where letter ink crosses them.
 //
-// Make an Underline from a run's glyphs and spans, and then draw it as often as you need to.
+// Make an Underline from a run's glyphs and spans, and then draw it as often as you need to. For a
+// link that wraps, or a hover that can go back, make a Link and a Hover.
 
 pub module
 
