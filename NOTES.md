@@ -1,7 +1,7 @@
 # Notes
 
 ## Open questions
-- Which side of a link's anchor has a dot that lies across it? Today the side that holds its leftmost column does. A step returns the whole dot in that side's rectangle, which then reaches past the anchor, and doesn't split it in two.
+- Is the minimum measured before an inset shortens a piece, or after? Today it's after, as rule 2 needs. So a piece that an inset leaves too short goes, and doesn't start at the inset's edge. And a span that's wholly within an inset no longer sets a minimum, so an inset can bring back a piece that only that span ruled out.
 
 ## Rules that always hold
 1. An underline never comes within the requested clearance of letter ink, in any direction, even in a glide or at a step. At every progress, no line of a link comes within its clearance of any line's ink.
@@ -12,6 +12,8 @@
 6. A glide never costs the line a column.
 7. After any steps of a hover, forward or back, the page is exactly as if the link had been drawn once at the last progress. At 0 it's untouched, and at 1 every line is whole.
 8. Every pixel that a step changes is in a rectangle that it returns.
+9. Nothing is drawn in an inset's columns, at any progress.
+10. An inset never moves a dot or shifts a wave.
 
 ## Other rules
 - Clearance counts in every direction, so ink just above or below the band opens a gap too. It's the straight-line distance between the nearest edges of two pixels. At 0, the line may touch ink but not cover it. Each column keeps the clearance of the span that it's in.
@@ -32,6 +34,12 @@
 - A reveal from the center starts at the middle of the line. If the length is odd, the middle column belongs to the right half.
 - A reveal's moving edge is a straight cut. A dot appears when the reveal takes in its leftmost column.
 
+## Insets
+- The inset of a line's first nonempty span leaves that many columns bare from its left edge, and that of its last does so from its right edge. Other spans' insets do nothing.
+- An inset counts every column, even past its own span, in a gap or between spans. If the two meet or cross, the line has no pieces.
+- An inset shortens or removes the pieces that it reaches, and a new end is shaped like any other. A dot that it reaches into goes whole. Reveals and a link's track go by the shortened pieces, but a line's box doesn't shrink.
+- Glides are chosen as if there were no inset, so ink beside an inset's columns can still move one.
+
 ## Links and hovers
 - Each line of a link has the pieces and pixels that it would have alone among all the link's glyphs.
 - A line's box is the smallest rectangle that holds the columns and rows of its nonempty spans. A link is refused for the first line that has a misplaced span, or whose box shares a pixel with an earlier line's. If that line has both faults, the refusal is for the span.
@@ -40,5 +48,6 @@
 - Each side of the anchor shows the progress times its own length, to the nearest column, with halves rounded up. As in a reveal, that product is a 64-bit float, the moving edge is a straight cut, and a dot shows just when its leftmost column does.
 - Going back puts each pixel that the hover painted back as it was just before it was last painted, and touches no other. A pixel counts as painted if the line would leave a mark there on a transparent page, so a wholly transparent line paints none.
 - A step returns a rectangle for each line and side of the anchor where it showed or hid part of a piece, in track order. That runs from the first such column to the last, counting only the dots of a dotted piece, and has the rows of the line's box. It's then cut to the frame, and left out if that empties it.
+- A dot that lies across the anchor is on the side that holds its leftmost column, so that side's rectangle reaches past the anchor.
 - A hover serves one frame. A step that fails changes neither the pixels nor the hover.
 - A step's time goes with what it shows or hides, and not with the link's length or the page's size. A hover's memory goes with the underline's area, and not the page's.
