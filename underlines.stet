@@ -137,7 +137,7 @@ pub fn Underline.new(glyphs: [Glyph], spans: [Span]) -> Underline fails Misplace
   }
 
   line = sections.place(spans)
-  pieces = find_pieces(line, glyphs)
+  pieces = find_pieces(line, glyphs, style.between_insets(spans))
   prove every piece in pieces {
     every span in spans {
       if piece.overlaps(Interval(span.left, span.right)) {

@@ -85,8 +85,8 @@ pub spec fn loses_nothing(
   }
 }
 
-// Returns the columns of each piece, from left to right.
-pub fn find_pieces(line: [Section], glyphs: [Glyph]) -> List<Interval> {
+// Returns the columns of each piece, from left to right. They're all within `bounds`.
+pub fn find_pieces(line: [Section], glyphs: [Glyph], bounds: Interval) -> List<Interval> {
   proved require is_chain(line), is_in_order(line), line.is_empty() or line[0].stroke == 0
   claim are_in_order(result)
   claim every piece in result { fits_line(piece, line) and is_clear(piece, line, glyphs) }
@@ -114,7 +114,7 @@ pub fn find_pieces(line: [Section], glyphs: [Glyph]) -> List<Interval> {
     prove every x: Int { covers(blocked, x) == is_blocked(line, glyphs, index, x) }
     proof run_is_stroke(line, done, next)
     spec cuts = blocked
-    found = cut(stroke, blocked)
+    found = cut(stroke, bounds, blocked)
     prove every i in next..line.size { line[i].stroke > index }
     proof stroke_loses_nothing(found, cuts, line, glyphs, done, next)
     prove every piece in found { fits_line(piece, line) and is_clear(piece, line, glyphs) } by {
@@ -173,8 +173,9 @@ inline fn block_near(glyph: Glyph, line: [Section], reach: u16, edit blocked: [L
   }
 }
 
-// Returns what's drawn of one stroke.
-fn cut(stroke: [Section], take blocked: List<Interval>) -> List<Interval> {
+// Returns what's drawn of one stroke. `bounds` is applied first, so that what it leaves of a piece
+// still has whole dots and meets the minimum.
+fn cut(stroke: [Section], bounds: Interval, take blocked: List<Interval>) -> List<Interval> {
   require not stroke.is_empty()
   claim every piece in result {
     every block in old blocked { not piece.overlaps(block) }
@@ -188,7 +189,7 @@ fn cut(stroke: [Section], take blocked: List<Interval>) -> List<Interval> {
   claim if is_stroke(stroke) { fills_every_room(result, stroke, old blocked) }
 
   whole = stroke[0].columns.hull(stroke[stroke.size - 1].columns)
-  whole.without(blocked).filter_map(room => piece_in(room, stroke))
+  whole.intersection(bounds).without(blocked).filter_map(room => piece_in(room, stroke))
 }
 
 // Returns what's drawn in a stretch of the stroke that's clear of ink, if anything is.

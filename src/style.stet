@@ -33,6 +33,9 @@ pub data Style {
   // A piece that spans fewer columns than this is left out.
   min_length: Dimension = 0,
   ends: Ends = :round,
+  // How many columns to leave bare at the line's left end, if this is its first nonempty span, and
+  // at its right end, if this is its last.
+  inset: u16 = 0,
 }
 
 // A stretch of the run that has one font and one style. It ends just before the column `right`.
@@ -53,4 +56,11 @@ pub fn Span.band(self) -> Interval {
   amplitude = if @style.pattern is :wavy(wave) { Int(wave.amplitude) } else { 0 }
   top = @baseline + @style.offset
   Interval(top, top + 2 * amplitude + @style.thickness)
+}
+
+// Returns the columns that a line's two insets leave it. There are none if they meet or cross.
+pub fn between_insets(spans: [Span]) -> Interval {
+  first = spans.first_where(span => span.left < span.right) else return Interval(0, 0)
+  last = spans.last_where(span => span.left < span.right) else first
+  Interval(first.left + first.style.inset, last.right - last.style.inset)
 }

@@ -40,6 +40,16 @@ test "the largest clearance is kept exactly" {
   expect piece_bounds(line) == [(lowest, -52_428), (52_429, highest)]
 }
 
+test "the largest inset is kept exactly, and may reach past the edge of the page" {
+  style = Style { offset: 0, thickness: 1, clearance: 0, inset: 65_535 }
+  whole_page = Underline([], [span(lowest, highest, style)])
+  expect piece_bounds(whole_page) == [(lowest + 65_535, highest - 65_535)]
+
+  left = each(lowest, highest - 9)
+  expect Underline([], [span(left, left + 9, Style { ..style, pattern: each(patterns) })]).pieces
+    == []
+}
+
 test "the tallest and the longest waves can be drawn" {
   wave = each(Wave { amplitude: 65_535, wavelength: 1 }, Wave { amplitude: 1, wavelength: 65_535 })
   style = Style { pattern: :wavy(wave), offset: 0, thickness: 3, clearance: 0, ends: :flat }

@@ -1,5 +1,7 @@
-import underlines { Color, Dots, Frame, Hover, Interval, Link, Rectangle, ShortBuffer, Style, Wave }
-import ./pictures { block, link_page, link_style, runs, text_line }
+import underlines {
+  Color, Direction, Dots, Frame, Hover, Interval, Link, Rectangle, ShortBuffer, Style, Wave,
+}
+import ./pictures { block, link_page, link_style, piece_bounds, runs, text_line }
 
 const first = text_line(40, 99, 10)
 const second = text_line(0, 39, 30)
@@ -63,6 +65,24 @@ test "a dot that lies across the anchor goes with the side that has its leftmost
   link = Link([], [text_line(0, 39, 30, dotted)], from: :middle)
   var pixels = blank_page(), hover = Hover(link, link_page)
   expect hover.step(edit pixels, 0.1) == [rectangle((18, 21), (32, 35))]
+
+  pixels = blank_page()
+  hover = Hover(Link([], [text_line(0, 39, 10, dotted)], from: :middle), link_page)
+  expect hover.step(edit pixels, 1.0)
+    == [rectangle((0, 21), (12, 15)), rectangle((24, 39), (12, 15))]
+}
+
+test "each line is inset as it would be alone, and the track goes by the shortened pieces" {
+  inset = Style { ..link_style, inset: 5 }
+  lines = [text_line(40, 99, 10, inset), text_line(0, 39, 30, inset)]
+  (direction, in_next) =
+    each((Direction.left_to_right, (5, 14)), (Direction.right_to_left, (25, 34)))
+  link = Link([], lines, direction)
+  expect link.lines.map(piece_bounds) == [[(45, 95)], [(5, 35)]]
+
+  var pixels = blank_page(), hover = Hover(link, link_page)
+  expect hover.step(edit pixels, 0.75) == [in_first(45, 94), in_second(in_next.0, in_next.1)]
+  expect (runs(pixels, 12), runs(pixels, 32)) == ([(45, 94)], [in_next])
 }
 
 test "a hover of a link with no lines returns no rectangles" {

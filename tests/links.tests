@@ -27,6 +27,12 @@ test "a line's box is there even if it has no piece" {
   expect Link([], [too_short, first]) fails RefusedLine { line: 1, fault: :overlap }
 }
 
+test "an inset doesn't shrink a box" {
+  inset = Style { ..link_style, inset: each(5, 65_535) }
+  lines = [text_line(40, 99, 10, inset), text_line(0, 40, 11, inset)]
+  expect Link([], lines) fails RefusedLine { line: 1, fault: :overlap }
+}
+
 test "an empty span adds nothing to a box" {
   expect Link([], [text_line(0, -1, 30) + first, second, text_line(50, 49, 10)]) succeeds
 }

@@ -1,0 +1,121 @@
+import underlines { Dots, Ends, Glyph, Reveal, Span, Style, Underline, Wave }
+import ./pictures { block, drawn, link_page, link_style, piece_bounds, runs, text_line }
+
+const dotted = Style { ..link_style, pattern: :dotted(Dots { gap: 2 }), thickness: 4 }
+const wavy = Style { ..link_style, pattern: :wavy(Wave { amplitude: 2, wavelength: 16 }) }
+
+// Returns a line of one span, over the columns 0 to 99.
+fn inset_by(inset: u16, style: Style = link_style, glyphs: [Glyph] = []) -> Underline {
+  Underline(glyphs, text_line(0, 99, 10, Style { ..style, inset }))
+}
+
+// Draws the line, and wipes out all but the columns from `first` to `last`.
+fn cropped(line: Underline, first: Int, last: Int) -> List<u32> {
+  var pixels = drawn(line, link_page)
+  for at, edit pixel in pixels {
+    if not (first <= at % link_page.width <= last) { pixel = 0 }
+  }
+
+  pixels
+}
+
+test "an inset shortens both ends, and a reveal goes by what's left" {
+  expect piece_bounds(inset_by(5)) == [(5, 95)]
+  expect piece_bounds(inset_by(49)) == [(49, 51)]
+
+  var pixels = List.filled(link_page.buffer_size(), u32(0)), animation = Reveal(inset_by(5))
+  animation.advance(edit pixels, link_page, 0.5)
+  expect runs(pixels, 12) == [(5, 49)]
+}
+
+test "insets that meet or cross leave no piece" {
+  line = inset_by(each(50, 65_535), each(link_style, dotted, wavy))
+  expect line.pieces.is_empty()
+
+  var pixels = drawn(line, link_page), animation = Reveal(line, :center)
+  animation.advance(edit pixels, link_page, 1.0)
+  expect pixels.all(pixel => pixel == 0)
+}
+
+test "an end at an inset's edge has its usual shape" {
+  style = Style { ..link_style, thickness: 6, ends: each(Ends.round, Ends.tapered) }
+  narrowed = Underline([], text_line(5, 94, 10, style))
+  expect drawn(inset_by(5, style), link_page) == drawn(narrowed, link_page)
+}
+
+test "an inset counts the columns of a gap, and takes a piece that's wholly within it" {
+  stem = [block(3, 0, 2, 16)]
+  expect piece_bounds(inset_by(0, glyphs: stem)) == [(0, 2), (6, 100)]
+  expect piece_bounds(inset_by(4, glyphs: stem)) == [(6, 96)]
+  expect piece_bounds(inset_by(10, glyphs: stem)) == [(10, 90)]
+}
+
+test "only the outermost nonempty spans' insets count, and the new outermost ones shape the ends" {
+  thick = Style { ..link_style, thickness: 6 }
+  spans = text_line(-10, -11, 10, Style { ..thick, inset: 30 })
+    + text_line(0, 3, 10, Style { ..thick, ends: :round, inset: 10 })
+    + text_line(4, 49, 10, Style { ..thick, inset: 20 })
+    + text_line(50, 99, 10, Style { ..thick, inset: 2 })
+  line = Underline([], spans)
+  expect piece_bounds(line) == [(10, 98)]
+  expect drawn(line, link_page) == drawn(Underline([], text_line(10, 97, 10, thick)), link_page)
+}
+
+test "an inset counts the spaces between spans, from either end" {
+  inset = Style { ..link_style, inset: 12 }
+  spans = text_line(0, 3, 10, inset)
+    + text_line(10, 89, 10)
+    + text_line(96, 99, 10, inset)
+    + text_line(105, 104, 10)
+  expect piece_bounds(Underline([], spans)) == [(12, 88)]
+}
+
+test "a line of empty spans has no piece, whatever their insets" {
+  spans: List<Span> = text_line(7, 6, 10, Style { ..link_style, inset: 3 })
+  expect Underline([], spans).pieces.is_empty()
+}
+
+test "a dot that an inset reaches into goes, and the others stay where they were" {
+  line = inset_by(each(3, 5, 6), dotted)
+  expect piece_bounds(line) == [(6, 94)]
+  expect runs(drawn(line, link_page), 13).size == 15
+  expect drawn(line, link_page) == cropped(inset_by(0, dotted), 6, 93)
+}
+
+test "an inset doesn't shift a wave" {
+  expect drawn(inset_by(5, wavy), link_page) == cropped(inset_by(0, wavy), 5, 94)
+}
+
+// The wave changes size at column 30, so a glide after that has the columns 30 to 45.
+fn growing_wave(inset: u16, glyphs: [Glyph]) -> Underline {
+  taller = Style { ..wavy, pattern: :wavy(Wave { amplitude: 5, wavelength: 16 }) }
+  spans = text_line(0, 29, 10, Style { ..wavy, inset }) + text_line(30, 99, 14, taller)
+  Underline(glyphs, spans)
+}
+
+test "an inset doesn't move a glide, even if it covers the ink that keeps one away" {
+  speck = [block(31, 12, 1, 1)]
+  expect cropped(growing_wave(0, speck), 35, 99) != cropped(growing_wave(0, []), 35, 99)
+
+  glyphs = speck[..each(0, 1)]
+  inset = each(20, 35)
+  expect drawn(growing_wave(u16(inset), glyphs), link_page)
+    == cropped(growing_wave(0, glyphs), inset, 99)
+}
+
+test "a piece that an inset leaves shorter than the minimum goes" {
+  expect piece_bounds(inset_by(5, Style { ..link_style, min_length: 90 })) == [(5, 95)]
+  expect piece_bounds(inset_by(5, Style { ..link_style, min_length: 91 })) == []
+
+  // These dots have 90 columns of room, but only reach across 88.
+  expect piece_bounds(inset_by(5, Style { ..dotted, min_length: 88 })) == [(6, 94)]
+  expect piece_bounds(inset_by(5, Style { ..dotted, min_length: 89 })) == []
+}
+
+test "a span that's wholly within an inset sets no minimum" {
+  strict = Style { ..link_style, min_length: 200 }
+  rest = text_line(4, 99, 10)
+  expect Underline([], text_line(0, 3, 10, Style { ..strict, inset: 3 }) + rest).pieces.is_empty()
+  expect piece_bounds(Underline([], text_line(0, 3, 10, Style { ..strict, inset: 4 }) + rest))
+    == [(4, 100)]
+}
