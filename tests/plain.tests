@@ -110,13 +110,20 @@ pub fn dots(scene: Scene) -> List<Dot> {
   found
 }
 
+// Says whether x is one of the columns that the first or the last nonempty span's inset counts off.
+pub fn is_in_inset(scene: Scene, x: Int) -> Bool {
+  nonempty = scene.spans.filter(span => span.left < span.right)
+  (some(first), some(last)) = (nonempty.first(), nonempty.last()) else return false
+  0 <= x - first.left < first.style.inset or 0 <= last.right - 1 - x < last.style.inset
+}
+
 fn clear_stretches(scene: Scene) -> List<(Int, Int)> {
   page = scene.page()
   ink = scene.ink()
   var stretches = List<(Int, Int)>()
   for x in page.left..page.left + page.width {
     span = scene.span_at(x) else continue
-    if is_blocked(ink, span, rows_of(span), x) { continue }
+    if is_in_inset(scene, x) or is_blocked(ink, span, rows_of(span), x) { continue }
     if edit stretches.last() is some(last) and last.1 == x and is_joined_at(scene, x) {
       last.1 = x + 1
     } else {

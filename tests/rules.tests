@@ -1,10 +1,10 @@
 // Checks the rules in NOTES.md on the pixels of generated scenes.
 
 import random { Rng }
-import underlines { Anchor, Ends, Interval, Reveal, Span }
+import underlines { Anchor, Ends, Interval, Reveal, Span, Style }
 import ./pictures { drawn, piece_bounds }
 import ./plain
-import ./scenes { Scene, any_frame, any_pixels, is_too_close }
+import ./scenes { Scene, any_frame, any_pixels, give_insets, is_too_close }
 
 // Each seed gives several small scenes, a large one, and some that are all waves.
 fn scenes_from(seed: u32) -> List<Scene> {
@@ -19,6 +19,11 @@ fn with_any_alphas(edit rng: Rng, take scene: Scene) -> Scene {
     if rng.chance(0.7) { span.style.color.alpha = u8(rng.below(256)) }
   }
 
+  scene
+}
+
+fn without_insets(take scene: Scene) -> Scene {
+  for edit span in scene.spans { span.style.inset = 0 }
   scene
 }
 
@@ -49,8 +54,9 @@ test "the pieces are the clear stretches that are long enough" (seed: u32) {
   }
 }
 
-test "with no minimum, a span has the same gaps as it would have alone" (seed: u32) {
-  for scene in scenes_from(seed) {
+test "with no minimum or inset, a span has the same gaps as it would have alone" (seed: u32) {
+  for given in scenes_from(seed) {
+    scene = without_insets(given)
     var whole = copy scene
     for edit span in whole.spans { span.style.min_length = 0 }
 
@@ -213,5 +219,42 @@ test "each dot is whole or absent at every stage of a reveal" (seed: u32, from: 
         expect places.all(at => pixels[at] == finished[at]) or places.all(at => pixels[at] == 0)
       }
     }
+  }
+}
+
+test "nothing is drawn in an inset's columns at any stage of a reveal" (seed: u32, from: Anchor) {
+  var rng = random.new(seed), scenes = scenes_from(seed)
+  for edit scene in scenes {
+    give_insets(edit rng, edit scene.spans, :small)
+    page = scene.page()
+    var pixels = List.filled(page.buffer_size(), u32(0))
+    var animation = Reveal(scene.underline(), from)
+    for progress in [rng.float(), rng.float(), 1.0] {
+      animation.advance(edit pixels, page, progress)
+      for at, pixel in pixels {
+        if pixel != 0 {
+          expect not plain.is_in_inset(scene, page.left + at % page.width)
+        }
+      }
+    }
+  }
+}
+
+test "an inset never moves a dot, a wave or a glide" (seed: u32) {
+  var rng = random.new(seed), scenes = scenes_from(seed)
+  for edit scene in scenes {
+    // With no shaped ends or minimums, an inset can only take columns away.
+    give_insets(edit rng, edit scene.spans, :small)
+    for edit span in scene.spans {
+      span.style = Style { ..span.style, ends: :flat, min_length: 0 }
+    }
+
+    (line, page) = (scene.underline(), scene.page())
+    var expected = drawn(without_insets(scene).underline(), page)
+    for at, edit pixel in expected {
+      if not line.pieces.any(piece => piece.has(page.left + at % page.width)) { pixel = 0 }
+    }
+
+    expect drawn(line, page) == expected
   }
 }

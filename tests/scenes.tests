@@ -30,6 +30,7 @@ pub fn Scene.new(edit rng: Rng, scale: Scale) -> Scene {
     any_bitmap(edit rng, x, scale)
   })
 
+  if rng.chance(0.3) { give_insets(edit rng, edit spans, scale) }
   Scene { bitmaps, spans }
 }
 
@@ -56,7 +57,15 @@ pub fn Scene.with_changing_wave(edit rng: Rng) -> Scene {
     Bitmap { frame: Frame(rng.between(0, left), rng.between(-6, 18), 1, 1), coverage: [255] }
   })
 
+  if rng.chance(0.3) { give_insets(edit rng, edit spans, :small) }
   Scene { bitmaps, spans }
+}
+
+// Most insets are a few columns, and some reach past their span or meet the other.
+pub fn give_insets(edit rng: Rng, edit spans: [Span], scale: Scale) {
+  for edit span in spans {
+    span.style.inset = u16(rng.below(if rng.chance(0.7) { 8 } else { scale.span }))
+  }
 }
 
 // The padding between rows has ink too, as it would in an atlas.
