@@ -2,13 +2,15 @@
 
 import ./src/frame as frames
 import ./src/sections
+import ./src/style { is_inset }
 import ./underlines {
   Anchor, Direction, Frame, Glyph, Hover, Link, LinkAnchor, Progress, Reveal, Span, Underline,
 }
 
-// An underline never comes within the requested clearance of letter ink.
+// An underline never comes within the requested clearance of letter ink, or into an inset.
 pub fn draws_clear_of_ink(glyphs: [Glyph], spans: [Span], edit pixels: [u32], frame: Frame) {
   claim if succeeds { is_clear_of_ink(old pixels, pixels, frame, glyphs, spans) }
+  claim if succeeds { leaves_insets_bare(old pixels, pixels, frame, spans) }
 
   Underline(glyphs, spans).draw(edit pixels, frame)
   proof sections.spans_are_apart(spans)
@@ -27,6 +29,7 @@ pub fn reveals_clear_of_ink(
   frame: Frame,
 ) {
   claim if succeeds { is_clear_of_ink(old pixels, pixels, frame, glyphs, spans) }
+  claim if succeeds { leaves_insets_bare(old pixels, pixels, frame, spans) }
 
   _ = reveal_in_stages(Underline(glyphs, spans), from, stages, edit pixels, frame)
   proof sections.spans_are_apart(spans)
@@ -95,7 +98,8 @@ pub fn hover_ends_as_one_draw(
   stepped == once
 }
 
-// So this holds after any steps too: no line comes within its clearance of any line's ink.
+// So this holds after any steps too: no line comes within its clearance of any line's ink, or into
+// its own insets.
 pub fn link_draws_clear_of_ink(
   glyphs: [Glyph],
   lines: [List<Span>],
@@ -112,6 +116,7 @@ pub fn link_draws_clear_of_ink(
         if pixels.get(at) != (old pixels).get(at) {
           any spans in lines {
             is_clear_in_line(glyphs, spans, frame.left + column, frame.top + row)
+              and not is_inset(spans, frame.left + column)
           }
         }
       }
@@ -149,6 +154,16 @@ spec fn is_clear_of_ink(
           }
         }
       }
+    }
+  }
+}
+
+// Says whether every pixel in the columns of the line's insets is as it was.
+spec fn leaves_insets_bare(before: [u32], after: [u32], frame: Frame, spans: [Span]) -> Bool {
+  every row in 0..frame.height {
+    every column in 0..frame.width {
+      at = row * frame.stride + column
+      if is_inset(spans, frame.left + column) { after.get(at) == before.get(at) }
     }
   }
 }

@@ -109,6 +109,13 @@ pub fn Underline.new(glyphs: [Glyph], spans: [Span]) -> Underline fails Misplace
     }
   }
 
+  // No piece, and so no paint, is in an inset's columns.
+  claim if succeeds {
+    every x: Int {
+      if interval.covers(result.pieces, x) { not style.is_inset(spans, x) }
+    }
+  }
+
   // A piece is as long as the minimum of each span that it runs through.
   claim if succeeds {
     every piece in result.pieces {
@@ -120,12 +127,12 @@ pub fn Underline.new(glyphs: [Glyph], spans: [Span]) -> Underline fails Misplace
     }
   }
 
-  // No piece is lost. Only a span's own rows and clearance decide which of its columns are blocked,
-  // so a glide never costs the line a column.
+  // No piece between the insets is lost. Only a span's own rows and clearance decide which of its
+  // columns are blocked, so a glide never costs the line a column.
   claim if succeeds and sections.place(spans) returns placed {
     every section in placed {
       (any span in spans { section.is_from(span) and section.band == span.rows() })
-        and loses_nothing(result.pieces, section, placed, glyphs)
+        and loses_nothing(result.pieces, section, placed, glyphs, style.between_insets(spans))
     }
   }
 

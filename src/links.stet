@@ -43,11 +43,14 @@ spec fn Underline.stays_in(self, box: Rectangle) -> Bool {
   }
 }
 
-// Says whether the line only paints in its spans' columns and rows, and clear of all this ink.
+// Says whether the line only paints in its spans' columns and rows, between its insets, and clear
+// of all this ink.
 spec fn Underline.keeps_clear(self, glyphs: [Glyph], spans: [Span]) -> Bool {
   every x: Int {
     every y: Int {
-      if @may_paint(x, y) { is_fit_to_paint(glyphs, spans, x, y) and has_row(spans, y) }
+      if @may_paint(x, y) {
+        is_fit_to_paint(glyphs, spans, x, y) and has_row(spans, y) and not style.is_inset(spans, x)
+      }
     }
   }
 }
@@ -97,7 +100,7 @@ pub fn Link.new(
       and every index, spans in lines { result.lines[index] == Underline(glyphs, spans) }
   }
 
-  // So it keeps clear of every line's ink.
+  // So it keeps clear of every line's ink, and of its own insets.
   claim if succeeds {
     every index, spans in lines { result.lines[index].keeps_clear(glyphs, spans) }
   }

@@ -42,18 +42,26 @@ pub spec fn is_clear(piece: Interval, line: [Section], glyphs: [Glyph]) -> Bool 
   }
 }
 
-// Says whether `room` is a clear stretch of the stroke, which can't grow at either end.
-spec fn is_room(room: Interval, line: [Section], glyphs: [Glyph], stroke: Int) -> Bool {
+// Says whether `room` is a clear stretch of the stroke in `bounds`, and can't grow at either end.
+spec fn is_room(
+  room: Interval,
+  line: [Section],
+  glyphs: [Glyph],
+  bounds: Interval,
+  stroke: Int,
+) -> Bool {
   not room.is_empty()
-    and (every x in room.start..room.end { is_free(line, glyphs, stroke, x) })
-    and not is_free(line, glyphs, stroke, room.start - 1)
-    and not is_free(line, glyphs, stroke, room.end)
+    and (every x in room.start..room.end { is_free(line, glyphs, bounds, stroke, x) })
+    and not is_free(line, glyphs, bounds, stroke, room.start - 1)
+    and not is_free(line, glyphs, bounds, stroke, room.end)
 }
 
-spec fn is_free(line: [Section], glyphs: [Glyph], stroke: Int, x: Int) -> Bool {
-  not is_blocked(line, glyphs, stroke, x) and any section in line {
-    section.stroke == stroke and section.columns.start <= x < section.columns.end
-  }
+spec fn is_free(line: [Section], glyphs: [Glyph], bounds: Interval, stroke: Int, x: Int) -> Bool {
+  bounds.start <= x < bounds.end
+    and not is_blocked(line, glyphs, stroke, x)
+    and any section in line {
+      section.stroke == stroke and section.columns.start <= x < section.columns.end
+    }
 }
 
 // Says whether the piece is all of the room, or reaches from the first dot that fits to the last.
@@ -73,10 +81,11 @@ pub spec fn loses_nothing(
   section: Section,
   line: [Section],
   glyphs: [Glyph],
+  bounds: Interval,
 ) -> Bool {
   every room: Interval {
     every piece: Interval {
-      if is_room(room, line, glyphs, section.stroke)
+      if is_room(room, line, glyphs, bounds, section.stroke)
           and fills(piece, room, section.layout)
           and meets_minimums(piece, line) {
         pieces.has(piece)
@@ -90,7 +99,8 @@ pub fn find_pieces(line: [Section], glyphs: [Glyph], bounds: Interval) -> List<I
   proved require is_chain(line), is_in_order(line), line.is_empty() or line[0].stroke == 0
   claim are_in_order(result)
   claim every piece in result { fits_line(piece, line) and is_clear(piece, line, glyphs) }
-  claim every section in line { loses_nothing(result, section, line, glyphs) }
+  claim every piece in result { bounds.start <= piece.start and piece.end <= bounds.end }
+  claim every section in line { loses_nothing(result, section, line, glyphs, bounds) }
 
   strokes = line.chunks_by(section => section.stroke)
   var pieces = List<Interval>()
@@ -103,7 +113,7 @@ pub fn find_pieces(line: [Section], glyphs: [Glyph], bounds: Interval) -> List<I
     invariant every piece in pieces { done > 0 and piece.end <= line[done - 1].columns.end }
     invariant every piece in pieces { fits_line(piece, line) and is_clear(piece, line, glyphs) }
     invariant every section in line[..done] {
-      section.stroke < index and loses_nothing(pieces, section, line, glyphs)
+      section.stroke < index and loses_nothing(pieces, section, line, glyphs, bounds)
     }
 
     stroke = strokes[index]
@@ -116,7 +126,7 @@ pub fn find_pieces(line: [Section], glyphs: [Glyph], bounds: Interval) -> List<I
     spec cuts = blocked
     found = cut(stroke, bounds, blocked)
     prove every i in next..line.size { line[i].stroke > index }
-    proof stroke_loses_nothing(found, cuts, line, glyphs, done, next)
+    proof stroke_loses_nothing(found, cuts, line, glyphs, bounds, done, next)
     prove every piece in found { fits_line(piece, line) and is_clear(piece, line, glyphs) } by {
       fits_whole_line(piece, line, glyphs, done, next)
     }
@@ -182,11 +192,12 @@ fn cut(stroke: [Section], bounds: Interval, take blocked: List<Interval>) -> Lis
   }
 
   claim are_in_order(result)
+  claim every piece in result { bounds.start <= piece.start and piece.end <= bounds.end }
   claim if is_stroke(stroke) {
     every piece in result { fits_stroke(piece, stroke) }
   }
 
-  claim if is_stroke(stroke) { fills_every_room(result, stroke, old blocked) }
+  claim if is_stroke(stroke) { fills_every_room(result, stroke, bounds, old blocked) }
 
   whole = stroke[0].columns.hull(stroke[stroke.size - 1].columns)
   whole.intersection(bounds).without(blocked).filter_map(room => piece_in(room, stroke))

@@ -58,8 +58,25 @@ pub fn Span.band(self) -> Interval {
   Interval(top, top + 2 * amplitude + @style.thickness)
 }
 
+// Says whether column x is beyond the edge of the first nonempty span's inset, or of the last's.
+pub spec fn is_inset(spans: [Span], x: Int) -> Bool {
+  any i, span in spans {
+    span.left < span.right
+      and ((x < span.left + span.style.inset and are_empty(spans[..i]))
+        or (x >= span.right - span.style.inset and are_empty(spans[i + 1..])))
+  }
+}
+
+spec fn are_empty(spans: [Span]) -> Bool {
+  every span in spans { span.right <= span.left }
+}
+
 // Returns the columns that a line's two insets leave it. There are none if they meet or cross.
 pub fn between_insets(spans: [Span]) -> Interval {
+  claim every x: Int {
+    result.has(x) == not (are_empty(spans) or is_inset(spans, x))
+  }
+
   first = spans.first_where(span => span.left < span.right) else return Interval(0, 0)
   last = spans.last_where(span => span.left < span.right) else first
   Interval(first.left + first.style.inset, last.right - last.style.inset)

@@ -40,12 +40,17 @@ proof fn fits_whole_line(piece: Interval, line: [Section], glyphs: [Glyph], from
   claim fits_line(piece, line), is_clear(piece, line, glyphs)
 }
 
-spec fn fills_every_room(pieces: [Interval], stroke: [Section], blocked: [Interval]) -> Bool {
+spec fn fills_every_room(
+  pieces: [Interval],
+  stroke: [Section],
+  bounds: Interval,
+  blocked: [Interval],
+) -> Bool {
   if stroke.size == 0 { return true }
   whole = Interval(stroke[0].columns.start, stroke[stroke.size - 1].columns.end)
   every room: Interval {
     every piece: Interval {
-      if whole.leaves(blocked, room)
+      if whole.intersection(bounds).leaves(blocked, room)
           and fills(piece, room, stroke[0].layout)
           and meets_minimums(piece, stroke) {
         pieces.has(piece)
@@ -59,6 +64,7 @@ proof fn stroke_loses_nothing(
   blocked: [Interval],
   line: [Section],
   glyphs: [Glyph],
+  bounds: Interval,
   from: Int,
   to: Int,
 ) {
@@ -68,14 +74,20 @@ proof fn stroke_loses_nothing(
     covers(blocked, x) == is_blocked(line, glyphs, line[from].stroke, x)
   }
 
-  require fills_every_room(pieces, line[from..to], blocked)
-  claim every section in line[from..to] { loses_nothing(pieces, section, line, glyphs) }
+  require fills_every_room(pieces, line[from..to], bounds, blocked)
+  claim every section in line[from..to] { loses_nothing(pieces, section, line, glyphs, bounds) }
 
   whole = Interval(line[from].columns.start, line[to - 1].columns.end)
   prove every room: Interval {
-    if is_room(room, line, glyphs, line[from].stroke) { whole.leaves(blocked, room) }
+    if is_room(room, line, glyphs, bounds, line[from].stroke) {
+      whole.intersection(bounds).leaves(blocked, room)
+    }
   } by {
-    prove is_free(line, glyphs, line[from].stroke, room.end - 1)
+    prove is_free(line, glyphs, bounds, line[from].stroke, room.end - 1)
+    prove is_free(line, glyphs, bounds, line[from].stroke, room.start)
     prove room.start == whole.start or has_column(line[from..to], room.start - 1)
+    prove room.end == whole.end or has_column(line[from..to], room.end)
+    prove room.start == whole.start or room.start == bounds.start or covers(blocked, room.start - 1)
+    prove room.end == whole.end or room.end == bounds.end or covers(blocked, room.end)
   }
 }
