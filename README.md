@@ -34,7 +34,7 @@ fn main() {
 | `Frame(left, top, width, height)` | Where a bitmap is on the page. Set its `stride` for a part of an atlas or of a larger buffer. |
 | `Glyph(frame, coverage)` | A borrowed bitmap with a byte for each pixel. Any byte but 0 is ink. |
 | `Span` | The columns that have one font, with their baseline and `Style`. List spans from left to right, even for right-to-left text. |
-| `Style` | A `pattern` (`:solid`, `:dotted(Dots { gap })` or `:wavy(Wave { amplitude, wavelength })`), `color`, `offset` below the baseline, `thickness`, `clearance`, `min_length` and `ends` (`:round`, `:flat` or `:tapered`). |
+| `Style` | A `pattern` (`:solid`, `:dotted(Dots { gap })` or `:wavy(Wave { amplitude, wavelength })`), `color`, `offset` below the baseline, `thickness`, `clearance`, `min_length`, `ends` (`:round`, `:flat` or `:tapered`) and `inset`. |
 | `Underline(glyphs, spans)` | One line of text's decoration, with its `pieces` and `draw`. Include the next line's glyphs to avoid its ascenders too. |
 | `Reveal(line, from)` | An animation from the `:left`, `:center` or `:right`. `advance` draws only what's new, and never erases. To go back too, use a `Link` and a `Hover`. |
 
@@ -43,6 +43,28 @@ Lengths are whole device pixels, and rows count downward. Pixels are `0xAARRGGBB
 **Make `offset` larger than `clearance`, by at least as far as round letters dip below the baseline.** Clearance counts in every direction, so otherwise each o and e opens a gap too. In DejaVu Sans at 64 pixels they dip by one row, so a clearance of 4 needs an offset of 5. Larger text dips farther. To measure it, take `frame.rows().end - baseline` of an o.
 
 Where joined waves differ in size or height, the line glides from one to the other just after the join. If that would bring it too near the ink, it glides just before the join, or else steps. So each span's `offset` only has to suit its own font. Each end of a piece has the shape of the span that holds its outermost column. NOTES.md has the exact rules.
+
+## Pulling a line in from its ends
+Two links that sit side by side look like one, and in large type a line sticks out past its letters. Give the style an `inset`, from 0 to 65,535 pixels, and leave the spans as they are, since narrowing those would shift every dot and wave.
+
+```stet
+import text/underlines { Span, Style, Underline }
+
+fn main() {
+  style = Style { offset: 2, thickness: 2, clearance: 1, inset: 3 }
+  for (left, right) in [(0, 40), (40, 100)] {
+    line = Underline([], [Span { left, right, baseline: 10, style }])
+    Console.print("{line.pieces.map(piece => (piece.start, piece.end))}")
+  }
+
+  // [(3, 37)]
+  // [(43, 97)]
+}
+```
+
+A line's first nonempty span gives the inset at its left end, and its last gives the one at its right. Other spans' insets do nothing, so every span can have the same style. An inset may reach past its own span, and if the two meet, the line has no pieces. The new ends have their usual shapes. A dot that an inset reaches into goes, and so does a piece that it leaves shorter than `min_length`.
+
+Reveals and hovers go by the shortened pieces. Each line of a wrapped link is inset at both ends, but its box doesn't shrink.
 
 ## Hovering over a link that wraps
 ```stet
@@ -82,7 +104,7 @@ The lines share one progress, as if they were laid end to end from each one's fi
 **If the page is repainted under a hover, make a new Hover, and step it to the current progress.** The old one would put back pixels of the old page. That needs a repaint that has wiped out all of the underline, so to repaint just a part, step to 0 first, and step forward again afterward. If you repaint on every frame, just call `link.draw`.
 
 ## Demo and speed
-The demo draws each pattern, a change of font, four moments of a reveal, and a wrapped link hovering in and out.
+The demo draws each pattern, a change of font, four moments of a reveal, a wrapped link hovering in and out, and two neighboring links without and with an inset.
 
     stet build demo/main.stet -o tmp/demo && tmp/demo > tmp/demo.bmp
     stet build bench/main.stet -o tmp/bench && tmp/bench
@@ -95,15 +117,16 @@ Making a hover of that link, and taking 12 steps in and 12 out, took 14 to 38 µ
 These hold for every call that returns. proved.stet and the claims in underlines.stet, src/links.stet and src/hovers.stet state the main ones, of the calls that you make.
 - **Clearance.** Neither `draw` nor any stage of a reveal changes a pixel that's within its span's clearance of any ink, even in a glide or at a step. This runs from your bitmaps' bytes to your buffer.
 - **Bounds.** They only change pixels that are in a piece's columns, in the line's band there, and in the frame. Padding is left alone. The band is the span's own rows, though a wave's may have more for a glide.
+- **Insets.** No piece has a column of an inset, and neither `draw` nor any stage of a reveal changes a pixel in one.
 - **Minimums.** A piece is as long as the minimum of each span that it runs through.
-- **No needless gaps.** Only a span's own rows and clearance decide which of its columns are blocked, so a glide never takes a column from `pieces`. Given which spans join and where their dots fall, each clear stretch that's long enough is in `pieces`, whole or from its first dot to its last.
+- **No needless gaps.** Only a span's own rows and clearance decide which of its columns are blocked, so a glide never takes a column from `pieces`. Given which spans join and where their dots fall, each clear stretch between the insets that's long enough is in `pieces`, whole or from its first dot to its last.
 - **Whole dots.** No gap, join or stage of a reveal cuts through a dot's columns. The frame's edge can.
 - **Phase.** Each wave is laid out at the place in its cycle that a wave just before it had reached, to within 1/65,536 of a pixel. A glide is laid out with its own span's phase, on either side of a join.
 - **Reveals.** After any stages, from any anchor, a progress of 1 leaves exactly the pixels of one `draw`. The halves of a reveal from the center are equal, or the right one is a column longer.
 - **Refusals.** Spans fail with `MisplacedSpan` just when they're backward, overlapping or out of order. A buffer or a glyph's bitmap fails with `ShortBuffer` just when it ends before its frame's last pixel, and then nothing changes.
 
 And for links:
-- **Lines.** Each line is the Underline that it would be alone among all the glyphs, and paints only in its own box. At any progress, a link only changes pixels that one of its lines may paint, so it keeps that line's clearance from every line's ink. A pixel of a dot shows just when the dot's leftmost column does.
+- **Lines.** Each line is the Underline that it would be alone among all the glyphs, and paints only in its own box. At any progress, a link only changes pixels that one of its lines may paint, so it keeps that line's clearance from every line's ink, and stays out of that line's insets. A pixel of a dot shows just when the dot's leftmost column does.
 - **Hovers.** After any steps, forward or back, the page is exactly one `draw` at the last progress. At 0 that changes nothing, and at 1 each line's box is as drawing that line would leave it.
 - **Going back.** A step paints only what it newly shows. It puts each painted pixel that it hides back as it was just before, and touches no other, whatever you've done to the page in between.
 - **Rectangles.** Every pixel that a step changes is in a rectangle that it returns, unless it's in the gap between two dots. That those gaps are blank is only tested.
@@ -114,12 +137,13 @@ The proofs say where paint may go, and not that it arrives or how it looks. So t
 - that every piece is painted, in the right color, and is blended correctly
 - the shapes of ends, dots and waves, which span decides an end's shape, and that a wave is drawn from the phase that it was given
 - which spans join, where the first dot falls, whether and where a wave glides, and the rows that a glide adds to the band
+- that an inset moves no dot, wave or glide
 - how much a reveal shows before its end, and which part of a link shows between 0 and 1
 - that a box is no larger than it has to be, and which line and fault a refusal names
 - that a step's rectangles are no larger or more numerous than they should be, are cut to the frame, and are in track order
 - how much time and memory a layout, a step or a hover takes
 
-Generated scenes compare the pieces, and all four channels of each pixel, with a slow, plain version (tests/plain.tests). Their spans are up to 600 columns long, and some are waves that change often among specks of ink. They're also split, revealed in stages, and drawn in frames that cut the line or have padding. Generated links are stepped back and forth while the caller paints on the page too, and each step's pixels and rectangles are compared with those of tests/plain_links.tests. Other generated lines have each size at an end of its range, or a budget for time and memory. The advice on `offset` is tested on DejaVu Sans at 64 pixels.
+Generated scenes compare the pieces, and all four channels of each pixel, with a slow, plain version (tests/plain.tests). Their spans are up to 600 columns long, some have insets, and some are waves that change often among specks of ink. They're also split, revealed in stages, and drawn in frames that cut the line or have padding. Generated links are stepped back and forth while the caller paints on the page too, and each step's pixels and rectangles are compared with those of tests/plain_links.tests. Other generated lines have each size at an end of its range, or a budget for time and memory. The advice on `offset` is tested on DejaVu Sans at 64 pixels.
 
 ## What's checked at run time
 A number outside its type's range, or a progress of NaN, panics. Indexes and sums that the compiler can't prove safe are checked on each call, so it isn't proved that a call never panics.

@@ -4,7 +4,7 @@ import io
 import underlines { Color, Dots, Frame, Hover, Link, Reveal, Span, Style, Underline, Wave }
 import ./lettering { Bitmap, Font }
 
-const page = Frame(0, 0, 1320, 1000)
+const page = Frame(0, 0, 1320, 1110)
 const regular = Font { x_height: 36.0 }
 const bold_italic = Font { x_height: 44.0, weight: 2.3, slant: 0.2 }
 const small = Font { x_height: 27.0 }
@@ -67,6 +67,10 @@ fn main() {
     for progress in steps[..moment + 1] { _ = hover.step(edit pixels, progress) }
   }
 
+  // Two neighboring links look like one, until an inset pulls their lines apart.
+  write_neighbors(edit pixels, 40, 1060, solid)
+  write_neighbors(edit pixels, 470, 1060, Style { ..solid, inset: 6 })
+
   io.write_stdout(bmp(pixels))
 }
 
@@ -86,6 +90,20 @@ fn write_link(
 
   for bitmap in bitmaps { darken(edit pixels, bitmap) }
   Underline(bitmaps.map(bitmap => bitmap.glyph()), spans)
+}
+
+// Draws two links, the second of which starts where the first ends.
+fn write_neighbors(edit pixels: [u32], left: Int, baseline: Int, style: Style) {
+  var bitmaps = List<Bitmap>(), spans = List<Span>(), x = left
+  for text in ["alto", "art"] {
+    right = lettering.typeset(edit bitmaps, text, regular, x, baseline)
+    spans.push(Span { left: x, right, baseline, style })
+    x = right
+  }
+
+  for bitmap in bitmaps { darken(edit pixels, bitmap) }
+  glyphs = bitmaps.map(bitmap => bitmap.glyph())
+  for span in spans { Underline(glyphs, [span]).draw(edit pixels, page) }
 }
 
 // Draws the letters of a link that starts partway along one line and ends on the next. The second
