@@ -112,7 +112,6 @@ pub fn Link.new(
       boxes[index] == box_of(lines[index]) and not is_faulty(lines, index)
     }
 
-    invariant every index in 0..line { underlines[index].keeps_clear(glyphs, lines[index]) }
     invariant every index in 0..line { underlines[index].stays_in(boxes[index]) }
     invariant every box in boxes { bounds.holds(box) }
 

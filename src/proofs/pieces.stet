@@ -83,11 +83,7 @@ proof fn stroke_loses_nothing(
       whole.intersection(bounds).leaves(blocked, room)
     }
   } by {
-    prove is_free(line, glyphs, bounds, line[from].stroke, room.end - 1)
-    prove is_free(line, glyphs, bounds, line[from].stroke, room.start)
     prove room.start == whole.start or has_column(line[from..to], room.start - 1)
     prove room.end == whole.end or has_column(line[from..to], room.end)
-    prove room.start == whole.start or room.start == bounds.start or covers(blocked, room.start - 1)
-    prove room.end == whole.end or room.end == bounds.end or covers(blocked, room.end)
   }
 }
