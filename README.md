@@ -114,32 +114,32 @@ On one core of a shared Xeon server, a link of 15 glyphs and 605 pixels took 5 t
 Making a hover of that link, and taking 12 steps in and 12 out, took 14 to 38 µs. A step finds its lines and pieces by binary search, and then only visits the columns that it shows or hides. A hover stores its link, and 4 bytes for each pixel of the frame that's in a piece's columns and rows. Laying out a link compares every line with every glyph, so 1,000 lines of 50 glyphs took 0.8 s. A line that's among the earlier ones, and not beyond them, is also compared with each of those.
 
 ## What's proved
-These hold for every call that returns. proved.stet and the claims in underlines.stet, src/links.stet and src/hovers.stet state the main ones, of the calls that you make.
-- **Clearance.** Neither `draw` nor any stage of a reveal changes a pixel that's within its span's clearance of any ink, even in a glide or at a step. This runs from your bitmaps' bytes to your buffer.
-- **Bounds.** They only change pixels that are in a piece's columns, in the line's band there, and in the frame. Padding is left alone. The band is the span's own rows, though a wave's may have more for a glide.
-- **Insets.** No piece has a column of an inset, and neither `draw` nor any stage of a reveal changes a pixel in one.
-- **Minimums.** A piece is as long as the minimum of each span that it runs through.
-- **No needless gaps.** Only a span's own rows and clearance decide which of its columns are blocked, so a glide never takes a column from `pieces`. Given which spans join and where their dots fall, each clear stretch between the insets that's long enough is in `pieces`, whole or from its first dot to its last.
-- **Whole dots.** No gap, join or stage of a reveal cuts through a dot's columns. The frame's edge can.
-- **Phase.** Each wave is laid out at the place in its cycle that a wave just before it had reached, to within 1/65,536 of a pixel. A glide is laid out with its own span's phase, on either side of a join.
-- **Reveals.** After any stages, from any anchor, a progress of 1 leaves exactly the pixels of one `draw`. The halves of a reveal from the center are equal, or the right one is a column longer.
-- **Refusals.** Spans fail with `MisplacedSpan` just when they're backward, overlapping or out of order. A buffer or a glyph's bitmap fails with `ShortBuffer` just when it ends before its frame's last pixel, and then nothing changes.
+These hold for every call that returns. proved.stet and the claims in underlines.stet, src/links.stet and src/hovers.stet state the main ones. The proofs say where paint may go, and not that it arrives or how it looks.
+- **Clearance.** Neither `draw` nor any stage of a reveal changes a pixel that's within its span's clearance of any ink, even where a wave glides or steps. The proof runs from your bitmaps' bytes to your buffer.
+- **Bounds.** They only change pixels that are in the frame, in a piece's columns, and in the rows of the span there. A gliding wave may also use rows of the line's other spans. Padding is left alone.
+- **Insets.** No piece reaches into an inset, and neither `draw` nor any stage of a reveal changes a pixel in one.
+- **Minimums.** A piece is at least as long as the minimum of each span that it runs through.
+- **No needless gaps.** Between the insets, each stretch that's clear of ink and meets those minimums is in `pieces`, whole or from its first dot to its last. Only a span's own rows and clearance decide what's clear, so a glide never costs a column. Which spans join into one stretch is only tested.
+- **Whole dots.** No gap, join or stage of a reveal cuts through the columns that are set aside for a dot, though the frame's edge can. That the dot is painted in just those columns is only tested.
+- **Phase.** A wave's phase is worked out to carry on from the wave just before it, to within 1/65,536 of a pixel, and a glide doesn't change it. That the wave is painted with that phase is only tested.
+- **Reveals.** After any stages, from any anchor, a progress of 1 leaves exactly the pixels of one `draw`, if nothing else has painted there in between.
+- **Refusals.** Spans fail with `MisplacedSpan` if they're backward, overlapping or out of order, and never otherwise. A buffer or a glyph's bitmap fails with `ShortBuffer` if it ends before its frame's last pixel, and never otherwise. The buffer is then unchanged.
 
 And for links:
-- **Lines.** Each line is the Underline that it would be alone among all the glyphs, and paints only in its own box. At any progress, a link only changes pixels that one of its lines may paint, so it keeps that line's clearance from every line's ink, and stays out of that line's insets. A pixel of a dot shows just when the dot's leftmost column does.
-- **Hovers.** After any steps, forward or back, the page is exactly one `draw` at the last progress. At 0 that changes nothing, and at 1 each line's box is as drawing that line would leave it.
-- **Going back.** A step paints only what it newly shows. It puts each painted pixel that it hides back as it was just before, and touches no other, whatever you've done to the page in between.
-- **Rectangles.** Every pixel that a step changes is in a rectangle that it returns, unless it's in the gap between two dots. That those gaps are blank is only tested.
-- **Refusals.** A link fails just when a line has a misplaced span, or two boxes share a pixel. A draw or a step fails just when the buffer is short, and then changes neither the pixels nor the hover.
+- **Lines.** Each line is the Underline that it would be alone among all the glyphs. At any progress, it keeps its clearance from every line's ink, and stays in its own box and out of its insets. A dot shows just when its leftmost column does.
+- **Hovers.** After any steps, forward or back, the page is exactly one `draw` at the last progress, if nothing else has painted there in between, not even another hover. At 0 that changes nothing, and at 1 each line's box is as drawing that line would leave it.
+- **Going back.** A step paints only what it newly shows. Each painted pixel that it hides goes back to what it was just before it was painted, even if you've changed it since. No other pixel changes.
+- **Rectangles.** Every pixel that a step changes is in a rectangle that it returns. The proof leaves out the gaps between dots, since it's only tested that nothing is painted there.
+- **Refusals.** A link is refused if a line has a misplaced span, or two boxes share a pixel. That every other link is accepted is only tested. A draw or a step fails if the buffer is short, and never otherwise. It then changes neither the pixels nor the hover.
 
 ## What's only tested
-The proofs say where paint may go, and not that it arrives or how it looks. So these are only tested:
+Besides the parts named above:
 - that every piece is painted, in the right color, and is blended correctly
-- the shapes of ends, dots and waves, which span decides an end's shape, and that a wave is drawn from the phase that it was given
-- which spans join, where the first dot falls, whether and where a wave glides, and the rows that a glide adds to the band
+- the shapes of ends, dots and waves, and which span decides an end's shape
+- where the first dot falls, whether and where a wave glides, and which rows a glide uses
 - that an inset moves no dot, wave or glide
-- how much a reveal shows before its end, and which part of a link shows between 0 and 1
-- that a box is no larger than it has to be, and which line and fault a refusal names
+- where a reveal or a link starts to grow, in which direction, and how much of it shows between 0 and 1
+- which line, span and fault a refusal names
 - that a step's rectangles are no larger or more numerous than they should be, are cut to the frame, and are in track order
 - how much time and memory a layout, a step or a hover takes
 
