@@ -127,8 +127,8 @@ pub fn Underline.new(glyphs: [Glyph], spans: [Span]) -> Underline fails Misplace
     }
   }
 
-  // No piece between the insets is lost. Only a span's own rows and clearance decide which of its
-  // columns are blocked, so a glide never costs the line a column.
+  // A clear stretch between the insets that meets its own spans' minimums is drawn. Only a span's
+  // own rows and clearance decide which of its columns are blocked, so a glide never costs one.
   claim if succeeds and sections.place(spans) returns placed {
     every section in placed {
       (any span in spans { section.is_from(span) and section.band == span.rows() })

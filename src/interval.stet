@@ -19,6 +19,10 @@ pub fn Interval.intersection(self, other: Interval) -> Interval {
 
 pub fn Interval.overlaps(self, other: Interval) -> Bool { not @intersection(other).is_empty() }
 
+pub spec fn Interval.holds(self, other: Interval) -> Bool {
+  @start <= other.start and other.end <= @end
+}
+
 // Returns the interval that covers both of these, and whatever lies between them.
 pub fn Interval.hull(self, other: Interval) -> Interval {
   Interval(min(@start, other.start), max(@end, other.end))

@@ -42,20 +42,6 @@ pub spec fn is_clear(piece: Interval, line: [Section], glyphs: [Glyph]) -> Bool 
   }
 }
 
-// Says whether `room` is a clear stretch of the stroke in `bounds`, and can't grow at either end.
-spec fn is_room(
-  room: Interval,
-  line: [Section],
-  glyphs: [Glyph],
-  bounds: Interval,
-  stroke: Int,
-) -> Bool {
-  not room.is_empty()
-    and (every x in room.start..room.end { is_free(line, glyphs, bounds, stroke, x) })
-    and not is_free(line, glyphs, bounds, stroke, room.start - 1)
-    and not is_free(line, glyphs, bounds, stroke, room.end)
-}
-
 spec fn is_free(line: [Section], glyphs: [Glyph], bounds: Interval, stroke: Int, x: Int) -> Bool {
   bounds.start <= x < bounds.end
     and not is_blocked(line, glyphs, stroke, x)
@@ -64,18 +50,25 @@ spec fn is_free(line: [Section], glyphs: [Glyph], bounds: Interval, stroke: Int,
     }
 }
 
-// Says whether the piece is all of the room, or reaches from the first dot that fits to the last.
-spec fn fills(piece: Interval, room: Interval, layout: Layout) -> Bool {
-  :dotted(grid) = layout else return piece == room
-  room.start <= piece.start
-    and piece.start + grid.diameter <= piece.end <= room.end
-    and has_whole_dots(piece, layout)
-    and every x in room.start..room.end - grid.diameter + 1 {
-      if grid.is_start(x) { piece.start <= x and x + grid.diameter <= piece.end }
-    }
+// Says whether a stretch of the section's stroke could be a piece: it's clear of ink, is within
+// `bounds`, cuts no dot, and meets the minimums of just the sections that it runs through.
+spec fn could_draw(
+  stretch: Interval,
+  section: Section,
+  line: [Section],
+  glyphs: [Glyph],
+  bounds: Interval,
+) -> Bool {
+  is_sound(stretch, section.layout, line)
+    and every x in stretch.start..stretch.end { is_free(line, glyphs, bounds, section.stroke, x) }
 }
 
-// Says whether `pieces` has each piece of the section's stroke that has room and is long enough.
+spec fn is_sound(stretch: Interval, layout: Layout, line: [Section]) -> Bool {
+  stretch.start < stretch.end and has_whole_dots(stretch, layout) and meets_minimums(stretch, line)
+}
+
+// Says whether each stretch of the section's stroke that could be a piece is one, or is within a
+// longer one that could be too.
 pub spec fn loses_nothing(
   pieces: [Interval],
   section: Section,
@@ -83,12 +76,10 @@ pub spec fn loses_nothing(
   glyphs: [Glyph],
   bounds: Interval,
 ) -> Bool {
-  every room: Interval {
-    every piece: Interval {
-      if is_room(room, line, glyphs, bounds, section.stroke)
-          and fills(piece, room, section.layout)
-          and meets_minimums(piece, line) {
-        pieces.has(piece)
+  every stretch: Interval {
+    if could_draw(stretch, section, line, glyphs, bounds) {
+      any piece in pieces {
+        piece.holds(stretch) and could_draw(piece, section, line, glyphs, bounds)
       }
     }
   }
@@ -212,17 +203,9 @@ fn piece_in(room: Interval, stroke: [Section]) -> Interval? {
     grid.is_start(piece.start) and grid.is_start(piece.end - grid.diameter)
   }
 
-  // A solid or wavy line uses all the room that it may.
-  claim if stroke[0].layout is not :dotted(_) and is_in_order(stroke) and not room.is_empty() {
-    if meets_minimums(room, stroke) { result == room }
-  }
-
-  claim every piece: Interval {
-    if is_in_order(stroke)
-        and not room.is_empty()
-        and fills(piece, room, stroke[0].layout)
-        and meets_minimums(piece, stroke) {
-      result == piece
+  claim every stretch: Interval {
+    if is_in_order(stroke) and room.holds(stretch) and is_sound(stretch, stroke[0].layout, stroke) {
+      result is some(piece) and piece.holds(stretch)
     }
   }
 

@@ -136,17 +136,37 @@ fn clear_stretches(scene: Scene) -> List<(Int, Int)> {
 
 pub fn pieces(scene: Scene) -> List<(Int, Int)> {
   all_dots = dots(scene)
-  trimmed = clear_stretches(scene).filter_map(((start, end)) => {
-    if (try scene.span_at(start)).style.pattern is not :dotted(_) { return some((start, end)) }
-    inside = all_dots.filter(dot => start <= dot.left and dot.right <= end)
-    some(((try inside.first()).left, (try inside.last()).right))
-  })
+  var parts = clear_stretches(scene)
+  loop {
+    parts = parts.filter_map(part => trimmed(scene, all_dots, part))
+    left = parts.flat_map(part => without_strict_spans(scene, part))
+    if left == parts { return parts }
+    parts = left
+  }
+}
 
-  trimmed.filter(((start, end)) => {
-    scene.spans.all(span => {
-      max(span.left, start) >= min(span.right, end) or end - start >= span.style.min_length
-    })
-  })
+// Returns a dotted stretch from its first whole dot to its last, and any other as it is.
+fn trimmed(scene: Scene, all_dots: [Dot], stretch: (Int, Int)) -> (Int, Int)? {
+  (start, end) = stretch
+  if (try scene.span_at(start)).style.pattern is not :dotted(_) { return stretch }
+  inside = all_dots.filter(dot => start <= dot.left and dot.right <= end)
+  ((try inside.first()).left, (try inside.last()).right)
+}
+
+// Leaves out the columns of each span whose minimum the piece is too short for.
+fn without_strict_spans(scene: Scene, piece: (Int, Int)) -> List<(Int, Int)> {
+  var parts = List<(Int, Int)>()
+  for x in piece.0..piece.1 {
+    span = scene.span_at(x) else panic("a piece is inside the spans")
+    if piece.1 - piece.0 < span.style.min_length { continue }
+    if edit parts.last() is some(last) and last.1 == x {
+      last.1 = x + 1
+    } else {
+      parts.push((x, x + 1))
+    }
+  }
+
+  parts
 }
 
 // Returns how many cycles the wave of `span` has run by x. A span that isn't wavy resets the count.

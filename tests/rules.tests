@@ -6,11 +6,14 @@ import ./pictures { drawn, piece_bounds }
 import ./plain
 import ./scenes { Scene, any_frame, any_pixels, give_insets, is_too_close }
 
-// Each seed gives several small scenes, a large one, and some that are all waves.
+// Each seed gives several small scenes, a large one, some that are all waves, and some that only
+// differ in their minimums.
 fn scenes_from(seed: u32) -> List<Scene> {
   var rng = random.new(seed)
   mixed = List.filled_by(9, i => Scene(edit rng, if i < 8 { :small } else { :large }))
-  mixed + List.filled_by(3, _ => Scene.with_changing_wave(edit rng))
+  mixed
+    + List.filled_by(3, _ => Scene.with_changing_wave(edit rng))
+    + List.filled_by(2, _ => Scene.with_changing_minimum(edit rng))
 }
 
 // Opaque lines are painted by code of their own, so some stay opaque.
@@ -65,6 +68,18 @@ test "with no minimum or inset, a span has the same gaps as it would have alone"
       shares = pieces.map(piece => piece.intersection(Interval(span.left, span.right)))
       alone = Scene { ..scene, spans: [span] }
       expect shares.filter(share => not share.is_empty()) == alone.underline().pieces
+    }
+  }
+}
+
+test "a span keeps every column that it would have alone, whatever its neighbors ask" (seed: u32) {
+  for given in scenes_from(seed) {
+    scene = without_insets(given)
+    pieces = scene.underline().pieces
+    for span in scene.spans.filter(span => span.style.pattern is not :dotted(_)) {
+      for own in Scene { ..scene, spans: [span] }.underline().pieces {
+        expect pieces.any(piece => piece.start <= own.start and own.end <= piece.end)
+      }
     }
   }
 }

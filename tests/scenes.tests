@@ -61,6 +61,21 @@ pub fn Scene.with_changing_wave(edit rng: Rng) -> Scene {
   Scene { bitmaps, spans }
 }
 
+// Returns a line of one shape, whose many short spans have different minimums.
+pub fn Scene.with_changing_minimum(edit rng: Rng) -> Scene {
+  var spans = List<Span>(), left = 0, style = any_style(edit rng, :small)
+  for _ in 0..rng.between(2, 12) {
+    style.min_length = rng.below(if rng.chance(0.5) { 12 } else { 60 })
+    width = rng.below(10)
+    spans.push(Span { left, right: left + width, baseline: 0, style })
+    left += width
+  }
+
+  bitmaps = List.filled_by(rng.below(3), _ => any_bitmap(edit rng, rng.between(0, left), :small))
+  if rng.chance(0.3) { give_insets(edit rng, edit spans, :small) }
+  Scene { bitmaps, spans }
+}
+
 // Most insets are a few columns, and some reach past their span or meet the other.
 pub fn give_insets(edit rng: Rng, edit spans: [Span], scale: Scale) {
   for edit span in spans {

@@ -48,13 +48,11 @@ spec fn fills_every_room(
 ) -> Bool {
   if stroke.size == 0 { return true }
   whole = Interval(stroke[0].columns.start, stroke[stroke.size - 1].columns.end)
-  every room: Interval {
-    every piece: Interval {
-      if whole.intersection(bounds).leaves(blocked, room)
-          and fills(piece, room, stroke[0].layout)
-          and meets_minimums(piece, stroke) {
-        pieces.has(piece)
-      }
+  every stretch: Interval {
+    if whole.intersection(bounds).holds(stretch)
+        and (every x in stretch.start..stretch.end { not covers(blocked, x) })
+        and is_sound(stretch, stroke[0].layout, stroke) {
+      any piece in pieces { piece.holds(stretch) }
     }
   }
 }
@@ -74,16 +72,12 @@ proof fn stroke_loses_nothing(
     covers(blocked, x) == is_blocked(line, glyphs, line[from].stroke, x)
   }
 
-  require fills_every_room(pieces, line[from..to], bounds, blocked)
-  claim every section in line[from..to] { loses_nothing(pieces, section, line, glyphs, bounds) }
-
-  whole = Interval(line[from].columns.start, line[to - 1].columns.end)
-  prove every room: Interval {
-    if is_room(room, line, glyphs, bounds, line[from].stroke) {
-      whole.intersection(bounds).leaves(blocked, room)
-    }
-  } by {
-    prove room.start == whole.start or has_column(line[from..to], room.start - 1)
-    prove room.end == whole.end or has_column(line[from..to], room.end)
+  require every piece in pieces {
+    fits_stroke(piece, line[from..to])
+      and bounds.holds(piece)
+      and every block in blocked { not piece.overlaps(block) }
   }
+
+  require is_in_order(line), fills_every_room(pieces, line[from..to], bounds, blocked)
+  claim every section in line[from..to] { loses_nothing(pieces, section, line, glyphs, bounds) }
 }
