@@ -1,11 +1,11 @@
 # Notes
 
 ## Open questions
-- Is the minimum measured before an inset shortens a piece, or after? Today it's after, as rule 2 needs. So a piece that an inset leaves too short goes, and doesn't start at the inset's edge. And a span that's wholly within an inset no longer sets a minimum, so an inset can bring back a piece that only that span ruled out.
+None.
 
 ## Rules that always hold
 1. An underline never comes within the requested clearance of letter ink, in any direction, even in a glide or at a step. At every progress, no line of a link comes within its clearance of any line's ink.
-2. No piece of the finished line is shorter than the minimum, and a piece that has room and is long enough is never lost.
+2. No piece of the finished line is shorter than the minimum of a span that it runs through. A clear stretch that meets its own spans' minimums is drawn, whatever its neighbors' minimums are.
 3. A dot is drawn whole or not at all, even partway through a reveal or a hover.
 4. A wave keeps its phase across a change of font, wherever the glide goes.
 5. Revealing a line in stages ends with exactly the same pixels as drawing it once.
@@ -18,9 +18,10 @@
 ## Other rules
 - Clearance counts in every direction, so ink just above or below the band opens a gap too. It's the straight-line distance between the nearest edges of two pixels. At 0, the line may touch ink but not cover it. Each column keeps the clearance of the span that it's in.
 - Only a span's own rows and clearance decide which of its columns are blocked. A column is blocked if any of those rows is too close to ink, even where a wave is elsewhere in them.
-- Solid or wavy spans join if they have the same kind of pattern, touch and share a row. Dotted ones also need the same rows and gap. A piece runs through a join without shaped ends, and has to meet each span's minimum. An empty span has to be in order like any other, but doesn't come between its neighbors.
+- Solid or wavy spans join if they have the same kind of pattern, touch and share a row. Dotted ones also need the same rows and gap. A piece runs through a join without shaped ends. An empty span has to be in order like any other, but doesn't come between its neighbors.
 - The span that holds a piece's first column decides whether that end is flat, round or tapered, however far past a join the shape runs. Likewise for its last column. Each span sizes the shape by its own thickness.
 - In a piece that's shorter than it's thick, a round end is squeezed to fit, whatever the other end is. A taper keeps its length, and the other end may cut it off.
+- A piece that's shorter than the minimum of a span that it runs through loses just the columns of each such span, and any dot that has one of them. Each part that's left is measured in the same way, and its new ends are shaped as usual. No dot, wave or glide moves. The minimum is measured after the insets.
 - A dotted piece is measured from its first dot to its last.
 - Dots and waves start at their first span's left edge, and a gap for ink doesn't move what comes after it. A span of another pattern starts them afresh.
 - A dot that lies across a join has the first span's color. Where dotted spans don't join, the second's first dot still leaves the first's gap.

@@ -119,7 +119,7 @@ These hold for every call that returns. proved.stet and the claims in underlines
 - **Bounds.** They only change pixels that are in the frame, in a piece's columns, and in the rows of the span there. A gliding wave may also use rows of the line's other spans. Padding is left alone.
 - **Insets.** No piece reaches into an inset, and neither `draw` nor any stage of a reveal changes a pixel in one.
 - **Minimums.** A piece is at least as long as the minimum of each span that it runs through.
-- **No needless gaps.** Between the insets, each stretch that's clear of ink and meets those minimums is in `pieces`, whole or from its first dot to its last. Only a span's own rows and clearance decide what's clear, so a glide never costs a column. Which spans join into one stretch is only tested.
+- **No needless gaps.** Between the insets, each stretch that's clear of ink, cuts no dot and meets the minimums of its own spans is within one of `pieces`, whatever its neighbors' minimums are. Only a span's own rows and clearance decide what's clear, so a glide never costs a column. Which spans join into one stretch is only tested.
 - **Whole dots.** No gap, join or stage of a reveal cuts through the columns that are set aside for a dot, though the frame's edge can. That the dot is painted in just those columns is only tested.
 - **Phase.** A wave's phase is worked out to carry on from the wave just before it, to within 1/65,536 of a pixel, and a glide doesn't change it. That the wave is painted with that phase is only tested.
 - **Reveals.** After any stages, from any anchor, a progress of 1 leaves exactly the pixels of one `draw`, if nothing else has painted there in between.

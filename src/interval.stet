@@ -45,6 +45,7 @@ pub fn Interval.without(self, take blocked: List<Interval>) -> List<Interval> {
     if @leaves(old blocked, part) { result.has(part) }
   }
 
+  claim every part in result { @leaves(old blocked, part) }
   claim every j in 0..result.size {
     every i in 0..j { result[i].end < result[j].start }
   }

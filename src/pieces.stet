@@ -178,6 +178,7 @@ inline fn block_near(glyph: Glyph, line: [Section], reach: u16, edit blocked: [L
 // still has whole dots and meets the minimum.
 fn cut(stroke: [Section], bounds: Interval, take blocked: List<Interval>) -> List<Interval> {
   require not stroke.is_empty()
+  proved require is_in_order(stroke)
   claim every piece in result {
     every block in old blocked { not piece.overlaps(block) }
   }
@@ -191,34 +192,85 @@ fn cut(stroke: [Section], bounds: Interval, take blocked: List<Interval>) -> Lis
   claim if is_stroke(stroke) { fills_every_room(result, stroke, bounds, old blocked) }
 
   whole = stroke[0].columns.hull(stroke[stroke.size - 1].columns)
-  whole.intersection(bounds).without(blocked).filter_map(room => piece_in(room, stroke))
+  spec cuts = blocked
+  var rooms = whole.intersection(bounds).without(blocked)
+  rooms.reverse()
+  proof rooms_hold_stretches(whole.intersection(bounds), cuts, rooms)
+  pieces_in(rooms, stroke)
 }
 
-// Returns what's drawn in a stretch of the stroke that's clear of ink, if anything is.
-fn piece_in(room: Interval, stroke: [Section]) -> Interval? {
+// Returns what's drawn in stretches of the stroke that are clear of ink, which go from right to
+// left. A piece that's too short for a section loses that section's columns, and what's left on
+// each side is measured again. A shorter piece could only fail too, so the order doesn't matter.
+fn pieces_in(take rooms: List<Interval>, stroke: [Section]) -> List<Interval> {
   require not stroke.is_empty()
-  claim if result is some(piece) { room.start <= piece.start < piece.end <= room.end }
-  claim if result is some(piece) and is_in_order(stroke) { meets_minimums(piece, stroke) }
-  claim if result is some(piece) and stroke[0].layout is :dotted(grid) {
-    grid.is_start(piece.start) and grid.is_start(piece.end - grid.diameter)
+  proved require is_in_order(stroke), go_leftward(rooms)
+  claim are_in_order(result)
+  claim every piece in result {
+    is_held(piece, old rooms) and is_sound(piece, stroke[0].layout, stroke)
   }
 
   claim every stretch: Interval {
-    if is_in_order(stroke) and room.holds(stretch) and is_sound(stretch, stroke[0].layout, stroke) {
-      result is some(piece) and piece.holds(stretch)
+    if is_held(stretch, old rooms) and is_sound(stretch, stroke[0].layout, stroke) {
+      is_held(stretch, result)
     }
   }
 
-  // All the sections of a dotted stroke have the same grid.
-  piece = if stroke[0].layout is :dotted(grid) { grid.whole_dots(room) } else { room }
-  if not piece.is_empty() and is_long_enough(piece, stroke) { piece } else { none }
+  var pieces = List<Interval>()
+  while rooms.pop() is some(room) {
+    invariant are_in_order(pieces), go_leftward(rooms)
+    invariant every piece in pieces {
+      is_held(piece, old rooms)
+        and is_sound(piece, stroke[0].layout, stroke)
+        and every later in rooms { piece.end <= later.start }
+    }
+
+    invariant every later in rooms { is_held(later, old rooms) }
+    invariant every stretch: Interval {
+      if is_held(stretch, old rooms) and is_sound(stretch, stroke[0].layout, stroke) {
+        is_held(stretch, pieces) or is_held(stretch, rooms)
+      }
+    }
+
+    // All the sections of a dotted stroke have the same grid.
+    piece = if stroke[0].layout is :dotted(grid) { grid.whole_dots(room) } else { room }
+    if piece.is_empty() { continue }
+    strict = too_strict_for(piece, stroke) else {
+      pieces.push(piece)
+      continue
+    }
+
+    if strict.end < piece.end { rooms.push(Interval(strict.end, piece.end)) }
+    if piece.start < strict.start { rooms.push(Interval(piece.start, strict.start)) }
+  }
+
+  pieces
 }
 
-// A piece that runs through several sections has to be long enough for each of them.
-fn is_long_enough(piece: Interval, stroke: [Section]) -> Bool {
-  claim if is_in_order(stroke) and not piece.is_empty() { result == meets_minimums(piece, stroke) }
+// Returns the columns of a section that the piece runs through and is too short for, if there is
+// one. Looking from both ends at once costs only as much as the smaller side of the cut, so that
+// cutting a piece again and again isn't quadratic.
+fn too_strict_for(piece: Interval, stroke: [Section]) -> Interval? {
+  proved require is_in_order(stroke), not piece.is_empty()
+  claim (result is none) == meets_minimums(piece, stroke)
+  claim if result is some(columns) {
+    columns.overlaps(piece) and any section in stroke {
+      section.columns == columns and piece.end - piece.start < section.style.min_length
+    }
+  }
 
-  under(stroke, piece).all(section => piece.length() >= section.style.min_length)
+  crossed = under(stroke, piece)
+  for i in 0..crossed.size.ceil_div(2) {
+    invariant every k, section in crossed {
+      if k < i or k >= crossed.size - i { piece.end - piece.start >= section.style.min_length }
+    }
+
+    (left, right) = (crossed[i], crossed[crossed.size - 1 - i])
+    if piece.length() < left.style.min_length { return left.columns }
+    if piece.length() < right.style.min_length { return right.columns }
+  }
+
+  none
 }
 
 spec fn meets_minimums(piece: Interval, stroke: [Section]) -> Bool {

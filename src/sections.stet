@@ -224,6 +224,10 @@ pub fn under(sections: [Section], columns: Interval) -> [Section] {
     }
   }
 
+  claim if is_in_order(sections) and not columns.is_empty() {
+    every section in result { section.columns.overlaps(columns) }
+  }
+
   rest = sections[sections.partition_point(section => section.columns.end <= columns.start)..]
-  rest[..rest.find_where(section => section.columns.start >= columns.end) else rest.size]
+  rest[..rest.partition_point(section => section.columns.start < columns.end)]
 }

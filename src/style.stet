@@ -30,7 +30,7 @@ pub data Style {
   // dip below the baseline, and open gaps unless `offset` is at least this much more than their
   // dip.
   clearance: u16,
-  // A piece that spans fewer columns than this is left out.
+  // A piece that spans fewer columns than this is left out of this span.
   min_length: Dimension = 0,
   ends: Ends = :round,
   // How many columns to leave bare at the line's left end, if this is its first nonempty span, and

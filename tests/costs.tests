@@ -99,6 +99,22 @@ test "a wave may change its size at each letter, and try both places for every g
   expect piece_count(stems + [Glyph(frame, whole_line)], spans) == 1
 }
 
+test "a piece may be cut again at each of its spans, from either end or from both" {
+  count = 200_000
+  from = each("right", "left", "both")
+  spans = List.filled_by(count, x => {
+    rank = match from {
+      "right" => x
+      "left" => count - 1 - x
+      else => if 2 * x < count { count - 1 - 2 * x } else { 2 * x - count }
+    }
+
+    span(x, x + 1, Style { ..plain, min_length: rank + 2 })
+  })
+
+  expect tasks.isolated(Limits { cpu: :total(10s) }, () => Underline([], spans).pieces.size) == 0
+}
+
 test "a stage of a reveal doesn't pay for the rest of the line" {
   count = 100_000
   frame = Frame(0, 2, count, 1)

@@ -112,10 +112,8 @@ test "a piece that an inset leaves shorter than the minimum goes" {
   expect piece_bounds(inset_by(5, Style { ..dotted, min_length: 89 })) == []
 }
 
-test "a span that's wholly within an inset sets no minimum" {
-  strict = Style { ..link_style, min_length: 200 }
-  rest = text_line(4, 99, 10)
-  expect Underline([], text_line(0, 3, 10, Style { ..strict, inset: 3 }) + rest).pieces.is_empty()
-  expect piece_bounds(Underline([], text_line(0, 3, 10, Style { ..strict, inset: 4 }) + rest))
+test "a span's minimum costs no other span a column, whether or not an inset covers it" {
+  strict = Style { ..link_style, min_length: 200, inset: each(3, 4) }
+  expect piece_bounds(Underline([], text_line(0, 3, 10, strict) + text_line(4, 99, 10)))
     == [(4, 100)]
 }

@@ -25,6 +25,33 @@ spec fn fits_stroke(piece: Interval, stroke: [Section]) -> Bool {
     and has_whole_dots(piece, stroke[0].layout)
 }
 
+spec fn is_held(stretch: Interval, intervals: [Interval]) -> Bool {
+  any interval in intervals { interval.holds(stretch) }
+}
+
+spec fn go_leftward(rooms: [Interval]) -> Bool {
+  every j in 0..rooms.size {
+    not rooms[j].is_empty() and every i in 0..j { rooms[j].end <= rooms[i].start }
+  }
+}
+
+// A clear stretch is within the room that it starts in, since that runs on as far as it can.
+proof fn rooms_hold_stretches(whole: Interval, blocked: [Interval], rooms: [Interval]) {
+  require every room in rooms { whole.leaves(blocked, room) }
+  require every x in whole.start..whole.end { covers(blocked, x) or covers(rooms, x) }
+  claim every stretch: Interval {
+    if stretch.start < stretch.end
+        and whole.holds(stretch)
+        and every x in stretch.start..stretch.end { not covers(blocked, x) } {
+      is_held(stretch, rooms)
+    }
+  } by {
+    prove if stretch.start < stretch.end and whole.holds(stretch) {
+      covers(blocked, stretch.start) or covers(rooms, stretch.start)
+    }
+  }
+}
+
 proof fn run_is_stroke(line: [Section], from: Int, to: Int) {
   require is_chain(line), is_in_order(line), 0 <= from < to <= line.size
   require every i in from..to { line[i].stroke == line[from].stroke }
@@ -52,7 +79,7 @@ spec fn fills_every_room(
     if whole.intersection(bounds).holds(stretch)
         and (every x in stretch.start..stretch.end { not covers(blocked, x) })
         and is_sound(stretch, stroke[0].layout, stroke) {
-      any piece in pieces { piece.holds(stretch) }
+      is_held(stretch, pieces)
     }
   }
 }
