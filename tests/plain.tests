@@ -177,11 +177,26 @@ fn cycles_at(scene: Scene, span: Span, x: F64) -> F64 {
   earlier + (x - F64(span.left)) / F64(wave.wavelength)
 }
 
-// Returns the height of the middle of the line at x, with the place and size of `profile`.
+// Returns the span that has x, or else the nearest to it of those that `span` runs on into.
+fn joined_span_at(scene: Scene, span: Span, x: F64) -> Span {
+  next = if x < F64(span.left) and is_joined_at(scene, span.left) {
+    scene.span_at(span.left - 1)
+  } else if x >= F64(span.right) and is_joined_at(scene, span.right) {
+    scene.span_at(span.right)
+  } else {
+    none
+  }
+
+  if next is some(other) { joined_span_at(scene, other, x) } else { span }
+}
+
+// Returns the height of the middle of the line at x, with the place and size of `profile`. Joined
+// spans have one curve between them.
 fn middle_at(scene: Scene, span: Span, profile: Span, x: F64) -> F64 {
   amplitude = if profile.style.pattern is :wavy(wave) { F64(wave.amplitude) } else { 0.0 }
   crest = F64(profile.baseline + profile.style.offset) + F64(profile.style.thickness) / 2.0
-  crest + amplitude * (1.0 - (tau * cycles_at(scene, span, x)).sin())
+  cycles = cycles_at(scene, joined_span_at(scene, span, x), x)
+  crest + amplitude * (1.0 - (tau * cycles).sin())
 }
 
 // Returns the shape of an end that's in column x.
@@ -198,7 +213,8 @@ fn edges_at(scene: Scene, span: Span, profile: Span, bounds: (Int, Int), x: F64)
   is_squeezed = (head is :round or tail is :round) and end - start < thickness
   radius = (if is_squeezed { end - start } else { thickness }) / 2.0
 
-  var top = F64.infinity(), bottom = -F64.infinity(), pen = x - radius + 0.125
+  // The pen stops at every quarter of a column.
+  var top = F64.infinity(), bottom = -F64.infinity(), pen = ((x - radius) * 4.0).floor() / 4.0 + 0.25
   while pen < x + radius {
     if (head is not :round or start + radius <= pen)
         and (tail is not :round or pen <= end - radius) {
@@ -222,6 +238,41 @@ fn mixed(from: (F64, F64), to: (F64, F64), share: F64) -> (F64, F64) {
   (from.0 + (to.0 - from.0) * share, from.1 + (to.1 - from.1) * share)
 }
 
+// Returns the top and bottom at x, which is in `column` or on its edge.
+fn edges_in(scene: Scene, all_glides: [Glide], bounds: (Int, Int), column: Int, x: F64) -> (F64, F64) {
+  span = scene.span_at(column) else panic("a piece is inside the spans")
+  glide = all_glides.first_where(glide => glide.start <= column < glide.end)
+    else return edges_at(scene, span, span, bounds, x)
+  along = (x - F64(glide.start)) / F64(glide.end - glide.start)
+  earlier = edges_at(scene, span, glide.from, bounds, x)
+  later = edges_at(scene, span, glide.to, bounds, x)
+  mixed(earlier, later, 3.0 * along.powi(2) - 2.0 * along.powi(3))
+}
+
+// Says whether the rows or the thickness change between the column before x and x, with no glide.
+fn steps_at(scene: Scene, all_glides: [Glide], x: Int) -> Bool {
+  (some(before), some(after)) = (scene.span_at(x - 1), scene.span_at(x)) else return false
+  not has_same_profile(before, after) and not all_glides.any(glide => glide.to.left == x)
+}
+
+// Returns how far the top and the bottom of a wave jump between each two columns of a piece, except
+// where it steps.
+pub fn jumps(scene: Scene) -> List<F64> {
+  all_glides = glides(scene)
+  var found = List<F64>()
+  for piece in pieces(scene) {
+    if scene.span_at(piece.0)?.style.pattern is not some(:wavy(_)) { continue }
+    for x in piece.0 + 1..piece.1 {
+      if steps_at(scene, all_glides, x) { continue }
+      before = edges_in(scene, all_glides, piece, x - 1, F64(x))
+      after = edges_in(scene, all_glides, piece, x, F64(x))
+      found.extend([after.0 - before.0, after.1 - before.1])
+    }
+  }
+
+  found
+}
+
 // Returns how much of each pixel of the page is covered, from 0 to 1, with no tiles or rounding.
 pub fn coverage(scene: Scene) -> List<F64> {
   all_dots = dots(scene)
@@ -238,15 +289,7 @@ pub fn coverage(scene: Scene) -> List<F64> {
       }
 
       for fraction in [0.125, 0.375, 0.625, 0.875] {
-        x = F64(column) + fraction
-        var edges = edges_at(scene, span, span, bounds, x)
-        if all_glides.first_where(glide => glide.start <= column < glide.end) is some(glide) {
-          along = (x - F64(glide.start)) / F64(glide.end - glide.start)
-          earlier = edges_at(scene, span, glide.from, bounds, x)
-          later = edges_at(scene, span, glide.to, bounds, x)
-          edges = mixed(earlier, later, 3.0 * along.powi(2) - 2.0 * along.powi(3))
-        }
-
+        edges = edges_in(scene, all_glides, bounds, column, F64(column) + fraction)
         for y in page.top..page.top + page.height {
           height = min(edges.1, F64(y + 1)) - max(edges.0, F64(y))
           covered[(y - page.top) * page.width + column - page.left] += max(height, 0.0) / 4.0

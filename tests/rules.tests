@@ -140,6 +140,13 @@ test "every pixel has the plain version's coverage" (seed: u32) {
   }
 }
 
+// With the test above, this shows that the package's edges don't jump either.
+test "unless the plain version's wave steps, its edges never jump" (seed: u32) {
+  for scene in scenes_from(seed) {
+    for jump in plain.jumps(scene) { expect jump.is_near(0.0, 1e-6) }
+  }
+}
+
 // Blending rounds five times, each time by at most half a step.
 const blending_error = 2.5
 
