@@ -14,6 +14,7 @@ None.
 8. Every pixel that a step changes is in a rectangle that it returns.
 9. Nothing is drawn in an inset's columns, at any progress.
 10. An inset never moves a dot or shifts a wave.
+11. Unless a wave steps, its upper and lower edges run through a join without a jump.
 
 ## Other rules
 - Clearance counts in every direction, so ink just above or below the band opens a gap too. It's the straight-line distance between the nearest edges of two pixels. At 0, the line may touch ink but not cover it. Each column keeps the clearance of the span that it's in.
@@ -26,6 +27,7 @@ None.
 - Dots and waves start at their first span's left edge, and a gap for ink doesn't move what comes after it. A span of another pattern starts them afresh.
 - A dot that lies across a join has the first span's color. Where dotted spans don't join, the second's first dot still leaves the first's gap.
 - A wave keeps its phase across a space between spans too.
+- Joined waves have one continuous curve, which a round pen follows through each change of wavelength, even one just past a piece's end. A glide eases between what the pen would leave along that curve at each wave's size and height.
 - Where joined waves differ in size or height, the changes are taken from left to right, and each uses the first of these that fits:
   1. A glide just after the join. It lasts one wavelength of the span that starts there, and is shortened to lie within the joined spans that have the second wave's size and height.
   2. A glide just before the join, which reaches the second wave's size and height there. It lasts one wavelength of the span that ends there. It's shortened to lie within the joined spans that have the first wave's size and height, and to share no column with an earlier glide. It needs at least one column.

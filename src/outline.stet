@@ -37,6 +37,13 @@ pub fn Curve.straight(thickness: u16) -> Curve {
 // Returns how many columns the curve takes to repeat.
 pub fn Curve.period(self) -> Int { @heights.size / slices_per_column }
 
+// Returns how many columns a pen reaches on each side of its middle.
+pub fn pen_reach(thickness: u16) -> Int { Int(thickness).ceil_div(2) }
+
+pub fn Curve.heights_in(self, columns: Interval) -> List<Height> {
+  @heights_from(columns.start * slices_per_column, columns.length() * slices_per_column)
+}
+
 fn Curve.heights_from(self, slice: Int, count: Size) -> List<Height> {
   var heights = List<Height>()
   var from = (slice - @origin * slices_per_column).floor_mod(@heights.size)

@@ -2,13 +2,14 @@
 
 import ./dots { Grid }
 import ./interval { Interval, are_in_order }
-import ./outline { Curve, Outline, max_rows }
+import ./outline { Curve, Height, Outline, max_rows, pen_reach }
 import ./pieces { fits_line }
-import ./sections { Glide, PlacedWave, Section, is_in_order }
+import ./sections { PlacedWave, Section, is_in_order, under }
 import ./stamps { Sheet, Stamp, Tile, go_rightward }
 import ./style { Ends }
+import ./waves { Phase, Profile }
 
-part proofs/shapes
+part courses, proofs/shapes
 
 // Says whether the stamp is within a piece, and has the band of each section that it's in.
 pub spec fn stays_within(stamp: Stamp, line: [Section], pieces: [Interval]) -> Bool {
@@ -37,7 +38,7 @@ pub fn sheet_for(line: [Section], pieces: [Interval]) -> Sheet {
   claim every stamp in result.stamps { stays_within(stamp, line, pieces) }
   claim go_rightward(result.stamps)
 
-  all_tips = pieces.map(piece => Tips(piece, line))
+  all_courses = pieces.map(piece => Course { piece, tips: Tips(piece, line), line })
   var sheet = Sheet()
   for index, section in line {
     // Each stamp so far belongs to an earlier section, so this one's come after it.
@@ -49,15 +50,20 @@ pub fn sheet_for(line: [Section], pieces: [Interval]) -> Sheet {
     rest = pieces[first..]
     crossing = rest[..rest.partition_point(piece => piece.start < section.columns.end)]
     if crossing.is_empty() { continue }
-    tips = all_tips[first..first + crossing.size]
+    courses = all_courses[first..first + crossing.size]
     spec before = sheet.stamps
     match section.layout {
-      :solid =>
-        add_line(edit sheet, section, Curve.straight(section.style.thickness), none, crossing, tips)
+      :solid => add_line(
+        edit sheet,
+        section,
+        Curve.straight(section.style.thickness),
+        none,
+        crossing,
+        courses,
+      )
       :dotted(grid) => add_dots(edit sheet, section, grid, crossing)
-      :wavy(wave) if wave.glide is some(glide) =>
-        add_glide(edit sheet, section, wave, glide, crossing, tips)
-      :wavy(wave) => add_wave(edit sheet, section, wave, crossing, tips)
+      :wavy(wave) if wave.glide is not none => add_glide(edit sheet, section, crossing, courses)
+      :wavy(wave) => add_wave(edit sheet, section, wave, crossing, courses)
     }
 
     proof stays_in_order(before, sheet.stamps, line, index, pieces)
@@ -96,42 +102,36 @@ fn add_wave(
   section: Section,
   wave: PlacedWave,
   pieces: [Interval],
-  tips: [Tips],
+  courses: [Course],
 ) {
   proved require are_in_order(pieces), section.layout is not :dotted(_)
   claim adds_stamps(old sheet.stamps, sheet.stamps, section, pieces)
 
-  curve = wave.phase.curve(wave.profile, section.band.start, section.columns)
+  path = section.columns.widened(pen_reach(section.style.thickness))
+  curve = wave.phase.curve(wave.profile, section.band.start, path)
   cycle = Interval(section.columns.start, section.columns.start + wave.phase.wavelength)
   body = endless_outline(cycle.intersection(section.columns), curve, section.style.thickness)
   tile = add_repeating_tile(edit sheet, section, body, section.columns.length())
-  add_line(edit sheet, section, curve, tile, pieces, tips)
+  add_line(edit sheet, section, curve, tile, pieces, courses)
 }
 
 // A glide doesn't repeat, so each piece's share of it gets its own tile.
-fn add_glide(
-  edit sheet: Sheet,
-  section: Section,
-  wave: PlacedWave,
-  glide: Glide,
-  pieces: [Interval],
-  tips: [Tips],
-) {
+fn add_glide(edit sheet: Sheet, section: Section, pieces: [Interval], courses: [Course]) {
   proved require are_in_order(pieces), section.layout is not :dotted(_)
   claim adds_stamps(old sheet.stamps, sheet.stamps, section, pieces)
 
-  curve = wave.phase.curve(glide.to, section.band.start, section.columns)
-  earlier_curve = wave.phase.curve(glide.from, section.band.start, section.columns)
   for index, piece in pieces {
     invariant adds_stamps(old sheet.stamps, sheet.stamps, section, pieces[..index])
 
-    columns = piece.intersection(section.columns)
-    var shape = piece_outline(columns, curve, glide.to.thickness, piece, tips[index])
-    earlier = piece_outline(columns, earlier_curve, glide.from.thickness, piece, tips[index])
-    shape.ease_from(earlier, glide.columns)
-    tile = add_tile(edit sheet, section, shape)
-    add_stamp(edit sheet, section, columns, tile)
+    add_unique(edit sheet, section, piece.intersection(section.columns), courses[index])
   }
+}
+
+// Adds some columns of a piece, in a tile that nothing shares.
+fn add_unique(edit sheet: Sheet, section: Section, columns: Interval, course: Course) {
+  if columns.is_empty() { return }
+  tile = add_tile(edit sheet, section, course.outline(section, columns))
+  add_stamp(edit sheet, section, columns, tile)
 }
 
 // The shapes of a piece's left and right ends.
@@ -160,15 +160,15 @@ fn ends_at(line: [Section], x: Int) -> Ends {
 // distances from the piece's ends, as far as those have any effect.
 data PartKey { place_in_period: Int, length: Int, before: Int, after: Int, tips: Tips }
 
-// Adds the section's share of each piece, whose ends have the `tips` at its index. `body` repeats
-// between the ends, and ends that look the same share a tile.
+// Adds the section's share of each piece, which has the course at its index. Away from the joins,
+// `body` repeats between the ends, and ends that look the same share a tile.
 fn add_line(
   edit sheet: Sheet,
   section: Section,
   curve: Curve,
   body: Tile?,
   pieces: [Interval],
-  tips: [Tips],
+  courses: [Course],
 ) {
   proved require are_in_order(pieces), section.layout is not :dotted(_)
   claim adds_stamps(old sheet.stamps, sheet.stamps, section, pieces)
@@ -179,12 +179,17 @@ fn add_line(
     // A piece's head, middle and tail go from left to right, after any earlier piece.
     invariant adds_stamps(old sheet.stamps, sheet.stamps, section, pieces[..index])
 
-    reach = max(end_length(tips[index].head, thickness), end_length(tips[index].tail, thickness))
+    course = courses[index]
+    (lead, calm, trail) = course.split(section)
+    add_unique(edit sheet, section, piece.intersection(lead), course)
+
+    tips = course.tips
+    reach = max(end_length(tips.head, thickness), end_length(tips.tail, thickness))
     head = Interval(piece.start, min(piece.start + reach, piece.end))
     tail = Interval(max(piece.end - reach, head.end), piece.end)
     middle = Interval(head.end, tail.start)
     for (part, is_end) in [(head, true), (middle, false), (tail, true)] {
-      columns = part.intersection(section.columns)
+      columns = part.intersection(calm)
       if columns.is_empty() { continue }
       if not is_end {
         add_stamp(edit sheet, section, columns, body)
@@ -196,15 +201,17 @@ fn add_line(
         length: columns.length(),
         before: min(columns.start - piece.start, reach),
         after: min(piece.end - columns.end, reach),
-        tips: tips[index],
+        tips,
       }
 
       tile = tiles.get_or_insert_by(key, () => {
-        add_tile(edit sheet, section, piece_outline(columns, curve, thickness, piece, key.tips))
+        add_tile(edit sheet, section, piece_outline(columns, curve, thickness, piece, tips))
       })
 
       add_stamp(edit sheet, section, columns, tile.moved_to(columns.start))
     }
+
+    add_unique(edit sheet, section, piece.intersection(trail), course)
   }
 }
 

@@ -54,13 +54,12 @@ pub fn Phase.carried(self, x: Int, wavelength: Wavelength) -> Phase {
 }
 
 // Returns the middle of a wave, in a band that starts at the row `band_top`. It may be less than a
-// cycle, and is then only right as far as a pen that draws in `columns` can reach.
-pub fn Phase.curve(self, profile: Profile, band_top: Int, columns: Interval) -> Curve {
+// cycle, and is then only right in the columns of `path`.
+pub fn Phase.curve(self, profile: Profile, band_top: Int, path: Interval) -> Curve {
   swing = Int(profile.amplitude) * units_per_row
   middle =
     (profile.top - band_top) * units_per_row + Int(profile.thickness) * units_per_row / 2 + swing
   lag = F64(@origin.floor_mod(ticks_per_column)) / F64(ticks_per_column)
-  path = columns.widened(profile.thickness)
   cycle = Int(@wavelength) * slices_per_column
   first = ((path.start - @origin.floor_div(ticks_per_column)) * slices_per_column).floor_mod(cycle)
   heights = List<Height>.filled_by(min(path.length() * slices_per_column, cycle), i => {

@@ -60,11 +60,11 @@ test "a wave glides before the join, if a letter after it is near the earlier wa
     #951159#82.......35531......................
     82....28#92....38####83..................368
     1......16#95236#######93...............38###
-    .........49#######747##91............16#####
+    .........49#######747##93............16#####
     ..........27####83...6##93..........39###963
     ............2442.....18###61......16####61..
-    ......................29###96311369###93....
-    .......................36############61.....
+    ......................28###96311369###93....
+    .......................16############61.....
     .........................38########83.......
     ...........................36899863.........
     ............................................

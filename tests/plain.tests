@@ -214,7 +214,9 @@ fn edges_at(scene: Scene, span: Span, profile: Span, bounds: (Int, Int), x: F64)
   radius = (if is_squeezed { end - start } else { thickness }) / 2.0
 
   // The pen stops at every quarter of a column.
-  var top = F64.infinity(), bottom = -F64.infinity(), pen = ((x - radius) * 4.0).floor() / 4.0 + 0.25
+  var top = F64.infinity()
+  var bottom = -F64.infinity()
+  var pen = ((x - radius) * 4.0).floor() / 4.0 + 0.25
   while pen < x + radius {
     if (head is not :round or start + radius <= pen)
         and (tail is not :round or pen <= end - radius) {
@@ -239,7 +241,13 @@ fn mixed(from: (F64, F64), to: (F64, F64), share: F64) -> (F64, F64) {
 }
 
 // Returns the top and bottom at x, which is in `column` or on its edge.
-fn edges_in(scene: Scene, all_glides: [Glide], bounds: (Int, Int), column: Int, x: F64) -> (F64, F64) {
+fn edges_in(
+  scene: Scene,
+  all_glides: [Glide],
+  bounds: (Int, Int),
+  column: Int,
+  x: F64,
+) -> (F64, F64) {
   span = scene.span_at(column) else panic("a piece is inside the spans")
   glide = all_glides.first_where(glide => glide.start <= column < glide.end)
     else return edges_at(scene, span, span, bounds, x)

@@ -38,7 +38,9 @@ test "the phase doesn't drift over hundreds of changes of font" {
 
   last = span(1500, 1540, wavy(16))
   spans.push(last)
-  frame = Frame(1500, 0, 40, 5)
+
+  // In column 1500, the pen still touches the wavelength before.
+  frame = Frame(1501, 0, 39, 5)
   expect drawn(Underline([], spans), frame) == drawn(Underline([], [last]), frame)
 }
 
