@@ -66,3 +66,17 @@ pub fn runs(pixels: [u32], y: Int) -> List<(Int, Int)> {
 
   found
 }
+
+// Returns the rows of column x that are covered at least half as much as its fullest pixel.
+pub fn strong_rows(pixels: [u32], frame: Frame, x: Int) -> List<Int> {
+  alphas = List.filled_by(frame.height, row => pixels[frame.index(x, frame.top + row)] >> 24)
+  fullest = alphas.max() else 0
+  rows = List.filled_by(frame.height, row => frame.top + row)
+  rows.filter(y => fullest > 0 and 2 * alphas[y - frame.top] >= fullest)
+}
+
+// Says whether a strong pixel of column x touches one of the column before, by a side or a corner.
+pub fn is_unbroken_at(pixels: [u32], frame: Frame, x: Int) -> Bool {
+  before = strong_rows(pixels, frame, x - 1)
+  strong_rows(pixels, frame, x).any(y => before.any(other => (y - other).abs() <= 1))
+}
