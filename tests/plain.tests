@@ -257,10 +257,14 @@ fn edges_in(
   mixed(earlier, later, 3.0 * along.powi(2) - 2.0 * along.powi(3))
 }
 
-// Says whether the rows or the thickness change between the column before x and x, with no glide.
-fn steps_at(scene: Scene, all_glides: [Glide], x: Int) -> Bool {
+// Says whether the rows or the thickness change between the column before x and x.
+pub fn changes_at(scene: Scene, x: Int) -> Bool {
   (some(before), some(after)) = (scene.span_at(x - 1), scene.span_at(x)) else return false
-  not has_same_profile(before, after) and not all_glides.any(glide => glide.to.left == x)
+  not has_same_profile(before, after)
+}
+
+fn steps_at(scene: Scene, all_glides: [Glide], x: Int) -> Bool {
+  changes_at(scene, x) and not all_glides.any(glide => glide.to.left == x)
 }
 
 // Returns how far the top and the bottom of a wave jump between each two columns of a piece, except

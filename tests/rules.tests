@@ -2,18 +2,18 @@
 
 import random { Rng }
 import underlines { Anchor, Ends, Interval, Reveal, Span, Style }
-import ./pictures { drawn, piece_bounds }
+import ./pictures { drawn, is_unbroken_at, piece_bounds }
 import ./plain
 import ./scenes { Scene, any_frame, any_pixels, give_insets, is_too_close }
 
-// Each seed gives several small scenes, a large one, some that are all waves, and some that only
-// differ in their minimums.
+// Each seed gives several small scenes, a large one, and some that change one thing often.
 fn scenes_from(seed: u32) -> List<Scene> {
   var rng = random.new(seed)
   mixed = List.filled_by(9, i => Scene(edit rng, if i < 8 { :small } else { :large }))
   mixed
     + List.filled_by(3, _ => Scene.with_changing_wave(edit rng))
     + List.filled_by(2, _ => Scene.with_changing_minimum(edit rng))
+    + List.filled_by(3, _ => Scene.with_changing_rows(edit rng))
 }
 
 // Opaque lines are painted by code of their own, so some stay opaque.
@@ -95,6 +95,19 @@ test "the painted columns are those of the pieces, less the gaps between dots" (
         and span.style.pattern is :dotted(_)
         and not dots.any(dot => dot.left <= x < dot.right)
       expect painted.has(x) == (line.pieces.any(piece => piece.has(x)) and not is_between_dots)
+    }
+  }
+}
+
+test "strong pixels touch wherever the rows or the thickness change within a piece" (seed: u32) {
+  var rng = random.new(seed)
+  for scene in scenes_from(seed) + List.filled_by(20, _ => Scene.with_changing_rows(edit rng)) {
+    (line, page) = (scene.underline(), scene.page())
+    pixels = drawn(line, page)
+    for piece in line.pieces {
+      for x in piece.start + 1..piece.end {
+        if plain.changes_at(scene, x) { expect is_unbroken_at(pixels, page, x) }
+      }
     }
   }
 }

@@ -61,6 +61,46 @@ pub fn Scene.with_changing_wave(edit rng: Rng) -> Scene {
   Scene { bitmaps, spans }
 }
 
+// Returns a solid or wavy line whose short spans all join, often by just one row, among descenders.
+pub fn Scene.with_changing_rows(edit rng: Rng) -> Scene {
+  is_wavy = rng.chance(0.5)
+  var spans = List<Span>(), left = 0, top = 4, bottom = 8
+  for _ in 0..rng.between(2, 7) {
+    var style = any_style(edit rng, :large)
+    wave = any_wave(edit rng, :small)
+    height = style.thickness + if is_wavy { 2 * Int(wave.amplitude) } else { 0 }
+    (highest, lowest) = (max(top + 1 - height, -8), min(bottom - 1, 26 - height))
+    top = if rng.chance(0.5) { rng.between(highest, lowest) } else { [highest, lowest][rng.below(2)] }
+    bottom = top + height
+    style = Style {
+      ..style,
+      pattern: if is_wavy { :wavy(wave) } else { :solid },
+      offset: top,
+      clearance: u16(rng.below(2)),
+      min_length: rng.below(4),
+    }
+
+    width = rng.between(1, if rng.chance(0.4) { 3 } else { 24 })
+    spans.push(Span { left, right: left + width, baseline: 0, style })
+    left += width
+  }
+
+  // A speck just outside a span's rows keeps a glide away.
+  bitmaps = List.filled_by(rng.below(10), _ => {
+    span = spans[rng.below(spans.size)]
+    x = if rng.chance(0.5) { span.left } else { span.right - 1 }
+    if rng.chance(0.8) {
+      y = if rng.chance(0.5) { span.band().start - 2 } else { span.band().end + 1 }
+      Bitmap { frame: Frame(x, y, 1, 1), coverage: [255] }
+    } else {
+      Bitmap { frame: Frame(x + rng.between(-6, 6), -8, 1, 34), coverage: List.filled(34, u8(255)) }
+    }
+  })
+
+  if rng.chance(0.3) { give_insets(edit rng, edit spans, :small) }
+  Scene { bitmaps, spans }
+}
+
 // Returns a line of one shape, whose many short spans have different minimums.
 pub fn Scene.with_changing_minimum(edit rng: Rng) -> Scene {
   var spans = List<Span>(), left = 0, style = any_style(edit rng, :small)
