@@ -15,6 +15,7 @@ None.
 9. Nothing is drawn in an inset's columns, at any progress.
 10. An inset never moves a dot or shifts a wave.
 11. Unless a wave steps, its upper and lower edges run through a join without a jump.
+12. A solid or wavy piece is unbroken at every join. Wherever its rows or thickness change, a strong pixel on one side touches one on the other, by a side or a corner. A pixel is strong if it's covered at least half as much as the fullest one in its column.
 
 ## Other rules
 - Clearance counts in every direction, so ink just above or below the band opens a gap too. It's the straight-line distance between the nearest edges of two pixels. At 0, the line may touch ink but not cover it. Each column keeps the clearance of the span that it's in.
@@ -33,6 +34,8 @@ None.
   2. A glide just before the join, which reaches the second wave's size and height there. It lasts one wavelength of the span that ends there. It's shortened to lie within the joined spans that have the first wave's size and height, and to share no column with an earlier glide. It needs at least one column.
   3. No glide. The wave steps, as a solid line does, and the piece runs on through it.
 - A glide fits if the rows of both waves together block none of its columns that their own span's rows leave clear. Each column keeps its own span's clearance, color, wavelength and phase.
+- Where the rows or the thickness change within a piece, the two sides meet at one point. In a glide, that's the middle of the wave. At a step, it's halfway between their middles, or as near to that as lets them overlap as much as their shared rows allow. Outside a glide, each column stays in its own span's rows.
+  - If a column beside the join has no strong pixel at the nearest corner to that point, its paint is carried on to there at half strength.
 - The minimum is for the finished line, so partway through a reveal a piece may be shorter.
 - A reveal from the center starts at the middle of the line. If the length is odd, the middle column belongs to the right half.
 - A reveal's moving edge is a straight cut. A dot appears when the reveal takes in its leftmost column.
@@ -41,7 +44,7 @@ None.
 - The inset of a line's first nonempty span leaves that many columns bare from its left edge, and that of its last does so from its right edge. Other spans' insets do nothing.
 - An inset counts every column, even past its own span, in a gap or between spans. If the two meet or cross, the line has no pieces.
 - An inset shortens or removes the pieces that it reaches, and a new end is shaped like any other. A dot that it reaches into goes whole. Reveals and a link's track go by the shortened pieces, but a line's box doesn't shrink.
-- Glides are chosen as if there were no inset, so ink beside an inset's columns can still move one.
+- Glides are chosen as if there were no inset, so ink beside an inset's columns can still move one. The sides of a join meet as if there were none too, except that a round or tapered end that stops at the join keeps its shape.
 
 ## Links and hovers
 - Each line of a link has the pieces and pixels that it would have alone among all the link's glyphs.

@@ -10,6 +10,7 @@ import ./src/frame as frames
 import ./src/glides { with_glides }
 import ./src/ink
 import ./src/interval
+import ./src/joins { find_joins }
 import ./src/pieces { find_pieces, loses_nothing }
 import ./src/rectangle
 import ./src/reveals { Sweep }
@@ -182,7 +183,15 @@ pub fn Underline.new(glyphs: [Glyph], spans: [Span]) -> Underline fails Misplace
     }
   }
 
-  Underline { sheet: shapes.sheet_for(parts, pieces), pieces }
+  // Joins are shaped as if there were no inset.
+  joins = find_joins(parts)
+  uncut = if joins.is_empty() or spans.all(span => span.style.inset == 0) {
+    pieces
+  } else {
+    find_pieces(line, glyphs, Interval(Int.min_value(), Int.max_value()))
+  }
+
+  Underline { sheet: shapes.sheet_for(parts, joins, pieces, uncut), pieces }
 }
 
 // Returns the columns from the start of the first piece to the end of the last.

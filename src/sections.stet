@@ -3,6 +3,7 @@
 import ./dots { Grid }
 import ./ink { Lane }
 import ./interval { Interval }
+import ./outline { Curve }
 import ./style { Span, Style }
 import ./waves { Phase, Profile }
 
@@ -29,6 +30,23 @@ pub fn Section.lane(self) -> Lane {
   claim result.columns == @columns, result.band == @band, result.clearance == @style.clearance
 
   Lane { columns: @columns, band: @band, clearance: @style.clearance }
+}
+
+// Returns the section's own size and height, even in a glide. Only a wave has an amplitude.
+pub fn Section.profile(self) -> Profile {
+  if @layout is :wavy(wave) { return wave.profile }
+  Profile { top: @band.start, amplitude: 0, thickness: @style.thickness }
+}
+
+pub fn Section.glide(self) -> Glide? {
+  if @layout is :wavy(wave) { wave.glide } else { none }
+}
+
+// Returns the middle of a line that has this profile and the section's phase, as `Phase.curve`
+// does.
+pub fn Section.curve(self, profile: Profile, band_top: Int, path: Interval) -> Curve {
+  :wavy(wave) = @layout else return Curve.straight(profile.thickness)
+  wave.phase.curve(profile, band_top, path)
 }
 
 // The span at `index` ends before it starts, or starts before the previous one ends.

@@ -2,12 +2,13 @@
 
 import ./dots { Grid }
 import ./interval { Interval, are_in_order }
+import ./joins { Join, reach_corner, within }
 import ./outline { Curve, Height, Outline, max_rows, pen_reach }
 import ./pieces { fits_line }
 import ./sections { PlacedWave, Section, is_in_order, under }
 import ./stamps { Sheet, Stamp, Tile, go_rightward }
 import ./style { Ends }
-import ./waves { Phase, Profile }
+import ./waves { Profile }
 
 part courses, proofs/shapes
 
@@ -31,14 +32,20 @@ spec fn has_dots_of(stamp: Stamp, section: Section) -> Bool {
     and (grid.is_start(stamp.columns.end) or grid.is_start(stamp.columns.end - grid.diameter))
 }
 
-pub fn sheet_for(line: [Section], pieces: [Interval]) -> Sheet {
+// `uncut` has the pieces that there would be with no inset. Each of `pieces` is within one of
+// those.
+pub fn sheet_for(line: [Section], joins: [Join], pieces: [Interval], uncut: [Interval]) -> Sheet {
   proved require is_in_order(line), are_in_order(pieces)
   proved require every piece in pieces { fits_line(piece, line) }
   proved require every section in line { section.band.end - section.band.start <= max_rows }
   claim every stamp in result.stamps { stays_within(stamp, line, pieces) }
   claim go_rightward(result.stamps)
 
-  all_courses = pieces.map(piece => Course { piece, tips: Tips(piece, line), line })
+  all_courses = pieces.map(piece => {
+    whole = uncut[uncut.partition_point(other => other.end <= piece.start)]
+    Course { piece, tips: Tips(piece, line), line, joins: within(joins, whole) }
+  })
+
   var sheet = Sheet()
   for index, section in line {
     // Each stamp so far belongs to an earlier section, so this one's come after it.
@@ -130,7 +137,11 @@ fn add_glide(edit sheet: Sheet, section: Section, pieces: [Interval], courses: [
 // Adds some columns of a piece, in a tile that nothing shares.
 fn add_unique(edit sheet: Sheet, section: Section, columns: Interval, course: Course) {
   if columns.is_empty() { return }
-  tile = add_tile(edit sheet, section, course.outline(section, columns))
+  tile = sheet.add_tile(
+    columns,
+    section.band.length(),
+    (edit coverage) => course.rasterize(section, columns, edit coverage),
+  )
   add_stamp(edit sheet, section, columns, tile)
 }
 
@@ -143,6 +154,11 @@ fn Tips.new(piece: Interval, line: [Section]) -> Tips {
 }
 
 fn Tips.has(self, shape: Ends) -> Bool { @head == shape or @tail == shape }
+
+// Returns how many columns at either end may differ from the piece's middle.
+fn Tips.reach(self, thickness: u16) -> Int {
+  max(end_length(@head, thickness), end_length(@tail, thickness))
+}
 
 // Returns the bounds of `piece` on each side that has this shape, and those of `other` elsewhere.
 fn Tips.bounds_for(self, shape: Ends, piece: Interval, other: Interval) -> Interval {
@@ -184,7 +200,7 @@ fn add_line(
     add_unique(edit sheet, section, piece.intersection(lead), course)
 
     tips = course.tips
-    reach = max(end_length(tips.head, thickness), end_length(tips.tail, thickness))
+    reach = tips.reach(thickness)
     head = Interval(piece.start, min(piece.start + reach, piece.end))
     tail = Interval(max(piece.end - reach, head.end), piece.end)
     middle = Interval(head.end, tail.start)

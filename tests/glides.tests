@@ -75,7 +75,9 @@ test "a wave steps if ink is near on both sides of the join" {
   glyphs = [block(48, -10, 12, 11), block(30, 13, 1, 1)]
   line = Underline(glyphs, small_then_large())
   expect piece_bounds(line) == [(0, 100)]
-  expect gliding_columns(glyphs, small_then_large()) == []
+
+  // These only change so that the two sides meet, and they stay in their own rows.
+  expect gliding_columns(glyphs, small_then_large()) == columns(39, 41)
   for outside in [
     Frame(0, 0, 40, 3),
     Frame(0, 9, 40, 9),

@@ -2,7 +2,7 @@
 
 import math { tau }
 import underlines { Color, Ends, Span }
-import ./scenes { Scene, is_too_close }
+import ./scenes { Scene, is_too_close, without_insets }
 
 // `span` is the one that the dot starts in.
 pub data Dot { left: Int, right: Int, span: Span }
@@ -267,6 +267,50 @@ fn steps_at(scene: Scene, all_glides: [Glide], x: Int) -> Bool {
   changes_at(scene, x) and not all_glides.any(glide => glide.to.left == x)
 }
 
+// The rows or the thickness change just before `column`, and the two sides meet at `height`.
+data Join { column: Int, height: F64 }
+
+// Returns the joins that a piece would run through if there were no inset.
+fn joins_of(scene: Scene, all_glides: [Glide], piece: (Int, Int)) -> List<Join> {
+  whole = pieces(without_insets(scene)).first_where(other => other.0 <= piece.0 < other.1)
+    else panic("an inset only takes columns away")
+  var found = List<Join>()
+  for column in whole.0 + 1..whole.1 {
+    if changes_at(scene, column) {
+      found.push(Join { column, height: meeting_at(scene, all_glides, column) })
+    }
+  }
+
+  found
+}
+
+fn meeting_at(scene: Scene, all_glides: [Glide], x: Int) -> F64 {
+  (some(before), some(after)) = (scene.span_at(x - 1), scene.span_at(x)) else panic("spans join")
+
+  // The package works to 1/256 of a row, and that can decide which corner is nearest.
+  middles = [before, after].map(
+    profile => (middle_at(scene, after, profile, F64(x)) * 256.0).round() / 256.0
+  )
+  if all_glides.first_where(glide => glide.to.left == x) is some(glide) {
+    return if glide.start == x { middles[0] } else { middles[1] }
+  }
+
+  shared = rows_of(before).filter(y => rows_of(after).has(y))
+  overlap = F64(min(Int(min(before.style.thickness, after.style.thickness)), shared.size))
+  (top, bottom) = (F64(shared[0]), F64(shared[0] + shared.size))
+  (middles.sum() / 2.0).clamp(top + overlap / 2.0, bottom - overlap / 2.0)
+}
+
+// Each pixel gets as much as any that's farther from the corner on its side, up to half of the
+// most.
+fn carried_to(column: [F64], corner: Int) -> List<F64> {
+  half = (column.max() else 0.0) / 2.0
+  List.filled_by(column.size, row => {
+    farther = if row < corner { column[..row] } else { column[row + 1..] }
+    max(column[row], min(farther.max() else 0.0, half))
+  })
+}
+
 // Returns how far the top and the bottom of a wave jump between each two columns of a piece, except
 // where it steps.
 pub fn jumps(scene: Scene) -> List<F64> {
@@ -292,6 +336,7 @@ pub fn coverage(scene: Scene) -> List<F64> {
   page = scene.page()
   var covered = List.filled(page.buffer_size(), 0.0)
   for piece in pieces(scene) {
+    joins = joins_of(scene, all_glides, piece)
     for column in piece.0..piece.1 {
       span = scene.span_at(column) else panic("a piece is inside the spans")
       var bounds = piece
@@ -300,13 +345,25 @@ pub fn coverage(scene: Scene) -> List<F64> {
         bounds = (dot.left, dot.right)
       }
 
+      var shares = List.filled(page.height, 0.0)
       for fraction in [0.125, 0.375, 0.625, 0.875] {
         edges = edges_in(scene, all_glides, bounds, column, F64(column) + fraction)
-        for y in page.top..page.top + page.height {
-          height = min(edges.1, F64(y + 1)) - max(edges.0, F64(y))
-          covered[(y - page.top) * page.width + column - page.left] += max(height, 0.0) / 4.0
+        for row, edit share in shares {
+          y = F64(page.top + row)
+          share += max(min(edges.1, y + 1.0) - max(edges.0, y), 0.0) / 4.0
         }
       }
+
+      for join in joins.filter(join => column <= join.column <= column + 1) {
+        if (join.column == piece.0 or join.column == piece.1)
+            and ends_at(scene, column) is not :flat {
+          continue
+        }
+
+        shares = carried_to(shares, (join.height + 0.5).floor().to_int_clamped(-99, 99) - page.top)
+      }
+
+      for row, share in shares { covered[row * page.width + column - page.left] = share }
     }
   }
 

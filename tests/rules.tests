@@ -4,7 +4,7 @@ import random { Rng }
 import underlines { Anchor, Ends, Interval, Reveal, Span, Style }
 import ./pictures { drawn, is_unbroken_at, piece_bounds }
 import ./plain
-import ./scenes { Scene, any_frame, any_pixels, give_insets, is_too_close }
+import ./scenes { Scene, any_frame, any_pixels, give_insets, is_too_close, without_insets }
 
 // Each seed gives several small scenes, a large one, and some that change one thing often.
 fn scenes_from(seed: u32) -> List<Scene> {
@@ -22,11 +22,6 @@ fn with_any_alphas(edit rng: Rng, take scene: Scene) -> Scene {
     if rng.chance(0.7) { span.style.color.alpha = u8(rng.below(256)) }
   }
 
-  scene
-}
-
-fn without_insets(take scene: Scene) -> Scene {
-  for edit span in scene.spans { span.style.inset = 0 }
   scene
 }
 

@@ -70,7 +70,12 @@ pub fn Scene.with_changing_rows(edit rng: Rng) -> Scene {
     wave = any_wave(edit rng, :small)
     height = style.thickness + if is_wavy { 2 * Int(wave.amplitude) } else { 0 }
     (highest, lowest) = (max(top + 1 - height, -8), min(bottom - 1, 26 - height))
-    top = if rng.chance(0.5) { rng.between(highest, lowest) } else { [highest, lowest][rng.below(2)] }
+    top = if rng.chance(0.5) {
+      rng.between(highest, lowest)
+    } else {
+      [highest, lowest][rng.below(2)]
+    }
+
     bottom = top + height
     style = Style {
       ..style,
@@ -121,6 +126,11 @@ pub fn give_insets(edit rng: Rng, edit spans: [Span], scale: Scale) {
   for edit span in spans {
     span.style.inset = u16(rng.below(if rng.chance(0.7) { 8 } else { scale.span }))
   }
+}
+
+pub fn without_insets(take scene: Scene) -> Scene {
+  for edit span in scene.spans { span.style.inset = 0 }
+  scene
 }
 
 // The padding between rows has ink too, as it would in an atlas.
