@@ -2,6 +2,10 @@
 
 part of shapes
 
+// A step affects this many thicknesses on each side. The line is pulled for all but the last half,
+// which is as far as the pen reaches.
+const step_reach = 3
+
 // All that decides a piece's shape. `joins` are those that it would run through if the line had no
 // inset, so that an inset can't shift a wave. They divide it into runs, which each have one profile
 // and are numbered from 0.
@@ -57,7 +61,8 @@ fn Course.calm(self, section: Section) -> Interval {
 fn Course.reach(self, section: Section, join: Join) -> Int {
   is_at_end = min(join.column - @piece.start, @piece.end - join.column)
     <= @tips.reach(section.style.thickness)
-  if section.layout is :solid and not is_at_end { 0 } else { 1 }
+  if section.layout is :solid and not is_at_end { return 0 }
+  if join.step is none { 1 } else { step_reach * Int(section.style.thickness) }
 }
 
 // Writes how much of each pixel the piece covers in these columns of the section, row by row.
@@ -83,16 +88,57 @@ fn mend(edit coverage: [u8], width: Int, x: Int, corner: Int) {
 }
 
 fn Course.outline(self, section: Section, columns: Interval) -> Outline {
-  glide = section.glide() else return @trace(section, section.profile(), columns)
-  var shape = @trace(section, glide.to, columns)
-  shape.ease_from(@trace(section, glide.from, columns), glide.columns)
+  run = @run_of(section)
+  glide = section.glide() else return @trace(section, run, section.profile(), columns)
+
+  // Each wave is just as it is in its own run, so the glide's edges meet it on both sides.
+  later = if glide.to == section.profile() { run } else { run + 1 }
+  var shape = @trace(section, later, glide.to, columns)
+  shape.ease_from(@trace(section, later - 1, glide.from, columns), glide.columns)
   shape
 }
 
-// Returns the outline that these columns would have if the line had this profile.
-fn Course.trace(self, section: Section, profile: Profile, columns: Interval) -> Outline {
-  curve = @curve(section, profile, columns.widened(pen_reach(profile.thickness)))
+// Returns the outline that these columns would have in a run that has this profile.
+fn Course.trace(self, section: Section, run: Int, profile: Profile, columns: Interval) -> Outline {
+  var curve = @curve(section, profile, columns.widened(pen_reach(profile.thickness)))
+  bends = @pulls(run, profile.thickness, (join, step, x) => if x < join.column {
+    step.before
+  } else {
+    step.after
+  })
+
+  crest =
+    (profile.top - section.band.start) * units_per_row + Int(profile.thickness) * units_per_row / 2
+  curve.bend(bends, crest, crest + 2 * Int(profile.amplitude) * units_per_row)
   piece_outline(columns, curve, profile.thickness, @piece, @tips)
+}
+
+// Returns a pull toward each step at the run's sides, which fades out before the other side.
+// `distance` says how far the run's column that's next to a step has to move.
+fn Course.pulls(
+  self,
+  run: Int,
+  thickness: u16,
+  distance: fn(Join, Step, Int) -> Int,
+) -> List<Pull> {
+  (left, right) = @around(run)
+  var length = (2 * step_reach - 1) * Int(thickness) * slices_per_column / 2
+  if left is some(start) and right is some(end) {
+    length = min(length, (end.column - start.column) * slices_per_column)
+  }
+
+  var pulls = List<Pull>()
+  if left is some(join) and join.step is some(step) {
+    to = join.column * slices_per_column
+    pulls.push(Pull { from: to + length, to, distance: distance(join, step, join.column) })
+  }
+
+  if right is some(join) and join.step is some(step) {
+    to = join.column * slices_per_column
+    pulls.push(Pull { from: to - length, to, distance: distance(join, step, join.column - 1) })
+  }
+
+  pulls.filter(pull => pull.distance != 0)
 }
 
 // Returns the middle of the line along `path`. Each of the joined sections gives it its own

@@ -6,8 +6,11 @@ import ./sections { Section }
 import ./waves { Profile }
 
 // Both sides meet on the left edge of `column`, at `height` below the page's row 0. That's within
-// the rows that they share.
-pub data Join { column: Int, height: Int }
+// the rows that they share. A join with a glide has no `step`.
+pub data Join { column: Int, height: Int, step: Step? }
+
+// How far down each side's middle has to move, to come as near to the meeting as its rows allow.
+pub data Step { before: Int, after: Int }
 
 // Returns the joins where the profile changes, from left to right. The line's glides have to have
 // been split off.
@@ -28,10 +31,16 @@ fn Join.new(before: Section, after: Section) -> Join {
   // A glide has the same profile at the join as the wave on the other side.
   left = before.glide()?.to else before.profile()
   right = after.glide()?.from else after.profile()
-  halfway = (first_middle(after, left) + first_middle(after, right)).floor_div(2)
+  (from, to) = (first_middle(after, left), first_middle(after, right))
   shared = left.rows().intersection(right.rows())
   overlap = min(Int(min(left.thickness, right.thickness)), shared.length())
-  Join { column: after.columns.start, height: fitted(halfway, overlap, shared) }
+  height = fitted((from + to).floor_div(2), overlap, shared)
+  step = Step {
+    before: fitted(height, left.thickness, left.rows()) - from,
+    after: fitted(height, right.thickness, right.rows()) - to,
+  }
+
+  Join { column: after.columns.start, height, step: if left != right { step } else { none } }
 }
 
 // Returns the height at the section's left edge of the middle of a line that has this profile.

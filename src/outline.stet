@@ -30,12 +30,38 @@ pub data Curve { origin: Int, heights: List<Height> } where not heights.is_empty
 // A slice that the pen missed has its top below its bottom.
 pub type Outline { pub readonly columns: Interval, tops: List<Edge>, bottoms: List<Edge> }
 
+// Moves a line down by `distance` from the left edge of the slice `to` on, and less and less toward
+// the slice `from`, which may be on either side.
+pub data Pull { from: Int, to: Int, distance: Int } where from != to
+
+// Returns how far the pulls move a line down at the left edge of a slice.
+fn shift_at(pulls: [Pull], slice: Int) -> Int {
+  var shift = 0.0
+  for Pull { from, to, distance } in pulls {
+    shift += F64(distance) * eased((F64(slice - from) / F64(to - from)).clamp(0.0, 1.0))
+  }
+
+  shift.round().to_int() else panic("a pull is finite")
+}
+
+// Goes from 0 to 1 as `along` does, and is level at both ends.
+fn eased(along: F64) -> F64 { along * along * (3.0 - 2.0 * along) }
+
 pub fn Curve.straight(thickness: u16) -> Curve {
   Curve { origin: 0, heights: List.filled(slices_per_column, i32(thickness) * units_per_row / 2) }
 }
 
 // Returns how many columns the curve takes to repeat.
 pub fn Curve.period(self) -> Int { @heights.size / slices_per_column }
+
+// Pulls the curve, but no farther than these heights. It then no longer repeats.
+pub fn Curve.bend(edit self, pulls: [Pull], highest: Int, lowest: Int) {
+  if pulls.is_empty() { return }
+  for i in 0..@heights.size {
+    shift = shift_at(pulls, @origin * slices_per_column + i)
+    @heights[i] = Height((@heights[i] + shift).clamp(highest, lowest))
+  }
+}
 
 // Returns how many columns a pen reaches on each side of its middle.
 pub fn pen_reach(thickness: u16) -> Int { Int(thickness).ceil_div(2) }
@@ -137,7 +163,7 @@ pub fn Outline.ease_from(edit self, other: Outline, columns: Interval) {
   first = (@columns.start - columns.start) * slices_per_column
   for i in 0..@tops.size {
     along = (F64(first + i) + 0.5) / F64(columns.length() * slices_per_column)
-    share = along * along * (3.0 - 2.0 * along)
+    share = eased(along)
     @tops[i] = between(other.tops[i], @tops[i], share)
     @bottoms[i] = between(other.bottoms[i], @bottoms[i], share)
   }

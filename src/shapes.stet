@@ -2,8 +2,10 @@
 
 import ./dots { Grid }
 import ./interval { Interval, are_in_order }
-import ./joins { Join, reach_corner, within }
-import ./outline { Curve, Height, Outline, max_rows, pen_reach }
+import ./joins { Join, Step, reach_corner, within }
+import ./outline {
+  Curve, Height, Outline, Pull, max_rows, pen_reach, slices_per_column, units_per_row,
+}
 import ./pieces { fits_line }
 import ./sections { PlacedWave, Section, is_in_order, under }
 import ./stamps { Sheet, Stamp, Tile, go_rightward }

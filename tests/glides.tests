@@ -76,8 +76,8 @@ test "a wave steps if ink is near on both sides of the join" {
   line = Underline(glyphs, small_then_large())
   expect piece_bounds(line) == [(0, 100)]
 
-  // These only change so that the two sides meet, and they stay in their own rows.
-  expect gliding_columns(glyphs, small_then_large()) == columns(39, 41)
+  // These only bend so that the two sides meet, and they stay in their own rows.
+  expect gliding_columns(glyphs, small_then_large()) == columns(35, 48)
   for outside in [
     Frame(0, 0, 40, 3),
     Frame(0, 9, 40, 9),
@@ -109,7 +109,10 @@ test "a glide before a join starts where an earlier one ends" {
 test "a wave steps if an earlier glide leaves no column before the join" {
   glyphs = [block(58, -10, 12, 11)]
   expect piece_bounds(Underline(glyphs, small_between_large(50))) == [(0, 120)]
-  expect gliding_columns(glyphs, small_between_large(50)) == columns(40, 50)
+
+  // The glide is in 40 to 49, and the rest bend toward the step.
+  expect gliding_columns(glyphs, small_between_large(50)) == columns(40, 58)
+  expect is_blank(Underline(glyphs, small_between_large(50)), Frame(50, 0, 70, 6))
 }
 
 test "a glide before a join isn't stopped by ink that's only near an earlier glide's columns" {

@@ -1,7 +1,7 @@
 // How a piece looks where the spans under it change.
 
 import underlines { Frame, Style, Underline, Wave }
-import ./pictures { block, drawn, is_unbroken_at, piece_bounds, span }
+import ./pictures { block, drawn, is_unbroken_at, picture, piece_bounds, span }
 
 fn wavy(amplitude: u16, wavelength: u16, offset: Int, thickness: u16) -> Style {
   Style { pattern: :wavy(Wave { amplitude, wavelength }), offset, thickness, clearance: 1 }
@@ -48,4 +48,38 @@ test "a wave that steps is unbroken" {
   expect piece_bounds(line) == [(0, 31), (37, 100)]
   expect is_unbroken_at(drawn(line, page), page, 40)
   expect painted_rows(line, 0, 40) == (3, 8) and painted_rows(line, 40, 100) == (6, 14)
+  expect picture(line, Frame(36, 3, 16, 12)) == """
+    ................
+    .11.............
+    .881............
+    .7#861..........
+    .18##71.........
+    ..18##81........
+    ....###81.......
+    ....49##81....16
+    .....4###831369#
+    ......49########
+    .......39######8
+    ........1699863.
+    """
+}
+
+// The specks keep a glide away from both sides of column 40.
+const specks = [block(38, 14, 1, 1), block(41, 2, 1, 1)]
+
+test "a wave doesn't bend toward a step that a gap takes away" {
+  spans = [span(0, 40, wavy(2, 16, 3, 2)), span(40, 100, wavy(3, 16, 6, 3))]
+  (glyphs, before) = (specks[..] + [block(41, -10, 1, 25)], Frame(0, 0, 40, 18))
+  expect piece_bounds(Underline(glyphs, spans)) == [(0, 40), (43, 100)]
+  expect drawn(Underline(glyphs, spans), before) == drawn(Underline([], spans[..1]), before)
+}
+
+test "an inset that takes a step away doesn't straighten the wave beside it" {
+  first = span(0, 40, Style { ..wavy(2, 16, 3, 2), ends: :flat })
+  second = Style { ..wavy(3, 16, 6, 3), ends: :flat }
+  whole = Underline(specks, [first, span(40, 100, second)])
+  cut = Underline(specks, [first, span(40, 100, Style { ..second, inset: each(60, 61) })])
+  before = Frame(0, 0, cut.pieces[0].end, 18)
+  expect drawn(cut, before) == drawn(whole, before)
+  expect drawn(cut, before) != drawn(Underline([], [first]), before)
 }

@@ -199,6 +199,45 @@ fn middle_at(scene: Scene, span: Span, profile: Span, x: F64) -> F64 {
   crest + amplitude * (1.0 - (tau * cycles).sin())
 }
 
+// A step at one side of some spans that have one profile. `column` is theirs that's next to it, and
+// its effect fades out over `length`, which is negative if that's to the left.
+data Side { join: Join, column: Int, length: F64 }
+
+// Returns the steps at the sides of the spans around `profile` that are like it.
+fn sides_of(scene: Scene, joins: [Join], profile: Span) -> List<Side> {
+  end = last_alike(scene, profile).right
+  left = joins.last_where(join => {
+    scene.span_at(join.column) is some(span) and last_alike(scene, span).right == end
+  })
+
+  right = joins.first_where(join => join.column == end)
+  var length = 2.5 * F64(profile.style.thickness), sides = List<Side>()
+  if left is some(first) and right is not none { length = min(length, F64(end - first.column)) }
+  if left is some(join) { sides.push(Side { join, column: join.column, length }) }
+  if right is some(join) { sides.push(Side { join, column: end - 1, length: -length }) }
+  sides.filter(side => side.join.is_step)
+}
+
+fn Side.weight_at(self, x: F64) -> F64 {
+  eased((1.0 - (x - F64(@join.column)) / @length).clamp(0.0, 1.0))
+}
+
+fn eased(along: F64) -> F64 { 3.0 * along.powi(2) - 2.0 * along.powi(3) }
+
+// Returns the middle at x once it has been bent toward the steps, within the rows of `profile`.
+fn bent_middle_at(scene: Scene, span: Span, profile: Span, sides: [Side], x: F64) -> F64 {
+  var middle = middle_at(scene, span, profile, x)
+  if sides.is_empty() { return middle }
+  (rows, half) = (rows_of(profile), F64(profile.style.thickness) / 2.0)
+  (highest, lowest) = (F64(rows[0]) + half, F64(rows[0] + rows.size) - half)
+  for side in sides {
+    unbent = middle_at(scene, span, profile, F64(side.join.column))
+    middle += (side.join.height.clamp(highest, lowest) - unbent) * side.weight_at(x)
+  }
+
+  middle.clamp(highest, lowest)
+}
+
 // Returns the shape of an end that's in column x.
 fn ends_at(scene: Scene, x: Int) -> Ends {
   span = scene.span_at(x) else panic("a piece is inside the spans")
@@ -206,12 +245,21 @@ fn ends_at(scene: Scene, x: Int) -> Ends {
 }
 
 // Returns the top and bottom at x of a piece or a dot that has these bounds.
-fn edges_at(scene: Scene, span: Span, profile: Span, bounds: (Int, Int), x: F64) -> (F64, F64) {
+fn edges_at(
+  scene: Scene,
+  joins: [Join],
+  span: Span,
+  profile: Span,
+  bounds: (Int, Int),
+  x: F64,
+) -> (F64, F64) {
   (start, end) = (F64(bounds.0), F64(bounds.1))
   thickness = F64(profile.style.thickness)
   (head, tail) = (ends_at(scene, bounds.0), ends_at(scene, bounds.1 - 1))
   is_squeezed = (head is :round or tail is :round) and end - start < thickness
   radius = (if is_squeezed { end - start } else { thickness }) / 2.0
+
+  sides = sides_of(scene, joins, profile)
 
   // The pen stops at every quarter of a column.
   var top = F64.infinity()
@@ -222,7 +270,7 @@ fn edges_at(scene: Scene, span: Span, profile: Span, bounds: (Int, Int), x: F64)
         and (tail is not :round or pen <= end - radius) {
       widest = (radius.powi(2) - 0.125.powi(2)).sqrt()
       half = thickness / 2.0 * (radius.powi(2) - (x - pen).powi(2)).sqrt() / widest
-      middle = middle_at(scene, span, profile, pen)
+      middle = bent_middle_at(scene, span, profile, sides, pen)
       (top, bottom) = (min(top, middle - half), max(bottom, middle + half))
     }
 
@@ -244,17 +292,18 @@ fn mixed(from: (F64, F64), to: (F64, F64), share: F64) -> (F64, F64) {
 fn edges_in(
   scene: Scene,
   all_glides: [Glide],
+  joins: [Join],
   bounds: (Int, Int),
   column: Int,
   x: F64,
 ) -> (F64, F64) {
   span = scene.span_at(column) else panic("a piece is inside the spans")
   glide = all_glides.first_where(glide => glide.start <= column < glide.end)
-    else return edges_at(scene, span, span, bounds, x)
+    else return edges_at(scene, joins, span, span, bounds, x)
   along = (x - F64(glide.start)) / F64(glide.end - glide.start)
-  earlier = edges_at(scene, span, glide.from, bounds, x)
-  later = edges_at(scene, span, glide.to, bounds, x)
-  mixed(earlier, later, 3.0 * along.powi(2) - 2.0 * along.powi(3))
+  earlier = edges_at(scene, joins, span, glide.from, bounds, x)
+  later = edges_at(scene, joins, span, glide.to, bounds, x)
+  mixed(earlier, later, eased(along))
 }
 
 // Says whether the rows or the thickness change between the column before x and x.
@@ -268,7 +317,7 @@ fn steps_at(scene: Scene, all_glides: [Glide], x: Int) -> Bool {
 }
 
 // The rows or the thickness change just before `column`, and the two sides meet at `height`.
-data Join { column: Int, height: F64 }
+data Join { column: Int, height: F64, is_step: Bool }
 
 // Returns the joins that a piece would run through if there were no inset.
 fn joins_of(scene: Scene, all_glides: [Glide], piece: (Int, Int)) -> List<Join> {
@@ -277,7 +326,11 @@ fn joins_of(scene: Scene, all_glides: [Glide], piece: (Int, Int)) -> List<Join> 
   var found = List<Join>()
   for column in whole.0 + 1..whole.1 {
     if changes_at(scene, column) {
-      found.push(Join { column, height: meeting_at(scene, all_glides, column) })
+      found.push(Join {
+        column,
+        height: meeting_at(scene, all_glides, column),
+        is_step: steps_at(scene, all_glides, column),
+      })
     }
   }
 
@@ -318,10 +371,11 @@ pub fn jumps(scene: Scene) -> List<F64> {
   var found = List<F64>()
   for piece in pieces(scene) {
     if scene.span_at(piece.0)?.style.pattern is not some(:wavy(_)) { continue }
+    joins = joins_of(scene, all_glides, piece)
     for x in piece.0 + 1..piece.1 {
       if steps_at(scene, all_glides, x) { continue }
-      before = edges_in(scene, all_glides, piece, x - 1, F64(x))
-      after = edges_in(scene, all_glides, piece, x, F64(x))
+      before = edges_in(scene, all_glides, joins, piece, x - 1, F64(x))
+      after = edges_in(scene, all_glides, joins, piece, x, F64(x))
       found.extend([after.0 - before.0, after.1 - before.1])
     }
   }
@@ -347,7 +401,7 @@ pub fn coverage(scene: Scene) -> List<F64> {
 
       var shares = List.filled(page.height, 0.0)
       for fraction in [0.125, 0.375, 0.625, 0.875] {
-        edges = edges_in(scene, all_glides, bounds, column, F64(column) + fraction)
+        edges = edges_in(scene, all_glides, joins, bounds, column, F64(column) + fraction)
         for row, edit share in shares {
           y = F64(page.top + row)
           share += max(min(edges.1, y + 1.0) - max(edges.0, y), 0.0) / 4.0
