@@ -36,6 +36,7 @@ None.
 - A glide fits if the rows of both waves together block none of its columns that their own span's rows leave clear. Each column keeps its own span's clearance, color, wavelength and phase.
 - Where the rows or the thickness change within a piece, the two sides meet at one point. In a glide, that's the middle of the wave. At a step, it's halfway between their middles, or as near to that as lets them overlap as much as their shared rows allow. Outside a glide, each column stays in its own span's rows.
   - At a step, each wave bends until its middle is as near to that point as its rows allow. The bend fades out over 2.5 of its own thicknesses, or by the piece's next such join if that's nearer.
+  - An end that has narrowed the line at a step moves toward that point too, and that fades out in the same way. It stays within what the line would cover if it didn't end.
   - If a column beside the join has no strong pixel at the nearest corner to that point, its paint is carried on to there at half strength.
 - The minimum is for the finished line, so partway through a reveal a piece may be shorter.
 - A reveal from the center starts at the middle of the line. If the length is odd, the middle column belongs to the right half.

@@ -67,11 +67,15 @@ fn Course.reach(self, section: Section, join: Join) -> Int {
 
 // Writes how much of each pixel the piece covers in these columns of the section, row by row.
 fn Course.rasterize(self, section: Section, columns: Interval, edit coverage: [u8]) {
-  @outline(section, columns).rasterize(edit coverage)
+  run = @run_of(section)
+  var shape = @outline(section, columns)
+  slides = @pulls(run, section.style.thickness, (join, _, x) => @slide_at(join, x))
+  if not slides.is_empty() { shape.slide(slides, @endless().outline(section, columns)) }
+  shape.rasterize(edit coverage)
 
   // An inset may end the piece right at a join. A shaped end is then left as it is.
   inside = @tips.bounds_for(:flat, @piece.widened(1), @piece)
-  (left, right) = @around(@run_of(section))
+  (left, right) = @around(run)
   if left is some(join) and join.column == columns.start > inside.start {
     mend(edit coverage, columns.length(), 0, join.corner() - section.band.start)
   }
@@ -80,6 +84,19 @@ fn Course.rasterize(self, section: Section, columns: Interval, edit coverage: [u
     mend(edit coverage, columns.length(), columns.length() - 1, join.corner() - section.band.start)
   }
 }
+
+// Returns how far down an end that has narrowed the line in column x moves, to meet the other side
+// of the step there. It stays within what the line would cover if it didn't end.
+fn Course.slide_at(self, join: Join, x: Int) -> Int {
+  if not (@piece.start < join.column < @piece.end) { return 0 }
+  column = Interval(x, x + 1)
+  section = under(@line, column)[0]
+  slice = if x < join.column { slices_per_column - 1 } else { 0 }
+  height = join.height - section.band.start * units_per_row
+  @outline(section, column).slack(slice, height, @endless().outline(section, column))
+}
+
+fn Course.endless(self) -> Course { Course { ..self, tips: Tips { head: :flat, tail: :flat } } }
 
 fn mend(edit coverage: [u8], width: Int, x: Int, corner: Int) {
   var column = coverage.chunks(width).map(row => row[x])

@@ -169,6 +169,27 @@ pub fn Outline.ease_from(edit self, other: Outline, columns: Interval) {
   }
 }
 
+// Returns how far down a slice can move toward having its middle at `height`, within `room`.
+pub fn Outline.slack(self, slice: Int, height: Int, room: Outline) -> Int {
+  @limited(slice, height - (Int(@tops[slice]) + @bottoms[slice]) / 2, room)
+}
+
+// Pulls the outline, as far as it stays within `room`, which has to be for the same columns. Each
+// slice covers the whole way to the next, so that a steep pull doesn't break the line.
+pub fn Outline.slide(edit self, pulls: [Pull], room: Outline) {
+  first = @columns.start * slices_per_column
+  for i in 0..@tops.size {
+    left = @limited(i, shift_at(pulls, first + i), room)
+    right = @limited(i, shift_at(pulls, first + i + 1), room)
+    @tops[i] += i32(min(left, right))
+    @bottoms[i] += i32(max(left, right))
+  }
+}
+
+fn Outline.limited(self, slice: Int, shift: Int, room: Outline) -> Int {
+  shift.clamp(room.tops[slice] - @tops[slice], room.bottoms[slice] - @bottoms[slice])
+}
+
 fn between(from: i32, to: i32, share: F64) -> i32 {
   i32((F64(from) + F64(to - from) * share + 0.5).to_int() else panic("a share is from 0 to 1"))
 }

@@ -38,6 +38,14 @@ test "a taper just past a change of font doesn't float clear of the line" {
   expect piece_bounds(line) == [(0, 43), (53, 100)]
   expect is_unbroken_at(drawn(line, page), page, 40)
   expect painted_rows(line, 0, 40) == (3, 4) and painted_rows(line, 40, 100) == (4, 9)
+  expect picture(line, Frame(34, 2, 10, 6)) == """
+    ..........
+    ###986....
+    ######852.
+    ......742.
+    ..........
+    ..........
+    """
 }
 
 test "a wave that steps is unbroken" {

@@ -244,18 +244,20 @@ fn ends_at(scene: Scene, x: Int) -> Ends {
   if span.style.pattern is :dotted(_) { :round } else { span.style.ends }
 }
 
-// Returns the top and bottom at x of a piece or a dot that has these bounds.
+// Returns the top and bottom at x of a piece or a dot that has these bounds, or of a line with
+// none.
 fn edges_at(
   scene: Scene,
   joins: [Join],
   span: Span,
   profile: Span,
-  bounds: (Int, Int),
+  bounds: (Int, Int)?,
   x: F64,
 ) -> (F64, F64) {
-  (start, end) = (F64(bounds.0), F64(bounds.1))
+  (start, end) = bounds.map(((left, right)) => (F64(left), F64(right))) else (x, x)
   thickness = F64(profile.style.thickness)
-  (head, tail) = (ends_at(scene, bounds.0), ends_at(scene, bounds.1 - 1))
+  (head, tail) = bounds.map(((left, right)) => (ends_at(scene, left), ends_at(scene, right - 1)))
+    else (Ends.flat, Ends.flat)
   is_squeezed = (head is :round or tail is :round) and end - start < thickness
   radius = (if is_squeezed { end - start } else { thickness }) / 2.0
 
@@ -288,12 +290,45 @@ fn mixed(from: (F64, F64), to: (F64, F64), share: F64) -> (F64, F64) {
   (from.0 + (to.0 - from.0) * share, from.1 + (to.1 - from.1) * share)
 }
 
-// Returns the top and bottom at x, which is in `column` or on its edge.
+// Returns the top and bottom at x, which is in `column` or on its edge. An end that has narrowed
+// the line at a step slides toward the other side, within the line that has no ends.
 fn edges_in(
   scene: Scene,
   all_glides: [Glide],
   joins: [Join],
   bounds: (Int, Int),
+  column: Int,
+  x: F64,
+) -> (F64, F64) {
+  span = scene.span_at(column) else panic("a piece is inside the spans")
+  edges = glided_edges(scene, all_glides, joins, bounds, column, x)
+  sides = sides_of(scene, joins, span).filter(side => bounds.0 < side.join.column < bounds.1)
+  if sides.is_empty() { return edges }
+
+  var shifts = [0.0, 0.0]
+  for side in sides {
+    at = F64(side.join.column) + if side.length > 0.0 { 0.125 } else { -0.125 }
+    narrow = glided_edges(scene, all_glides, joins, bounds, side.column, at)
+    full = glided_edges(scene, all_glides, joins, none, side.column, at)
+    distance = limited(side.join.height - (narrow.0 + narrow.1) / 2.0, narrow, full)
+    shifts[0] += distance * side.weight_at((x * 4.0).floor() / 4.0)
+    shifts[1] += distance * side.weight_at((x * 4.0).ceil() / 4.0)
+  }
+
+  room = glided_edges(scene, all_glides, joins, none, column, x)
+  (up, down) = (min(shifts[0], shifts[1]), max(shifts[0], shifts[1]))
+  (edges.0 + limited(up, edges, room), edges.1 + limited(down, edges, room))
+}
+
+fn limited(shift: F64, edges: (F64, F64), room: (F64, F64)) -> F64 {
+  min(max(shift, room.0 - edges.0), room.1 - edges.1)
+}
+
+fn glided_edges(
+  scene: Scene,
+  all_glides: [Glide],
+  joins: [Join],
+  bounds: (Int, Int)?,
   column: Int,
   x: F64,
 ) -> (F64, F64) {

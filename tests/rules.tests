@@ -136,7 +136,8 @@ test "a span's ends only matter if it holds a piece's first or last column" (see
 }
 
 // The package rounds each of a slice's two edges up to four times, each time by at most 1/512 of a
-// row, and then rounds the coverage to a byte.
+// row, and then rounds the coverage to a byte. Beside a step it rounds a few more times, but that
+// hasn't been seen to add up to more.
 const rounding_error = 8.0 / 512.0 + 0.5 / 255.0
 
 test "every pixel has the plain version's coverage" (seed: u32) {
