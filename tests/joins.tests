@@ -1,7 +1,7 @@
 // How a piece looks where the spans under it change.
 
 import underlines { Frame, Style, Underline, Wave }
-import ./pictures { block, drawn, is_unbroken_at, picture, piece_bounds, span }
+import ./pictures { block, drawn, is_unbroken_at, mark_count, picture, piece_bounds, span }
 
 fn wavy(amplitude: u16, wavelength: u16, offset: Int, thickness: u16) -> Style {
   Style { pattern: :wavy(Wave { amplitude, wavelength }), offset, thickness, clearance: 1 }
@@ -90,4 +90,11 @@ test "an inset that takes a step away doesn't straighten the wave beside it" {
   before = Frame(0, 0, cut.pieces[0].end, 18)
   expect drawn(cut, before) == drawn(whole, before)
   expect drawn(cut, before) != drawn(Underline([], [first]), before)
+}
+
+test "a taper isn't torn apart by a short, steep glide" {
+  last = Style { ..wavy(1, 33, 0, 5), ends: :tapered }
+  line = Underline([], [span(0, 29, wavy(6, 36, 4, 6)), span(29, each(30, 31), last)])
+  frame = Frame(0, 0, 31, 22)
+  expect mark_count(drawn(line, frame), frame) == 1
 }
