@@ -1,8 +1,8 @@
 // Checks the rules in NOTES.md on the pixels of generated scenes.
 
 import random { Rng }
-import underlines { Anchor, Ends, Interval, Reveal, Span, Style }
-import ./pictures { drawn, is_unbroken_at, piece_bounds }
+import underlines { Anchor, Ends, Frame, Interval, Reveal, Span, Style }
+import ./pictures { drawn, is_unbroken_at, mark_count, piece_bounds }
 import ./plain
 import ./scenes { Scene, any_frame, any_pixels, give_insets, is_too_close, without_insets }
 
@@ -103,6 +103,18 @@ test "strong pixels touch wherever the rows or the thickness change within a pie
       for x in piece.start + 1..piece.end {
         if plain.changes_at(scene, x) { expect is_unbroken_at(pixels, page, x) }
       }
+    }
+  }
+}
+
+test "a solid or wavy piece is one mark" (seed: u32) {
+  var rng = random.new(seed)
+  for _ in 0..20 {
+    scene = Scene.with_changing_rows(edit rng)
+    (line, page) = (scene.underline(), scene.page())
+    for piece in line.pieces {
+      frame = Frame(piece.start, page.top, piece.length(), page.height)
+      expect mark_count(drawn(line, frame), frame) == 1
     }
   }
 }
