@@ -2,9 +2,8 @@
 
 part of shapes
 
-// A step affects this many thicknesses on each side. The line is pulled for all but the last half,
-// which is as far as the pen reaches.
-const step_reach = 3
+// A join changes the line for this many thicknesses on each side.
+const join_reach = 3
 
 // All that decides a piece's shape. `joins` are those that it would run through if the line had no
 // inset, so that an inset can't shift a wave. They divide it into runs, which each have one profile
@@ -34,18 +33,20 @@ fn Course.split(self, section: Section) -> (Interval, Interval, Interval) {
   (Interval(whole.start, start), Interval(start, end), Interval(end, whole.end))
 }
 
-// Returns the columns that no change of profile affects, and in which the section's pen touches no
-// other wavelength.
+// Returns the columns that no change of profile or wavelength affects.
 fn Course.calm(self, section: Section) -> Interval {
   var calm = section.columns
-  (left, right) = @around(@run_of(section))
-  if left is some(join) { calm.start = join.column + @reach(section, join) }
-  if right is some(join) { calm.end = join.column - @reach(section, join) }
+  reach = join_reach * Int(section.style.thickness)
+  :wavy(wave) = section.layout else {
+    (left, right) = @around(@run_of(section))
+    if left is some(join) and @narrows_at(join, section) { calm.start = join.column + reach }
+    if right is some(join) and @narrows_at(join, section) { calm.end = join.column - reach }
+    return calm
+  }
 
-  :wavy(wave) = section.layout else return calm
-  reach = pen_reach(section.style.thickness)
   for other in @joined(section, section.columns.widened(reach)) {
-    if other.layout is :wavy(near) and near.phase.wavelength == wave.phase.wavelength { continue }
+    :wavy(near) = other.layout else panic("a stroke has only one kind of pattern")
+    if near.profile == wave.profile and near.phase.wavelength == wave.phase.wavelength { continue }
     if other.columns.start < section.columns.start {
       calm.start = max(calm.start, other.columns.end + reach)
     } else {
@@ -56,25 +57,28 @@ fn Course.calm(self, section: Section) -> Interval {
   calm
 }
 
-// Returns how many columns a join affects on the section's side. A solid line fills its rows, and
-// so meets the other side as it is, unless it's narrowing to an end there.
-fn Course.reach(self, section: Section, join: Join) -> Int {
-  is_at_end = min(join.column - @piece.start, @piece.end - join.column)
-    <= @tips.reach(section.style.thickness)
-  if section.layout is :solid and not is_at_end { return 0 }
-  if join.step is none { 1 } else { step_reach * Int(section.style.thickness) }
+// A solid line fills its rows, so it already meets the other side unless an end narrows it there.
+fn Course.narrows_at(self, join: Join, section: Section) -> Bool {
+  to_end = min(join.column - @piece.start, @piece.end - join.column)
+  0 <= to_end <= @tips.reach(section.style.thickness)
 }
 
 // Writes how much of each pixel the piece covers in these columns of the section, row by row.
 fn Course.rasterize(self, section: Section, columns: Interval, edit coverage: [u8]) {
+  // A flat end is just a cut, so the line is shaped as if it ran on. A shaped end that an inset
+  // puts right at a join is left as it is.
+  inside = @tips.bounds_for(:flat, @piece.widened(1), @piece)
+  traced = Interval(max(columns.start - 1, inside.start), columns.end)
   run = @run_of(section)
-  var shape = @outline(section, columns)
+  var shape = @outline(section, traced)
   slides = @pulls(run, section.style.thickness, (join, _, x) => @slide_at(join, x))
-  if not slides.is_empty() { shape.slide(slides, @endless().outline(section, columns)) }
+  if not slides.is_empty() { shape.slide(slides, @endless().outline(section, traced)) }
+
+  // A steep glide or slide can pull a thin line's slices apart, and so can a taper.
+  shape.close_gaps(@calm(section))
+  shape.start_at(columns.start)
   shape.rasterize(edit coverage)
 
-  // An inset may end the piece right at a join. A shaped end is then left as it is.
-  inside = @tips.bounds_for(:flat, @piece.widened(1), @piece)
   (left, right) = @around(run)
   if left is some(join) and join.column == columns.start > inside.start {
     mend(edit coverage, columns.length(), 0, join.corner() - section.band.start)
@@ -139,7 +143,9 @@ fn Course.pulls(
   distance: fn(Join, Step, Int) -> Int,
 ) -> List<Pull> {
   (left, right) = @around(run)
-  var length = (2 * step_reach - 1) * Int(thickness) * slices_per_column / 2
+
+  // The pen reaches half a thickness farther than the pull does.
+  var length = (2 * join_reach - 1) * Int(thickness) * slices_per_column / 2
   if left is some(start) and right is some(end) {
     length = min(length, (end.column - start.column) * slices_per_column)
   }

@@ -38,14 +38,17 @@ pub data Pull { from: Int, to: Int, distance: Int } where from != to
 fn shift_at(pulls: [Pull], slice: Int) -> Int {
   var shift = 0.0
   for Pull { from, to, distance } in pulls {
-    shift += F64(distance) * eased((F64(slice - from) / F64(to - from)).clamp(0.0, 1.0))
+    shift += F64(distance) * eased(F64(slice - from) / F64(to - from))
   }
 
   shift.round().to_int() else panic("a pull is finite")
 }
 
 // Goes from 0 to 1 as `along` does, and is level at both ends.
-fn eased(along: F64) -> F64 { along * along * (3.0 - 2.0 * along) }
+fn eased(along: F64) -> F64 {
+  share = along.clamp(0.0, 1.0)
+  share * share * (3.0 - 2.0 * share)
+}
 
 pub fn Curve.straight(thickness: u16) -> Curve {
   Curve { origin: 0, heights: List.filled(slices_per_column, i32(thickness) * units_per_row / 2) }
@@ -158,7 +161,7 @@ pub fn Outline.taper(edit self, piece: Interval, length: Int) {
 }
 
 // Makes this outline match `other` at the start of `columns`, and ease into its own shape by their
-// end. Both have to be for the same columns within those, with no slice that the pen missed.
+// end. Both have to be for the same columns, with no slice that the pen missed.
 pub fn Outline.ease_from(edit self, other: Outline, columns: Interval) {
   first = (@columns.start - columns.start) * slices_per_column
   for i in 0..@tops.size {
@@ -174,20 +177,34 @@ pub fn Outline.slack(self, slice: Int, height: Int, room: Outline) -> Int {
   @limited(slice, height - (Int(@tops[slice]) + @bottoms[slice]) / 2, room)
 }
 
-// Pulls the outline, as far as it stays within `room`, which has to be for the same columns. Each
-// slice covers the whole way to the next, so that a steep pull doesn't break the line.
+// Pulls the outline, as far as it stays within `room`, which has to be for the same columns.
 pub fn Outline.slide(edit self, pulls: [Pull], room: Outline) {
-  first = @columns.start * slices_per_column
   for i in 0..@tops.size {
-    left = @limited(i, shift_at(pulls, first + i), room)
-    right = @limited(i, shift_at(pulls, first + i + 1), room)
-    @tops[i] += i32(min(left, right))
-    @bottoms[i] += i32(max(left, right))
+    shift = i32(@limited(i, shift_at(pulls, @columns.start * slices_per_column + i), room))
+    @tops[i] += shift
+    @bottoms[i] += shift
   }
 }
 
 fn Outline.limited(self, slice: Int, shift: Int, room: Outline) -> Int {
   shift.clamp(room.tops[slice] - @tops[slice], room.bottoms[slice] - @bottoms[slice])
+}
+
+// Stretches each slice to within half a row of the one before, except in the columns of `calm`.
+pub fn Outline.close_gaps(edit self, calm: Interval) {
+  for i in reverse 1..@tops.size {
+    if calm.has(@columns.start + i / slices_per_column) { continue }
+    @tops[i] = min(@tops[i], @bottoms[i - 1] + units_per_row / 2)
+    @bottoms[i] = max(@bottoms[i], @tops[i - 1] - units_per_row / 2)
+  }
+}
+
+// Drops the columns before x.
+pub fn Outline.start_at(edit self, x: Int) {
+  count = (x - @columns.start) * slices_per_column
+  @tops.remove_range(0, count)
+  @bottoms.remove_range(0, count)
+  @columns.start = x
 }
 
 fn between(from: i32, to: i32, share: F64) -> i32 {

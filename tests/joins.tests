@@ -42,7 +42,7 @@ test "a taper just past a change of font doesn't float clear of the line" {
     ..........
     ###986....
     ######852.
-    ......742.
+    ......642.
     ..........
     ..........
     """

@@ -218,11 +218,17 @@ fn sides_of(scene: Scene, joins: [Join], profile: Span) -> List<Side> {
   sides.filter(side => side.join.is_step)
 }
 
-fn Side.weight_at(self, x: F64) -> F64 {
-  eased((1.0 - (x - F64(@join.column)) / @length).clamp(0.0, 1.0))
-}
+fn Side.weight_at(self, x: F64) -> F64 { eased(1.0 - (x - F64(@join.column)) / @length) }
 
-fn eased(along: F64) -> F64 { 3.0 * along.powi(2) - 2.0 * along.powi(3) }
+fn eased(along: F64) -> F64 {
+  if along <= 0.0 {
+    0.0
+  } else if along >= 1.0 {
+    1.0
+  } else {
+    3.0 * along.powi(2) - 2.0 * along.powi(3)
+  }
+}
 
 // Returns the middle at x once it has been bent toward the steps, within the rows of `profile`.
 fn bent_middle_at(scene: Scene, span: Span, profile: Span, sides: [Side], x: F64) -> F64 {
@@ -290,7 +296,7 @@ fn mixed(from: (F64, F64), to: (F64, F64), share: F64) -> (F64, F64) {
   (from.0 + (to.0 - from.0) * share, from.1 + (to.1 - from.1) * share)
 }
 
-// Returns the top and bottom at x, which is in `column` or on its edge. An end that has narrowed
+// Returns the top and bottom at x, which is in `column` or just beside it. An end that has narrowed
 // the line at a step slides toward the other side, within the line that has no ends.
 fn edges_in(
   scene: Scene,
@@ -305,19 +311,17 @@ fn edges_in(
   sides = sides_of(scene, joins, span).filter(side => bounds.0 < side.join.column < bounds.1)
   if sides.is_empty() { return edges }
 
-  var shifts = [0.0, 0.0]
+  var shift = 0.0
   for side in sides {
     at = F64(side.join.column) + if side.length > 0.0 { 0.125 } else { -0.125 }
     narrow = glided_edges(scene, all_glides, joins, bounds, side.column, at)
     full = glided_edges(scene, all_glides, joins, none, side.column, at)
     distance = limited(side.join.height - (narrow.0 + narrow.1) / 2.0, narrow, full)
-    shifts[0] += distance * side.weight_at((x * 4.0).floor() / 4.0)
-    shifts[1] += distance * side.weight_at((x * 4.0).ceil() / 4.0)
+    shift += distance * side.weight_at((x * 4.0).floor() / 4.0)
   }
 
-  room = glided_edges(scene, all_glides, joins, none, column, x)
-  (up, down) = (min(shifts[0], shifts[1]), max(shifts[0], shifts[1]))
-  (edges.0 + limited(up, edges, room), edges.1 + limited(down, edges, room))
+  shift = limited(shift, edges, glided_edges(scene, all_glides, joins, none, column, x))
+  (edges.0 + shift, edges.1 + shift)
 }
 
 fn limited(shift: F64, edges: (F64, F64), room: (F64, F64)) -> F64 {
@@ -389,6 +393,15 @@ fn meeting_at(scene: Scene, all_glides: [Glide], x: Int) -> F64 {
   (middles.sum() / 2.0).clamp(top + overlap / 2.0, bottom - overlap / 2.0)
 }
 
+// Says whether the line changes its shape within three of the span's thicknesses of the column.
+fn is_near_join(scene: Scene, span: Span, column: Int) -> Bool {
+  reach = 3 * Int(span.style.thickness)
+  not (2 * reach + 1).all_below(k => {
+    other = joined_span_at(scene, span, F64(column - reach + k))
+    has_same_profile(other, span) and other.style.pattern == span.style.pattern
+  })
+}
+
 // Each pixel gets as much as any that's farther from the corner on its side, up to half of the
 // most.
 fn carried_to(column: [F64], corner: Int) -> List<F64> {
@@ -434,9 +447,16 @@ pub fn coverage(scene: Scene) -> List<F64> {
         bounds = (dot.left, dot.right)
       }
 
+      is_near = is_near_join(scene, span, column)
       var shares = List.filled(page.height, 0.0)
       for fraction in [0.125, 0.375, 0.625, 0.875] {
-        edges = edges_in(scene, all_glides, joins, bounds, column, F64(column) + fraction)
+        x = F64(column) + fraction
+        var edges = edges_in(scene, all_glides, joins, bounds, column, x)
+        if is_near and (x - 0.25 > F64(piece.0) or ends_at(scene, piece.0) is :flat) {
+          before = edges_in(scene, all_glides, joins, bounds, column, x - 0.25)
+          edges = (min(edges.0, before.1 + 0.5), max(edges.1, before.0 - 0.5))
+        }
+
         for row, edit share in shares {
           y = F64(page.top + row)
           share += max(min(edges.1, y + 1.0) - max(edges.0, y), 0.0) / 4.0
