@@ -1,7 +1,7 @@
 # Notes
 
 ## Open questions
-None.
+- May a join change columns farther away than three of their piece's thicknesses, where the rules clash? Today it does in one case: a glide whose other wave isn't in the piece, and is over six times as thick as any span that is. If an inset cut that wave off, or the wavelength changes again within the piece, its pen reaches half its own thickness from the change. Rules 10 and 11 need that.
 
 ## Rules that always hold
 1. An underline never comes within the requested clearance of letter ink, in any direction, even in a glide or at a step. At every progress, no line of a link comes within its clearance of any line's ink.
@@ -28,7 +28,7 @@ None.
 - Dots and waves start at their first span's left edge, and a gap for ink doesn't move what comes after it. A span of another pattern starts them afresh.
 - A dot that lies across a join has the first span's color. Where dotted spans don't join, the second's first dot still leaves the first's gap.
 - A wave keeps its phase across a space between spans too.
-- Joined waves have one continuous curve, which a round pen follows through each change of wavelength, even one just past a piece's end. A glide eases between what the pen would leave along that curve at each wave's size and height.
+- Joined waves have one continuous curve, which a round pen follows through each change of wavelength, even one just past a piece's end. A glide eases between what the pen would leave along that curve at each wave's size and height. If its other wave is beyond a gap and over six times as thick, that one only follows the piece's own wavelengths.
 - Where joined waves differ in size or height, the changes are taken from left to right, and each uses the first of these that fits:
   1. A glide just after the join. It lasts one wavelength of the span that starts there, and is shortened to lie within the joined spans that have the second wave's size and height.
   2. A glide just before the join, which reaches the second wave's size and height there. It lasts one wavelength of the span that ends there. It's shortened to lie within the joined spans that have the first wave's size and height, and to share no column with an earlier glide. It needs at least one column.

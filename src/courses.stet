@@ -5,10 +5,10 @@ part of shapes
 // A join changes the line for this many thicknesses on each side.
 const join_reach = 3
 
-// All that decides a piece's shape. `joins` are those that it would run through if the line had no
-// inset, so that an inset can't shift a wave. They divide it into runs, which each have one profile
-// and are numbered from 0.
-data Course { piece: Interval, tips: Tips, line: [Section], joins: [Join] }
+// All that decides a piece's shape. `uncut` is what the piece would be if the line had no inset, so
+// that an inset can't shift a wave. `joins` are the ones within that. They divide it into runs,
+// which each have one profile and are numbered from 0.
+data Course { piece: Interval, tips: Tips, line: [Section], uncut: Interval, joins: [Join] }
 
 fn Course.run_of(self, section: Section) -> Int {
   @joins.partition_point(join => join.column <= section.columns.start)
@@ -121,7 +121,14 @@ fn Course.outline(self, section: Section, columns: Interval) -> Outline {
 
 // Returns the outline that these columns would have in a run that has this profile.
 fn Course.trace(self, section: Section, run: Int, profile: Profile, columns: Interval) -> Outline {
-  var curve = @curve(section, profile, columns.widened(pen_reach(profile.thickness)))
+  reach = pen_reach(profile.thickness)
+  path = columns.widened(reach)
+
+  // A glide's other wave may be beyond a gap, and so thick that its pen would bring what's there
+  // farther into this piece than a join may reach.
+  is_too_thick = reach > join_reach * Int(section.style.thickness) and not (0 <= run <= @joins.size)
+  near = @joined(section, if is_too_thick { path.intersection(@uncut) } else { path })
+  var curve = curve_along(path, near, profile, section.band.start)
   bends = @pulls(run, profile.thickness, (join, step, x) => if x < join.column {
     step.before
   } else {
@@ -164,10 +171,9 @@ fn Course.pulls(
   pulls.filter(pull => pull.distance != 0)
 }
 
-// Returns the middle of the line along `path`. Each of the joined sections gives it its own
-// wavelength, and the outermost ones run on past the stroke's ends.
-fn Course.curve(self, section: Section, profile: Profile, path: Interval) -> Curve {
-  near = @joined(section, path)
+// Returns the middle of the line along `path`, in a band that starts at the row `band_top`. Each of
+// the sections gives it its own wavelength, and the outermost ones run on to the path's ends.
+fn curve_along(path: Interval, near: [Section], profile: Profile, band_top: Int) -> Curve {
   var heights = List<Height>()
   for i, other in near {
     share = Interval(
@@ -175,7 +181,7 @@ fn Course.curve(self, section: Section, profile: Profile, path: Interval) -> Cur
       if i == near.size - 1 { path.end } else { other.columns.end },
     )
 
-    heights.append(other.curve(profile, section.band.start, share).heights_in(share))
+    heights.append(other.curve(profile, band_top, share).heights_in(share))
   }
 
   Curve { origin: path.start, heights }

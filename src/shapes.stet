@@ -45,7 +45,7 @@ pub fn sheet_for(line: [Section], joins: [Join], pieces: [Interval], uncut: [Int
 
   all_courses = pieces.map(piece => {
     whole = uncut[uncut.partition_point(other => other.end <= piece.start)]
-    Course { piece, tips: Tips(piece, line), line, joins: within(joins, whole) }
+    Course { piece, tips: Tips(piece, line), line, uncut: whole, joins: within(joins, whole) }
   })
 
   var sheet = Sheet()

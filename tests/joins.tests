@@ -98,3 +98,13 @@ test "a taper isn't torn apart by a short, steep glide" {
   frame = Frame(0, 0, 31, 22)
   expect mark_count(drawn(line, frame), frame) == 1
 }
+
+test "a far thicker wave across a gap changes nothing beyond three of the piece's thicknesses" {
+  thin = span(40, 100, Style { ..wavy(2, 40, 6, 1), ends: :flat })
+  stem = [block(39, 0, 1, 24)]
+
+  // Both thick waves have run for whole cycles at the join.
+  quick = Underline(stem, [span(0, 40, wavy(8, 4, -6, 12)), thin])
+  slow = Underline(stem, [span(0, 40, wavy(8, 40, -6, 12)), thin])
+  expect drawn(quick, Frame(43, 0, 57, 24)) == drawn(slow, Frame(43, 0, 57, 24))
+}

@@ -190,13 +190,11 @@ fn joined_span_at(scene: Scene, span: Span, x: F64) -> Span {
   if next is some(other) { joined_span_at(scene, other, x) } else { span }
 }
 
-// Returns the height of the middle of the line at x, with the place and size of `profile`. Joined
-// spans have one curve between them.
+// Returns the height of the middle of the line at x, with the place and size of `profile`.
 fn middle_at(scene: Scene, span: Span, profile: Span, x: F64) -> F64 {
   amplitude = if profile.style.pattern is :wavy(wave) { F64(wave.amplitude) } else { 0.0 }
   crest = F64(profile.baseline + profile.style.offset) + F64(profile.style.thickness) / 2.0
-  cycles = cycles_at(scene, joined_span_at(scene, span, x), x)
-  crest + amplitude * (1.0 - (tau * cycles).sin())
+  crest + amplitude * (1.0 - (tau * cycles_at(scene, span, x)).sin())
 }
 
 // A step at one side of some spans that have one profile. `column` is theirs that's next to it, and
@@ -237,7 +235,8 @@ fn bent_middle_at(scene: Scene, span: Span, profile: Span, sides: [Side], x: F64
   (rows, half) = (rows_of(profile), F64(profile.style.thickness) / 2.0)
   (highest, lowest) = (F64(rows[0]) + half, F64(rows[0] + rows.size) - half)
   for side in sides {
-    unbent = middle_at(scene, span, profile, F64(side.join.column))
+    after = scene.span_at(side.join.column) else panic("spans join")
+    unbent = middle_at(scene, after, profile, F64(side.join.column))
     middle += (side.join.height.clamp(highest, lowest) - unbent) * side.weight_at(x)
   }
 
@@ -254,7 +253,7 @@ fn ends_at(scene: Scene, x: Int) -> Ends {
 // none.
 fn edges_at(
   scene: Scene,
-  joins: [Join],
+  uncut: Uncut,
   span: Span,
   profile: Span,
   bounds: (Int, Int)?,
@@ -267,7 +266,9 @@ fn edges_at(
   is_squeezed = (head is :round or tail is :round) and end - start < thickness
   radius = (if is_squeezed { end - start } else { thickness }) / 2.0
 
-  sides = sides_of(scene, joins, profile)
+  sides = sides_of(scene, uncut.joins, profile)
+  is_too_thick = profile.style.thickness > 6 * Int(span.style.thickness)
+    and (profile.right <= uncut.start or profile.left >= uncut.end)
 
   // The pen stops at every quarter of a column.
   var top = F64.infinity()
@@ -278,7 +279,10 @@ fn edges_at(
         and (tail is not :round or pen <= end - radius) {
       widest = (radius.powi(2) - 0.125.powi(2)).sqrt()
       half = thickness / 2.0 * (radius.powi(2) - (x - pen).powi(2)).sqrt() / widest
-      middle = bent_middle_at(scene, span, profile, sides, pen)
+
+      // Joined spans have one curve between them.
+      at = if is_too_thick { pen.clamp(F64(uncut.start), F64(uncut.end - 1)) } else { pen }
+      middle = bent_middle_at(scene, joined_span_at(scene, span, at), profile, sides, pen)
       (top, bottom) = (min(top, middle - half), max(bottom, middle + half))
     }
 
@@ -301,26 +305,26 @@ fn mixed(from: (F64, F64), to: (F64, F64), share: F64) -> (F64, F64) {
 fn edges_in(
   scene: Scene,
   all_glides: [Glide],
-  joins: [Join],
+  uncut: Uncut,
   bounds: (Int, Int),
   column: Int,
   x: F64,
 ) -> (F64, F64) {
   span = scene.span_at(column) else panic("a piece is inside the spans")
-  edges = glided_edges(scene, all_glides, joins, bounds, column, x)
-  sides = sides_of(scene, joins, span).filter(side => bounds.0 < side.join.column < bounds.1)
+  edges = glided_edges(scene, all_glides, uncut, bounds, column, x)
+  sides = sides_of(scene, uncut.joins, span).filter(side => bounds.0 < side.join.column < bounds.1)
   if sides.is_empty() { return edges }
 
   var shift = 0.0
   for side in sides {
     at = F64(side.join.column) + if side.length > 0.0 { 0.125 } else { -0.125 }
-    narrow = glided_edges(scene, all_glides, joins, bounds, side.column, at)
-    full = glided_edges(scene, all_glides, joins, none, side.column, at)
+    narrow = glided_edges(scene, all_glides, uncut, bounds, side.column, at)
+    full = glided_edges(scene, all_glides, uncut, none, side.column, at)
     distance = limited(side.join.height - (narrow.0 + narrow.1) / 2.0, narrow, full)
     shift += distance * side.weight_at((x * 4.0).floor() / 4.0)
   }
 
-  shift = limited(shift, edges, glided_edges(scene, all_glides, joins, none, column, x))
+  shift = limited(shift, edges, glided_edges(scene, all_glides, uncut, none, column, x))
   (edges.0 + shift, edges.1 + shift)
 }
 
@@ -331,17 +335,17 @@ fn limited(shift: F64, edges: (F64, F64), room: (F64, F64)) -> F64 {
 fn glided_edges(
   scene: Scene,
   all_glides: [Glide],
-  joins: [Join],
+  uncut: Uncut,
   bounds: (Int, Int)?,
   column: Int,
   x: F64,
 ) -> (F64, F64) {
   span = scene.span_at(column) else panic("a piece is inside the spans")
   glide = all_glides.first_where(glide => glide.start <= column < glide.end)
-    else return edges_at(scene, joins, span, span, bounds, x)
+    else return edges_at(scene, uncut, span, span, bounds, x)
   along = (x - F64(glide.start)) / F64(glide.end - glide.start)
-  earlier = edges_at(scene, joins, span, glide.from, bounds, x)
-  later = edges_at(scene, joins, span, glide.to, bounds, x)
+  earlier = edges_at(scene, uncut, span, glide.from, bounds, x)
+  later = edges_at(scene, uncut, span, glide.to, bounds, x)
   mixed(earlier, later, eased(along))
 }
 
@@ -358,8 +362,10 @@ fn steps_at(scene: Scene, all_glides: [Glide], x: Int) -> Bool {
 // The rows or the thickness change just before `column`, and the two sides meet at `height`.
 data Join { column: Int, height: F64, is_step: Bool }
 
-// Returns the joins that a piece would run through if there were no inset.
-fn joins_of(scene: Scene, all_glides: [Glide], piece: (Int, Int)) -> List<Join> {
+// What a piece would be if there were no inset, and the joins that it would run through.
+data Uncut { start: Int, end: Int, joins: List<Join> }
+
+fn uncut_of(scene: Scene, all_glides: [Glide], piece: (Int, Int)) -> Uncut {
   whole = pieces(without_insets(scene)).first_where(other => other.0 <= piece.0 < other.1)
     else panic("an inset only takes columns away")
   var found = List<Join>()
@@ -373,7 +379,7 @@ fn joins_of(scene: Scene, all_glides: [Glide], piece: (Int, Int)) -> List<Join> 
     }
   }
 
-  found
+  Uncut { start: whole.0, end: whole.1, joins: found }
 }
 
 fn meeting_at(scene: Scene, all_glides: [Glide], x: Int) -> F64 {
@@ -419,11 +425,11 @@ pub fn jumps(scene: Scene) -> List<F64> {
   var found = List<F64>()
   for piece in pieces(scene) {
     if scene.span_at(piece.0)?.style.pattern is not some(:wavy(_)) { continue }
-    joins = joins_of(scene, all_glides, piece)
+    uncut = uncut_of(scene, all_glides, piece)
     for x in piece.0 + 1..piece.1 {
       if steps_at(scene, all_glides, x) { continue }
-      before = edges_in(scene, all_glides, joins, piece, x - 1, F64(x))
-      after = edges_in(scene, all_glides, joins, piece, x, F64(x))
+      before = edges_in(scene, all_glides, uncut, piece, x - 1, F64(x))
+      after = edges_in(scene, all_glides, uncut, piece, x, F64(x))
       found.extend([after.0 - before.0, after.1 - before.1])
     }
   }
@@ -438,7 +444,7 @@ pub fn coverage(scene: Scene) -> List<F64> {
   page = scene.page()
   var covered = List.filled(page.buffer_size(), 0.0)
   for piece in pieces(scene) {
-    joins = joins_of(scene, all_glides, piece)
+    uncut = uncut_of(scene, all_glides, piece)
     for column in piece.0..piece.1 {
       span = scene.span_at(column) else panic("a piece is inside the spans")
       var bounds = piece
@@ -451,9 +457,9 @@ pub fn coverage(scene: Scene) -> List<F64> {
       var shares = List.filled(page.height, 0.0)
       for fraction in [0.125, 0.375, 0.625, 0.875] {
         x = F64(column) + fraction
-        var edges = edges_in(scene, all_glides, joins, bounds, column, x)
+        var edges = edges_in(scene, all_glides, uncut, bounds, column, x)
         if is_near and (x - 0.25 > F64(piece.0) or ends_at(scene, piece.0) is :flat) {
-          before = edges_in(scene, all_glides, joins, bounds, column, x - 0.25)
+          before = edges_in(scene, all_glides, uncut, bounds, column, x - 0.25)
           edges = (min(edges.0, before.1 + 0.5), max(edges.1, before.0 - 0.5))
         }
 
@@ -463,7 +469,7 @@ pub fn coverage(scene: Scene) -> List<F64> {
         }
       }
 
-      for join in joins.filter(join => column <= join.column <= column + 1) {
+      for join in uncut.joins.filter(join => column <= join.column <= column + 1) {
         if (join.column == piece.0 or join.column == piece.1)
             and ends_at(scene, column) is not :flat {
           continue
