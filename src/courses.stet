@@ -17,8 +17,8 @@ fn Course.run_of(self, section: Section) -> Int {
 // Returns the joins on the left and the right of a run.
 fn Course.around(self, run: Int) -> (Join?, Join?) { (@joins.get(run - 1), @joins.get(run)) }
 
-// Returns the section's columns in three parts, any of which may be empty. The middle
-// one is too far from any join for that to change its shape.
+// Returns the section's columns in three parts, any of which may be empty. The middle one is too
+// far from any join for that to change its shape.
 fn Course.split(self, section: Section) -> (Interval, Interval, Interval) {
   claim result.0.end == result.1.start <= result.1.end == result.2.start
   claim if not section.columns.is_empty() {
@@ -36,11 +36,13 @@ fn Course.split(self, section: Section) -> (Interval, Interval, Interval) {
 // Returns the columns that no change of profile or wavelength affects.
 fn Course.calm(self, section: Section) -> Interval {
   var calm = section.columns
-  reach = join_reach * Int(section.style.thickness)
+  thickness = section.style.thickness
+  reach = join_reach * Int(thickness)
   :wavy(wave) = section.layout else {
+    // A solid line fills its rows, so it already meets the other side unless an end narrows it.
     (left, right) = @around(@run_of(section))
-    if left is some(join) and @narrows_at(join, section) { calm.start = join.column + reach }
-    if right is some(join) and @narrows_at(join, section) { calm.end = join.column - reach }
+    if left is some(join) and @narrows_at(join, thickness) { calm.start = join.column + reach }
+    if right is some(join) and @narrows_at(join, thickness) { calm.end = join.column - reach }
     return calm
   }
 
@@ -57,10 +59,9 @@ fn Course.calm(self, section: Section) -> Interval {
   calm
 }
 
-// A solid line fills its rows, so it already meets the other side unless an end narrows it there.
-fn Course.narrows_at(self, join: Join, section: Section) -> Bool {
-  to_end = min(join.column - @piece.start, @piece.end - join.column)
-  0 <= to_end <= @tips.reach(section.style.thickness)
+// Says whether an end of the piece may narrow a line of this thickness at the join.
+fn Course.narrows_at(self, join: Join, thickness: u16) -> Bool {
+  0 <= min(join.column - @piece.start, @piece.end - join.column) <= @tips.reach(thickness)
 }
 
 // Writes how much of each pixel the piece covers in these columns of the section, row by row.
@@ -95,6 +96,9 @@ fn Course.slide_at(self, join: Join, x: Int) -> Int {
   if not (@piece.start < join.column < @piece.end) { return 0 }
   column = Interval(x, x + 1)
   section = under(@line, column)[0]
+  thickest = section.glide().map(glide => max(glide.from.thickness, glide.to.thickness))
+  if not @narrows_at(join, thickest else section.style.thickness) { return 0 }
+
   slice = if x < join.column { slices_per_column - 1 } else { 0 }
   height = join.height - section.band.start * units_per_row
   @outline(section, column).slack(slice, height, @endless().outline(section, column))

@@ -247,5 +247,10 @@ pub fn under(sections: [Section], columns: Interval) -> [Section] {
   }
 
   rest = sections[sections.partition_point(section => section.columns.end <= columns.start)..]
-  rest[..rest.partition_point(section => section.columns.start < columns.end)]
+
+  // There are usually only a few, so this doubles a guess before it searches.
+  var count: Size = 1
+  while count < rest.size and rest[count].columns.start < columns.end { count *= 2 }
+  near = rest.first_items(count)
+  near[..near.partition_point(section => section.columns.start < columns.end)]
 }
