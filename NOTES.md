@@ -58,5 +58,5 @@
 - Going back puts each pixel that the hover painted back as it was just before it was last painted, and touches no other. A pixel counts as painted if the line would leave a mark there on a transparent page, so a wholly transparent line paints none.
 - A step returns a rectangle for each line and side of the anchor where it showed or hid part of a piece, in track order. That runs from the first such column to the last, counting only the dots of a dotted piece, and has the rows of the line's box. It's then cut to the frame, and left out if that empties it.
 - A dot that lies across the anchor is on the side that holds its leftmost column, so that side's rectangle reaches past the anchor.
-- A hover serves one frame. A step that fails changes neither the pixels nor the hover.
+- A step that fails changes neither the pixels nor the hover.
 - A step's time goes with what it shows or hides, and not with the link's length or the page's size. A hover's memory goes with the underline's area, and not the page's.

@@ -42,6 +42,8 @@ Lengths are whole device pixels, and rows count downward. Pixels are `0xAARRGGBB
 
 **Make `offset` larger than `clearance`, by at least as far as round letters dip below the baseline.** Clearance counts in every direction, so otherwise each o and e opens a gap too. In DejaVu Sans at 64 pixels they dip by one row, so a clearance of 4 needs an offset of 5. Larger text dips farther. To measure it, take `frame.rows().end - baseline` of an o.
 
+**Spans join only if they touch and share a row.** They also need the same kind of pattern, and dotted ones the same rows and gap. Otherwise each has its own ends, and has to meet its `min_length` alone. So end each span where the next starts, even with letter spacing, and keep thin lines' offsets close enough to overlap.
+
 Where joined waves differ in size or height, the line glides from one to the other just after the join. If that would bring it too near the ink, it glides just before the join, or else steps. So each span's `offset` only has to suit its own font. Each end of a piece has the shape of the span that holds its outermost column. NOTES.md has the exact rules.
 
 ## Pulling a line in from its ends
@@ -102,6 +104,17 @@ fn main() {
 The lines share one progress, as if they were laid end to end from each one's first piece to its last. An `Interval` doesn't include its `end`.
 
 **If the page is repainted under a hover, make a new Hover, and step it to the current progress.** The old one would put back pixels of the old page. That needs a repaint that has wiped out all of the underline, so to repaint just a part, step to 0 first, and step forward again afterward. If you repaint on every frame, just call `link.draw`.
+
+## What an animation needs
+**A Reveal or a Hover serves one buffer and one frame, and needs its line's pixels to itself while it's showing.** It only remembers how much it has shown, and can't know what else paints the page. So if you break this rule, you get marks or dashes, and no error.
+
+| If | Then |
+|-|-|
+| Two links touch | Keep their lines from sharing a pixel. If both have the same column, as edges that were rounded outward can, give them an `inset` of 1. Otherwise the first to fade out leaves that column painted for good. |
+| The pointer returns while a link is fading | Keep the same Hover, and step it forward again. If you have to replace one, step it to 0 first, or its paint stays. |
+| You swap buffers | Give each buffer its own Reveal or Hover, and take that to the current progress on its buffer's turn. Give every one the final progress. A step's rectangles say what changed since that buffer's last turn. |
+| The page is in tiles | Give each tile its own Reveal or Hover of the whole line, with that tile's frame, and give them all the same progress. |
+| An animation has no duration | Pass its final progress, and don't divide. 0 / 0 is NaN, which panics. |
 
 ## Demo and speed
 The demo draws each pattern, a change of font, four moments of a reveal, a wrapped link hovering in and out, and two neighboring links without and with an inset.

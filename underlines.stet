@@ -236,8 +236,8 @@ pub fn Reveal.new(take line: Underline, from: Anchor = :left) -> Reveal {
 }
 
 // Draws the part of the line up to `progress` that earlier calls haven't, so pass the same pixels
-// each time. At 1 they're exactly what `Underline.draw` would have made. This never erases, so to
-// shrink the line, or to draw on a repainted page, advance a new Reveal.
+// and frame each time. At 1 they're exactly what `Underline.draw` would have made. This never
+// erases, so to shrink the line, or to draw on a repainted page, advance a new Reveal.
 //
 // Fails with ShortBuffer as `draw` does, and then changes nothing.
 pub fn Reveal.advance(edit self, edit pixels: [u32], frame: Frame, progress: Progress)
