@@ -39,6 +39,7 @@
   - An end that has narrowed the line at a step moves toward that point too, and that fades out in the same way. It stays within what the line would cover if it didn't end.
   - If a column beside the join has no strong pixel at the nearest corner to that point, its paint is carried on to there at half strength.
 - Within three of its span's thicknesses of a change of rows, thickness or wavelength, each quarter of a column is stretched to within half a row of the one before. So a short glide doesn't tear a thin line or a taper.
+- Cutting a span into alike spans changes no pixel.
 - The minimum is for the finished line, so partway through a reveal a piece may be shorter.
 - A reveal from the center starts at the middle of the line. If the length is odd, the middle column belongs to the right half.
 - A reveal's moving edge is a straight cut. A dot appears when the reveal takes in its leftmost column.

@@ -44,7 +44,7 @@ Lengths are whole device pixels, and rows count downward. Pixels are `0xAARRGGBB
 
 **Spans join only if they touch and share a row.** They also need the same kind of pattern, and dotted ones the same rows and gap. Otherwise each has its own ends, and has to meet its `min_length` alone. So end each span where the next starts, even with letter spacing, and keep thin lines' offsets close enough to overlap.
 
-Where joined waves differ in size or height, the line glides from one to the other just after the join. If that would bring it too near the ink, it glides just before the join, or else steps. So each span's `offset` only has to suit its own font. Each end of a piece has the shape of the span that holds its outermost column. NOTES.md has the exact rules.
+Where joined waves differ in size or height, the line glides from one to the other just after the join. If that would bring it too near the ink, it glides just before the join, or else steps. So each span's `offset` only has to suit its own font. At a step, a wave or a narrowing end bends within its own rows to meet the other side, so a solid or wavy piece is one unbroken mark. A piece that's too short for a span's `min_length` loses just that span's columns, and what's left is measured again. Each end of a piece has the shape of the span that holds its outermost column. NOTES.md has the exact rules.
 
 ## Pulling a line in from its ends
 Two links that sit side by side look like one, and in large type a line sticks out past its letters. Give the style an `inset`, from 0 to 65,535 pixels, and leave the spans as they are, since narrowing those would shift every dot and wave.
@@ -122,7 +122,7 @@ The demo draws each pattern, a change of font, four moments of a reveal, a wrapp
     stet build demo/main.stet -o tmp/demo && tmp/demo > tmp/demo.bmp
     stet build bench/main.stet -o tmp/bench && tmp/bench
 
-On one core of a shared Xeon server, a link of 15 glyphs and 605 pixels took 5 to 23 µs to lay out and 3 to 11 µs to draw, with waves the slowest. For each span, an Underline stores its ends and a few periods of its pattern, or as much of those as the span shows, at a byte a pixel. So length costs little memory, but thickness costs its square: at 65,535 pixels, a dot takes 4 GB and two tapered ends take 26 GB. Each glyph is also compared with every span that's within the line's largest clearance of it, and up to four more times where a wave might glide. Bound any style that comes from someone you don't trust.
+On one core of a shared Xeon server, a link of 15 glyphs and 605 pixels took 5 to 23 µs to lay out and 3 to 11 µs to draw, with waves the slowest. For each span, an Underline stores its ends, a few periods of its pattern and three thicknesses beside each change of shape, or as much of those as the span shows, at a byte a pixel. So length costs little memory, but thickness costs its square: at 65,535 pixels, a dot takes 4 GB and two tapered ends take 26 GB. Each glyph is also compared with every span that's within the line's largest clearance of it, up to four more times where a wave might glide, and once more if a line with an inset changes its rows or thickness. A line of 200,000 letters whose wave changes at each took 1.3 s to lay out, and 200,000 spans with rising minimums took 0.1 s. Bound any style that comes from someone you don't trust.
 
 Making a hover of that link, and taking 12 steps in and 12 out, took 14 to 38 µs. A step finds its lines and pieces by binary search, and then only visits the columns that it shows or hides. A hover stores its link, and 4 bytes for each pixel of the frame that's in a piece's columns and rows. Laying out a link compares every line with every glyph, so 1,000 lines of 50 glyphs took 0.8 s. A line that's among the earlier ones, and not beyond them, is also compared with each of those.
 
@@ -149,14 +149,16 @@ And for links:
 Besides the parts named above:
 - that every piece is painted, in the right color, and is blended correctly
 - the shapes of ends, dots and waves, and which span decides an end's shape
+- that a solid or wavy piece is unbroken at every join, and that a wave's edges don't jump unless it steps
 - where the first dot falls, whether and where a wave glides, and which rows a glide uses
 - that an inset moves no dot, wave or glide
 - where a reveal or a link starts to grow, in which direction, and how much of it shows between 0 and 1
 - which line, span and fault a refusal names
 - that a step's rectangles are no larger or more numerous than they should be, are cut to the frame, and are in track order
+- the advice on what an animation needs
 - how much time and memory a layout, a step or a hover takes
 
-Generated scenes compare the pieces, and all four channels of each pixel, with a slow, plain version (tests/plain.tests). Their spans are up to 600 columns long, some have insets, and some are waves that change often among specks of ink. They're also split, revealed in stages, and drawn in frames that cut the line or have padding. Generated links are stepped back and forth while the caller paints on the page too, and each step's pixels and rectangles are compared with those of tests/plain_links.tests. Other generated lines have each size at an end of its range, or a budget for time and memory. The advice on `offset` is tested on DejaVu Sans at 64 pixels.
+Generated scenes compare the pieces, and all four channels of each pixel, with a slow, plain version (tests/plain.tests). Their spans are up to 600 columns long, some have insets, and some change their wave, their rows or their minimum every few columns, among specks of ink. They're also split, revealed in stages, and drawn in frames that cut the line or have padding. Generated links are stepped back and forth while the caller paints on the page too, and each step's pixels and rectangles are compared with those of tests/plain_links.tests. Other generated lines have each size at an end of its range, or a budget for time and memory. The advice on `offset` is tested on DejaVu Sans at 64 pixels.
 
 ## What's checked at run time
 A number outside its type's range, or a progress of NaN, panics. Indexes and sums that the compiler can't prove safe are checked on each call, so it isn't proved that a call never panics.
