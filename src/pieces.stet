@@ -261,10 +261,6 @@ fn too_strict_for(piece: Interval, stroke: [Section]) -> Interval? {
 
   crossed = under(stroke, piece)
   for i in 0..crossed.size.ceil_div(2) {
-    invariant every k, section in crossed {
-      if k < i or k >= crossed.size - i { piece.end - piece.start >= section.style.min_length }
-    }
-
     (left, right) = (crossed[i], crossed[crossed.size - 1 - i])
     if piece.length() < left.style.min_length { return left.columns }
     if piece.length() < right.style.min_length { return right.columns }

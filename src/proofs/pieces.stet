@@ -45,10 +45,6 @@ proof fn rooms_hold_stretches(whole: Interval, blocked: [Interval], rooms: [Inte
         and every x in stretch.start..stretch.end { not covers(blocked, x) } {
       is_held(stretch, rooms)
     }
-  } by {
-    prove if stretch.start < stretch.end and whole.holds(stretch) {
-      covers(blocked, stretch.start) or covers(rooms, stretch.start)
-    }
   }
 }
 
