@@ -1,7 +1,7 @@
 # Notes
 
 ## Open questions
-- May a join change columns farther away than three of their piece's thicknesses, where the rules clash? Today it does in one case: a glide whose other wave isn't in the piece, and is over six times as thick as any span that is. If an inset cut that wave off, or the wavelength changes again within the piece, its pen reaches half its own thickness from the change. Rules 10 and 11 need that.
+There are none.
 
 ## Rules that always hold
 1. An underline never comes within the requested clearance of letter ink, in any direction, even in a glide or at a step. At every progress, no line of a link comes within its clearance of any line's ink.
@@ -39,6 +39,7 @@
   - An end that has narrowed the line at a step moves toward that point too, and that fades out in the same way. It stays within what the line would cover if it didn't end.
   - If a column beside the join has no strong pixel at the nearest corner to that point, its paint is carried on to there at half strength.
 - Within three of its span's thicknesses of a change of rows, thickness or wavelength, each quarter of a column is stretched to within half a row of the one before. So a short glide doesn't tear a thin line or a taper.
+- Apart from its glide, a join changes no column that's more than three thicknesses away, by the piece's thickest span. Rules 10 and 11 come first, though. If a glide's other wave is outside the piece and over six times as thick, and an inset cut it off or the wavelength changes again within the piece, its pen reaches half its own thickness from the change.
 - Cutting a span into alike spans changes no pixel.
 - The minimum is for the finished line, so partway through a reveal a piece may be shorter.
 - A reveal from the center starts at the middle of the line. If the length is odd, the middle column belongs to the right half.
