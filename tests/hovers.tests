@@ -3,8 +3,8 @@ import underlines {
 }
 import ./pictures { block, link_page, link_style, piece_bounds, runs, text_line }
 
-const first = text_line(40, 99, 10)
-const second = text_line(0, 39, 30)
+const first = text_line(40, 100, 10)
+const second = text_line(0, 40, 30)
 const dotted = Style { ..link_style, pattern: :dotted(Dots { gap: 2 }), thickness: 4 }
 
 const wavy = Style {
@@ -23,66 +23,65 @@ fn busy_page() -> List<u32> {
   List.filled_by(link_page.buffer_size(), at => 0xff00_0000 | u32(at * 3001))
 }
 
-// Both ranges include their ends.
 fn rectangle(columns: (Int, Int), rows: (Int, Int)) -> Rectangle {
-  Rectangle { columns: Interval(columns.0, columns.1 + 1), rows: Interval(rows.0, rows.1 + 1) }
+  Rectangle { columns: Interval(columns.0, columns.1), rows: Interval(rows.0, rows.1) }
 }
 
-fn in_first(left: Int, right: Int) -> Rectangle { rectangle((left, right), (12, 13)) }
+fn in_first(left: Int, right: Int) -> Rectangle { rectangle((left, right), (12, 14)) }
 
-fn in_second(left: Int, right: Int) -> Rectangle { rectangle((left, right), (32, 33)) }
+fn in_second(left: Int, right: Int) -> Rectangle { rectangle((left, right), (32, 34)) }
 
 test "a hover goes forward and back over the lines" {
   var pixels = blank_page(), hover = Hover(Link([], [first, second]), link_page)
-  expect hover.step(edit pixels, 0.3) == [in_first(40, 69)]
-  expect (runs(pixels, 12), runs(pixels, 32)) == ([(40, 69)], [])
-  expect hover.step(edit pixels, 0.75) == [in_first(70, 99), in_second(0, 14)]
-  expect (runs(pixels, 12), runs(pixels, 32)) == ([(40, 99)], [(0, 14)])
-  expect hover.step(edit pixels, 0.5) == [in_first(90, 99), in_second(0, 14)]
-  expect (runs(pixels, 12), runs(pixels, 32)) == ([(40, 89)], [])
+  expect hover.step(edit pixels, 0.3) == [in_first(40, 70)]
+  expect (runs(pixels, 12), runs(pixels, 32)) == ([(40, 70)], [])
+  expect hover.step(edit pixels, 0.75) == [in_first(70, 100), in_second(0, 15)]
+  expect (runs(pixels, 12), runs(pixels, 32)) == ([(40, 100)], [(0, 15)])
+  expect hover.step(edit pixels, 0.5) == [in_first(90, 100), in_second(0, 15)]
+  expect (runs(pixels, 12), runs(pixels, 32)) == ([(40, 90)], [])
   expect hover.step(edit pixels, 0.5) == []
 }
 
 test "each side of the anchor has its own rectangles, in track order" {
-  lines = [first, text_line(0, 40, 30)]
+  lines = [first, text_line(0, 41, 30)]
   var pixels = blank_page(), hover = Hover(Link([], lines, from: :middle), link_page)
-  expect hover.step(edit pixels, 0.5) == [in_first(65, 89), in_first(90, 99), in_second(0, 15)]
-  expect (runs(pixels, 12), runs(pixels, 32)) == ([(65, 99)], [(0, 15)])
+  expect hover.step(edit pixels, 0.5) == [in_first(65, 90), in_first(90, 100), in_second(0, 16)]
+  expect (runs(pixels, 12), runs(pixels, 32)) == ([(65, 100)], [(0, 16)])
 
   pixels = blank_page()
   hover = Hover(Link([], lines, :right_to_left, :middle), link_page)
-  expect hover.step(edit pixels, 0.5) == [in_first(50, 74), in_first(40, 49), in_second(25, 40)]
+  expect hover.step(edit pixels, 0.5) == [in_first(50, 75), in_first(40, 50), in_second(25, 41)]
 }
 
 test "a rectangle has all the rows of its line's box" {
-  stepped = text_line(40, 69, 10) + text_line(70, 99, 15)
+  stepped = text_line(40, 70, 10) + text_line(70, 100, 15)
   var pixels = blank_page(), hover = Hover(Link([], [stepped]), link_page)
-  expect hover.step(edit pixels, 0.5) == [rectangle((40, 69), (12, 18))]
+  expect hover.step(edit pixels, 0.5) == [rectangle((40, 70), (12, 19))]
 }
 
 test "a dot that lies across the anchor goes with the side that has its leftmost column" {
   // The anchor is between the columns 19 and 20.
-  link = Link([], [text_line(0, 39, 30, dotted)], from: :middle)
+  link = Link([], [text_line(0, 40, 30, dotted)], from: :middle)
   var pixels = blank_page(), hover = Hover(link, link_page)
-  expect hover.step(edit pixels, 0.1) == [rectangle((18, 21), (32, 35))]
+  expect hover.step(edit pixels, 0.1) == [rectangle((18, 22), (32, 36))]
 
   pixels = blank_page()
-  hover = Hover(Link([], [text_line(0, 39, 10, dotted)], from: :middle), link_page)
+  hover = Hover(Link([], [text_line(0, 40, 10, dotted)], from: :middle), link_page)
   expect hover.step(edit pixels, 1.0)
-    == [rectangle((0, 21), (12, 15)), rectangle((24, 39), (12, 15))]
+    == [rectangle((0, 22), (12, 16)), rectangle((24, 40), (12, 16))]
 }
 
 test "each line is inset as it would be alone, and the track goes by the shortened pieces" {
   inset = Style { ..link_style, inset: 5 }
-  lines = [text_line(40, 99, 10, inset), text_line(0, 39, 30, inset)]
+  lines = [text_line(40, 100, 10, inset), text_line(0, 40, 30, inset)]
   (direction, in_next) =
-    each((Direction.left_to_right, (5, 14)), (Direction.right_to_left, (25, 34)))
+    each((Direction.left_to_right, (5, 15)), (Direction.right_to_left, (25, 35)))
   link = Link([], lines, direction)
   expect link.lines.map(piece_bounds) == [[(45, 95)], [(5, 35)]]
 
   var pixels = blank_page(), hover = Hover(link, link_page)
-  expect hover.step(edit pixels, 0.75) == [in_first(45, 94), in_second(in_next.0, in_next.1)]
-  expect (runs(pixels, 12), runs(pixels, 32)) == ([(45, 94)], [in_next])
+  expect hover.step(edit pixels, 0.75) == [in_first(45, 95), in_second(in_next.0, in_next.1)]
+  expect (runs(pixels, 12), runs(pixels, 32)) == ([(45, 95)], [in_next])
 }
 
 test "a hover of a link with no lines returns no rectangles" {
@@ -97,20 +96,20 @@ test "a step within a gap changes nothing" {
   before = copy pixels
   expect hover.step(edit pixels, 0.23) == []
   expect pixels == before
-  expect hover.step(edit pixels, 0.3) == [in_first(63, 69)]
-  expect runs(pixels, 12) == [(40, 58), (63, 69)]
+  expect hover.step(edit pixels, 0.3) == [in_first(63, 70)]
+  expect runs(pixels, 12) == [(40, 59), (63, 70)]
 }
 
 test "going back takes a dot away whole" {
-  var pixels = blank_page(), hover = Hover(Link([], [text_line(0, 39, 30, dotted)]), link_page)
+  var pixels = blank_page(), hover = Hover(Link([], [text_line(0, 40, 30, dotted)]), link_page)
   _ = hover.step(edit pixels, 0.325)
-  expect runs(pixels, 33) == [(0, 3), (6, 9), (12, 15)]
-  expect hover.step(edit pixels, 0.3) == [rectangle((12, 15), (32, 35))]
-  for y in 32..=35 { expect runs(pixels, y) == [(0, 3), (6, 9)] }
+  expect runs(pixels, 33) == [(0, 4), (6, 10), (12, 16)]
+  expect hover.step(edit pixels, 0.3) == [rectangle((12, 16), (32, 36))]
+  for y in 32..=35 { expect runs(pixels, y) == [(0, 4), (6, 10)] }
 }
 
 test "each step leaves the page as one draw would, and a pixel that isn't painted is left alone" {
-  link = Link([], [text_line(40, 99, 10, wavy), text_line(0, 39, 30, wavy)])
+  link = Link([], [text_line(40, 100, 10, wavy), text_line(0, 40, 30, wavy)])
   var pixels = busy_page(), hover = Hover(link, link_page)
   for progress in [1.0, 0.2, 0.9, -0.5, 1.3] {
     var once = busy_page()
@@ -143,7 +142,7 @@ test "a pixel goes back to what it was just before it was last painted" {
 
 test "a transparent line paints nothing, so going back touches nothing" {
   clear = Style { ..each(link_style, dotted, wavy), color: Color(255, 255, 255, 0) }
-  var pixels = blank_page(), hover = Hover(Link([], [text_line(40, 99, 10, clear)]), link_page)
+  var pixels = blank_page(), hover = Hover(Link([], [text_line(40, 100, 10, clear)]), link_page)
   _ = hover.step(edit pixels, 1.0)
   pixels = busy_page()
   _ = hover.step(edit pixels, 0.0)
@@ -155,6 +154,6 @@ test "a step that fails changes neither the pixels nor the hover" {
   var pixels = List.filled(30 * 13, u32(0)), hover = Hover(Link([], [first, second]), frame)
   expect hover.step(edit pixels[1..], 1.0) fails ShortBuffer { needed: 390, given: 389 }
   expect pixels.all(pixel => pixel == 0)
-  expect hover.step(edit pixels, 1.0) == [rectangle((50, 79), (12, 12))]
+  expect hover.step(edit pixels, 1.0) == [rectangle((50, 80), (12, 13))]
   expect pixels == List.filled(30 * 12, u32(0)) + List.filled(30, u32(0xff00_0000))
 }

@@ -6,14 +6,14 @@ const wavy = Style { ..link_style, pattern: :wavy(Wave { amplitude: 2, wavelengt
 
 // Returns a line of one span, over the columns 0 to 99.
 fn inset_by(inset: u16, style: Style = link_style, glyphs: [Glyph] = []) -> Underline {
-  Underline(glyphs, text_line(0, 99, 10, Style { ..style, inset }))
+  Underline(glyphs, text_line(0, 100, 10, Style { ..style, inset }))
 }
 
-// Draws the line, and wipes out all but the columns from `first` to `last`.
-fn cropped(line: Underline, first: Int, last: Int) -> List<u32> {
+// Draws the line, and wipes out all but the columns from `start` up to `end`.
+fn cropped(line: Underline, start: Int, end: Int) -> List<u32> {
   var pixels = drawn(line, link_page)
   for at, edit pixel in pixels {
-    if not (first <= at % link_page.width <= last) { pixel = 0 }
+    if not (start <= at % link_page.width < end) { pixel = 0 }
   }
 
   pixels
@@ -25,7 +25,7 @@ test "an inset shortens both ends, and a reveal goes by what's left" {
 
   var pixels = List.filled(link_page.buffer_size(), u32(0)), animation = Reveal(inset_by(5))
   animation.advance(edit pixels, link_page, 0.5)
-  expect runs(pixels, 12) == [(5, 49)]
+  expect runs(pixels, 12) == [(5, 50)]
 }
 
 test "insets that meet or cross leave no piece" {
@@ -39,7 +39,7 @@ test "insets that meet or cross leave no piece" {
 
 test "an end at an inset's edge has its usual shape" {
   style = Style { ..link_style, thickness: 6, ends: each(Ends.round, Ends.tapered) }
-  narrowed = Underline([], text_line(5, 94, 10, style))
+  narrowed = Underline([], text_line(5, 95, 10, style))
   expect drawn(inset_by(5, style), link_page) == drawn(narrowed, link_page)
 }
 
@@ -52,26 +52,26 @@ test "an inset counts the columns of a gap, and takes a piece that's wholly with
 
 test "only the outermost nonempty spans' insets count, and the new outermost ones shape the ends" {
   thick = Style { ..link_style, thickness: 6 }
-  spans = text_line(-10, -11, 10, Style { ..thick, inset: 30 })
-    + text_line(0, 3, 10, Style { ..thick, ends: :round, inset: 10 })
-    + text_line(4, 49, 10, Style { ..thick, inset: 20 })
-    + text_line(50, 99, 10, Style { ..thick, inset: 2 })
+  spans = text_line(-10, -10, 10, Style { ..thick, inset: 30 })
+    + text_line(0, 4, 10, Style { ..thick, ends: :round, inset: 10 })
+    + text_line(4, 50, 10, Style { ..thick, inset: 20 })
+    + text_line(50, 100, 10, Style { ..thick, inset: 2 })
   line = Underline([], spans)
   expect piece_bounds(line) == [(10, 98)]
-  expect drawn(line, link_page) == drawn(Underline([], text_line(10, 97, 10, thick)), link_page)
+  expect drawn(line, link_page) == drawn(Underline([], text_line(10, 98, 10, thick)), link_page)
 }
 
 test "an inset counts the spaces between spans, from either end" {
   inset = Style { ..link_style, inset: 12 }
-  spans = text_line(0, 3, 10, inset)
-    + text_line(10, 89, 10)
-    + text_line(96, 99, 10, inset)
-    + text_line(105, 104, 10)
+  spans = text_line(0, 4, 10, inset)
+    + text_line(10, 90, 10)
+    + text_line(96, 100, 10, inset)
+    + text_line(105, 105, 10)
   expect piece_bounds(Underline([], spans)) == [(12, 88)]
 }
 
 test "a line of empty spans has no piece, whatever their insets" {
-  spans: List<Span> = text_line(7, 6, 10, Style { ..link_style, inset: 3 })
+  spans: List<Span> = text_line(7, 7, 10, Style { ..link_style, inset: 3 })
   expect Underline([], spans).pieces.is_empty()
 }
 
@@ -79,28 +79,28 @@ test "a dot that an inset reaches into goes, and the others stay where they were
   line = inset_by(each(3, 5, 6), dotted)
   expect piece_bounds(line) == [(6, 94)]
   expect runs(drawn(line, link_page), 13).size == 15
-  expect drawn(line, link_page) == cropped(inset_by(0, dotted), 6, 93)
+  expect drawn(line, link_page) == cropped(inset_by(0, dotted), 6, 94)
 }
 
 test "an inset doesn't shift a wave" {
-  expect drawn(inset_by(5, wavy), link_page) == cropped(inset_by(0, wavy), 5, 94)
+  expect drawn(inset_by(5, wavy), link_page) == cropped(inset_by(0, wavy), 5, 95)
 }
 
 // The wave changes size at column 30, so a glide after that has the columns 30 to 45.
 fn growing_wave(inset: u16, glyphs: [Glyph]) -> Underline {
   taller = Style { ..wavy, pattern: :wavy(Wave { amplitude: 5, wavelength: 16 }) }
-  spans = text_line(0, 29, 10, Style { ..wavy, inset }) + text_line(30, 99, 14, taller)
+  spans = text_line(0, 30, 10, Style { ..wavy, inset }) + text_line(30, 100, 14, taller)
   Underline(glyphs, spans)
 }
 
 test "an inset doesn't move a glide, even if it covers the ink that keeps one away" {
   speck = [block(31, 12, 1, 1)]
-  expect cropped(growing_wave(0, speck), 35, 99) != cropped(growing_wave(0, []), 35, 99)
+  expect cropped(growing_wave(0, speck), 35, 100) != cropped(growing_wave(0, []), 35, 100)
 
   glyphs = speck[..each(0, 1)]
   inset = each(20, 35)
   expect drawn(growing_wave(u16(inset), glyphs), link_page)
-    == cropped(growing_wave(0, glyphs), inset, 99)
+    == cropped(growing_wave(0, glyphs), inset, 100)
 }
 
 test "a piece that an inset leaves shorter than the minimum goes" {
@@ -114,6 +114,6 @@ test "a piece that an inset leaves shorter than the minimum goes" {
 
 test "a span's minimum costs no other span a column, whether or not an inset covers it" {
   strict = Style { ..link_style, min_length: 200, inset: each(3, 4) }
-  expect piece_bounds(Underline([], text_line(0, 3, 10, strict) + text_line(4, 99, 10)))
+  expect piece_bounds(Underline([], text_line(0, 4, 10, strict) + text_line(4, 100, 10)))
     == [(4, 100)]
 }

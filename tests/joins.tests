@@ -24,11 +24,11 @@ test "a large wave has no barb where it glides into a small one" {
 
 const page = Frame(0, 0, 100, 18)
 
-// Returns the first and the last row that has paint in these columns.
+// Returns the start and the end of the rows that have paint in these columns.
 fn painted_rows(line: Underline, start: Int, end: Int) -> (Int?, Int?) {
   pixels = drawn(line, Frame(start, 0, end - start, page.height))
   rows = pixels.chunks(end - start).map(row => row.any(pixel => pixel != 0))
-  (rows.find(true), rows.find_last_where(is_painted => is_painted))
+  (rows.find(true), rows.find_last_where(is_painted => is_painted).map(last => last + 1))
 }
 
 test "a taper just past a change of font doesn't float clear of the line" {
@@ -37,7 +37,7 @@ test "a taper just past a change of font doesn't float clear of the line" {
   line = Underline([block(46, -10, 4, 25)], [span(0, 40, small), span(40, 100, large)])
   expect piece_bounds(line) == [(0, 43), (53, 100)]
   expect is_unbroken_at(drawn(line, page), page, 40)
-  expect painted_rows(line, 0, 40) == (3, 4) and painted_rows(line, 40, 100) == (4, 9)
+  expect painted_rows(line, 0, 40) == (3, 5) and painted_rows(line, 40, 100) == (4, 10)
   expect picture(line, Frame(34, 2, 10, 6)) == """
     ..........
     ###986....
@@ -55,7 +55,7 @@ test "a wave that steps is unbroken" {
   line = Underline(glyphs, [span(0, 40, small), span(40, 100, large)])
   expect piece_bounds(line) == [(0, 31), (37, 100)]
   expect is_unbroken_at(drawn(line, page), page, 40)
-  expect painted_rows(line, 0, 40) == (3, 8) and painted_rows(line, 40, 100) == (6, 14)
+  expect painted_rows(line, 0, 40) == (3, 9) and painted_rows(line, 40, 100) == (6, 15)
   expect picture(line, Frame(36, 3, 16, 12)) == """
     ................
     .11.............

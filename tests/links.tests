@@ -1,8 +1,8 @@
 import underlines { Direction, Dots, Link, LinkAnchor, RefusedLine, ShortBuffer, Span, Style, Wave }
 import ./pictures { block, drawn_at, link_page, link_style, piece_bounds, runs, text_line }
 
-const first = text_line(40, 99, 10)
-const second = text_line(0, 39, 30)
+const first = text_line(40, 100, 10)
+const second = text_line(0, 40, 30)
 
 test "a line avoids the ink of the other lines" {
   link = Link([block(60, 14, 2, 16)], [first, [], second])
@@ -10,36 +10,36 @@ test "a line avoids the ink of the other lines" {
 }
 
 test "boxes may touch, but not share a pixel" {
-  expect Link([], [first, text_line(0, 39, 11)]) succeeds
-  expect Link([], [first, text_line(0, 40, 12)]) succeeds
-  expect Link([], [first, text_line(0, 40, 11)]) fails RefusedLine { line: 1, fault: :overlap }
+  expect Link([], [first, text_line(0, 40, 11)]) succeeds
+  expect Link([], [first, text_line(0, 41, 12)]) succeeds
+  expect Link([], [first, text_line(0, 41, 11)]) fails RefusedLine { line: 1, fault: :overlap }
 }
 
 test "a box holds the space between its spans, and all the rows of a wave" {
   wavy = Style { ..link_style, pattern: :wavy(Wave { amplitude: 2, wavelength: 16 }) }
-  apart = text_line(0, 9, 0) + text_line(90, 99, 10, wavy)
-  expect Link([], [apart, text_line(50, 50, 16)]) succeeds
-  expect Link([], [apart, text_line(50, 50, 15)]) fails RefusedLine { line: 1, fault: :overlap }
+  apart = text_line(0, 10, 0) + text_line(90, 100, 10, wavy)
+  expect Link([], [apart, text_line(50, 51, 16)]) succeeds
+  expect Link([], [apart, text_line(50, 51, 15)]) fails RefusedLine { line: 1, fault: :overlap }
 }
 
 test "a line's box is there even if it has no piece" {
-  too_short = text_line(40, 99, 10, Style { ..link_style, min_length: 61 })
+  too_short = text_line(40, 100, 10, Style { ..link_style, min_length: 61 })
   expect Link([], [too_short, first]) fails RefusedLine { line: 1, fault: :overlap }
 }
 
 test "an inset doesn't shrink a box" {
   inset = Style { ..link_style, inset: each(5, 65_535) }
-  lines = [text_line(40, 99, 10, inset), text_line(0, 40, 11, inset)]
+  lines = [text_line(40, 100, 10, inset), text_line(0, 41, 11, inset)]
   expect Link([], lines) fails RefusedLine { line: 1, fault: :overlap }
 }
 
 test "an empty span adds nothing to a box" {
-  expect Link([], [text_line(0, -1, 30) + first, second, text_line(50, 49, 10)]) succeeds
+  expect Link([], [text_line(0, 0, 30) + first, second, text_line(50, 50, 10)]) succeeds
 }
 
 test "a line may lie between earlier ones, but not on any of them" {
-  expect Link([], [first, second, text_line(0, 99, 20)]) succeeds
-  expect Link([], [first, second, [], text_line(99, 120, 9)]) fails RefusedLine {
+  expect Link([], [first, second, text_line(0, 100, 20)]) succeeds
+  expect Link([], [first, second, [], text_line(99, 121, 9)]) fails RefusedLine {
     line: 3,
     fault: :overlap,
   }
@@ -70,37 +70,37 @@ fn shown(link: Link, progress: F64) -> List<List<(Int, Int)>> {
 
 test "the lines share one progress, in either direction, and a line with no spans takes none" {
   lines = each([first, second][..], [first, [], second][..])
-  expect shown(Link([], lines), 0.3) == [[(40, 69)], []]
-  expect shown(Link([], lines), 0.75) == [[(40, 99)], [(0, 14)]]
-  expect shown(Link([], lines, :right_to_left), 0.75) == [[(40, 99)], [(25, 39)]]
-  expect shown(Link([], lines, from: :end), 0.5) == [[(90, 99)], [(0, 39)]]
+  expect shown(Link([], lines), 0.3) == [[(40, 70)], []]
+  expect shown(Link([], lines), 0.75) == [[(40, 100)], [(0, 15)]]
+  expect shown(Link([], lines, :right_to_left), 0.75) == [[(40, 100)], [(25, 40)]]
+  expect shown(Link([], lines, from: :end), 0.5) == [[(90, 100)], [(0, 40)]]
 }
 
 test "the middle column of an odd length belongs to the later half, and halves round up" {
-  lines = [first, text_line(0, 40, 30)]
-  expect shown(Link([], lines, from: :middle), 0.5) == [[(65, 99)], [(0, 15)]]
-  expect shown(Link([], lines, :right_to_left, :middle), 0.5) == [[(40, 74)], [(25, 40)]]
+  lines = [first, text_line(0, 41, 30)]
+  expect shown(Link([], lines, from: :middle), 0.5) == [[(65, 100)], [(0, 16)]]
+  expect shown(Link([], lines, :right_to_left, :middle), 0.5) == [[(40, 75)], [(25, 41)]]
 }
 
 test "a line gives the track its gaps, but not what's beyond its outermost pieces" {
   // The pieces are 50 to 58 and 63 to 99, so the track is 90 long.
   link = Link([block(40, 12, 9, 1), block(60, 14, 2, 16)], [first, second])
-  expect shown(link, 0.2) == [[(50, 58), (63, 67)], []]
+  expect shown(link, 0.2) == [[(50, 59), (63, 68)], []]
 }
 
 test "a dot shows just when its leftmost column does" {
   dotted =
-    text_line(0, 39, 30, Style { ..link_style, pattern: :dotted(Dots { gap: 2 }), thickness: 4 })
-  expect shown(Link([], [dotted]), 0.3)[1] == [(0, 3), (6, 9)]
-  expect shown(Link([], [dotted]), 0.325)[1] == [(0, 3), (6, 9), (12, 15)]
+    text_line(0, 40, 30, Style { ..link_style, pattern: :dotted(Dots { gap: 2 }), thickness: 4 })
+  expect shown(Link([], [dotted]), 0.3)[1] == [(0, 4), (6, 10)]
+  expect shown(Link([], [dotted]), 0.325)[1] == [(0, 4), (6, 10), (12, 16)]
   expect shown(Link([], [dotted], :right_to_left), 0.075)[1] == []
-  expect shown(Link([], [dotted], :right_to_left), 0.1)[1] == [(36, 39)]
+  expect shown(Link([], [dotted], :right_to_left), 0.1)[1] == [(36, 40)]
 }
 
 test "progress may overshoot" {
   link = Link([], [first, second], each(Direction.all), each(LinkAnchor.all))
   expect shown(link, each(0.0, -0.5, -F64.infinity())) == [[], []]
-  expect shown(link, each(1.0, 1.3, F64.infinity())) == [[(40, 99)], [(0, 39)]]
+  expect shown(link, each(1.0, 1.3, F64.infinity())) == [[(40, 100)], [(0, 40)]]
 }
 
 test "a link isn't drawn in too short a buffer" {

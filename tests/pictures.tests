@@ -1,4 +1,5 @@
-// Helpers for drawing a line and looking at the result.
+// Helpers for drawing a line and looking at the result. As in a Span or an Interval, each range of
+// columns or rows stops just before its end.
 
 import underlines { Frame, Glyph, Link, Span, Style, Underline }
 
@@ -38,9 +39,9 @@ fn shade(alpha: u32) -> Text {
 // The style of the links in the tests. On baseline 10, its rows are 12 and 13.
 pub const link_style = Style { offset: 2, thickness: 2, clearance: 1, ends: :flat }
 
-// Returns a line of a link that has one span, from the column `first` to the column `last`.
-pub fn text_line(first: Int, last: Int, baseline: Int, style: Style = link_style) -> List<Span> {
-  [Span { left: first, right: last + 1, baseline, style }]
+// Returns a line of a link that has one span.
+pub fn text_line(left: Int, right: Int, baseline: Int, style: Style = link_style) -> List<Span> {
+  [Span { left, right, baseline, style }]
 }
 
 // Holds all of any link in the tests.
@@ -52,15 +53,15 @@ pub fn drawn_at(link: Link, progress: F64) -> List<u32> {
   pixels
 }
 
-// Returns the first and the last column of each run that's painted in row y of `link_page`.
+// Returns the start and the end of each run that's painted in row y of `link_page`.
 pub fn runs(pixels: [u32], y: Int) -> List<(Int, Int)> {
   var found = List<(Int, Int)>()
   for x, pixel in pixels.chunk(y, link_page.width) {
     if pixel == 0 { continue }
-    if edit found.last() is some(last) and last.1 == x - 1 {
-      last.1 = x
+    if edit found.last() is some(last) and last.1 == x {
+      last.1 = x + 1
     } else {
-      found.push((x, x))
+      found.push((x, x + 1))
     }
   }
 
