@@ -1,7 +1,7 @@
 // Follows README.md's advice for animations that would otherwise share pixels or serve two buffers.
 
 import underlines { Color, Frame, Hover, Link, Reveal, Style, Underline }
-import ./pictures { span }
+import ./helpers/builders { span }
 
 const flat = Style { offset: 0, thickness: 1, clearance: 0, ends: :flat }
 

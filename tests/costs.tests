@@ -4,7 +4,7 @@
 import random { Rng }
 import tasks { Limits }
 import underlines { Dots, Ends, Frame, Glyph, Pattern, Reveal, Span, Style, Underline, Wave }
-import ./pictures { block, span }
+import ./helpers/builders { block, span }
 
 const plain = Style { offset: 2, thickness: 2, clearance: 2 }
 

@@ -1,5 +1,7 @@
 import underlines { Color, Dots, Frame, Style, Underline }
-import ./pictures { block, drawn, picture, piece_bounds, span }
+import ./helpers/builders { block, span }
+import ./helpers/measures { piece_bounds }
+import ./helpers/pictures { drawn, picture }
 
 const dotted = Style { pattern: :dotted(Dots { gap: 2 }), offset: 0, thickness: 3, clearance: 0 }
 

@@ -1,5 +1,6 @@
 import underlines { Ends, Frame, Style, Underline, Wave }
-import ./pictures { block, drawn, picture, span }
+import ./helpers/builders { block, span }
+import ./helpers/pictures { drawn, picture }
 
 const thick = Style { offset: 0, thickness: 4, clearance: 1 }
 

@@ -1,6 +1,8 @@
 import random { Rng }
 import underlines { Anchor, Dots, Ends, Frame, Pattern, Reveal, Span, Style, Underline, Wave }
-import ./pictures { block, drawn, piece_bounds, span }
+import ./helpers/builders { block, span }
+import ./helpers/measures { piece_bounds }
+import ./helpers/pictures { drawn }
 
 const lowest = -(1 << 31)
 const highest = (1 << 31) - 1

@@ -1,7 +1,9 @@
 // Changes of font in a wave, where ink is near the rows of one wave and not the other's.
 
 import underlines { Frame, Glyph, Span, Style, Underline, Wave }
-import ./pictures { block, drawn, picture, piece_bounds, span }
+import ./helpers/builders { block, span }
+import ./helpers/measures { piece_bounds }
+import ./helpers/pictures { drawn, picture }
 
 // Its rows are 3 to 8.
 const small = Style {

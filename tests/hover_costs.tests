@@ -3,7 +3,7 @@
 
 import tasks { Limits }
 import underlines { Direction, Frame, Hover, Link, Span }
-import ./pictures { text_line }
+import ./helpers/link_fixtures { text_line }
 
 const count = 100_000
 

@@ -1,7 +1,9 @@
 import underlines {
   Color, Direction, Dots, Frame, Hover, Interval, Link, Rectangle, ShortBuffer, Style, Wave,
 }
-import ./pictures { block, link_page, link_style, piece_bounds, runs, text_line }
+import ./helpers/builders { block }
+import ./helpers/link_fixtures { link_page, link_style, runs, text_line }
+import ./helpers/measures { piece_bounds }
 
 const first = text_line(40, 100, 10)
 const second = text_line(0, 40, 30)

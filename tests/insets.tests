@@ -1,5 +1,8 @@
 import underlines { Dots, Ends, Glyph, Reveal, Span, Style, Underline, Wave }
-import ./pictures { block, drawn, link_page, link_style, piece_bounds, runs, text_line }
+import ./helpers/builders { block }
+import ./helpers/link_fixtures { link_page, link_style, runs, text_line }
+import ./helpers/measures { piece_bounds }
+import ./helpers/pictures { drawn }
 
 const dotted = Style { ..link_style, pattern: :dotted(Dots { gap: 2 }), thickness: 4 }
 const wavy = Style { ..link_style, pattern: :wavy(Wave { amplitude: 2, wavelength: 16 }) }

@@ -1,7 +1,9 @@
 // How a piece looks where the spans under it change.
 
 import underlines { Frame, Style, Underline, Wave }
-import ./pictures { block, drawn, is_unbroken_at, mark_count, picture, piece_bounds, span }
+import ./helpers/builders { block, span }
+import ./helpers/measures { is_unbroken_at, mark_count, piece_bounds }
+import ./helpers/pictures { drawn, picture }
 
 fn wavy(amplitude: u16, wavelength: u16, offset: Int, thickness: u16) -> Style {
   Style { pattern: :wavy(Wave { amplitude, wavelength }), offset, thickness, clearance: 1 }

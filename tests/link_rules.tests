@@ -2,9 +2,9 @@
 
 import random { Rng }
 import underlines { Frame, Hover, RefusedLine }
-import ./pictures { drawn }
-import ./plain_links { Passage, Stop }
-import ./scenes { any_frame, any_pixels, is_too_close }
+import ./helpers/pictures { drawn }
+import ./helpers/plain_links { Passage, Stop }
+import ./helpers/scenes { any_frame, any_pixels, is_too_close }
 
 fn passages_from(edit rng: Rng) -> List<Passage> { List.filled_by(3, _ => Passage(edit rng, 25)) }
 

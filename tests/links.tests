@@ -1,5 +1,7 @@
 import underlines { Direction, Dots, Link, LinkAnchor, RefusedLine, ShortBuffer, Span, Style, Wave }
-import ./pictures { block, drawn_at, link_page, link_style, piece_bounds, runs, text_line }
+import ./helpers/builders { block }
+import ./helpers/link_fixtures { drawn_at, link_page, link_style, runs, text_line }
+import ./helpers/measures { piece_bounds }
 
 const first = text_line(40, 100, 10)
 const second = text_line(0, 40, 30)

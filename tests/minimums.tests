@@ -1,7 +1,9 @@
 // Pieces that run through spans with different minimums.
 
 import underlines { Dots, Frame, Span, Style, Underline }
-import ./pictures { block, drawn, picture, piece_bounds, span }
+import ./helpers/builders { block, span }
+import ./helpers/measures { piece_bounds }
+import ./helpers/pictures { drawn, picture }
 
 const solid = Style { offset: 2, thickness: 2, clearance: 1 }
 const dotted = Style { ..solid, pattern: :dotted(Dots { gap: 2 }), thickness: 4 }

@@ -1,8 +1,9 @@
 // Underlines a link in DejaVu Sans at 64 pixels, whose round letters dip a row below the baseline.
 
 import underlines { Frame, Span, Style, Wave }
-import ./pictures { piece_bounds, span }
-import ./scenes { Bitmap, Scene }
+import ./helpers/builders { span }
+import ./helpers/measures { piece_bounds }
+import ./helpers/scenes { Bitmap, Scene }
 
 // fonts/render.c made this, and describes it.
 const font: [u8] = embed "fonts/dejavu_sans_64.txt"

@@ -1,5 +1,6 @@
 import underlines { Anchor, Frame, Reveal, ShortBuffer, Style, Underline }
-import ./pictures { block, sketch, span }
+import ./helpers/builders { block, span }
+import ./helpers/pictures { sketch }
 
 const row = Frame(0, 0, 12, 1)
 

@@ -2,9 +2,10 @@
 
 import random { Rng }
 import underlines { Anchor, Ends, Frame, Interval, Reveal, Span, Style }
-import ./pictures { drawn, is_unbroken_at, mark_count, piece_bounds }
-import ./plain
-import ./scenes { Scene, any_frame, any_pixels, give_insets, is_too_close, without_insets }
+import ./helpers/measures { is_unbroken_at, mark_count, piece_bounds }
+import ./helpers/pictures { drawn }
+import ./helpers/plain
+import ./helpers/scenes { Scene, any_frame, any_pixels, give_insets, is_too_close, without_insets }
 
 // Each seed gives several small scenes, a large one, and some that change one thing often.
 fn scenes_from(seed: u32) -> List<Scene> {

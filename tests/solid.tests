@@ -1,5 +1,7 @@
 import underlines { Color, Frame, Glyph, ShortBuffer, Style, Underline }
-import ./pictures { block, drawn, picture, piece_bounds, span }
+import ./helpers/builders { block, span }
+import ./helpers/measures { piece_bounds }
+import ./helpers/pictures { drawn, picture }
 
 const plain = Style { offset: 2, thickness: 2, clearance: 2, ends: :flat }
 

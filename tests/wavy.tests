@@ -1,5 +1,7 @@
 import underlines { Frame, Span, Style, Underline, Wave, Wavelength }
-import ./pictures { block, drawn, picture, piece_bounds, span }
+import ./helpers/builders { block, span }
+import ./helpers/measures { piece_bounds }
+import ./helpers/pictures { drawn, picture }
 
 fn wavy(wavelength: Wavelength) -> Style {
   pattern = Wave { amplitude: 2, wavelength }
