@@ -6,7 +6,7 @@ import tasks { Limits }
 import underlines { Dots, Ends, Frame, Glyph, Pattern, Reveal, Span, Style, Underline, Wave }
 import ./helpers/builders { block, span }
 
-const plain = Style { offset: 2, thickness: 2, clearance: 2 }
+const basic = Style { offset: 2, thickness: 2, clearance: 2 }
 
 // A test fails if it goes over these, which are many times what any line here should take.
 const limits = Limits { cpu: :total(2s), memory: 16 << 20 }
@@ -25,33 +25,33 @@ fn piece_count(glyphs: [Glyph], spans: [Span]) -> Int {
 test "one bitmap may hold a whole line that has many spans" {
   frame = Frame(0, 0, letters * advance, 4)
   stems = List.filled_by(frame.buffer_size(), at => u8(Int(at % advance == 9)))
-  expect piece_count([Glyph(frame, stems)], span_for_each_letter(plain)) == letters + 1
+  expect piece_count([Glyph(frame, stems)], span_for_each_letter(basic)) == letters + 1
 }
 
 test "a bitmap with no rows costs nothing, however wide it is" {
   nothing = Glyph(Frame(0, 2, (1 << 31) - 1, 0), [])
-  expect piece_count([nothing], [span(0, (1 << 31) - 1, plain)]) == 1
+  expect piece_count([nothing], [span(0, (1 << 31) - 1, basic)]) == 1
 }
 
 test "one span's large clearance doesn't make the others store distant ink" {
   stems = List.filled_by(letters, i => block(i * advance + 9, 0, 1, 4))
-  var spans = span_for_each_letter(plain)
+  var spans = span_for_each_letter(basic)
   spans[0].style.clearance = 65_535
   expect piece_count(stems, spans) == letters
 }
 
 test "a span doesn't pay for dots that are outside it" {
-  sparse = Style { ..plain, pattern: :dotted(Dots { gap: 30_000 }) }
+  sparse = Style { ..basic, pattern: :dotted(Dots { gap: 30_000 }) }
   expect piece_count([], span_for_each_letter(sparse)) == 1
 }
 
 test "a short span doesn't pay for a whole cycle of a long wave" {
-  long = Style { ..plain, pattern: :wavy(Wave { amplitude: 2, wavelength: 65_535 }) }
+  long = Style { ..basic, pattern: :wavy(Wave { amplitude: 2, wavelength: 65_535 }) }
   expect piece_count([], span_for_each_letter(long)) == 1
 }
 
 test "a short span doesn't pay for many cycles of a tall wave" {
-  tall = Style { ..plain, pattern: :wavy(Wave { amplitude: 20_000, wavelength: 1 }) }
+  tall = Style { ..basic, pattern: :wavy(Wave { amplitude: 20_000, wavelength: 1 }) }
   expect piece_count([], List.filled_by(5, x => span(x, x + 1, tall))) == 1
 }
 
@@ -67,11 +67,11 @@ fn any_pattern(edit rng: Rng) -> Pattern {
 }
 
 test "a line takes a few bytes for each pixel of its spans, whatever its patterns" (seed: u32) {
-  var rng = random.new(seed), spans = List<Span>(), style = plain, left = 0, area = 0, height = 0
+  var rng = random.new(seed), spans = List<Span>(), style = basic, left = 0, area = 0, height = 0
   for _ in 0..60 {
     if rng.chance(0.3) {
       (thickness, ends) = (any_size(edit rng, 3), Ends.all[rng.below(Ends.all.size)])
-      style = Style { ..plain, pattern: any_pattern(edit rng), thickness, ends }
+      style = Style { ..basic, pattern: any_pattern(edit rng), thickness, ends }
     }
 
     // A glide can be as high as any wave before it.
@@ -88,7 +88,7 @@ test "a line takes a few bytes for each pixel of its spans, whatever its pattern
 }
 
 test "a wave may change its size at each letter, and try both places for every glide" {
-  small = Style { ..plain, pattern: :wavy(Wave { amplitude: 1, wavelength: 4 }), offset: 3 }
+  small = Style { ..basic, pattern: :wavy(Wave { amplitude: 1, wavelength: 4 }), offset: 3 }
   large = Style { ..small, offset: 6, clearance: 4 }
   var spans = span_for_each_letter(small)
   for i in 1..letters by 2 { spans[i].style = large }
@@ -109,7 +109,7 @@ test "a piece may be cut again at each of its spans, from either end or from bot
       else => if 2 * x < count { count - 1 - 2 * x } else { 2 * x - count }
     }
 
-    span(x, x + 1, Style { ..plain, min_length: rank + 2 })
+    span(x, x + 1, Style { ..basic, min_length: rank + 2 })
   })
 
   expect tasks.isolated(Limits { cpu: :total(10s) }, () => Underline([], spans).pieces.size) == 0
@@ -118,7 +118,7 @@ test "a piece may be cut again at each of its spans, from either end or from bot
 test "a stage of a reveal doesn't pay for the rest of the line" {
   count = 100_000
   frame = Frame(0, 2, count, 1)
-  line = Underline([], List.filled_by(count, x => span(x, x + 1, Style { ..plain, ends: :flat })))
+  line = Underline([], List.filled_by(count, x => span(x, x + 1, Style { ..basic, ends: :flat })))
   shown = tasks.isolated(Limits { cpu: :total(2s) }, () => {
     var pixels = List.filled(count, u32(0)), animation = Reveal(line)
     for stage in 1..=count {

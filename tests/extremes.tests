@@ -2,7 +2,7 @@ import random { Rng }
 import underlines { Anchor, Dots, Ends, Frame, Pattern, Reveal, Span, Style, Underline, Wave }
 import ./helpers/builders { block, span }
 import ./helpers/measures { piece_bounds }
-import ./helpers/pictures { drawn }
+import ./helpers/pictures { blank, drawn }
 
 const lowest = -(1 << 31)
 const highest = (1 << 31) - 1
@@ -29,7 +29,7 @@ test "a line may cross the whole page, and looks at its far end as it does near 
   expected = drawn(Underline([], [span(0, 40, style)]), Frame(20, 0, 30, 8))
   expect drawn(long, far_end) == expected
 
-  var pixels = List.filled(far_end.buffer_size(), u32(0))
+  var pixels = blank(far_end)
   var animation = Reveal(long, each(Anchor.all))
   for progress in [0.3, 0.999_999_998, 1.0] { animation.advance(edit pixels, far_end, progress) }
   expect pixels == expected

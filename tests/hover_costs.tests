@@ -4,6 +4,7 @@
 import tasks { Limits }
 import underlines { Direction, Frame, Hover, Link, Span }
 import ./helpers/link_fixtures { text_line }
+import ./helpers/pictures { blank }
 
 const count = 100_000
 
@@ -11,7 +12,7 @@ const count = 100_000
 // went through every line, span or pixel, that would take many times the limit.
 fn hover_in_and_out(lines: [List<Span>], frame: Frame, progress_at: fn(Int) -> F64) -> Int {
   tasks.isolated(Limits { cpu: :total(5s) }, () => {
-    var hover = Hover(Link([], lines), frame), pixels = List.filled(frame.buffer_size(), u32(0))
+    var hover = Hover(Link([], lines), frame), pixels = blank(frame)
     var total = 0
     for step in 1..=2 * count { total += hover.step(edit pixels, progress_at(step)).size }
     total

@@ -1,14 +1,11 @@
-import underlines { Dots, Ends, Glyph, Reveal, Span, Style, Underline, Wave }
-import ./helpers/builders { block }
-import ./helpers/link_fixtures { link_page, link_style, runs, text_line }
+import underlines { Ends, Glyph, Reveal, Span, Style, Underline }
+import ./helpers/builders { block, common_wave, dotted, solid, wavy }
+import ./helpers/link_fixtures { link_page, runs, text_line }
 import ./helpers/measures { piece_bounds }
-import ./helpers/pictures { drawn }
-
-const dotted = Style { ..link_style, pattern: :dotted(Dots { gap: 2 }), thickness: 4 }
-const wavy = Style { ..link_style, pattern: :wavy(Wave { amplitude: 2, wavelength: 16 }) }
+import ./helpers/pictures { blank, drawn }
 
 // Returns a line of one span, over the columns 0 to 99.
-fn inset_by(inset: u16, style: Style = link_style, glyphs: [Glyph] = []) -> Underline {
+fn inset_by(inset: u16, style: Style = solid, glyphs: [Glyph] = []) -> Underline {
   Underline(glyphs, text_line(0, 100, 10, Style { ..style, inset }))
 }
 
@@ -26,13 +23,13 @@ test "an inset shortens both ends, and a reveal goes by what's left" {
   expect piece_bounds(inset_by(5)) == [(5, 95)]
   expect piece_bounds(inset_by(49)) == [(49, 51)]
 
-  var pixels = List.filled(link_page.buffer_size(), u32(0)), animation = Reveal(inset_by(5))
+  var pixels = blank(link_page), animation = Reveal(inset_by(5))
   animation.advance(edit pixels, link_page, 0.5)
   expect runs(pixels, 12) == [(5, 50)]
 }
 
 test "insets that meet or cross leave no piece" {
-  line = inset_by(each(50, 65_535), each(link_style, dotted, wavy))
+  line = inset_by(each(50, 65_535), each(solid, dotted, common_wave))
   expect line.pieces.is_empty()
 
   var pixels = drawn(line, link_page), animation = Reveal(line, :center)
@@ -41,7 +38,7 @@ test "insets that meet or cross leave no piece" {
 }
 
 test "an end at an inset's edge has its usual shape" {
-  style = Style { ..link_style, thickness: 6, ends: each(Ends.round, Ends.tapered) }
+  style = Style { ..solid, thickness: 6, ends: each(Ends.round, Ends.tapered) }
   narrowed = Underline([], text_line(5, 95, 10, style))
   expect drawn(inset_by(5, style), link_page) == drawn(narrowed, link_page)
 }
@@ -54,7 +51,7 @@ test "an inset counts the columns of a gap, and takes a piece that's wholly with
 }
 
 test "only the outermost nonempty spans' insets count, and the new outermost ones shape the ends" {
-  thick = Style { ..link_style, thickness: 6 }
+  thick = Style { ..solid, thickness: 6 }
   spans = text_line(-10, -10, 10, Style { ..thick, inset: 30 })
     + text_line(0, 4, 10, Style { ..thick, ends: :round, inset: 10 })
     + text_line(4, 50, 10, Style { ..thick, inset: 20 })
@@ -65,7 +62,7 @@ test "only the outermost nonempty spans' insets count, and the new outermost one
 }
 
 test "an inset counts the spaces between spans, from either end" {
-  inset = Style { ..link_style, inset: 12 }
+  inset = Style { ..solid, inset: 12 }
   spans = text_line(0, 4, 10, inset)
     + text_line(10, 90, 10)
     + text_line(96, 100, 10, inset)
@@ -74,7 +71,7 @@ test "an inset counts the spaces between spans, from either end" {
 }
 
 test "a line of empty spans has no piece, whatever their insets" {
-  spans: List<Span> = text_line(7, 7, 10, Style { ..link_style, inset: 3 })
+  spans: List<Span> = text_line(7, 7, 10, Style { ..solid, inset: 3 })
   expect Underline([], spans).pieces.is_empty()
 }
 
@@ -86,13 +83,13 @@ test "a dot that an inset reaches into goes, and the others stay where they were
 }
 
 test "an inset doesn't shift a wave" {
-  expect drawn(inset_by(5, wavy), link_page) == cropped(inset_by(0, wavy), 5, 95)
+  expect drawn(inset_by(5, common_wave), link_page) == cropped(inset_by(0, common_wave), 5, 95)
 }
 
 // The wave changes size at column 30, so a glide after that has the columns 30 to 45.
 fn growing_wave(inset: u16, glyphs: [Glyph]) -> Underline {
-  taller = Style { ..wavy, pattern: :wavy(Wave { amplitude: 5, wavelength: 16 }) }
-  spans = text_line(0, 30, 10, Style { ..wavy, inset }) + text_line(30, 100, 14, taller)
+  taller = wavy(5, 16, 2, 2, :flat)
+  spans = text_line(0, 30, 10, Style { ..common_wave, inset }) + text_line(30, 100, 14, taller)
   Underline(glyphs, spans)
 }
 
@@ -107,8 +104,8 @@ test "an inset doesn't move a glide, even if it covers the ink that keeps one aw
 }
 
 test "a piece that an inset leaves shorter than the minimum goes" {
-  expect piece_bounds(inset_by(5, Style { ..link_style, min_length: 90 })) == [(5, 95)]
-  expect piece_bounds(inset_by(5, Style { ..link_style, min_length: 91 })) == []
+  expect piece_bounds(inset_by(5, Style { ..solid, min_length: 90 })) == [(5, 95)]
+  expect piece_bounds(inset_by(5, Style { ..solid, min_length: 91 })) == []
 
   // These dots have 90 columns of room, but only reach across 88.
   expect piece_bounds(inset_by(5, Style { ..dotted, min_length: 88 })) == [(6, 94)]
@@ -116,7 +113,7 @@ test "a piece that an inset leaves shorter than the minimum goes" {
 }
 
 test "a span's minimum costs no other span a column, whether or not an inset covers it" {
-  strict = Style { ..link_style, min_length: 200, inset: each(3, 4) }
+  strict = Style { ..solid, min_length: 200, inset: each(3, 4) }
   expect piece_bounds(Underline([], text_line(0, 4, 10, strict) + text_line(4, 100, 10)))
     == [(4, 100)]
 }

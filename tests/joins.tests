@@ -1,13 +1,9 @@
 // How a piece looks where the spans under it change.
 
-import underlines { Frame, Style, Underline, Wave }
-import ./helpers/builders { block, span }
+import underlines { Frame, Style, Underline }
+import ./helpers/builders { block, span, wavy }
 import ./helpers/measures { is_unbroken_at, mark_count, piece_bounds }
 import ./helpers/pictures { drawn, picture }
-
-fn wavy(amplitude: u16, wavelength: u16, offset: Int, thickness: u16) -> Style {
-  Style { pattern: :wavy(Wave { amplitude, wavelength }), offset, thickness, clearance: 1 }
-}
 
 fn coverage_at(line: Underline, x: Int, y: Int) -> F64 {
   F64(drawn(line, Frame(x, y, 1, 1))[0] >> 24) / 255.0
@@ -85,8 +81,8 @@ test "a wave doesn't bend toward a step that a gap takes away" {
 }
 
 test "an inset that takes a step away doesn't straighten the wave beside it" {
-  first = span(0, 40, Style { ..wavy(2, 16, 3, 2), ends: :flat })
-  second = Style { ..wavy(3, 16, 6, 3), ends: :flat }
+  first = span(0, 40, wavy(2, 16, 3, 2, :flat))
+  second = wavy(3, 16, 6, 3, :flat)
   whole = Underline(specks, [first, span(40, 100, second)])
   cut = Underline(specks, [first, span(40, 100, Style { ..second, inset: each(60, 61) })])
   before = Frame(0, 0, cut.pieces[0].end, 18)
@@ -95,14 +91,14 @@ test "an inset that takes a step away doesn't straighten the wave beside it" {
 }
 
 test "a taper isn't torn apart by a short, steep glide" {
-  last = Style { ..wavy(1, 33, 0, 5), ends: :tapered }
+  last = wavy(1, 33, 0, 5, :tapered)
   line = Underline([], [span(0, 29, wavy(6, 36, 4, 6)), span(29, each(30, 31), last)])
   frame = Frame(0, 0, 31, 22)
   expect mark_count(drawn(line, frame), frame) == 1
 }
 
 test "a far thicker wave across a gap changes nothing beyond three of the piece's thicknesses" {
-  thin = span(40, 100, Style { ..wavy(2, 40, 6, 1), ends: :flat })
+  thin = span(40, 100, wavy(2, 40, 6, 1, :flat))
   stem = [block(39, 0, 1, 24)]
 
   // Both thick waves have run for whole cycles at the join.

@@ -2,7 +2,7 @@
 
 import random { Rng }
 import underlines { Frame, Hover, RefusedLine }
-import ./helpers/pictures { drawn }
+import ./helpers/pictures { blank, drawn }
 import ./helpers/plain_links { Passage, Stop }
 import ./helpers/scenes { any_frame, any_pixels, is_too_close }
 
@@ -116,7 +116,7 @@ test "no line comes within its clearance of any line's ink" (seed: u32) {
   var rng = random.new(seed)
   for passage in passages_from(edit rng) {
     (page, ink) = (passage.page(), passage.scene(0).ink())
-    var pixels = List.filled(page.buffer_size(), u32(0))
+    var pixels = blank(page)
     passage.link().draw(edit pixels, page, any_progress(edit rng))
     spans = passage.lines.flatten()
     for at, pixel in pixels {

@@ -1,10 +1,7 @@
-import underlines { Direction, Dots, Link, LinkAnchor, RefusedLine, ShortBuffer, Span, Style, Wave }
-import ./helpers/builders { block }
-import ./helpers/link_fixtures { drawn_at, link_page, link_style, runs, text_line }
+import underlines { Direction, Link, LinkAnchor, RefusedLine, ShortBuffer, Span, Style }
+import ./helpers/builders { block, common_wave, dotted, solid }
+import ./helpers/link_fixtures { drawn_at, first, link_page, runs, second, text_line }
 import ./helpers/measures { piece_bounds }
-
-const first = text_line(40, 100, 10)
-const second = text_line(0, 40, 30)
 
 test "a line avoids the ink of the other lines" {
   link = Link([block(60, 14, 2, 16)], [first, [], second])
@@ -18,19 +15,18 @@ test "boxes may touch, but not share a pixel" {
 }
 
 test "a box holds the space between its spans, and all the rows of a wave" {
-  wavy = Style { ..link_style, pattern: :wavy(Wave { amplitude: 2, wavelength: 16 }) }
-  apart = text_line(0, 10, 0) + text_line(90, 100, 10, wavy)
+  apart = text_line(0, 10, 0) + text_line(90, 100, 10, common_wave)
   expect Link([], [apart, text_line(50, 51, 16)]) succeeds
   expect Link([], [apart, text_line(50, 51, 15)]) fails RefusedLine { line: 1, fault: :overlap }
 }
 
 test "a line's box is there even if it has no piece" {
-  too_short = text_line(40, 100, 10, Style { ..link_style, min_length: 61 })
+  too_short = text_line(40, 100, 10, Style { ..solid, min_length: 61 })
   expect Link([], [too_short, first]) fails RefusedLine { line: 1, fault: :overlap }
 }
 
 test "an inset doesn't shrink a box" {
-  inset = Style { ..link_style, inset: each(5, 65_535) }
+  inset = Style { ..solid, inset: each(5, 65_535) }
   lines = [text_line(40, 100, 10, inset), text_line(0, 41, 11, inset)]
   expect Link([], lines) fails RefusedLine { line: 1, fault: :overlap }
 }
@@ -91,12 +87,11 @@ test "a line gives the track its gaps, but not what's beyond its outermost piece
 }
 
 test "a dot shows just when its leftmost column does" {
-  dotted =
-    text_line(0, 40, 30, Style { ..link_style, pattern: :dotted(Dots { gap: 2 }), thickness: 4 })
-  expect shown(Link([], [dotted]), 0.3)[1] == [(0, 4), (6, 10)]
-  expect shown(Link([], [dotted]), 0.325)[1] == [(0, 4), (6, 10), (12, 16)]
-  expect shown(Link([], [dotted], :right_to_left), 0.075)[1] == []
-  expect shown(Link([], [dotted], :right_to_left), 0.1)[1] == [(36, 40)]
+  dots = text_line(0, 40, 30, dotted)
+  expect shown(Link([], [dots]), 0.3)[1] == [(0, 4), (6, 10)]
+  expect shown(Link([], [dots]), 0.325)[1] == [(0, 4), (6, 10), (12, 16)]
+  expect shown(Link([], [dots], :right_to_left), 0.075)[1] == []
+  expect shown(Link([], [dots], :right_to_left), 0.1)[1] == [(36, 40)]
 }
 
 test "progress may overshoot" {

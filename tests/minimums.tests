@@ -1,14 +1,13 @@
 // Pieces that run through spans with different minimums.
 
-import underlines { Dots, Frame, Span, Style, Underline }
-import ./helpers/builders { block, span }
+import underlines { Frame, Span, Style, Underline }
+import ./helpers/builders { block, dotted, solid, span }
 import ./helpers/measures { piece_bounds }
 import ./helpers/pictures { drawn, picture }
 
-const solid = Style { offset: 2, thickness: 2, clearance: 1 }
-const dotted = Style { ..solid, pattern: :dotted(Dots { gap: 2 }), thickness: 4 }
+const rounded = Style { ..solid, ends: :round }
 
-fn with_minimum(left: Int, right: Int, min_length: Int, style: Style = solid) -> Span {
+fn with_minimum(left: Int, right: Int, min_length: Int, style: Style = rounded) -> Span {
   span(left, right, Style { ..style, min_length })
 }
 
@@ -37,7 +36,7 @@ test "a span that's left out between two dots parts them, and costs neither" {
 }
 
 test "the minimum is measured after the insets" {
-  strict = with_minimum(0, 4, 200, Style { ..solid, inset: each(0, 4) })
-  expect piece_bounds(Underline([], [strict, span(4, 100, solid)])) == [(4, 100)]
-  expect Underline([], [with_minimum(0, 100, 95, Style { ..solid, inset: 5 })]).pieces.is_empty()
+  strict = with_minimum(0, 4, 200, Style { ..rounded, inset: each(0, 4) })
+  expect piece_bounds(Underline([], [strict, span(4, 100, rounded)])) == [(4, 100)]
+  expect Underline([], [with_minimum(0, 100, 95, Style { ..rounded, inset: 5 })]).pieces.is_empty()
 }

@@ -3,7 +3,7 @@
 import random { Rng }
 import underlines { Anchor, Ends, Frame, Interval, Reveal, Span, Style }
 import ./helpers/measures { is_unbroken_at, mark_count, piece_bounds }
-import ./helpers/pictures { drawn }
+import ./helpers/pictures { blank, drawn }
 import ./helpers/plain
 import ./helpers/scenes { Scene, any_frame, any_pixels, give_insets, is_too_close, without_insets }
 
@@ -256,7 +256,7 @@ test "each dot is whole or absent at every stage of a reveal" (seed: u32, from: 
     page = scene.page()
     finished = drawn(scene.underline(), page)
     dots = plain.dots(scene)
-    var pixels = List.filled(page.buffer_size(), u32(0))
+    var pixels = blank(page)
     var animation = Reveal(scene.underline(), from)
     for stage in 1..20 {
       animation.advance(edit pixels, page, F64(stage) / 20.0)
@@ -275,7 +275,7 @@ test "nothing is drawn in an inset's columns at any stage of a reveal" (seed: u3
   for edit scene in scenes {
     give_insets(edit rng, edit scene.spans, :small)
     page = scene.page()
-    var pixels = List.filled(page.buffer_size(), u32(0))
+    var pixels = blank(page)
     var animation = Reveal(scene.underline(), from)
     for progress in [rng.float(), rng.float(), 1.0] {
       animation.advance(edit pixels, page, progress)

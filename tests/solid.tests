@@ -1,12 +1,12 @@
 import underlines { Color, Frame, Glyph, ShortBuffer, Style, Underline }
-import ./helpers/builders { block, span }
+import ./helpers/builders { block, solid, span }
 import ./helpers/measures { piece_bounds }
 import ./helpers/pictures { drawn, picture }
 
-const plain = Style { offset: 2, thickness: 2, clearance: 2, ends: :flat }
+const roomy = Style { ..solid, clearance: 2 }
 
 test "a descender opens a gap, and a letter on the baseline doesn't" {
-  line = Underline([block(2, -5, 3, 5), block(9, -5, 2, 10)], [span(1, 19, plain)])
+  line = Underline([block(2, -5, 3, 5), block(9, -5, 2, 10)], [span(1, 19, roomy)])
   expect picture(line, Frame(0, 1, 20, 4)) == """
     ....................
     .######......######.
@@ -17,35 +17,35 @@ test "a descender opens a gap, and a letter on the baseline doesn't" {
 
 test "a piece of exactly the minimum is kept, and a shorter one isn't" {
   stems = [block(6, 0, 1, 5), block(14, 0, 1, 5)]
-  line = Underline(stems, [span(0, 30, Style { ..plain, min_length: 4 })])
+  line = Underline(stems, [span(0, 30, Style { ..roomy, min_length: 4 })])
   expect piece_bounds(line) == [(0, 4), (17, 30)]
 }
 
 test "a piece is measured across the spans that it joins, against the larger minimum" {
-  first = span(0, 3, Style { ..plain, min_length: 5 })
-  expect piece_bounds(Underline([], [first, span(3, 6, plain)])) == [(0, 6)]
-  expect Underline([], [first, span(3, 6, Style { ..plain, min_length: 7 })]).pieces.is_empty()
+  first = span(0, 3, Style { ..roomy, min_length: 5 })
+  expect piece_bounds(Underline([], [first, span(3, 6, roomy)])) == [(0, 6)]
+  expect Underline([], [first, span(3, 6, Style { ..roomy, min_length: 7 })]).pieces.is_empty()
 }
 
 test "each span keeps its own clearance from a tail at their border" {
-  spans = [span(0, 10, Style { ..plain, clearance: 4 }), span(10, 20, plain)]
+  spans = [span(0, 10, Style { ..roomy, clearance: 4 }), span(10, 20, roomy)]
   expect piece_bounds(Underline([block(11, 0, 1, 5)], spans)) == [(0, 7), (14, 20)]
 }
 
 test "each span has its own color" {
-  spans = [span(0, 1, Style { ..plain, color: Color(255, 0, 0) }), span(1, 2, plain)]
+  spans = [span(0, 1, Style { ..roomy, color: Color(255, 0, 0) }), span(1, 2, roomy)]
   expect drawn(Underline([], spans), Frame(0, 2, 2, 1)) == [0xffff_0000, 0xff00_0000]
 }
 
 test "a run may have no spans, and a glyph no pixels" {
   expect picture(Underline([block(0, 0, 2, 2)], []), Frame(0, 2, 3, 1)) == "..."
   spaces = [Glyph(Frame(1, 2, 0, 4), []), Glyph(Frame(1, 2, 4, 0), [])]
-  expect piece_bounds(Underline(spaces, [span(0, 9, plain)])) == [(0, 9)]
+  expect piece_bounds(Underline(spaces, [span(0, 9, roomy)])) == [(0, 9)]
 }
 
 test "a buffer that's too small is refused, and left alone" {
   var pixels = [u32(0); 7]
-  line = Underline([], [span(0, 4, plain)])
+  line = Underline([], [span(0, 4, roomy)])
   expect line.draw(edit pixels, Frame(0, 2, 4, 2)) fails ShortBuffer { needed: 8, given: 7 }
   expect pixels.all(pixel => pixel == 0)
 }

@@ -1,15 +1,10 @@
-import underlines { Frame, Span, Style, Underline, Wave, Wavelength }
-import ./helpers/builders { block, span }
+import underlines { Frame, Span, Style, Underline }
+import ./helpers/builders { block, common_wave, span, thin_wave, wavy }
 import ./helpers/measures { piece_bounds }
 import ./helpers/pictures { drawn, picture }
 
-fn wavy(wavelength: Wavelength) -> Style {
-  pattern = Wave { amplitude: 2, wavelength }
-  Style { pattern: :wavy(pattern), offset: 0, thickness: 1, clearance: 1, ends: :flat }
-}
-
 test "a wave starts at its middle, and rises" {
-  expect picture(Underline([], [span(0, 24, wavy(16))]), Frame(0, 0, 24, 5)) == """
+  expect picture(Underline([], [span(0, 24, thin_wave)]), Frame(0, 0, 24, 5)) == """
     .279972..........279972.
     594114951......159411495
     71....1771....1771....17
@@ -19,15 +14,15 @@ test "a wave starts at its middle, and rises" {
 }
 
 test "a wave goes on after a gap as if there had been none" {
-  spans = [span(0, 60, wavy(16))]
+  spans = [span(0, 60, thin_wave)]
   after = Frame(14, 0, 46, 5)
   expect drawn(Underline([block(10, 0, 3, 5)], spans), after) == drawn(Underline([], spans), after)
 }
 
 test "a crest at a change of font is a crest of the new wave too" {
   // The first wave has run for 1.25 cycles. A quarter of the second's cycle is 7 columns.
-  changed = Underline([], [span(0, 20, wavy(16)), span(20, 80, wavy(28))])
-  alone = Underline([], [span(13, 80, wavy(28))])
+  changed = Underline([], [span(0, 20, thin_wave), span(20, 80, wavy(2, 28, 0, 1, :flat))])
+  alone = Underline([], [span(13, 80, wavy(2, 28, 0, 1, :flat))])
   expect drawn(changed, Frame(20, 0, 60, 5)) == drawn(alone, Frame(20, 0, 60, 5))
 }
 
@@ -35,10 +30,13 @@ test "the phase doesn't drift over hundreds of changes of font" {
   // Each pair of spans is 1/3 + 4/6 of a cycle.
   var spans = List<Span>()
   for x in 0..1500 by 5 {
-    spans.extend([span(x, x + 1, wavy(3)), span(x + 1, x + 5, wavy(6))])
+    spans.extend([
+      span(x, x + 1, wavy(2, 3, 0, 1, :flat)),
+      span(x + 1, x + 5, wavy(2, 6, 0, 1, :flat)),
+    ])
   }
 
-  last = span(1500, 1540, wavy(16))
+  last = span(1500, 1540, thin_wave)
   spans.push(last)
 
   // In column 1500, the pen still touches the wavelength before.
@@ -47,8 +45,7 @@ test "the phase doesn't drift over hundreds of changes of font" {
 }
 
 test "a wave glides into a heavier and lower one, with no step" {
-  heavy = Style { ..wavy(16), offset: 2, thickness: 2 }
-  line = Underline([], [span(0, 4, wavy(16)), span(4, 24, heavy)])
+  line = Underline([], [span(0, 4, thin_wave), span(4, 24, common_wave)])
   expect picture(line, Frame(0, 0, 24, 8)) == """
     .279962.................
     59411593................
@@ -62,9 +59,8 @@ test "a wave glides into a heavier and lower one, with no step" {
 }
 
 test "a wave glides into a heavier one that takes up the same rows" {
-  flatter = Wave { amplitude: 1, wavelength: 16 }
-  heavy = Style { ..wavy(16), pattern: :wavy(flatter), thickness: 3 }
-  line = Underline([], [span(0, 4, wavy(16)), span(4, 40, heavy)])
+  heavy = wavy(1, 16, 0, 3, :flat)
+  line = Underline([], [span(0, 4, thin_wave), span(4, 40, heavy)])
 
   // The join is at a crest, where the light wave has one row and the heavy one would have three.
   expect picture(line, Frame(3, 2, 2, 1)) == ".."
@@ -74,8 +70,8 @@ test "a wave glides into a heavier one that takes up the same rows" {
 
 test "a wave doesn't glide into ink that's near the earlier wave's rows" {
   // The glide's last column is 19, so a speck at 20 is in its way, and one at 21 isn't.
-  lower = Style { ..wavy(16), offset: 3 }
-  spans = [span(0, 4, wavy(16)), span(4, 24, lower)]
+  lower = Style { ..thin_wave, offset: 3 }
+  spans = [span(0, 4, thin_wave), span(4, 24, lower)]
   line = Underline([block(each(7, 20), -1, 1, 1)], spans)
   expect piece_bounds(line) == [(0, 24)]
   after = Frame(4, 0, 20, 8)
@@ -87,7 +83,7 @@ test "a wave doesn't glide into ink that's near the earlier wave's rows" {
 
 test "a long wave is the same in every cycle" {
   wavelength = each(13, 150)
-  line = Underline([], [span(0, 1000, wavy(u16(wavelength)))])
+  line = Underline([], [span(0, 1000, wavy(2, u16(wavelength), 0, 1, :flat))])
   for row in drawn(line, Frame(0, 0, 1000, 5)).chunks(1000) {
     expect row.any(pixel => pixel != 0) and row[wavelength..] == row[..1000 - wavelength]
   }

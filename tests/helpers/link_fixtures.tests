@@ -1,20 +1,23 @@
 // The lines and the page that the tests of links and hovers share.
 
 import underlines { Frame, Link, Span, Style }
-
-// The style of the links in the tests. On baseline 10, its rows are 12 and 13.
-pub const link_style = Style { offset: 2, thickness: 2, clearance: 1, ends: :flat }
+import ./builders { solid }
+import ./pictures { blank }
 
 // Returns a line of a link that has one span.
-pub fn text_line(left: Int, right: Int, baseline: Int, style: Style = link_style) -> List<Span> {
+pub fn text_line(left: Int, right: Int, baseline: Int, style: Style = solid) -> List<Span> {
   [Span { left, right, baseline, style }]
 }
+
+// The two lines of a link that wraps. They have the rows 12 and 13, and 32 and 33.
+pub const first = text_line(40, 100, 10)
+pub const second = text_line(0, 40, 30)
 
 // Holds all of any link in the tests.
 pub const link_page = Frame(0, 0, 110, 40)
 
 pub fn drawn_at(link: Link, progress: F64) -> List<u32> {
-  var pixels = List.filled(link_page.buffer_size(), u32(0))
+  var pixels = blank(link_page)
   link.draw(edit pixels, link_page, progress)
   pixels
 }

@@ -2,9 +2,14 @@
 
 import underlines { Frame, Underline }
 
+pub const white: u32 = 0xffff_ffff
+
+// Returns a page with nothing on it, which is transparent unless it's given a color.
+pub fn blank(frame: Frame, color: u32 = 0) -> List<u32> { List.filled(frame.buffer_size(), color) }
+
 // Draws the line on a transparent background.
 pub fn drawn(line: Underline, frame: Frame) -> List<u32> {
-  var pixels = List.filled(frame.buffer_size(), u32(0))
+  var pixels = blank(frame)
   line.draw(edit pixels, frame)
   pixels
 }
