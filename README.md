@@ -158,7 +158,7 @@ Besides the parts named above:
 - the advice on what an animation needs
 - how much time and memory a layout, a step or a hover takes
 
-Generated scenes compare the pieces, and all four channels of each pixel, with a slow, plain version (tests/helpers/plain.tests). Their spans are up to 600 columns long, some have insets, and some change their wave, their rows or their minimum every few columns, among specks of ink. They're also split, revealed in stages, and drawn in frames that cut the line or have padding. Generated links are stepped back and forth while the caller paints on the page too, and each step's pixels and rectangles are compared with those of tests/helpers/plain_links.tests. Other generated lines have each size at an end of its range, or a budget for time and memory. The advice on `offset` is tested on DejaVu Sans at 64 pixels.
+Generated scenes compare the pieces, and all four channels of each pixel, with a slow, plain version (tests/helpers/plain_layout.tests and plain_coverage.tests). Their spans are up to 600 columns long, some have insets, and some change their wave, their rows or their minimum every few columns, among specks of ink. They're also split, revealed in stages, and drawn in frames that cut the line or have padding. Generated links are stepped back and forth while the caller paints on the page too, and each step's pixels and rectangles are compared with those of tests/helpers/plain_links.tests. Other generated lines have each size at an end of its range, or a budget for time and memory. The advice on `offset` is tested on DejaVu Sans at 64 pixels.
 
 ## What's checked at run time
 A number outside its type's range, or a progress of NaN, panics. Indexes and sums that the compiler can't prove safe are checked on each call, so it isn't proved that a call never panics.

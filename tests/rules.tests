@@ -4,7 +4,8 @@ import random { Rng }
 import underlines { Anchor, Ends, Frame, Interval, Reveal, Span, Style }
 import ./helpers/measures { is_unbroken_at, mark_count, piece_bounds }
 import ./helpers/pictures { blank, drawn }
-import ./helpers/plain
+import ./helpers/plain_coverage
+import ./helpers/plain_layout
 import ./helpers/scenes { Scene, any_frame, any_pixels, give_insets, is_too_close, without_insets }
 
 // Each seed gives several small scenes, a large one, and some that change one thing often.
@@ -49,7 +50,7 @@ test "no pixel is painted within the clearance of ink, or outside the spans" (se
 
 test "the pieces are the clear stretches that are long enough" (seed: u32) {
   for scene in scenes_from(seed) {
-    expect piece_bounds(scene.underline()) == plain.pieces(scene)
+    expect piece_bounds(scene.underline()) == plain_layout.pieces(scene)
   }
 }
 
@@ -84,7 +85,7 @@ test "the painted columns are those of the pieces, less the gaps between dots" (
   for scene in scenes_from(seed) {
     page = scene.page()
     line = scene.underline()
-    dots = plain.dots(scene)
+    dots = plain_layout.dots(scene)
     painted = Set.of(painted_pixels(scene).map(((x, _)) => x))
     for x in page.left..page.left + page.width {
       is_between_dots = scene.span_at(x) is some(span)
@@ -102,7 +103,7 @@ test "strong pixels touch wherever the rows or the thickness change within a pie
     pixels = drawn(line, page)
     for piece in line.pieces {
       for x in piece.start + 1..piece.end {
-        if plain.changes_at(scene, x) { expect is_unbroken_at(pixels, page, x) }
+        if plain_layout.changes_at(scene, x) { expect is_unbroken_at(pixels, page, x) }
       }
     }
   }
@@ -159,7 +160,7 @@ const rounding_error = 8.0 / 512.0 + 0.5 / 255.0
 
 test "every pixel has the plain version's coverage" (seed: u32) {
   for scene in scenes_from(seed) {
-    expected = plain.coverage(scene)
+    expected = plain_coverage.coverage(scene)
     for at, pixel in drawn(scene.underline(), scene.page()) {
       expect (F64(pixel >> 24) / 255.0).is_near(expected[at], rounding_error)
     }
@@ -169,7 +170,7 @@ test "every pixel has the plain version's coverage" (seed: u32) {
 // With the test above, this shows that the package's edges don't jump either.
 test "unless the plain version's wave steps, its edges never jump" (seed: u32) {
   for scene in scenes_from(seed) {
-    for jump in plain.jumps(scene) { expect jump.is_near(0.0, 1e-6) }
+    for jump in plain_coverage.jumps(scene) { expect jump.is_near(0.0, 1e-6) }
   }
 }
 
@@ -185,10 +186,10 @@ test "every channel is the plain version's, over any backdrop" (seed: u32) {
     var pixels = copy backdrop
     scene.underline().draw(edit pixels, page)
 
-    colors = plain.colors(scene)
-    for at, share in plain.coverage(scene) {
+    colors = plain_coverage.colors(scene)
+    for at, share in plain_coverage.coverage(scene) {
       if share == 0.0 and pixels[at] == backdrop[at] { continue }
-      expected = plain.blended(colors[at % page.width], share, backdrop[at])
+      expected = plain_coverage.blended(colors[at % page.width], share, backdrop[at])
       for i, channel in pixels[at].le_bytes() {
         expect F64(channel).is_near(expected[i], 255.0 * rounding_error + blending_error)
       }
@@ -255,7 +256,7 @@ test "each dot is whole or absent at every stage of a reveal" (seed: u32, from: 
   for scene in scenes_from(seed) {
     page = scene.page()
     finished = drawn(scene.underline(), page)
-    dots = plain.dots(scene)
+    dots = plain_layout.dots(scene)
     var pixels = blank(page)
     var animation = Reveal(scene.underline(), from)
     for stage in 1..20 {
@@ -281,7 +282,7 @@ test "nothing is drawn in an inset's columns at any stage of a reveal" (seed: u3
       animation.advance(edit pixels, page, progress)
       for at, pixel in pixels {
         if pixel != 0 {
-          expect not plain.is_in_inset(scene, page.left + at % page.width)
+          expect not plain_layout.is_in_inset(scene, page.left + at % page.width)
         }
       }
     }

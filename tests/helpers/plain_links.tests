@@ -4,7 +4,7 @@ import random { Rng }
 import underlines {
   Direction, Frame, Glyph, Interval, Link, LinkAnchor, Rectangle, RefusedLine, Span,
 }
-import ./plain
+import ./plain_layout
 import ./scenes { Bitmap, Scene }
 
 pub data Passage {
@@ -68,7 +68,7 @@ fn box_of(spans: [Span]) -> Rectangle {
   nonempty = spans.filter(span => span.left < span.right)
   Rectangle {
     columns: around(nonempty.flat_map(span => [span.left, span.right - 1])),
-    rows: around(nonempty.flat_map(plain.rows_of)),
+    rows: around(nonempty.flat_map(plain_layout.rows_of)),
   }
 }
 
@@ -107,7 +107,7 @@ pub fn Stop.shows_at(self, progress: F64) -> Bool {
 // Returns what each column from a line's first piece to its last draws.
 fn draws_by_column(scene: Scene) -> List<List<Int>> {
   if scene.spans.is_empty() { return [] }
-  (pieces, dots) = (plain.pieces(scene), plain.dots(scene))
+  (pieces, dots) = (plain_layout.pieces(scene), plain_layout.dots(scene))
   whole = around(pieces.flat_map(((start, end)) => [start, end - 1]))
   List.filled_by(whole.length(), k => {
     x = whole.start + k

@@ -1,173 +1,15 @@
-// A slow, plain version of the package, which works one column or one dot at a time.
+// A slow, plain version of the package's painting, which works out how much of each pixel is
+// covered one quarter of a column at a time. It shares no code with the package.
+//
+// The line's top and bottom are found in three stages, each of which calls the one before:
+// `edges_of_pen`, `edges_after_glide` and `edges_after_slide`.
 
 import math { tau }
 import underlines { Color, Ends, Span }
-import ./scenes { Scene, is_too_close, without_insets }
-
-// `span` is the one that the dot starts in.
-pub data Dot { left: Int, right: Int, span: Span }
-
-pub fn rows_of(span: Span) -> List<Int> {
-  amplitude = if span.style.pattern is :wavy(wave) { Int(wave.amplitude) } else { 0 }
-  List.filled_by(
-    2 * amplitude + span.style.thickness,
-    row => span.baseline + span.style.offset + row,
-  )
+import ./plain_layout {
+  Glide, changes_at, dots, glides, has_same_profile, is_joined_at, last_alike, pieces, rows_of,
 }
-
-// Says whether the line runs on from the column before x into x.
-fn is_joined_at(scene: Scene, x: Int) -> Bool {
-  before = scene.span_at(x - 1) else return false
-  after = scene.span_at(x) else return false
-  match (before.style.pattern, after.style.pattern) {
-    (:solid, :solid) | (:wavy(_), :wavy(_)) => rows_of(before).any(y => rows_of(after).has(y))
-    (:dotted(a), :dotted(b)) => a == b and rows_of(before) == rows_of(after)
-    else => false
-  }
-}
-
-fn is_blocked(ink: [(Int, Int)], span: Span, rows: [Int], x: Int) -> Bool {
-  rows.any(y => is_too_close(ink, x, y, span.style.clearance))
-}
-
-fn has_same_profile(a: Span, b: Span) -> Bool {
-  rows_of(a) == rows_of(b) and a.style.thickness == b.style.thickness
-}
-
-data Glide { start: Int, end: Int, from: Span, to: Span }
-
-// Returns the last of the joined spans from this one on that have its size and height.
-fn last_alike(scene: Scene, span: Span) -> Span {
-  var last = span
-  while is_joined_at(scene, last.right)
-      and scene.span_at(last.right) is some(after)
-      and has_same_profile(after, span) {
-    last = after
-  }
-
-  last
-}
-
-fn fits(scene: Scene, glide: Glide) -> Bool {
-  ink = scene.ink()
-  both = rows_of(glide.from) + rows_of(glide.to)
-  (glide.end - glide.start).all_below(k => {
-    x = glide.start + k
-    span = scene.span_at(x) else panic("a glide is inside the spans")
-    is_blocked(ink, span, rows_of(span), x) or not is_blocked(ink, span, both, x)
-  })
-}
-
-fn glides(scene: Scene) -> List<Glide> {
-  var found = List<Glide>()
-  for to in scene.spans.filter(span => span.left < span.right) {
-    join = to.left
-    from = scene.span_at(join - 1) else continue
-    :wavy(second) = to.style.pattern else continue
-    if not is_joined_at(scene, join) or has_same_profile(from, to) { continue }
-    end = min(join + second.wavelength, last_alike(scene, to).right)
-    after = Glide { start: join, end, from, to }
-    if fits(scene, after) {
-      found.push(after)
-      continue
-    }
-
-    :wavy(first) = from.style.pattern else panic("only waves join waves")
-    var start = join
-    while join - start < first.wavelength
-        and is_joined_at(scene, start)
-        and scene.span_at(start - 1) is some(span)
-        and has_same_profile(span, from)
-        and not found.any(glide => glide.start <= start - 1 < glide.end) {
-      start -= 1
-    }
-
-    before = Glide { start, end: join, from, to }
-    if start < join and fits(scene, before) { found.push(before) }
-  }
-
-  found
-}
-
-// Lists the dots that there would be with no ink, by putting each in the first place where it fits.
-pub fn dots(scene: Scene) -> List<Dot> {
-  page = scene.page()
-  var found = List<Dot>(), earliest = page.left
-  for x in page.left..page.left + page.width {
-    span = scene.span_at(x) else continue
-    :dotted(pattern) = span.style.pattern else {
-      earliest = x
-      continue
-    }
-
-    size = Int(span.style.thickness)
-    if x >= earliest and (size - 1).all_below(k => is_joined_at(scene, x + 1 + k)) {
-      found.push(Dot { left: x, right: x + size, span })
-      earliest = x + size + pattern.gap
-    }
-  }
-
-  found
-}
-
-// Says whether x is one of the columns that the first or the last nonempty span's inset counts off.
-pub fn is_in_inset(scene: Scene, x: Int) -> Bool {
-  nonempty = scene.spans.filter(span => span.left < span.right)
-  (some(first), some(last)) = (nonempty.first(), nonempty.last()) else return false
-  0 <= x - first.left < first.style.inset or 0 <= last.right - 1 - x < last.style.inset
-}
-
-fn clear_stretches(scene: Scene) -> List<(Int, Int)> {
-  page = scene.page()
-  ink = scene.ink()
-  var stretches = List<(Int, Int)>()
-  for x in page.left..page.left + page.width {
-    span = scene.span_at(x) else continue
-    if is_in_inset(scene, x) or is_blocked(ink, span, rows_of(span), x) { continue }
-    if edit stretches.last() is some(last) and last.1 == x and is_joined_at(scene, x) {
-      last.1 = x + 1
-    } else {
-      stretches.push((x, x + 1))
-    }
-  }
-
-  stretches
-}
-
-pub fn pieces(scene: Scene) -> List<(Int, Int)> {
-  all_dots = dots(scene)
-  var parts = clear_stretches(scene)
-  loop {
-    parts = parts.filter_map(part => trimmed(scene, all_dots, part))
-    left = parts.flat_map(part => without_strict_spans(scene, part))
-    if left == parts { return parts }
-    parts = left
-  }
-}
-
-// Returns a dotted stretch from its first whole dot to its last, and any other as it is.
-fn trimmed(scene: Scene, all_dots: [Dot], stretch: (Int, Int)) -> (Int, Int)? {
-  (start, end) = stretch
-  if (try scene.span_at(start)).style.pattern is not :dotted(_) { return stretch }
-  inside = all_dots.filter(dot => start <= dot.left and dot.right <= end)
-  ((try inside.first()).left, (try inside.last()).right)
-}
-
-// Leaves out the columns of each span whose minimum the piece is too short for.
-fn without_strict_spans(scene: Scene, piece: (Int, Int)) -> List<(Int, Int)> {
-  var parts = List<(Int, Int)>()
-  for x in piece.0..piece.1 {
-    span = scene.span_at(x) else panic("a piece is inside the spans")
-    if piece.1 - piece.0 < span.style.min_length { continue }
-    if edit parts.last() is some(last) and last.1 == x {
-      last.1 = x + 1
-    } else {
-      parts.push((x, x + 1))
-    }
-  }
-
-  parts
-}
+import ./scenes { Scene, without_insets }
 
 // Returns how many cycles the wave of `span` has run by x. A span that isn't wavy resets the count.
 fn cycles_at(scene: Scene, span: Span, x: F64) -> F64 {
@@ -249,9 +91,9 @@ fn ends_at(scene: Scene, x: Int) -> Ends {
   if span.style.pattern is :dotted(_) { :round } else { span.style.ends }
 }
 
-// Returns the top and bottom at x of a piece or a dot that has these bounds, or of a line with
-// none.
-fn edges_at(
+// Returns the top and bottom that a pen with the size and height of `profile` leaves at x, in a
+// piece or a dot that has these bounds, or in a line with none.
+fn edges_of_pen(
   scene: Scene,
   uncut: Uncut,
   span: Span,
@@ -300,39 +142,8 @@ fn mixed(from: (F64, F64), to: (F64, F64), share: F64) -> (F64, F64) {
   (from.0 + (to.0 - from.0) * share, from.1 + (to.1 - from.1) * share)
 }
 
-// Returns the top and bottom at x, which is in `column` or just beside it. An end that has narrowed
-// the line at a step slides toward the other side, within the line that has no ends.
-fn edges_in(
-  scene: Scene,
-  all_glides: [Glide],
-  uncut: Uncut,
-  bounds: (Int, Int),
-  column: Int,
-  x: F64,
-) -> (F64, F64) {
-  span = scene.span_at(column) else panic("a piece is inside the spans")
-  edges = glided_edges(scene, all_glides, uncut, bounds, column, x)
-  sides = sides_of(scene, uncut.joins, span).filter(side => bounds.0 < side.join.column < bounds.1)
-  if sides.is_empty() { return edges }
-
-  var shift = 0.0
-  for side in sides {
-    at = F64(side.join.column) + if side.length > 0.0 { 0.125 } else { -0.125 }
-    narrow = glided_edges(scene, all_glides, uncut, bounds, side.column, at)
-    full = glided_edges(scene, all_glides, uncut, none, side.column, at)
-    distance = limited(side.join.height - (narrow.0 + narrow.1) / 2.0, narrow, full)
-    shift += distance * side.weight_at((x * 4.0).floor() / 4.0)
-  }
-
-  shift = limited(shift, edges, glided_edges(scene, all_glides, uncut, none, column, x))
-  (edges.0 + shift, edges.1 + shift)
-}
-
-fn limited(shift: F64, edges: (F64, F64), room: (F64, F64)) -> F64 {
-  min(max(shift, room.0 - edges.0), room.1 - edges.1)
-}
-
-fn glided_edges(
+// Returns the top and bottom at x. If `column` is in a glide, they're eased between both waves'.
+fn edges_after_glide(
   scene: Scene,
   all_glides: [Glide],
   uncut: Uncut,
@@ -342,17 +153,43 @@ fn glided_edges(
 ) -> (F64, F64) {
   span = scene.span_at(column) else panic("a piece is inside the spans")
   glide = all_glides.first_where(glide => glide.start <= column < glide.end)
-    else return edges_at(scene, uncut, span, span, bounds, x)
+    else return edges_of_pen(scene, uncut, span, span, bounds, x)
   along = (x - F64(glide.start)) / F64(glide.end - glide.start)
-  earlier = edges_at(scene, uncut, span, glide.from, bounds, x)
-  later = edges_at(scene, uncut, span, glide.to, bounds, x)
+  earlier = edges_of_pen(scene, uncut, span, glide.from, bounds, x)
+  later = edges_of_pen(scene, uncut, span, glide.to, bounds, x)
   mixed(earlier, later, eased(along))
 }
 
-// Says whether the rows or the thickness change between the column before x and x.
-pub fn changes_at(scene: Scene, x: Int) -> Bool {
-  (some(before), some(after)) = (scene.span_at(x - 1), scene.span_at(x)) else return false
-  not has_same_profile(before, after)
+// Returns the top and bottom at x, which is in `column` or just beside it. An end that has narrowed
+// the line at a step slides toward the other side, within the line that has no ends.
+fn edges_after_slide(
+  scene: Scene,
+  all_glides: [Glide],
+  uncut: Uncut,
+  bounds: (Int, Int),
+  column: Int,
+  x: F64,
+) -> (F64, F64) {
+  span = scene.span_at(column) else panic("a piece is inside the spans")
+  edges = edges_after_glide(scene, all_glides, uncut, bounds, column, x)
+  sides = sides_of(scene, uncut.joins, span).filter(side => bounds.0 < side.join.column < bounds.1)
+  if sides.is_empty() { return edges }
+
+  var shift = 0.0
+  for side in sides {
+    at = F64(side.join.column) + if side.length > 0.0 { 0.125 } else { -0.125 }
+    narrow = edges_after_glide(scene, all_glides, uncut, bounds, side.column, at)
+    full = edges_after_glide(scene, all_glides, uncut, none, side.column, at)
+    distance = limited(side.join.height - (narrow.0 + narrow.1) / 2.0, narrow, full)
+    shift += distance * side.weight_at((x * 4.0).floor() / 4.0)
+  }
+
+  shift = limited(shift, edges, edges_after_glide(scene, all_glides, uncut, none, column, x))
+  (edges.0 + shift, edges.1 + shift)
+}
+
+fn limited(shift: F64, edges: (F64, F64), room: (F64, F64)) -> F64 {
+  min(max(shift, room.0 - edges.0), room.1 - edges.1)
 }
 
 fn steps_at(scene: Scene, all_glides: [Glide], x: Int) -> Bool {
@@ -428,8 +265,8 @@ pub fn jumps(scene: Scene) -> List<F64> {
     uncut = uncut_of(scene, all_glides, piece)
     for x in piece.0 + 1..piece.1 {
       if steps_at(scene, all_glides, x) { continue }
-      before = edges_in(scene, all_glides, uncut, piece, x - 1, F64(x))
-      after = edges_in(scene, all_glides, uncut, piece, x, F64(x))
+      before = edges_after_slide(scene, all_glides, uncut, piece, x - 1, F64(x))
+      after = edges_after_slide(scene, all_glides, uncut, piece, x, F64(x))
       found.extend([after.0 - before.0, after.1 - before.1])
     }
   }
@@ -457,9 +294,9 @@ pub fn coverage(scene: Scene) -> List<F64> {
       var shares = List.filled(page.height, 0.0)
       for fraction in [0.125, 0.375, 0.625, 0.875] {
         x = F64(column) + fraction
-        var edges = edges_in(scene, all_glides, uncut, bounds, column, x)
+        var edges = edges_after_slide(scene, all_glides, uncut, bounds, column, x)
         if is_near and (x - 0.25 > F64(piece.0) or ends_at(scene, piece.0) is :flat) {
-          before = edges_in(scene, all_glides, uncut, bounds, column, x - 0.25)
+          before = edges_after_slide(scene, all_glides, uncut, bounds, column, x - 0.25)
           edges = (min(edges.0, before.1 + 0.5), max(edges.1, before.0 - 0.5))
         }
 
