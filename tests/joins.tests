@@ -1,23 +1,14 @@
-// How a piece looks where the spans under it change.
+// How a piece looks where it steps or changes its wavelength. glides.tests has the other joins.
 
 import underlines { Frame, Style, Underline }
 import ./helpers/builders { block, span, wavy }
-import ./helpers/measures { is_unbroken_at, mark_count, piece_bounds }
+import ./helpers/measures { coverage_at, is_unbroken_at, piece_bounds }
 import ./helpers/pictures { drawn, picture }
-
-fn coverage_at(line: Underline, x: Int, y: Int) -> F64 {
-  F64(drawn(line, Frame(x, y, 1, 1))[0] >> 24) / 255.0
-}
 
 test "a wave has no barb or notch where its wavelength changes" {
   line = Underline([], [span(0, 70, wavy(6, 20, 2, 4)), span(70, 140, wavy(6, 90, 2, 4))])
   (x, y, expected) = each((69, 12, 0.03), (69, 13, 0.0), (70, 7, 0.89))
   expect coverage_at(line, x, y).is_near(expected, 0.1)
-}
-
-test "a large wave has no barb where it glides into a small one" {
-  line = Underline([], [span(0, 68, wavy(5, 34, 6, 5)), span(68, 140, wavy(2, 14, 6, 2))])
-  expect coverage_at(line, 68, each(17, 18)) < 0.1
 }
 
 const page = Frame(0, 0, 100, 18)
@@ -88,21 +79,4 @@ test "an inset that takes a step away doesn't straighten the wave beside it" {
   before = Frame(0, 0, cut.pieces[0].end, 18)
   expect drawn(cut, before) == drawn(whole, before)
   expect drawn(cut, before) != drawn(Underline([], [first]), before)
-}
-
-test "a taper isn't torn apart by a short, steep glide" {
-  last = wavy(1, 33, 0, 5, :tapered)
-  line = Underline([], [span(0, 29, wavy(6, 36, 4, 6)), span(29, each(30, 31), last)])
-  frame = Frame(0, 0, 31, 22)
-  expect mark_count(drawn(line, frame), frame) == 1
-}
-
-test "a far thicker wave across a gap changes nothing beyond three of the piece's thicknesses" {
-  thin = span(40, 100, wavy(2, 40, 6, 1, :flat))
-  stem = [block(39, 0, 1, 24)]
-
-  // Both thick waves have run for whole cycles at the join.
-  quick = Underline(stem, [span(0, 40, wavy(8, 4, -6, 12)), thin])
-  slow = Underline(stem, [span(0, 40, wavy(8, 40, -6, 12)), thin])
-  expect drawn(quick, Frame(43, 0, 57, 24)) == drawn(slow, Frame(43, 0, 57, 24))
 }

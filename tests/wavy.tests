@@ -1,6 +1,5 @@
-import underlines { Frame, Span, Style, Underline }
-import ./helpers/builders { block, common_wave, span, thin_wave, wavy }
-import ./helpers/measures { piece_bounds }
+import underlines { Frame, Span, Underline }
+import ./helpers/builders { block, span, thin_wave, wavy }
 import ./helpers/pictures { drawn, picture }
 
 test "a wave starts at its middle, and rises" {
@@ -42,43 +41,6 @@ test "the phase doesn't drift over hundreds of changes of font" {
   // In column 1500, the pen still touches the wavelength before.
   frame = Frame(1501, 0, 39, 5)
   expect drawn(Underline([], spans), frame) == drawn(Underline([], [last]), frame)
-}
-
-test "a wave glides into a heavier and lower one, with no step" {
-  line = Underline([], [span(0, 4, thin_wave), span(4, 24, common_wave)])
-  expect picture(line, Frame(0, 0, 24, 8)) == """
-    .279962.................
-    59411593................
-    71....394.......1489973.
-    1......295.....38######6
-    ........2972.26##841159#
-    .........28#9##951....28
-    ..........136641.......1
-    ........................
-    """
-}
-
-test "a wave glides into a heavier one that takes up the same rows" {
-  heavy = wavy(1, 16, 0, 3, :flat)
-  line = Underline([], [span(0, 4, thin_wave), span(4, 40, heavy)])
-
-  // The join is at a crest, where the light wave has one row and the heavy one would have three.
-  expect picture(line, Frame(3, 2, 2, 1)) == ".."
-  after = Frame(20, 0, 20, 5)
-  expect drawn(line, after) == drawn(Underline([], [span(0, 40, heavy)]), after)
-}
-
-test "a wave doesn't glide into ink that's near the earlier wave's rows" {
-  // The glide's last column is 19, so a speck at 20 is in its way, and one at 21 isn't.
-  lower = Style { ..thin_wave, offset: 3 }
-  spans = [span(0, 4, thin_wave), span(4, 24, lower)]
-  line = Underline([block(each(7, 20), -1, 1, 1)], spans)
-  expect piece_bounds(line) == [(0, 24)]
-  after = Frame(4, 0, 20, 8)
-  expect drawn(line, after) == drawn(Underline([], [span(0, 24, lower)]), after)
-
-  page = Frame(0, 0, 24, 8)
-  expect drawn(Underline([block(21, -1, 1, 1)], spans), page) == drawn(Underline([], spans), page)
 }
 
 test "a long wave is the same in every cycle" {

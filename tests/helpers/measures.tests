@@ -1,6 +1,7 @@
 // Measures a line's pieces, and the marks that it leaves.
 
 import underlines { Frame, Underline }
+import ./pictures { drawn }
 
 pub fn piece_bounds(line: Underline) -> List<(Int, Int)> {
   line.pieces.map(piece => (piece.start, piece.end))
@@ -38,4 +39,9 @@ pub fn mark_count(pixels: [u32], frame: Frame) -> Int {
   }
 
   count
+}
+
+// Returns how much of the pixel the line covers, from 0 to 1.
+pub fn coverage_at(line: Underline, x: Int, y: Int) -> F64 {
+  F64(drawn(line, Frame(x, y, 1, 1))[0] >> 24) / 255.0
 }
