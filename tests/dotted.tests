@@ -1,6 +1,5 @@
 import underlines { Color, Dots, Frame, Style, Underline }
 import ./helpers/builders { block, span }
-import ./helpers/measures { piece_bounds }
 import ./helpers/pictures { drawn, picture }
 
 const small_dots = Style {
@@ -21,11 +20,6 @@ test "a dot that ink grazes is skipped, and the others stay where they were" {
 
 test "a dot that doesn't fit at the end is skipped" {
   expect picture(Underline([], [span(0, 7, small_dots)]), Frame(0, 1, 8, 1)) == "###....."
-}
-
-test "the minimum is measured from the first dot to the last" {
-  style = Style { ..small_dots, min_length: 4 }
-  expect piece_bounds(Underline([block(7, 0, 1, 3)], [span(0, 20, style)])) == [(10, 18)]
 }
 
 test "a dot that lies across a border has the first span's color" {

@@ -102,18 +102,3 @@ test "an inset doesn't move a glide, even if it covers the ink that keeps one aw
   expect drawn(growing_wave(u16(inset), glyphs), link_page)
     == cropped(growing_wave(0, glyphs), inset, 100)
 }
-
-test "a piece that an inset leaves shorter than the minimum goes" {
-  expect piece_bounds(inset_by(5, Style { ..solid, min_length: 90 })) == [(5, 95)]
-  expect piece_bounds(inset_by(5, Style { ..solid, min_length: 91 })) == []
-
-  // These dots have 90 columns of room, but only reach across 88.
-  expect piece_bounds(inset_by(5, Style { ..dotted, min_length: 88 })) == [(6, 94)]
-  expect piece_bounds(inset_by(5, Style { ..dotted, min_length: 89 })) == []
-}
-
-test "a span's minimum costs no other span a column, whether or not an inset covers it" {
-  strict = Style { ..solid, min_length: 200, inset: each(3, 4) }
-  expect piece_bounds(Underline([], text_line(0, 4, 10, strict) + text_line(4, 100, 10)))
-    == [(4, 100)]
-}

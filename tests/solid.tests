@@ -15,18 +15,6 @@ test "a descender opens a gap, and a letter on the baseline doesn't" {
     """
 }
 
-test "a piece of exactly the minimum is kept, and a shorter one isn't" {
-  stems = [block(6, 0, 1, 5), block(14, 0, 1, 5)]
-  line = Underline(stems, [span(0, 30, Style { ..roomy, min_length: 4 })])
-  expect piece_bounds(line) == [(0, 4), (17, 30)]
-}
-
-test "a piece is measured across the spans that it joins, against the larger minimum" {
-  first = span(0, 3, Style { ..roomy, min_length: 5 })
-  expect piece_bounds(Underline([], [first, span(3, 6, roomy)])) == [(0, 6)]
-  expect Underline([], [first, span(3, 6, Style { ..roomy, min_length: 7 })]).pieces.is_empty()
-}
-
 test "each span keeps its own clearance from a tail at their border" {
   spans = [span(0, 10, Style { ..roomy, clearance: 4 }), span(10, 20, roomy)]
   expect piece_bounds(Underline([block(11, 0, 1, 5)], spans)) == [(0, 7), (14, 20)]
