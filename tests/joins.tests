@@ -2,7 +2,7 @@
 
 import underlines { Frame, Style, Underline }
 import ./helpers/builders { block, span, wavy }
-import ./helpers/measures { coverage_at, is_unbroken_at, piece_bounds }
+import ./helpers/measures { coverage_at, is_unbroken_at, mark_count, piece_bounds }
 import ./helpers/pictures { drawn, picture }
 
 test "a wave has no barb or notch where its wavelength changes" {
@@ -79,4 +79,26 @@ test "an inset that takes a step away doesn't straighten the wave beside it" {
   before = Frame(0, 0, cut.pieces[0].end, 18)
   expect drawn(cut, before) == drawn(whole, before)
   expect drawn(cut, before) != drawn(Underline([], [first]), before)
+}
+
+// A generated line found this. The taper starts in column 29, where its pen still reaches the quick
+// wave across the gap. The spans before that one set the phase.
+test "a taper is one mark beside a wavelength of one pixel" {
+  spans = [
+    span(0, 10, Style { ..wavy(1, 19, 4, 9, :flat), clearance: 0 }),
+    span(10, 20, wavy(1, 20, -4, 7, :flat)),
+    span(20, 28, wavy(4, 1, -8, 3, :flat)),
+    span(28, 48, wavy(2, 17, 1, 4, :tapered)),
+    span(48, 68, wavy(3, 19, 8, 6, :flat)),
+    span(68, 71, Style { ..wavy(4, 10, 16, 2, :tapered), clearance: 0 }),
+    span(71, 76, wavy(2, 1, 18, 1, :flat)),
+  ]
+
+  dust = [(10, 6), (10, -6), (27, 4), (28, 10), (71, 24)].map(((x, y)) => block(x, y, 1, 1))
+  line = Underline(dust + [block(13, -8, 1, 34)], spans)
+  expect piece_bounds(line) == [(0, 12), (15, 28), (29, 76)]
+  for piece in line.pieces {
+    frame = Frame(piece.start, -8, piece.length(), 34)
+    expect mark_count(drawn(line, frame), frame) == 1
+  }
 }

@@ -109,7 +109,7 @@ test "strong pixels touch wherever the rows or the thickness change within a pie
   }
 }
 
-fn expect_one_mark_each(seed: u32) {
+test "a solid or wavy piece is one mark" (seed: u32) {
   var rng = random.new(seed)
   for _ in 0..20 {
     scene = Scene.with_changing_rows(edit rng)
@@ -120,10 +120,6 @@ fn expect_one_mark_each(seed: u32) {
     }
   }
 }
-
-test "a solid or wavy piece is one mark" (seed: u32) { expect_one_mark_each(seed) }
-
-test "a taper is one mark beside a wavelength of one pixel" { expect_one_mark_each(3_546_566_583) }
 
 test "splitting a span in two changes no pixel" (seed: u32) {
   var rng = random.new(seed)
