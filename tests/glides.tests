@@ -183,3 +183,19 @@ test "a far thicker wave across a gap changes nothing beyond three of the piece'
   slow = Underline(stem, [span(0, 40, wavy(8, 40, -6, 12)), thin])
   expect drawn(quick, Frame(43, 0, 57, 24)) == drawn(slow, Frame(43, 0, 57, 24))
 }
+
+test "a far thicker wave that an inset cuts off still reaches as far as it did without one" {
+  thin = span(40, 100, wavy(2, 40, 6, 1, :flat))
+  quick = wavy(8, 4, -6, 12, :flat)
+  line = Underline([], [span(0, 40, Style { ..quick, inset: 40 }), thin])
+  expect piece_bounds(line) == [(40, 100)]
+
+  frame = Frame(40, -8, 60, 32)
+  expect drawn(line, frame) == drawn(Underline([], [span(0, 40, quick), thin]), frame)
+
+  // That's half of its own thickness, which is more than three of the piece's.
+  slow = Underline([], [span(0, 40, Style { ..wavy(8, 40, -6, 12, :flat), inset: 40 }), thin])
+  changed = columns(0, 100)
+    .filter(x => drawn(line, Frame(x, -8, 1, 32)) != drawn(slow, Frame(x, -8, 1, 32)))
+  expect changed == columns(40, 46)
+}

@@ -2,21 +2,11 @@ import underlines { Ends, Glyph, Reveal, Span, Style, Underline }
 import ./helpers/builders { block, common_wave, dotted, solid, wavy }
 import ./helpers/link_fixtures { link_page, runs, text_line }
 import ./helpers/measures { piece_bounds }
-import ./helpers/pictures { blank, drawn }
+import ./helpers/pictures { blank, cropped, drawn }
 
 // Returns a line of one span, over the columns 0 to 99.
 fn inset_by(inset: u16, style: Style = solid, glyphs: [Glyph] = []) -> Underline {
   Underline(glyphs, text_line(0, 100, 10, Style { ..style, inset }))
-}
-
-// Draws the line, and wipes out all but the columns from `start` up to `end`.
-fn cropped(line: Underline, start: Int, end: Int) -> List<u32> {
-  var pixels = drawn(line, link_page)
-  for at, edit pixel in pixels {
-    if not (start <= at % link_page.width < end) { pixel = 0 }
-  }
-
-  pixels
 }
 
 test "an inset shortens both ends, and a reveal goes by what's left" {
@@ -79,11 +69,12 @@ test "a dot that an inset reaches into goes, and the others stay where they were
   line = inset_by(each(3, 5, 6), dotted)
   expect piece_bounds(line) == [(6, 94)]
   expect runs(drawn(line, link_page), 13).size == 15
-  expect drawn(line, link_page) == cropped(inset_by(0, dotted), 6, 94)
+  expect drawn(line, link_page) == cropped(inset_by(0, dotted), link_page, 6, 94)
 }
 
 test "an inset doesn't shift a wave" {
-  expect drawn(inset_by(5, common_wave), link_page) == cropped(inset_by(0, common_wave), 5, 95)
+  expect drawn(inset_by(5, common_wave), link_page)
+    == cropped(inset_by(0, common_wave), link_page, 5, 95)
 }
 
 // The wave changes size at column 30, so a glide after that has the columns 30 to 45.
@@ -95,10 +86,11 @@ fn growing_wave(inset: u16, glyphs: [Glyph]) -> Underline {
 
 test "an inset doesn't move a glide, even if it covers the ink that keeps one away" {
   speck = [block(31, 12, 1, 1)]
-  expect cropped(growing_wave(0, speck), 35, 100) != cropped(growing_wave(0, []), 35, 100)
+  expect cropped(growing_wave(0, speck), link_page, 35, 100)
+    != cropped(growing_wave(0, []), link_page, 35, 100)
 
   glyphs = speck[..each(0, 1)]
   inset = each(20, 35)
   expect drawn(growing_wave(u16(inset), glyphs), link_page)
-    == cropped(growing_wave(0, glyphs), inset, 100)
+    == cropped(growing_wave(0, glyphs), link_page, inset, 100)
 }

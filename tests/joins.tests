@@ -1,9 +1,33 @@
-// How a piece looks where it steps or changes its wavelength. glides.tests has the other joins.
+// Which spans join, and how a piece looks where it steps or changes its wavelength. Glides are in
+// glides.tests.
 
-import underlines { Frame, Style, Underline }
-import ./helpers/builders { block, span, wavy }
-import ./helpers/measures { coverage_at, is_unbroken_at, mark_count, piece_bounds }
+import underlines { Frame, MisplacedSpan, Style, Underline }
+import ./helpers/builders { block, solid, span, wavy }
+import ./helpers/measures { coverage_at, is_unbroken_at, mark_count, painted_rows, piece_bounds }
 import ./helpers/pictures { drawn, picture }
+
+test "spans are one piece, and meet their minimums together, only if they share a row" {
+  lower = Style { ..solid, offset: 4 }
+  expect piece_bounds(Underline([], [span(0, 10, solid), span(10, 20, lower)]))
+    == [(0, 10), (10, 20)]
+
+  strict = Style { ..solid, min_length: 12 }
+  expect Underline([], [span(0, 10, strict), span(10, 20, Style { ..strict, offset: 4 })]).pieces
+    == []
+
+  nearer = Style { ..strict, offset: 3 }
+  line = Underline([], [span(0, 10, strict), span(10, 20, nearer)])
+  expect piece_bounds(line) == [(0, 20)]
+  expect picture(line, Frame(0, 1, 20, 5)) == """
+    ....................
+    ##########..........
+    ####################
+    ..........##########
+    ....................
+    """
+
+  expect Underline([], [span(0, 10, strict), span(9, 20, nearer)]) fails MisplacedSpan { index: 1 }
+}
 
 test "a wave has no barb or notch where its wavelength changes" {
   line = Underline([], [span(0, 70, wavy(6, 20, 2, 4)), span(70, 140, wavy(6, 90, 2, 4))])
@@ -12,13 +36,8 @@ test "a wave has no barb or notch where its wavelength changes" {
 }
 
 const page = Frame(0, 0, 100, 18)
-
-// Returns the start and the end of the rows that have paint in these columns.
-fn painted_rows(line: Underline, start: Int, end: Int) -> (Int?, Int?) {
-  pixels = drawn(line, Frame(start, 0, end - start, page.height))
-  rows = pixels.chunks(end - start).map(row => row.any(pixel => pixel != 0))
-  (rows.find(true), rows.find_last_where(is_painted => is_painted).map(last => last + 1))
-}
+const left_part = Frame(0, 0, 40, 18)
+const right_part = Frame(40, 0, 60, 18)
 
 test "a taper just past a change of font doesn't float clear of the line" {
   small = Style { offset: 3, thickness: 2, clearance: 2, min_length: 12, ends: :tapered }
@@ -26,7 +45,7 @@ test "a taper just past a change of font doesn't float clear of the line" {
   line = Underline([block(46, -10, 4, 25)], [span(0, 40, small), span(40, 100, large)])
   expect piece_bounds(line) == [(0, 43), (53, 100)]
   expect is_unbroken_at(drawn(line, page), page, 40)
-  expect painted_rows(line, 0, 40) == (3, 5) and painted_rows(line, 40, 100) == (4, 10)
+  expect painted_rows(line, left_part) == (3, 5) and painted_rows(line, right_part) == (4, 10)
   expect picture(line, Frame(34, 2, 10, 6)) == """
     ..........
     ###986....
@@ -44,7 +63,7 @@ test "a wave that steps is unbroken" {
   line = Underline(glyphs, [span(0, 40, small), span(40, 100, large)])
   expect piece_bounds(line) == [(0, 31), (37, 100)]
   expect is_unbroken_at(drawn(line, page), page, 40)
-  expect painted_rows(line, 0, 40) == (3, 9) and painted_rows(line, 40, 100) == (6, 15)
+  expect painted_rows(line, left_part) == (3, 9) and painted_rows(line, right_part) == (6, 15)
   expect picture(line, Frame(36, 3, 16, 12)) == """
     ................
     .11.............

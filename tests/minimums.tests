@@ -1,7 +1,7 @@
 // Which pieces are too short to draw, and what's left of one whose spans have different minimums.
 
 import underlines { Frame, Span, Style, Underline }
-import ./helpers/builders { block, dotted, solid, span }
+import ./helpers/builders { block, common_wave, dotted, solid, span }
 import ./helpers/measures { piece_bounds }
 import ./helpers/pictures { drawn, picture }
 
@@ -51,6 +51,21 @@ test "a dot that has a column of a span that's left out goes whole" {
 test "a span that's left out between two dots parts them, and costs neither" {
   spans = [span(0, 4, dotted), with_minimum(4, 6, 50, dotted), span(6, 16, dotted)]
   expect piece_bounds(Underline([], spans)) == [(0, 4), (6, 16)]
+}
+
+test "a span that's left out doesn't shift the wave after it" {
+  spans = [
+    span(0, 30, common_wave),
+    with_minimum(30, 40, 200, common_wave),
+    span(40, 100, common_wave),
+  ]
+  line = Underline([], spans)
+  expect piece_bounds(line) == [(0, 30), (40, 100)]
+
+  whole = Underline([], [span(0, 100, common_wave)])
+  for frame in [Frame(0, 0, 30, 10), Frame(40, 0, 60, 10)] {
+    expect drawn(line, frame) == drawn(whole, frame)
+  }
 }
 
 // Returns the pieces of a line in the columns 0 to 99 that has an inset of 5.

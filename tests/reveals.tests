@@ -1,6 +1,6 @@
 import underlines { Anchor, Frame, Reveal, ShortBuffer, Style, Underline }
-import ./helpers/builders { block, span }
-import ./helpers/pictures { sketch }
+import ./helpers/builders { block, dotted, span }
+import ./helpers/pictures { blank, cropped, sketch }
 
 const row = Frame(0, 0, 12, 1)
 
@@ -42,6 +42,17 @@ test "progress is a share of the columns from the first piece to the last, to th
   var pixels = [u32(0); 12], animation = Reveal(line, from)
   animation.advance(edit pixels, row, 0.35)
   expect sketch(pixels, row) == expected
+}
+
+test "from the right, a dot shows once its leftmost column does, and then stays" {
+  (line, frame) = (Underline([], [span(0, 40, dotted)]), Frame(0, 0, 40, 8))
+  var pixels = blank(frame), animation = Reveal(line, :right)
+  for (progress, start) in [(0.075, 40), (0.1, 36), (0.225, 36), (0.25, 30), (0.1, 30)] {
+    animation.advance(edit pixels, frame, progress)
+    expect pixels == cropped(line, frame, start, 40)
+  }
+
+  expect sketch(pixels, frame).lines()[3] == "..............................9##9..9##9"
 }
 
 test "progress may overshoot, and going back erases nothing" {

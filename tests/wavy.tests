@@ -1,5 +1,6 @@
 import underlines { Frame, Span, Underline }
-import ./helpers/builders { block, span, thin_wave, wavy }
+import ./helpers/builders { block, common_wave, solid, span, thin_wave, wavy }
+import ./helpers/measures { piece_bounds }
 import ./helpers/pictures { drawn, picture }
 
 test "a wave starts at its middle, and rises" {
@@ -16,6 +17,19 @@ test "a wave goes on after a gap as if there had been none" {
   spans = [span(0, 60, thin_wave)]
   after = Frame(14, 0, 46, 5)
   expect drawn(Underline([block(10, 0, 3, 5)], spans), after) == drawn(Underline([], spans), after)
+}
+
+test "a wave carries on across a space between spans, and starts afresh after a solid span" {
+  (first, last) = (span(0, 20, common_wave), span(25, 100, common_wave))
+  whole = Underline([], [span(0, 100, common_wave)])
+  spaced = Underline([], [first, last])
+  expect piece_bounds(spaced) == [(0, 20), (25, 100)]
+
+  (before, after) = (Frame(0, 0, 20, 10), Frame(25, 0, 75, 10))
+  for frame in [before, after] { expect drawn(spaced, frame) == drawn(whole, frame) }
+
+  interrupted = Underline([], [first, span(20, 25, solid), last])
+  expect drawn(interrupted, after) == drawn(Underline([], [last]), after)
 }
 
 test "a crest at a change of font is a crest of the new wave too" {

@@ -45,3 +45,11 @@ pub fn mark_count(pixels: [u32], frame: Frame) -> Int {
 pub fn coverage_at(line: Underline, x: Int, y: Int) -> F64 {
   F64(drawn(line, Frame(x, y, 1, 1))[0] >> 24) / 255.0
 }
+
+// Returns the start and the end of the rows that have paint in this frame, if any do.
+pub fn painted_rows(line: Underline, frame: Frame) -> (Int, Int)? {
+  rows = drawn(line, frame).chunks(frame.width).map(row => row.any(pixel => pixel != 0))
+  top = try rows.find(true)
+  bottom = try rows.find_last_where(is_painted => is_painted)
+  (frame.top + top, frame.top + bottom + 1)
+}

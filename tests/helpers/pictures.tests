@@ -14,6 +14,16 @@ pub fn drawn(line: Underline, frame: Frame) -> List<u32> {
   pixels
 }
 
+// Draws the line, and wipes out all but the columns from `start` up to `end`.
+pub fn cropped(line: Underline, frame: Frame, start: Int, end: Int) -> List<u32> {
+  var pixels = drawn(line, frame)
+  for at, edit pixel in pixels {
+    if not (start <= frame.left + at % frame.stride < end) { pixel = 0 }
+  }
+
+  pixels
+}
+
 // Shows each pixel's alpha as a digit from 1 to 9, with . for none and # for full.
 pub fn sketch(pixels: [u32], frame: Frame) -> Text {
   pixels.chunks(frame.stride).map(row => row.map(pixel => shade(pixel >> 24)).join("")).join("\n")
