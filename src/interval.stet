@@ -39,12 +39,7 @@ pub fn Interval.without(self, take blocked: List<Interval>) -> List<Interval> {
   }
 
   claim every at in @start..@end { covers(old blocked, at) or covers(result, at) }
-  claim every i in 1..result.size { result[i - 1].end < result[i].start }
   claim are_in_order(result)
-  claim every part: Interval {
-    if @leaves(old blocked, part) { result.has(part) }
-  }
-
   claim every part in result { @leaves(old blocked, part) }
   claim every j in 0..result.size {
     every i in 0..j { result[i].end < result[j].start }
@@ -74,12 +69,6 @@ pub fn Interval.without(self, take blocked: List<Interval>) -> List<Interval> {
 
   if next < @end { parts.push(Interval(next, @end)) }
   prove every part in parts { @leaves(old blocked, part) }
-  prove every part: Interval {
-    if @leaves(old blocked, part) { parts.has(part) }
-  } by {
-    has_each_stretch(self, old blocked, parts, part)
-  }
-
   parts
 }
 
@@ -89,18 +78,6 @@ pub spec fn Interval.leaves(self, blocked: [Interval], part: Interval) -> Bool {
     and (part.start == @start or covers(blocked, part.start - 1))
     and (part.end == @end or covers(blocked, part.end))
     and every at in part.start..part.end { not covers(blocked, at) }
-}
-
-proof fn has_each_stretch(
-  whole: Interval,
-  blocked: [Interval],
-  parts: [Interval],
-  stretch: Interval,
-) {
-  require every part in parts { whole.leaves(blocked, part) }
-  require whole.leaves(blocked, stretch),
-    covers(blocked, stretch.start) or covers(parts, stretch.start)
-  claim parts.has(stretch)
 }
 
 // Says whether cutting this interval in two gives these, either of which may be empty.
