@@ -33,45 +33,45 @@ pub fn with_glides(line: [Section], glyphs: [Glyph]) -> List<Section> {
 
 // The two places for a glide where waves of different profiles join. Each lasts for one cycle of
 // the wave on its side, or until the profile changes again.
-data Change { before: Glide, after: Glide }
+data Choice { before: Glide, after: Glide }
 
 fn choose_glides(line: [Section], glyphs: [Glyph]) -> List<Glide> {
   proved require is_in_order(line), is_placed(line)
   claim are_apart(result)
   claim every glide in result { belongs(glide, line) and fits(glide, line, glyphs) }
 
-  changes = find_changes(line)
-  lost_after = lost_columns(changes.map(change => change.after), line, glyphs)
-  lost_before = lost_columns(changes.map(change => change.before), line, glyphs)
+  choices = find_choices(line)
+  lost_after = lost_columns(choices.map(choice => choice.after), line, glyphs)
+  lost_before = lost_columns(choices.map(choice => choice.before), line, glyphs)
   var glides = List<Glide>()
-  for index, change in changes {
+  for index, choice in choices {
     invariant are_apart(glides)
     invariant every glide in glides { belongs(glide, line) and fits(glide, line, glyphs) }
     invariant every glide in glides {
-      index > 0 and glide.columns.end <= changes[index - 1].after.columns.end
+      index > 0 and glide.columns.end <= choices[index - 1].after.columns.end
     }
 
     if lost_after[index].is_empty() {
-      glides.push(change.after)
+      glides.push(choice.after)
       continue
     }
 
-    var columns = change.before.columns
+    var columns = choice.before.columns
     if glides.last() is some(earlier) { columns.start = max(columns.start, earlier.columns.end) }
     if not columns.is_empty() and not lost_before[index].any(lost => lost.overlaps(columns)) {
-      glides.push(Glide { ..change.before, columns })
+      glides.push(Glide { ..choice.before, columns })
     }
   }
 
   glides
 }
 
-fn find_changes(line: [Section]) -> List<Change> {
+fn find_choices(line: [Section]) -> List<Choice> {
   proved require is_in_order(line), is_placed(line)
-  claim go_rightward(result), every change in result { change.belongs(line) }
+  claim go_rightward(result), every choice in result { choice.belongs(line) }
 
   runs = line.chunks_by(profile_key)
-  var changes = List<Change>()
+  var choices = List<Choice>()
   spec var from = 0
   spec var done = 0
   for index, run in runs {
@@ -83,34 +83,34 @@ fn find_changes(line: [Section]) -> List<Change> {
       is_run(line, from, done) and runs[index - 1] == line[from..done]
     }
 
-    invariant go_rightward(changes), every change in changes { change.belongs(line) }
-    invariant every change in changes {
+    invariant go_rightward(choices), every choice in choices { choice.belongs(line) }
+    invariant every choice in choices {
       index > 0
-        and change.before.columns.end <= line[from].columns.start
-        and change.after.columns.end <= line[done - 1].columns.end
+        and choice.before.columns.end <= line[from].columns.start
+        and choice.after.columns.end <= line[done - 1].columns.end
     }
 
     spec next = done + run.size
     prove run == line[done..next]
     prove is_run(line, done, next)
-    if index > 0 and change_between(runs[index - 1], run) is some(change) {
-      proof glide_belongs(change.before, line, from, done)
-      proof glide_belongs(change.after, line, done, next)
-      changes.push(change)
+    if index > 0 and choice_between(runs[index - 1], run) is some(choice) {
+      proof glide_belongs(choice.before, line, from, done)
+      proof glide_belongs(choice.after, line, done, next)
+      choices.push(choice)
     }
 
     spec from = done
     spec done = next
   }
 
-  changes
+  choices
 }
 
 fn profile_key(section: Section) -> (Size, Interval, u16) {
   (section.stroke, section.band, section.style.thickness)
 }
 
-fn change_between(earlier: [Section], later: [Section]) -> Change? {
+fn choice_between(earlier: [Section], later: [Section]) -> Choice? {
   (last, first) = (earlier[earlier.size - 1], later[0])
   if last.stroke != first.stroke { return none }
   (:wavy(from), :wavy(to)) = (last.layout, first.layout) else return none
@@ -118,7 +118,7 @@ fn change_between(earlier: [Section], later: [Section]) -> Change? {
   start = max(join - from.phase.wavelength, earlier[0].columns.start)
   end = min(join + to.phase.wavelength, later[later.size - 1].columns.end)
   after = Glide { columns: Interval(join, end), from: from.profile, to: to.profile }
-  Change { before: Glide { ..after, columns: Interval(start, join) }, after }
+  Choice { before: Glide { ..after, columns: Interval(start, join) }, after }
 }
 
 // Returns the columns that each glide would cost, which are those that the rows of both waves block

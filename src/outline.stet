@@ -148,11 +148,12 @@ pub fn Outline.taper(edit self, piece: Interval, length: Int) {
   full = length * slices_per_column
   for i in 0..@tops.size {
     slice = first + i
-    inset = min(slice - piece.start * slices_per_column, piece.end * slices_per_column - 1 - slice)
-    if inset >= full { continue }
+    from_tip =
+      min(slice - piece.start * slices_per_column, piece.end * slices_per_column - 1 - slice)
+    if from_tip >= full { continue }
 
     // A parabola meets the rest of the line without a corner.
-    along = (F64(inset) + 0.5) / F64(full)
+    along = (F64(from_tip) + 0.5) / F64(full)
     inward = (1.0 - along) * (1.0 - along) / 2.0
     (top, bottom) = (@tops[i], @bottoms[i])
     @tops[i] = between(top, bottom, inward)

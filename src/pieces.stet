@@ -189,7 +189,7 @@ fn cut(stroke: [Section], bounds: Interval, take blocked: List<Interval>) -> Lis
     every piece in result { fits_stroke(piece, stroke) }
   }
 
-  claim if is_stroke(stroke) { fills_every_room(result, stroke, bounds, old blocked) }
+  claim if is_stroke(stroke) { holds_every_stretch(result, stroke, bounds, old blocked) }
 
   whole = stroke[0].columns.hull(stroke[stroke.size - 1].columns)
   spec cuts = blocked

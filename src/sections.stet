@@ -113,7 +113,7 @@ pub spec fn Section.is_from(self, span: Span) -> Bool {
     and @style == span.style
     and @layout.is_for(span.style)
     and @band == span.rows()
-    and not @glides()
+    and @glide() is none
 }
 
 spec fn Layout.is_for(self, style: Style) -> Bool {
@@ -202,7 +202,7 @@ fn Section.new(span: Span) -> Section {
 fn Section.follow(edit self, previous: Section) {
   claim if previous.columns.end <= @columns.start { @follows(previous) }
   claim @columns == old @columns, @band == old @band, @style == old @style
-  claim @glides() == (old self).glides()
+  claim @glide() == (old self).glide()
   claim if (old self).fits_style() and previous.fits_style() { @fits_style() }
 
   touches = previous.columns.end == @columns.start and previous.band.overlaps(@band)

@@ -75,7 +75,7 @@ spec fn has_band(line: [Section], band: Interval) -> Bool {
   any section in line { section.band == band }
 }
 
-spec fn Change.belongs(self, line: [Section]) -> Bool {
+spec fn Choice.belongs(self, line: [Section]) -> Bool {
   @before.columns.start < @before.columns.end
     and @before.columns.end == @after.columns.start < @after.columns.end
     and belongs(@before, line)
@@ -89,11 +89,11 @@ spec fn are_apart(glides: [Glide]) -> Bool {
   }
 }
 
-spec fn go_rightward(changes: [Change]) -> Bool {
-  every j in 0..changes.size {
+spec fn go_rightward(choices: [Choice]) -> Bool {
+  every j in 0..choices.size {
     every i in 0..j {
-      changes[i].before.columns.end <= changes[j].before.columns.start
-        and changes[i].after.columns.end <= changes[j].after.columns.start
+      choices[i].before.columns.end <= choices[j].before.columns.start
+        and choices[i].after.columns.end <= choices[j].after.columns.start
     }
   }
 }

@@ -63,7 +63,9 @@ proof fn fits_whole_line(piece: Interval, line: [Section], glyphs: [Glyph], from
   claim fits_line(piece, line), is_clear(piece, line, glyphs)
 }
 
-spec fn fills_every_room(
+// Says whether each stretch that's within `bounds`, is clear of `blocked`, cuts no dot and meets
+// its minimums is within one of the pieces.
+spec fn holds_every_stretch(
   pieces: [Interval],
   stroke: [Section],
   bounds: Interval,
@@ -101,6 +103,6 @@ proof fn stroke_loses_nothing(
       and every block in blocked { not piece.overlaps(block) }
   }
 
-  require is_in_order(line), fills_every_room(pieces, line[from..to], bounds, blocked)
+  require is_in_order(line), holds_every_stretch(pieces, line[from..to], bounds, blocked)
   claim every section in line[from..to] { loses_nothing(pieces, section, line, glyphs, bounds) }
 }

@@ -2,8 +2,6 @@
 
 part of sections
 
-spec fn Section.glides(self) -> Bool { @layout is :wavy(wave) and wave.glide is not none }
-
 pub spec fn Section.fits_style(self) -> Bool {
   @layout.is_for(@style)
     and if @layout is :wavy(wave) {
