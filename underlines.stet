@@ -8,6 +8,7 @@ pub module
 import ./src/color
 import ./src/frame as frames
 import ./src/glides { with_glides }
+import ./src/growth
 import ./src/ink
 import ./src/interval
 import ./src/joins { find_joins }
@@ -32,10 +33,10 @@ pub type Ends = style.Ends
 pub type Frame = frames.Frame
 pub type Glyph = ink.Glyph
 pub type Interval = interval.Interval
-pub type LinkAnchor = tracks.LinkAnchor
+pub type LinkAnchor = growth.Origin
 pub type MisplacedSpan = sections.MisplacedSpan
 pub type Pattern = style.Pattern
-pub type Progress = reveals.Progress
+pub type Progress = growth.Progress
 pub type Rectangle = rectangle.Rectangle
 pub type ShortBuffer = frames.ShortBuffer
 pub type Span = style.Span
@@ -216,7 +217,7 @@ pub fn Underline.draw(self, edit pixels: [u32], frame: Frame) fails ShortBuffer 
 
 // A line that's being drawn a little at a time, as when the pointer moves onto a link.
 pub type Reveal { line: Underline, sweep: Sweep }
-  claim @sweep.whole == @line.columns()
+  claim @sweep.growth.whole == @line.columns()
 
 // Says whether this is a reveal of `line`, and `pixels` is what it has shown so far over
 // `backdrop`.

@@ -11,7 +11,7 @@ pub type Hover {
   // There's one for each line.
   backdrops: List<Backdrop>,
 }
-  claim @link.track.can_show(@shown)
+  claim @link.track.growth.can_show(@shown)
 
 // Says whether this is a hover of `link` in `frame`, and `pixels` is what it's showing over
 // `backdrop`.
@@ -38,7 +38,7 @@ spec fn Hover.is_showing(self, at: Int, backdrop: u32, pixel: u32) -> Bool {
 // Returns a hover at the progress 0, for the pixels that `frame` describes.
 pub fn Hover.new(take link: Link, frame: Frame) -> Hover {
   backdrops = link.lines.map(line => Backdrop(line.sheet, frame))
-  Hover { shown: link.track.shown_at(0.0), link, frame, backdrops }
+  Hover { shown: link.track.growth.shown_at(0.0), link, frame, backdrops }
 }
 
 // Takes the hover to `progress`, which may be higher or lower than the last, so pass the same
@@ -57,7 +57,7 @@ pub fn Hover.step(edit self, edit pixels: [u32], progress: Progress) -> List<Rec
   claim @link == old @link
     and @frame == old @frame
     and @link.accounts_for(old pixels, pixels, @frame)
-  claim if succeeds { @shown == @link.track.shown_at(progress) }
+  claim if succeeds { @shown == @link.track.growth.shown_at(progress) }
   claim if succeeds { @link.has_reported(old pixels, pixels, @frame, result) }
 
   // Whatever the caller has done to the page, a step only paints what it shows, and only puts back
@@ -90,7 +90,7 @@ pub fn Hover.step(edit self, edit pixels: [u32], progress: Progress) -> List<Rec
 
   proof only_marks_change_pixels(@link, @frame)
   frames.check_buffer(@frame, pixels.size)
-  shown = @link.track.shown_at(progress)
+  shown = @link.track.growth.shown_at(progress)
   (earlier, later) = tracks.changes(@shown, shown)
   var changed = List<Rectangle>()
   @link.apply(earlier, edit @backdrops, edit pixels, @frame, edit changed)

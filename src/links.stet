@@ -63,7 +63,7 @@ pub spec fn Link.is_drawn(
   pixels: [u32],
   frame: Frame,
 ) -> Bool {
-  @is_painted(@track.shown_at(progress), frame, backdrop, pixels)
+  @is_painted(@track.growth.shown_at(progress), frame, backdrop, pixels)
 }
 
 // Says whether two buffers are the same, apart from the frame's pixels that a line may paint.
@@ -170,7 +170,7 @@ pub fn Link.draw(self, edit pixels: [u32], frame: Frame, progress: Progress = 1.
   }
 
   frames.check_buffer(frame, pixels.size)
-  shown = @track.shown_at(progress)
+  shown = @track.growth.shown_at(progress)
   for index, line in @lines {
     invariant every at, pixel in pixels {
       pixel

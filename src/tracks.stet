@@ -2,14 +2,10 @@
 //
 // A position counts columns along the track, from its start and in the reading direction.
 
+import ./growth { Growth, Origin }
 import ./interval { Interval }
-import ./reveals { Progress, share }
 
 pub type Direction = left_to_right | right_to_left
-
-// Where on its track a link's underline grows from. From the middle, it grows both ways, and the
-// middle column of an odd length belongs to the later half.
-pub type LinkAnchor = start | middle | end
 
 // One line's part of the track, which has a position for each of its columns.
 pub data Leg { positions: Interval, columns: Interval, direction: Direction }
@@ -42,8 +38,9 @@ pub fn Leg.window(self, positions: Interval) -> Interval {
   }
 }
 
-pub type Track { pub readonly legs: List<Leg>, length: Int, anchor: Int }
-  claim are_end_to_end(@legs, @length), 0 <= @anchor <= @length
+// `growth` is over all the positions.
+pub type Track { pub readonly legs: List<Leg>, pub readonly growth: Growth }
+  claim @growth.whole.start == 0, are_end_to_end(@legs, @growth.whole.end)
 
 // Says whether the legs share out the positions up to `length` in order, one for each column.
 spec fn are_end_to_end(legs: [Leg], length: Int) -> Bool {
@@ -57,7 +54,7 @@ spec fn are_end_to_end(legs: [Leg], length: Int) -> Bool {
 }
 
 // `lines` has each line's columns, in reading order.
-pub fn Track.new(lines: [Interval], direction: Direction, from: LinkAnchor) -> Track {
+pub fn Track.new(lines: [Interval], direction: Direction, from: Origin) -> Track {
   claim result.legs.size == lines.size
   claim every index, leg in result.legs {
     leg.columns == lines[index] and leg.direction == direction
@@ -69,27 +66,7 @@ pub fn Track.new(lines: [Interval], direction: Direction, from: LinkAnchor) -> T
     length += columns.length()
   }
 
-  anchor = match from {
-    :start => 0
-    :middle => length / 2
-    :end => length
-  }
-
-  Track { legs, length, anchor }
-}
-
-// Says whether these positions are on the track, and reach out from its anchor.
-pub spec fn Track.can_show(self, positions: Interval) -> Bool {
-  0 <= positions.start <= @anchor <= positions.end <= @length
-}
-
-// Returns the positions that show at this progress.
-pub fn Track.shown_at(self, progress: Progress) -> Interval {
-  claim @can_show(result)
-  claim if progress <= 0.0 { result.is_empty() }
-  claim if progress >= 1.0 { result == Interval(0, @length) }
-
-  Interval(@anchor - share(@anchor, progress), @anchor + share(@length - @anchor, progress))
+  Track { legs, growth: Growth(Interval(0, length), from) }
 }
 
 // Returns the index of the leg that has this position.
