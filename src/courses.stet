@@ -139,9 +139,8 @@ fn Course.trace(self, section: Section, run: Int, profile: Profile, columns: Int
     step.after
   })
 
-  crest =
-    (profile.top - section.band.start) * units_per_row + Int(profile.thickness) * units_per_row / 2
-  curve.bend(bends, crest, crest + 2 * Int(profile.amplitude) * units_per_row)
+  crest = profile.crest(section.band.start)
+  curve.bend(bends, crest, crest + 2 * profile.swing())
   piece_outline(columns, curve, profile.thickness, @piece, @tips)
 }
 

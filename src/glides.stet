@@ -3,6 +3,7 @@
 import ./ink { Glyph }
 import ./interval { Interval, covers }
 import ./pieces { blocked_by_stroke, is_blocked }
+import ./profiles { Profile }
 import ./sections { Glide, PlacedWave, Section, has_column, is_in_order, under }
 
 part proofs/glides
@@ -70,13 +71,12 @@ fn find_choices(line: [Section]) -> List<Choice> {
   proved require is_in_order(line), is_placed(line)
   claim go_rightward(result), every choice in result { choice.belongs(line) }
 
-  runs = line.chunks_by(profile_key)
+  runs = line.chunks_by(run_key)
   var choices = List<Choice>()
   spec var from = 0
   spec var done = 0
   for index, run in runs {
-    invariant 0 <= from <= done <= line.size
-      and runs[index..] == line[done..].chunks_by(profile_key)
+    invariant 0 <= from <= done <= line.size and runs[index..] == line[done..].chunks_by(run_key)
     invariant if index == 0 {
       done == 0
     } else {
@@ -106,9 +106,8 @@ fn find_choices(line: [Section]) -> List<Choice> {
   choices
 }
 
-fn profile_key(section: Section) -> (Size, Interval, u16) {
-  (section.stroke, section.band, section.style.thickness)
-}
+// A run is as many joined sections as have one profile.
+fn run_key(section: Section) -> (Size, Profile) { (section.stroke, section.profile()) }
 
 fn choice_between(earlier: [Section], later: [Section]) -> Choice? {
   (last, first) = (earlier[earlier.size - 1], later[0])

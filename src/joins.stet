@@ -2,8 +2,8 @@
 
 import ./interval { Interval }
 import ./outline { units_per_row }
+import ./profiles { Profile }
 import ./sections { Section }
-import ./waves { Profile }
 
 // Both sides meet on the left edge of `column`, at `height` below the page's row 0. That's within
 // the rows that they share. A join with a glide has no `step`.

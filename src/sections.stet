@@ -4,8 +4,9 @@ import ./dots { Grid }
 import ./ink { Lane }
 import ./interval { Interval }
 import ./outline { Curve }
+import ./profiles { Profile }
 import ./style { Span, Style }
-import ./waves { Phase, Profile }
+import ./waves { Phase }
 
 part proofs/sections
 
@@ -32,7 +33,7 @@ pub fn Section.lane(self) -> Lane {
   Lane { columns: @columns, band: @band, clearance: @style.clearance }
 }
 
-// Returns the section's own size and height, even in a glide. Only a wave has an amplitude.
+// Returns the section's own size and height, even in a glide.
 pub fn Section.profile(self) -> Profile {
   if @layout is :wavy(wave) { return wave.profile }
   Profile { top: @band.start, amplitude: 0, thickness: @style.thickness }
@@ -174,11 +175,10 @@ pub fn place(spans: [Span]) -> List<Section> {
 
 // Returns the section that a span would be if it were alone.
 fn Section.new(span: Span) -> Section {
-  top = span.baseline + span.style.offset
   thickness = span.style.thickness
   solid = Section {
     columns: Interval(span.left, span.right),
-    band: Interval(top, top + thickness),
+    band: span.band(),
     style: span.style,
     layout: :solid,
     stroke: 0,
@@ -191,9 +191,8 @@ fn Section.new(span: Span) -> Section {
       Section { ..solid, layout: :dotted(grid) }
     }
     :wavy(wave) => {
-      profile = Profile { top, amplitude: wave.amplitude, thickness }
-      placed = PlacedWave { phase: Phase(span.left, wave.wavelength), profile }
-      Section { ..solid, band: profile.rows(), layout: :wavy(placed) }
+      placed = PlacedWave { phase: Phase(span.left, wave.wavelength), profile: span.profile() }
+      Section { ..solid, layout: :wavy(placed) }
     }
   }
 }

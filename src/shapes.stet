@@ -7,10 +7,10 @@ import ./outline {
   Curve, Height, Outline, Pull, max_rows, pen_reach, slices_per_column, units_per_row,
 }
 import ./pieces { fits_line }
+import ./profiles { Profile }
 import ./sections { PlacedWave, Section, is_in_order, under }
 import ./stamps { Sheet, Stamp, Tile, go_rightward }
 import ./style { Ends }
-import ./waves { Profile }
 
 part courses, proofs/shapes
 

@@ -3,6 +3,7 @@
 import ./color { Color }
 import ./frame { Coordinate, Dimension }
 import ./interval { Interval }
+import ./profiles { Profile }
 
 pub type Thickness = u16 where it >= 1
 pub type Wavelength = u16 where it >= 1
@@ -53,9 +54,12 @@ pub spec fn Span.rows(self) -> Interval {
 pub fn Span.band(self) -> Interval {
   claim result == @rows()
 
-  amplitude = if @style.pattern is :wavy(wave) { Int(wave.amplitude) } else { 0 }
-  top = @baseline + @style.offset
-  Interval(top, top + 2 * amplitude + @style.thickness)
+  @profile().rows()
+}
+
+internal fn Span.profile(self) -> Profile {
+  amplitude = if @style.pattern is :wavy(wave) { wave.amplitude } else { 0 }
+  Profile { top: @baseline + @style.offset, amplitude, thickness: @style.thickness }
 }
 
 // Says whether column x is beyond the edge of the first nonempty span's inset, or of the last's.

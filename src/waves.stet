@@ -1,20 +1,16 @@
 // Where a wave is in its cycle, and the curve that follows from that.
 
 import math { tau }
-import ./outline { Curve, Height, slices_per_column, units_per_row }
-import ./style { Wavelength }
 import ./interval { Interval }
+import ./outline { Curve, Height, slices_per_column }
+import ./profiles { Profile }
+import ./style { Wavelength }
 
 // A phase is kept in whole ticks, so that it doesn't drift however long a span is.
 const ticks_per_column = 1 << 16
 
 // A cycle starts at `origin`, which is in ticks. The wave is at its middle there, and rising.
 pub type Phase { origin: Int, pub readonly wavelength: Wavelength }
-
-// A wave's height and weight. `top` is the row that its crests reach.
-pub data Profile { top: Int, amplitude: u16, thickness: u16 }
-
-pub fn Profile.rows(self) -> Interval { Interval(@top, @top + @thickness + 2 * Int(@amplitude)) }
 
 // Returns the phase of a wave that starts at the column x.
 pub fn Phase.new(x: Int, wavelength: Wavelength) -> Phase {
@@ -56,9 +52,8 @@ pub fn Phase.carried(self, x: Int, wavelength: Wavelength) -> Phase {
 // Returns the middle of a wave, in a band that starts at the row `band_top`. It may be less than a
 // cycle, and is then only right in the columns of `path`.
 pub fn Phase.curve(self, profile: Profile, band_top: Int, path: Interval) -> Curve {
-  swing = Int(profile.amplitude) * units_per_row
-  middle =
-    (profile.top - band_top) * units_per_row + Int(profile.thickness) * units_per_row / 2 + swing
+  swing = profile.swing()
+  middle = profile.crest(band_top) + swing
   lag = F64(@origin.floor_mod(ticks_per_column)) / F64(ticks_per_column)
   cycle = Int(@wavelength) * slices_per_column
   first = ((path.start - @origin.floor_div(ticks_per_column)) * slices_per_column).floor_mod(cycle)
