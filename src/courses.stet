@@ -1,6 +1,11 @@
 // Carries a solid or wavy piece through the joins between its sections, as one stroke of the pen.
 
-part of shapes
+import ./interval { Interval }
+import ./joins { Join, Step, reach_corner, within }
+import ./outline { Curve, Height, Outline, Pull, pen_reach, slices_per_column, units_per_row }
+import ./profiles { Profile }
+import ./sections { Section, under }
+import ./tips { Tips, piece_outline }
 
 // A join changes the line for this many thicknesses on each side.
 const join_reach = 3
@@ -8,7 +13,13 @@ const join_reach = 3
 // All that decides a piece's shape. `uncut` is what the piece would be if the line had no inset, so
 // that an inset can't shift a wave. `joins` are the ones within that. They divide it into runs,
 // which each have one profile and are numbered from 0.
-data Course { piece: Interval, tips: Tips, line: [Section], uncut: Interval, joins: [Join] }
+pub data Course { piece: Interval, tips: Tips, line: [Section], uncut: Interval, joins: [Join] }
+
+// `joins` are the whole line's, and `uncut` has the pieces that it would have with no inset.
+pub fn Course.new(piece: Interval, line: [Section], joins: [Join], uncut: [Interval]) -> Course {
+  whole = uncut[uncut.partition_point(other => other.end <= piece.start)]
+  Course { piece, tips: Tips(piece, line), line, uncut: whole, joins: within(joins, whole) }
+}
 
 fn Course.run_of(self, section: Section) -> Int {
   @joins.partition_point(join => join.column <= section.columns.start)
@@ -19,7 +30,7 @@ fn Course.around(self, run: Int) -> (Join?, Join?) { (@joins.get(run - 1), @join
 
 // Returns the section's columns in three parts, any of which may be empty. The middle one is too
 // far from any join for that to change its shape.
-fn Course.split(self, section: Section) -> (Interval, Interval, Interval) {
+pub fn Course.split(self, section: Section) -> (Interval, Interval, Interval) {
   claim result.0.end == result.1.start <= result.1.end == result.2.start
   claim if not section.columns.is_empty() {
     section.columns.start == result.0.start <= result.0.end
@@ -65,7 +76,7 @@ fn Course.narrows_at(self, join: Join, thickness: u16) -> Bool {
 }
 
 // Writes how much of each pixel the piece covers in these columns of the section, row by row.
-fn Course.rasterize(self, section: Section, columns: Interval, edit coverage: [u8]) {
+pub fn Course.rasterize(self, section: Section, columns: Interval, edit coverage: [u8]) {
   // A flat end is just a cut, so the line is shaped as if it ran on. A shaped end that an inset
   // puts right at a join is left as it is.
   inside = @tips.bounds_for(:flat, @piece.widened(1), @piece)

@@ -1,18 +1,16 @@
 // Turns the pieces of a line into stamps.
 
+import ./courses { Course }
 import ./dots { Grid }
 import ./interval { Interval, are_in_order }
-import ./joins { Join, Step, reach_corner, within }
-import ./outline {
-  Curve, Height, Outline, Pull, max_rows, pen_reach, slices_per_column, units_per_row,
-}
+import ./joins { Join }
+import ./outline { Curve, Outline, max_rows, pen_reach }
 import ./pieces { fits_line }
-import ./profiles { Profile }
-import ./sections { PlacedWave, Section, is_in_order, under }
+import ./sections { PlacedWave, Section, is_in_order }
 import ./stamps { Sheet, Stamp, Tile, go_rightward }
-import ./style { Ends }
+import ./tips { Tips, piece_outline }
 
-part courses, proofs/shapes
+part proofs/shapes
 
 // Says whether the stamp is within a piece, and has the band of each section that it's in.
 pub spec fn stays_within(stamp: Stamp, line: [Section], pieces: [Interval]) -> Bool {
@@ -43,11 +41,7 @@ pub fn sheet_for(line: [Section], joins: [Join], pieces: [Interval], uncut: [Int
   claim every stamp in result.stamps { stays_within(stamp, line, pieces) }
   claim go_rightward(result.stamps)
 
-  all_courses = pieces.map(piece => {
-    whole = uncut[uncut.partition_point(other => other.end <= piece.start)]
-    Course { piece, tips: Tips(piece, line), line, uncut: whole, joins: within(joins, whole) }
-  })
-
+  all_courses = pieces.map(piece => Course(piece, line, joins, uncut))
   var sheet = Sheet()
   for index, section in line {
     // Each stamp so far belongs to an earlier section, so this one's come after it.
@@ -147,33 +141,6 @@ fn add_unique(edit sheet: Sheet, section: Section, columns: Interval, course: Co
   add_stamp(edit sheet, section, columns, tile)
 }
 
-// The shapes of a piece's left and right ends.
-data Tips { head: Ends, tail: Ends }
-
-// The span that holds an end's outermost column decides its shape, however far that runs.
-fn Tips.new(piece: Interval, line: [Section]) -> Tips {
-  Tips { head: ends_at(line, piece.start), tail: ends_at(line, piece.end - 1) }
-}
-
-fn Tips.has(self, shape: Ends) -> Bool { @head == shape or @tail == shape }
-
-// Returns how many columns at either end may differ from the piece's middle.
-fn Tips.reach(self, thickness: u16) -> Int {
-  max(end_length(@head, thickness), end_length(@tail, thickness))
-}
-
-// Returns the bounds of `piece` on each side that has this shape, and those of `other` elsewhere.
-fn Tips.bounds_for(self, shape: Ends, piece: Interval, other: Interval) -> Interval {
-  Interval(
-    if @head == shape { piece.start } else { other.start },
-    if @tail == shape { piece.end } else { other.end },
-  )
-}
-
-fn ends_at(line: [Section], x: Int) -> Ends {
-  line[line.partition_point(section => section.columns.end <= x)].style.ends
-}
-
 // All that decides how a part of a piece looks, within one section. `before` and `after` are its
 // distances from the piece's ends, as far as those have any effect.
 data PartKey { place_in_period: Int, length: Int, before: Int, after: Int, tips: Tips }
@@ -231,35 +198,6 @@ fn add_line(
 
     add_unique(edit sheet, section, piece.intersection(trail), course)
   }
-}
-
-// Returns how many columns at an end of a piece may differ from its middle.
-fn end_length(ends: Ends, thickness: u16) -> Int {
-  match ends {
-    :flat => 0
-    :round => Int(thickness)
-    :tapered => 3 * Int(thickness)
-  }
-}
-
-// Returns the part of a piece's outline that's in `columns`.
-fn piece_outline(
-  columns: Interval,
-  curve: Curve,
-  thickness: u16,
-  piece: Interval,
-  tips: Tips,
-) -> Outline {
-  taper_length = end_length(:tapered, thickness)
-  out_of_reach = columns.widened(taper_length)
-  path = tips.bounds_for(:round, piece, out_of_reach)
-  room = if tips.has(:round) { piece.length() } else { path.length() }
-  var shape = Outline(columns, curve, thickness, path, room)
-  if tips.has(:tapered) {
-    shape.taper(tips.bounds_for(:tapered, piece, out_of_reach), taper_length)
-  }
-
-  shape
 }
 
 fn endless_outline(columns: Interval, curve: Curve, thickness: u16) -> Outline {
