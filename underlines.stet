@@ -189,7 +189,7 @@ pub fn Underline.new(glyphs: [Glyph], spans: [Span]) -> Underline fails Misplace
   uncut = if joins.is_empty() or spans.all(span => span.style.inset == 0) {
     pieces
   } else {
-    find_pieces(line, glyphs, Interval(Int.min_value(), Int.max_value()))
+    find_pieces(line, glyphs, interval.all_columns)
   }
 
   Underline { sheet: shapes.sheet_for(parts, joins, pieces, uncut), pieces }

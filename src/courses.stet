@@ -1,7 +1,7 @@
 // Carries a solid or wavy piece through the joins between its sections, as one stroke of the pen.
 
-import ./interval { Interval }
-import ./joins { Join, Step, reach_corner, within }
+import ./interval { Interval, all_columns }
+import ./joins { Join, reach_corner, within }
 import ./outline { Curve, Height, Outline, Pull, pen_reach, slices_per_column, units_per_row }
 import ./profiles { Profile }
 import ./sections { Section, under }
@@ -11,8 +11,7 @@ import ./tips { Tips, piece_outline }
 const join_reach = 3
 
 // All that decides a piece's shape. `uncut` is what the piece would be if the line had no inset, so
-// that an inset can't shift a wave. `joins` are the ones within that. They divide it into runs,
-// which each have one profile and are numbered from 0.
+// that an inset can't shift a wave. `joins` are the ones within that.
 pub data Course { piece: Interval, tips: Tips, line: [Section], uncut: Interval, joins: [Join] }
 
 // `joins` are the whole line's, and `uncut` has the pieces that it would have with no inset.
@@ -21,12 +20,52 @@ pub fn Course.new(piece: Interval, line: [Section], joins: [Join], uncut: [Inter
   Course { piece, tips: Tips(piece, line), line, uncut: whole, joins: within(joins, whole) }
 }
 
-fn Course.run_of(self, section: Section) -> Int {
-  @joins.partition_point(join => join.column <= section.columns.start)
+// The stretch between two joins, which has one profile. It has no join on a side where the uncut
+// piece ends. Its pen only follows the wavelengths of the sections that reach into `scope`.
+data Run { profile: Profile, left: Join?, right: Join?, scope: Interval = all_columns }
+
+// Returns the run that has column x, and so this profile.
+fn Course.run_at(self, x: Int, profile: Profile) -> Run {
+  next = @joins.partition_point(join => join.column <= x)
+  Run { profile, left: @joins.get(next - 1), right: @joins.get(next) }
 }
 
-// Returns the joins on the left and the right of a run.
-fn Course.around(self, run: Int) -> (Join?, Join?) { (@joins.get(run - 1), @joins.get(run)) }
+fn Course.run_of(self, section: Section) -> Run {
+  @run_at(section.columns.start, section.profile())
+}
+
+// Returns the run of a glide's other wave, which has this profile in column x.
+fn Course.other_run(self, own: Run, x: Int, profile: Profile) -> Run {
+  if @uncut.has(x) { return @run_at(x, profile) }
+
+  // That wave is beyond a gap. It may be so thick that its pen would bring a change of wavelength
+  // from there farther into this piece than a join may reach.
+  is_too_thick = pen_reach(profile.thickness) > join_reach * Int(own.profile.thickness)
+  Run { profile, left: none, right: none, scope: if is_too_thick { @uncut } else { all_columns } }
+}
+
+// Returns pulls that move the run down by these distances at its left and right joins. Each fades
+// out before the other join.
+fn Run.pulls(self, at_left: Int, at_right: Int) -> List<Pull> {
+  // The pen reaches half a thickness farther than the pull does.
+  var length = (2 * join_reach - 1) * Int(@profile.thickness) * slices_per_column / 2
+  if @left is some(start) and @right is some(end) {
+    length = min(length, (end.column - start.column) * slices_per_column)
+  }
+
+  var pulls = List<Pull>()
+  if at_left != 0 and @left is some(join) {
+    to = join.column * slices_per_column
+    pulls.push(Pull { from: to + length, to, distance: at_left })
+  }
+
+  if at_right != 0 and @right is some(join) {
+    to = join.column * slices_per_column
+    pulls.push(Pull { from: to - length, to, distance: at_right })
+  }
+
+  pulls
+}
 
 // Returns the section's columns in three parts, any of which may be empty. The middle one is too
 // far from any join for that to change its shape.
@@ -51,7 +90,7 @@ fn Course.calm(self, section: Section) -> Interval {
   reach = join_reach * Int(thickness)
   :wavy(wave) = section.layout else {
     // A solid line fills its rows, so it already meets the other side unless an end narrows it.
-    (left, right) = @around(@run_of(section))
+    Run { left, right, .. } = @run_of(section)
     if left is some(join) and @narrows_at(join, thickness) { calm.start = join.column + reach }
     if right is some(join) and @narrows_at(join, thickness) { calm.end = join.column - reach }
     return calm
@@ -83,7 +122,11 @@ pub fn Course.rasterize(self, section: Section, columns: Interval, edit coverage
   traced = Interval(max(columns.start - 1, inside.start), columns.end)
   run = @run_of(section)
   var shape = @outline(section, traced)
-  slides = @pulls(run, section.style.thickness, (join, _, x) => @slide_at(join, x))
+  slides = run.pulls(
+    run.left.map(join => @slide_at(join, join.column)) else 0,
+    run.right.map(join => @slide_at(join, join.column - 1)) else 0,
+  )
+
   if not slides.is_empty() { shape.slide(slides, @endless().outline(section, traced)) }
 
   // A steep glide or slide can pull a thin line's slices apart, and so can a taper.
@@ -91,12 +134,11 @@ pub fn Course.rasterize(self, section: Section, columns: Interval, edit coverage
   shape.start_at(columns.start)
   shape.rasterize(edit coverage)
 
-  (left, right) = @around(run)
-  if left is some(join) and join.column == columns.start > inside.start {
+  if run.left is some(join) and join.column == columns.start > inside.start {
     mend(edit coverage, columns.length(), 0, join.corner() - section.band.start)
   }
 
-  if right is some(join) and join.column == columns.end < inside.end {
+  if run.right is some(join) and join.column == columns.end < inside.end {
     mend(edit coverage, columns.length(), columns.length() - 1, join.corner() - section.band.start)
   }
 }
@@ -104,7 +146,7 @@ pub fn Course.rasterize(self, section: Section, columns: Interval, edit coverage
 // Returns how far down an end that has narrowed the line in column x moves, to meet the other side
 // of the step there. It stays within what the line would cover if it didn't end.
 fn Course.slide_at(self, join: Join, x: Int) -> Int {
-  if not (@piece.start < join.column < @piece.end) { return 0 }
+  if join.step is none or not (@piece.start < join.column < @piece.end) { return 0 }
   column = Interval(x, x + 1)
   section = under(@line, column)[0]
   thickest = section.glide().map(glide => max(glide.from.thickness, glide.to.thickness))
@@ -123,66 +165,37 @@ fn mend(edit coverage: [u8], width: Int, x: Int, corner: Int) {
   for row, byte in column { coverage[row * width + x] = byte }
 }
 
+// Returns the outline of these columns of the section, once it has been bent and given its ends.
 fn Course.outline(self, section: Section, columns: Interval) -> Outline {
-  run = @run_of(section)
-  glide = section.glide() else return @trace(section, run, section.profile(), columns)
+  own = @run_of(section)
+  glide = section.glide() else return @trace(section, own, columns)
 
   // Each wave is just as it is in its own run, so the glide's edges meet it on both sides.
-  later = if glide.to == section.profile() { run } else { run + 1 }
-  var shape = @trace(section, later, glide.to, columns)
-  shape.ease_from(@trace(section, later - 1, glide.from, columns), glide.columns)
+  (earlier, later) = if glide.to == own.profile {
+    (@other_run(own, glide.columns.start - 1, glide.from), own)
+  } else {
+    (own, @other_run(own, glide.columns.end, glide.to))
+  }
+
+  var shape = @trace(section, later, columns)
+  shape.ease_from(@trace(section, earlier, columns), glide.columns)
   shape
 }
 
-// Returns the outline that these columns would have in a run that has this profile.
-fn Course.trace(self, section: Section, run: Int, profile: Profile, columns: Interval) -> Outline {
-  reach = pen_reach(profile.thickness)
-  path = columns.widened(reach)
-
-  // A glide's other wave may be beyond a gap, and so thick that its pen would bring what's there
-  // farther into this piece than a join may reach.
-  is_too_thick = reach > join_reach * Int(section.style.thickness) and not (0 <= run <= @joins.size)
-  near = @joined(section, if is_too_thick { path.intersection(@uncut) } else { path })
-  var curve = curve_along(path, near, profile, section.band.start)
-  bends = @pulls(run, profile.thickness, (join, step, x) => if x < join.column {
-    step.before
-  } else {
-    step.after
-  })
-
-  crest = profile.crest(section.band.start)
-  curve.bend(bends, crest, crest + 2 * profile.swing())
-  piece_outline(columns, curve, profile.thickness, @piece, @tips)
+// Returns the outline that these columns of the section would have if they were in the run.
+fn Course.trace(self, section: Section, run: Run, columns: Interval) -> Outline {
+  path = columns.widened(pen_reach(run.profile.thickness))
+  near = @joined(section, path.intersection(run.scope))
+  var curve = curve_along(path, near, run.profile, section.band.start)
+  run.bend(edit curve, section.band.start)
+  piece_outline(columns, curve, run.profile.thickness, @piece, @tips)
 }
 
-// Returns a pull toward each step at the run's sides, which fades out before the other side.
-// `distance` says how far the run's column that's next to a step has to move.
-fn Course.pulls(
-  self,
-  run: Int,
-  thickness: u16,
-  distance: fn(Join, Step, Int) -> Int,
-) -> List<Pull> {
-  (left, right) = @around(run)
-
-  // The pen reaches half a thickness farther than the pull does.
-  var length = (2 * join_reach - 1) * Int(thickness) * slices_per_column / 2
-  if left is some(start) and right is some(end) {
-    length = min(length, (end.column - start.column) * slices_per_column)
-  }
-
-  var pulls = List<Pull>()
-  if left is some(join) and join.step is some(step) {
-    to = join.column * slices_per_column
-    pulls.push(Pull { from: to + length, to, distance: distance(join, step, join.column) })
-  }
-
-  if right is some(join) and join.step is some(step) {
-    to = join.column * slices_per_column
-    pulls.push(Pull { from: to - length, to, distance: distance(join, step, join.column - 1) })
-  }
-
-  pulls.filter(pull => pull.distance != 0)
+// Bends the curve toward each step at the run's sides, as far as it stays in the run's rows.
+fn Run.bend(self, edit curve: Curve, band_top: Int) {
+  bends = @pulls(@left?.step?.after else 0, @right?.step?.before else 0)
+  crest = @profile.crest(band_top)
+  curve.bend(bends, crest, crest + 2 * @profile.swing())
 }
 
 // Returns the middle of the line along `path`, in a band that starts at the row `band_top`. Each of

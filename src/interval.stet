@@ -3,6 +3,8 @@
 // The whole numbers from `start` up to, but not including, `end`. It's empty if `end <= start`.
 pub data Interval { start: Int, end: Int }
 
+pub const all_columns = Interval(Int.min_value(), Int.max_value())
+
 pub fn Interval.new(start: Int, end: Int) -> Interval { Interval { start, end } }
 
 pub fn Interval.is_empty(self) -> Bool { @end <= @start }
