@@ -1,4 +1,5 @@
 // Carries a solid or wavy piece through the joins between its sections, as one stroke of the pen.
+// This file traces that stroke, and repairs.stet makes sure that it has no break.
 
 import ./interval { Interval, all_columns }
 import ./joins { Join, reach_corner, within }
@@ -6,6 +7,8 @@ import ./outline { Curve, Height, Outline, Pull, pen_reach, slices_per_column, u
 import ./profiles { Profile }
 import ./sections { Section, under }
 import ./tips { Tips, piece_outline }
+
+part repairs
 
 // A join changes the line for this many thicknesses on each side.
 const join_reach = 3
@@ -42,29 +45,6 @@ fn Course.other_run(self, own: Run, x: Int, profile: Profile) -> Run {
   // from there farther into this piece than a join may reach.
   is_too_thick = pen_reach(profile.thickness) > join_reach * Int(own.profile.thickness)
   Run { profile, left: none, right: none, scope: if is_too_thick { @uncut } else { all_columns } }
-}
-
-// Returns pulls that move the run down by these distances at its left and right joins. Each fades
-// out before the other join.
-fn Run.pulls(self, at_left: Int, at_right: Int) -> List<Pull> {
-  // The pen reaches half a thickness farther than the pull does.
-  var length = (2 * join_reach - 1) * Int(@profile.thickness) * slices_per_column / 2
-  if @left is some(start) and @right is some(end) {
-    length = min(length, (end.column - start.column) * slices_per_column)
-  }
-
-  var pulls = List<Pull>()
-  if at_left != 0 and @left is some(join) {
-    to = join.column * slices_per_column
-    pulls.push(Pull { from: to + length, to, distance: at_left })
-  }
-
-  if at_right != 0 and @right is some(join) {
-    to = join.column * slices_per_column
-    pulls.push(Pull { from: to - length, to, distance: at_right })
-  }
-
-  pulls
 }
 
 // Returns the section's columns in three parts, any of which may be empty. The middle one is too
@@ -114,60 +94,9 @@ fn Course.narrows_at(self, join: Join, thickness: u16) -> Bool {
   0 <= min(join.column - @piece.start, @piece.end - join.column) <= @tips.reach(thickness)
 }
 
-// Writes how much of each pixel the piece covers in these columns of the section, row by row.
-pub fn Course.rasterize(self, section: Section, columns: Interval, edit coverage: [u8]) {
-  // A flat end is just a cut, so the line is shaped as if it ran on. A shaped end that an inset
-  // puts right at a join is left as it is.
-  inside = @tips.bounds_for(:flat, @piece.widened(1), @piece)
-  traced = Interval(max(columns.start - 1, inside.start), columns.end)
-  run = @run_of(section)
-  var shape = @outline(section, traced)
-  slides = run.pulls(
-    run.left.map(join => @slide_at(join, join.column)) else 0,
-    run.right.map(join => @slide_at(join, join.column - 1)) else 0,
-  )
-
-  if not slides.is_empty() { shape.slide(slides, @endless().outline(section, traced)) }
-
-  // A steep glide or slide can pull a thin line's slices apart, and so can a taper.
-  shape.close_gaps(@calm(section))
-  shape.start_at(columns.start)
-  shape.rasterize(edit coverage)
-
-  if run.left is some(join) and join.column == columns.start > inside.start {
-    mend(edit coverage, columns.length(), 0, join.corner() - section.band.start)
-  }
-
-  if run.right is some(join) and join.column == columns.end < inside.end {
-    mend(edit coverage, columns.length(), columns.length() - 1, join.corner() - section.band.start)
-  }
-}
-
-// Returns how far down an end that has narrowed the line in column x moves, to meet the other side
-// of the step there. It stays within what the line would cover if it didn't end.
-fn Course.slide_at(self, join: Join, x: Int) -> Int {
-  if join.step is none or not (@piece.start < join.column < @piece.end) { return 0 }
-  column = Interval(x, x + 1)
-  section = under(@line, column)[0]
-  thickest = section.glide().map(glide => max(glide.from.thickness, glide.to.thickness))
-  if not @narrows_at(join, thickest else section.style.thickness) { return 0 }
-
-  slice = if x < join.column { slices_per_column - 1 } else { 0 }
-  height = join.height - section.band.start * units_per_row
-  @outline(section, column).slack(slice, height, @endless().outline(section, column))
-}
-
-fn Course.endless(self) -> Course { Course { ..self, tips: Tips { head: :flat, tail: :flat } } }
-
-fn mend(edit coverage: [u8], width: Int, x: Int, corner: Int) {
-  var column = coverage.chunks(width).map(row => row[x])
-  reach_corner(edit column, corner)
-  for row, byte in column { coverage[row * width + x] = byte }
-}
-
-// Returns the outline of these columns of the section, once it has been bent and given its ends.
-fn Course.outline(self, section: Section, columns: Interval) -> Outline {
-  own = @run_of(section)
+// Returns the outline of these columns of the section, which is in the run `own`. It has its ends
+// and any glide, and the bend is the only repair that has been made.
+fn Course.bent_outline(self, section: Section, own: Run, columns: Interval) -> Outline {
   glide = section.glide() else return @trace(section, own, columns)
 
   // Each wave is just as it is in its own run, so the glide's edges meet it on both sides.
@@ -189,13 +118,6 @@ fn Course.trace(self, section: Section, run: Run, columns: Interval) -> Outline 
   var curve = curve_along(path, near, run.profile, section.band.start)
   run.bend(edit curve, section.band.start)
   piece_outline(columns, curve, run.profile.thickness, @piece, @tips)
-}
-
-// Bends the curve toward each step at the run's sides, as far as it stays in the run's rows.
-fn Run.bend(self, edit curve: Curve, band_top: Int) {
-  bends = @pulls(@left?.step?.after else 0, @right?.step?.before else 0)
-  crest = @profile.crest(band_top)
-  curve.bend(bends, crest, crest + 2 * @profile.swing())
 }
 
 // Returns the middle of the line along `path`, in a band that starts at the row `band_top`. Each of
