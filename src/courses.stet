@@ -47,20 +47,30 @@ fn Course.other_run(self, own: Run, x: Int, profile: Profile) -> Run {
   Run { profile, left: none, right: none, scope: if is_too_thick { @uncut } else { all_columns } }
 }
 
-// Returns the section's columns in three parts, any of which may be empty. The middle one is too
-// far from any join for that to change its shape.
-pub fn Course.split(self, section: Section) -> (Interval, Interval, Interval) {
-  claim result.0.end == result.1.start <= result.1.end == result.2.start
-  claim if not section.columns.is_empty() {
-    section.columns.start == result.0.start <= result.0.end
-      and result.2.start <= result.2.end == section.columns.end
+// Some columns of a piece, and what shapes them. Only near a join does that take the whole course.
+// An end just needs the tips, and the body is the pattern as it repeats.
+pub data Zone { columns: Interval, kind: ZoneKind }
+pub type ZoneKind = near_join | end | body
+
+// Divides the piece's share of the section into zones, from left to right. Any of them may be
+// empty.
+pub fn Course.zones(self, section: Section) -> [Zone; 5] {
+  claim every i in 1..result.size { result[i - 1].columns.end == result[i].columns.start }
+  claim if @piece.overlaps(section.columns) {
+    Interval(result[0].columns.start, result[4].columns.end) == @piece.intersection(section.columns)
+      and every zone in result { zone.columns.start <= zone.columns.end }
   }
 
-  whole = section.columns
-  calm = @calm(section)
-  start = min(max(calm.start, whole.start), whole.end)
-  end = max(min(calm.end, whole.end), start)
-  (Interval(whole.start, start), Interval(start, end), Interval(end, whole.end))
+  share = @piece.intersection(section.columns)
+  calm = @calm(section).clamped_to(share)
+  body = @piece.widened(-@tips.reach(section.style.thickness)).clamped_to(calm)
+  [
+    Zone { columns: Interval(share.start, calm.start), kind: :near_join },
+    Zone { columns: Interval(calm.start, body.start), kind: :end },
+    Zone { columns: body, kind: :body },
+    Zone { columns: Interval(body.end, calm.end), kind: :end },
+    Zone { columns: Interval(calm.end, share.end), kind: :near_join },
+  ]
 }
 
 // Returns the columns that no change of profile or wavelength affects.

@@ -1,6 +1,6 @@
 // Turns the pieces of a line into stamps.
 
-import ./courses { Course }
+import ./courses { Course, Zone }
 import ./dots { Grid }
 import ./interval { Interval, are_in_order }
 import ./joins { Join }
@@ -126,27 +126,18 @@ fn add_glide(edit sheet: Sheet, section: Section, pieces: [Interval], courses: [
   for index, piece in pieces {
     invariant adds_stamps(old sheet.stamps, sheet.stamps, section, pieces[..index])
 
-    add_unique(edit sheet, section, piece.intersection(section.columns), courses[index])
+    columns = piece.intersection(section.columns)
+    add_stamp(
+      edit sheet,
+      section,
+      columns,
+      add_join_tile(edit sheet, section, courses[index], columns),
+    )
   }
 }
 
-// Adds some columns of a piece, in a tile that nothing shares.
-fn add_unique(edit sheet: Sheet, section: Section, columns: Interval, course: Course) {
-  if columns.is_empty() { return }
-  tile = sheet.add_tile(
-    columns,
-    section.band.length(),
-    (edit coverage) => course.rasterize(section, columns, edit coverage),
-  )
-  add_stamp(edit sheet, section, columns, tile)
-}
-
-// All that decides how a part of a piece looks, within one section. `before` and `after` are its
-// distances from the piece's ends, as far as those have any effect.
-data PartKey { place_in_period: Int, length: Int, before: Int, after: Int, tips: Tips }
-
-// Adds the section's share of each piece, which has the course at its index. Away from the joins,
-// `body` repeats between the ends, and ends that look the same share a tile.
+// Adds the section's share of each piece, which has the course at its index. `body` is the
+// pattern's tile, or none for a solid line.
 fn add_line(
   edit sheet: Sheet,
   section: Section,
@@ -158,46 +149,63 @@ fn add_line(
   proved require are_in_order(pieces), section.layout is not :dotted(_)
   claim adds_stamps(old sheet.stamps, sheet.stamps, section, pieces)
 
-  thickness = section.style.thickness
-  var tiles = Map<PartKey, Tile>()
-  for index, piece in pieces {
-    // A piece's head, middle and tail go from left to right, after any earlier piece.
+  var end_tiles = EndTiles {}
+  for index, course in courses {
+    // A piece's zones go from left to right, after any earlier piece.
     invariant adds_stamps(old sheet.stamps, sheet.stamps, section, pieces[..index])
 
-    course = courses[index]
-    (lead, calm, trail) = course.split(section)
-    add_unique(edit sheet, section, piece.intersection(lead), course)
-
-    tips = course.tips
-    reach = tips.reach(thickness)
-    head = Interval(piece.start, min(piece.start + reach, piece.end))
-    tail = Interval(max(piece.end - reach, head.end), piece.end)
-    middle = Interval(head.end, tail.start)
-    for (part, is_end) in [(head, true), (middle, false), (tail, true)] {
-      columns = part.intersection(calm)
+    for Zone { columns, kind } in course.zones(section) {
       if columns.is_empty() { continue }
-      if not is_end {
-        add_stamp(edit sheet, section, columns, body)
-        continue
+      tile = match kind {
+        :near_join => some(add_join_tile(edit sheet, section, course, columns))
+        :end => some(end_tiles.get_or_add(edit sheet, section, curve, course, columns))
+        :body => body
       }
 
-      key = PartKey {
-        place_in_period: columns.start.floor_mod(curve.period()),
-        length: columns.length(),
-        before: min(columns.start - piece.start, reach),
-        after: min(piece.end - columns.end, reach),
-        tips,
-      }
-
-      tile = tiles.get_or_insert_by(key, () => {
-        add_tile(edit sheet, section, piece_outline(columns, curve, thickness, piece, tips))
-      })
-
-      add_stamp(edit sheet, section, columns, tile.moved_to(columns.start))
+      add_stamp(edit sheet, section, columns, tile)
     }
-
-    add_unique(edit sheet, section, piece.intersection(trail), course)
   }
+}
+
+// The tiles that one section has added for the ends of pieces. Ends that look the same share one.
+data EndTiles { known: Map<EndKey, Tile> = Map() }
+
+// All that decides how some columns at an end look, within one section. `before` and `after` are
+// their distances from the piece's ends, as far as those have any effect.
+data EndKey { place_in_period: Int, length: Int, before: Int, after: Int, tips: Tips }
+
+fn EndTiles.get_or_add(
+  edit self,
+  edit sheet: Sheet,
+  section: Section,
+  curve: Curve,
+  course: Course,
+  columns: Interval,
+) -> Tile {
+  (piece, tips, thickness) = (course.piece, course.tips, section.style.thickness)
+  reach = tips.reach(thickness)
+  key = EndKey {
+    place_in_period: columns.start.floor_mod(curve.period()),
+    length: columns.length(),
+    before: min(columns.start - piece.start, reach),
+    after: min(piece.end - columns.end, reach),
+    tips,
+  }
+
+  tile = @known.get_or_insert_by(key, () => {
+    add_tile(edit sheet, section, piece_outline(columns, curve, thickness, piece, tips))
+  })
+
+  tile.moved_to(columns.start)
+}
+
+// Adds a tile for columns that are in a glide or near a join. Nothing else shares it.
+fn add_join_tile(edit sheet: Sheet, section: Section, course: Course, columns: Interval) -> Tile {
+  sheet.add_tile(
+    columns,
+    section.band.length(),
+    (edit coverage) => course.rasterize(section, columns, edit coverage),
+  )
 }
 
 fn endless_outline(columns: Interval, curve: Curve, thickness: u16) -> Outline {
