@@ -41,51 +41,45 @@ pub fn sheet_for(line: [Section], joins: [Join], pieces: [Interval], uncut: [Int
   claim every stamp in result.stamps { stays_within(stamp, line, pieces) }
   claim go_rightward(result.stamps)
 
-  all_courses = pieces.map(piece => Course(piece, line, joins, uncut))
+  courses = pieces.map(piece => Course(piece, line, joins, uncut))
   var sheet = Sheet()
   for index, section in line {
     // Each stamp so far belongs to an earlier section, so this one's come after it.
     invariant every stamp in sheet.stamps {
-      any done in line[..index] { is_stamp_of(stamp, done, pieces) }
+      any done in line[..index] { is_stamp_of(stamp, done, courses) }
     }
 
-    first = pieces.partition_point(piece => piece.end <= section.columns.start)
-    rest = pieces[first..]
-    crossing = rest[..rest.partition_point(piece => piece.start < section.columns.end)]
+    rest = courses[courses.partition_point(course => course.piece.end <= section.columns.start)..]
+    crossing = rest[..rest.partition_point(course => course.piece.start < section.columns.end)]
     if crossing.is_empty() { continue }
-    courses = all_courses[first..first + crossing.size]
     spec before = sheet.stamps
     match section.layout {
-      :solid => add_line(
-        edit sheet,
-        section,
-        Curve.straight(section.style.thickness),
-        none,
-        crossing,
-        courses,
-      )
+      :solid => {
+        add_line(edit sheet, section, Curve.straight(section.style.thickness), none, crossing)
+      }
       :dotted(grid) => add_dots(edit sheet, section, grid, crossing)
-      :wavy(wave) if wave.glide is not none => add_glide(edit sheet, section, crossing, courses)
-      :wavy(wave) => add_wave(edit sheet, section, wave, crossing, courses)
+      :wavy(wave) if wave.glide is not none => add_glide(edit sheet, section, crossing)
+      :wavy(wave) => add_wave(edit sheet, section, wave, crossing)
     }
 
-    proof stays_in_order(before, sheet.stamps, line, index, pieces)
+    proof stays_in_order(before, sheet.stamps, line, index, courses)
   }
 
   sheet
 }
 
 // Adds the dots that start in the section, so one that lies across a border has just one color.
-fn add_dots(edit sheet: Sheet, section: Section, grid: Grid, pieces: [Interval]) {
-  proved require not pieces.is_empty(), are_in_order(pieces), section.layout == :dotted(grid)
-  proved require every piece in pieces {
-    grid.is_start(piece.start) and grid.is_start(piece.end - grid.diameter)
+fn add_dots(edit sheet: Sheet, section: Section, grid: Grid, courses: [Course]) {
+  proved require not courses.is_empty(), have_pieces_in_order(courses)
+  proved require section.layout == :dotted(grid)
+  proved require every course in courses {
+    grid.is_start(course.piece.start) and grid.is_start(course.piece.end - grid.diameter)
   }
 
-  claim adds_stamps(old sheet.stamps, sheet.stamps, section, pieces)
+  claim adds_stamps(old sheet.stamps, sheet.stamps, section, courses)
 
   share = grid.starting_in(section.columns)
-  drawn = share.intersection(pieces[0].hull(pieces[pieces.size - 1]))
+  drawn = share.intersection(courses[0].piece.hull(courses[courses.size - 1].piece))
   if drawn.is_empty() { return }
 
   thickness = section.style.thickness
@@ -93,66 +87,48 @@ fn add_dots(edit sheet: Sheet, section: Section, grid: Grid, pieces: [Interval])
   period = Interval(drawn.start, drawn.start + grid.pitch)
   shape = Outline(period.intersection(drawn), Curve.straight(thickness), thickness, dot)
   tile = add_repeating_tile(edit sheet, section, shape, drawn.length())
-  for index, piece in pieces {
-    invariant adds_stamps(old sheet.stamps, sheet.stamps, section, pieces[..index])
+  for index, course in courses {
+    invariant adds_stamps(old sheet.stamps, sheet.stamps, section, courses[..index])
 
-    add_stamp(edit sheet, section, piece.intersection(share), tile)
+    add_stamp(edit sheet, section, course.piece.intersection(share), tile)
   }
 }
 
-fn add_wave(
-  edit sheet: Sheet,
-  section: Section,
-  wave: PlacedWave,
-  pieces: [Interval],
-  courses: [Course],
-) {
-  proved require are_in_order(pieces), section.layout is not :dotted(_)
-  claim adds_stamps(old sheet.stamps, sheet.stamps, section, pieces)
+fn add_wave(edit sheet: Sheet, section: Section, wave: PlacedWave, courses: [Course]) {
+  proved require have_pieces_in_order(courses), section.layout is not :dotted(_)
+  claim adds_stamps(old sheet.stamps, sheet.stamps, section, courses)
 
   path = section.columns.widened(pen_reach(section.style.thickness))
   curve = wave.phase.curve(wave.profile, section.band.start, path)
   cycle = Interval(section.columns.start, section.columns.start + wave.phase.wavelength)
   body = endless_outline(cycle.intersection(section.columns), curve, section.style.thickness)
   tile = add_repeating_tile(edit sheet, section, body, section.columns.length())
-  add_line(edit sheet, section, curve, tile, pieces, courses)
+  add_line(edit sheet, section, curve, tile, courses)
 }
 
 // A glide doesn't repeat, so each piece's share of it gets its own tile.
-fn add_glide(edit sheet: Sheet, section: Section, pieces: [Interval], courses: [Course]) {
-  proved require are_in_order(pieces), section.layout is not :dotted(_)
-  claim adds_stamps(old sheet.stamps, sheet.stamps, section, pieces)
+fn add_glide(edit sheet: Sheet, section: Section, courses: [Course]) {
+  proved require have_pieces_in_order(courses), section.layout is not :dotted(_)
+  claim adds_stamps(old sheet.stamps, sheet.stamps, section, courses)
 
-  for index, piece in pieces {
-    invariant adds_stamps(old sheet.stamps, sheet.stamps, section, pieces[..index])
+  for index, course in courses {
+    invariant adds_stamps(old sheet.stamps, sheet.stamps, section, courses[..index])
 
-    columns = piece.intersection(section.columns)
-    add_stamp(
-      edit sheet,
-      section,
-      columns,
-      add_join_tile(edit sheet, section, courses[index], columns),
-    )
+    columns = course.piece.intersection(section.columns)
+    tile = add_join_tile(edit sheet, section, course, columns)
+    add_stamp(edit sheet, section, columns, tile)
   }
 }
 
-// Adds the section's share of each piece, which has the course at its index. `body` is the
-// pattern's tile, or none for a solid line.
-fn add_line(
-  edit sheet: Sheet,
-  section: Section,
-  curve: Curve,
-  body: Tile?,
-  pieces: [Interval],
-  courses: [Course],
-) {
-  proved require are_in_order(pieces), section.layout is not :dotted(_)
-  claim adds_stamps(old sheet.stamps, sheet.stamps, section, pieces)
+// Adds the section's share of each piece. `body` is the pattern's tile, or none for a solid line.
+fn add_line(edit sheet: Sheet, section: Section, curve: Curve, body: Tile?, courses: [Course]) {
+  proved require have_pieces_in_order(courses), section.layout is not :dotted(_)
+  claim adds_stamps(old sheet.stamps, sheet.stamps, section, courses)
 
   var end_tiles = EndTiles {}
   for index, course in courses {
     // A piece's zones go from left to right, after any earlier piece.
-    invariant adds_stamps(old sheet.stamps, sheet.stamps, section, pieces[..index])
+    invariant adds_stamps(old sheet.stamps, sheet.stamps, section, courses[..index])
 
     for Zone { columns, kind } in course.zones(section) {
       if columns.is_empty() { continue }

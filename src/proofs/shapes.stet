@@ -2,20 +2,27 @@
 
 part of shapes
 
+spec fn have_pieces_in_order(courses: [Course]) -> Bool {
+  every j in 0..courses.size {
+    not courses[j].piece.is_empty()
+      and every i in 0..j { courses[i].piece.end <= courses[j].piece.start }
+  }
+}
+
 // Says whether the stamp is a part of the section's share of one of the pieces.
-spec fn is_stamp_of(stamp: Stamp, section: Section, pieces: [Interval]) -> Bool {
+spec fn is_stamp_of(stamp: Stamp, section: Section, courses: [Course]) -> Bool {
   stamp.rows == section.band
     and has_dots_of(stamp, section)
     and section.columns.has(stamp.columns.start)
     and (every x in stamp.columns.start..stamp.columns.end { stamp.shows(x, section.columns) })
-    and any piece in pieces {
-      piece.start <= stamp.columns.start < stamp.columns.end <= piece.end
+    and any course in courses {
+      course.piece.start <= stamp.columns.start < stamp.columns.end <= course.piece.end
     }
 }
 
-spec fn adds_stamps(before: [Stamp], after: [Stamp], section: Section, pieces: [Interval]) -> Bool {
+spec fn adds_stamps(before: [Stamp], after: [Stamp], section: Section, courses: [Course]) -> Bool {
   before.is_prefix_of(after) and every j in before.size..after.size {
-    is_stamp_of(after[j], section, pieces)
+    is_stamp_of(after[j], section, courses)
       and every i in before.size..j { after[i].columns.end <= after[j].columns.start }
   }
 }
@@ -25,15 +32,15 @@ proof fn stays_in_order(
   after: [Stamp],
   line: [Section],
   index: Int,
-  pieces: [Interval],
+  courses: [Course],
 ) {
-  require 0 <= index < line.size, is_in_order(line), are_in_order(pieces)
-  require every piece in pieces { fits_line(piece, line) }
+  require 0 <= index < line.size, is_in_order(line), have_pieces_in_order(courses)
+  require every course in courses { fits_line(course.piece, line) }
   require every stamp in before {
-    any done in line[..index] { is_stamp_of(stamp, done, pieces) }
+    any done in line[..index] { is_stamp_of(stamp, done, courses) }
   }
 
-  require go_rightward(before), adds_stamps(before, after, line[index], pieces)
+  require go_rightward(before), adds_stamps(before, after, line[index], courses)
   claim go_rightward(after)
 
   prove every j in before.size..after.size {
