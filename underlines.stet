@@ -11,17 +11,17 @@ import ./src/glides { with_glides }
 import ./src/growth
 import ./src/ink
 import ./src/interval
-import ./src/joins { find_joins }
-import ./src/pieces { find_pieces, loses_nothing }
+import ./src/joins { Join, find_joins }
+import ./src/pieces { find_pieces, fits_line, is_clear, loses_nothing }
 import ./src/rectangle
 import ./src/reveals { Sweep }
-import ./src/sections
+import ./src/sections { Section }
 import ./src/shapes
 import ./src/stamps { Backdrop, Sheet, two_windows_paint_as_one }
 import ./src/style
 import ./src/tracks { Change, Track }
 
-part src/hovers, src/links, src/proofs/links
+part src/hovers, src/links, src/proofs/links, src/proofs/underlines
 
 pub type Anchor = reveals.Anchor
 pub type Color = color.Color
@@ -86,46 +86,40 @@ spec fn has_row(spans: [Span], y: Int) -> Bool {
   any span in spans { span.left < span.right and span.rows().has(y) }
 }
 
+// Says whether paint stays within the pieces and the spans, and clear of ink. Even in a glide, it
+// has to stay within rows that the nonempty spans have.
+spec fn Underline.paints_safely(self, glyphs: [Glyph], spans: [Span]) -> Bool {
+  every x: Int {
+    every y: Int {
+      if @may_paint(x, y) {
+        interval.covers(@pieces, x) and is_fit_to_paint(glyphs, spans, x, y) and has_row(spans, y)
+      }
+    }
+  }
+}
+
+// Says whether each piece is as long as the minimum of each span that it runs through.
+spec fn are_long_enough(pieces: [Interval], spans: [Span]) -> Bool {
+  every piece in pieces {
+    every span in spans {
+      if piece.overlaps(Interval(span.left, span.right)) {
+        piece.end - piece.start >= span.style.min_length
+      }
+    }
+  }
+}
+
 // Lays out a line along `spans` that avoids the ink of `glyphs`, which may be in any order. Fails
 // with MisplacedSpan unless the spans go from left to right without overlapping.
 pub fn Underline.new(glyphs: [Glyph], spans: [Span]) -> Underline fails MisplacedSpan {
   claim succeeds == sections.go_rightward(spans)
-
-  // Paint stays within the pieces and the spans, and clear of ink.
-  claim if succeeds {
-    every x: Int {
-      every y: Int {
-        if result.may_paint(x, y) {
-          interval.covers(result.pieces, x) and is_fit_to_paint(glyphs, spans, x, y)
-        }
-      }
-    }
-  }
-
-  // Even in a glide, it stays within rows that the nonempty spans have.
-  claim if succeeds {
-    every x: Int {
-      every y: Int {
-        if result.may_paint(x, y) { has_row(spans, y) }
-      }
-    }
-  }
+  claim if succeeds { result.paints_safely(glyphs, spans) }
+  claim if succeeds { are_long_enough(result.pieces, spans) }
 
   // No piece, and so no paint, is in an inset's columns.
   claim if succeeds {
     every x: Int {
       if interval.covers(result.pieces, x) { not style.is_inset(spans, x) }
-    }
-  }
-
-  // A piece is as long as the minimum of each span that it runs through.
-  claim if succeeds {
-    every piece in result.pieces {
-      every span in spans {
-        if piece.overlaps(Interval(span.left, span.right)) {
-          piece.end - piece.start >= span.style.min_length
-        }
-      }
     }
   }
 
@@ -147,52 +141,24 @@ pub fn Underline.new(glyphs: [Glyph], spans: [Span]) -> Underline fails Misplace
 
   line = sections.place(spans)
   pieces = find_pieces(line, glyphs, style.between_insets(spans))
-  prove every piece in pieces {
-    every span in spans {
-      if piece.overlaps(Interval(span.left, span.right)) {
-        piece.end - piece.start >= span.style.min_length
-      }
-    }
-  } by {
-    sections.column_has_style(line, spans, span, max(piece.start, span.left))
-  }
-
   parts = with_glides(line, glyphs)
-
-  // A piece is clear of ink in every row of the band, and the stamps stay within those.
-  prove every part in parts {
-    every x in part.columns.start..part.columns.end {
-      every y in part.band.start..part.band.end {
-        if interval.covers(pieces, x) { is_fit_to_paint(glyphs, spans, x, y) }
-      }
-    }
-  } by {
-    prove any section in line {
-      glides.is_part_of(part, section) and glides.is_as_clear(part, section, glyphs)
-    }
-
-    prove if interval.covers(pieces, x) {
-      every section in line {
-        if section.columns.has(x) {
-          not glides.blocks(glyphs, section.band, section.style.clearance, x)
-        }
-      }
-    }
-
-    prove if interval.covers(pieces, x) {
-      not glides.blocks(glyphs, part.band, part.style.clearance, x)
-    }
-  }
-
-  // Joins are shaped as if there were no inset.
   joins = find_joins(parts)
-  uncut = if joins.is_empty() or spans.all(span => span.style.inset == 0) {
-    pieces
-  } else {
-    find_pieces(line, glyphs, interval.all_columns)
-  }
+  uncut = uncut_pieces(line, joins, glyphs) else pieces
+  sheet = shapes.sheet_for(parts, joins, pieces, uncut)
 
-  Underline { sheet: shapes.sheet_for(parts, joins, pieces, uncut), pieces }
+  proof pieces_are_long_enough(pieces, line, spans)
+  proof bands_are_fit_to_paint(pieces, parts, line, glyphs, spans)
+  Underline { sheet, pieces }
+}
+
+// Joins are shaped as if there were no inset, so this returns the pieces that there would be then.
+// It returns none, and spares a second pass over the glyphs, if the line has no join or no inset.
+fn uncut_pieces(line: [Section], joins: [Join], glyphs: [Glyph]) -> List<Interval>? {
+  proved require sections.is_chain(line), sections.is_in_order(line)
+  proved require line.is_empty() or line[0].stroke == 0
+
+  if joins.is_empty() or line.all(section => section.style.inset == 0) { return none }
+  find_pieces(line, glyphs, interval.all_columns)
 }
 
 // Returns the columns from the start of the first piece to the end of the last.
