@@ -163,7 +163,7 @@ proof fn trials_show_cost(
 proof fn stroke_is_blocked(parts: [Section], glyphs: [Glyph], stroke: Int, x: Int) {
   claim is_blocked(parts, glyphs, stroke, x) == any part in parts {
     part.stroke == stroke
-      and part.columns.has(x)
+      and part.columns.start <= x < part.columns.end
       and blocks(glyphs, part.band, part.style.clearance, x)
   }
 }
