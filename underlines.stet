@@ -33,7 +33,6 @@ pub type Ends = style.Ends
 pub type Frame = frames.Frame
 pub type Glyph = ink.Glyph
 pub type Interval = interval.Interval
-pub type LinkAnchor = growth.Origin
 pub type MisplacedSpan = sections.MisplacedSpan
 pub type Pattern = style.Pattern
 pub type Progress = growth.Progress
@@ -44,6 +43,9 @@ pub type Style = style.Style
 pub type Thickness = style.Thickness
 pub type Wave = style.Wave
 pub type Wavelength = style.Wavelength
+
+// Whether a link's underline grows from its `:start`, its `:middle` or its `:end`.
+pub type LinkAnchor = growth.Origin
 
 // The decoration of one run of text, ready to draw. It doesn't hold on to the glyphs.
 pub type Underline {

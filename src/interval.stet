@@ -33,7 +33,7 @@ pub fn Interval.hull(self, other: Interval) -> Interval {
 pub fn Interval.widened(self, margin: Int) -> Interval { Interval(@start - margin, @end + margin) }
 
 // Returns the intersection, except that an empty one is still somewhere within `outer`.
-pub fn Interval.clamped_to(self, outer: Interval) -> Interval {
+internal fn Interval.clamped_to(self, outer: Interval) -> Interval {
   start = min(max(@start, outer.start), outer.end)
   Interval(start, max(min(@end, outer.end), start))
 }
