@@ -18,7 +18,12 @@ const join_reach = 3
 pub data Course { piece: Interval, tips: Tips, line: [Section], uncut: Interval, joins: [Join] }
 
 // `joins` are the whole line's, and `uncut` has the pieces that it would have with no inset.
-pub fn Course.new(piece: Interval, line: [Section], joins: [Join], uncut: [Interval]) -> Course {
+pub inline fn Course.new(
+  piece: Interval,
+  line: [Section],
+  joins: [Join],
+  uncut: [Interval],
+) -> Course {
   whole = uncut[uncut.partition_point(other => other.end <= piece.start)]
   Course { piece, tips: Tips(piece, line), line, uncut: whole, joins: within(joins, whole) }
 }
@@ -54,7 +59,7 @@ pub type ZoneKind = near_join | end | body
 
 // Divides the piece's share of the section into zones, from left to right. Any of them may be
 // empty.
-pub fn Course.zones(self, section: Section) -> [Zone; 5] {
+pub inline fn Course.zones(self, section: Section) -> [Zone; 5] {
   claim every i in 1..result.size { result[i - 1].columns.end == result[i].columns.start }
   claim if @piece.overlaps(section.columns) {
     Interval(result[0].columns.start, result[4].columns.end) == @piece.intersection(section.columns)
@@ -74,7 +79,7 @@ pub fn Course.zones(self, section: Section) -> [Zone; 5] {
 }
 
 // Returns the columns that no change of profile or wavelength affects.
-fn Course.calm(self, section: Section) -> Interval {
+inline fn Course.calm(self, section: Section) -> Interval {
   var calm = section.columns
   thickness = section.style.thickness
   reach = join_reach * Int(thickness)

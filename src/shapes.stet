@@ -150,7 +150,7 @@ data EndTiles { known: Map<EndKey, Tile> = Map() }
 // their distances from the piece's ends, as far as those have any effect.
 data EndKey { place_in_period: Int, length: Int, before: Int, after: Int, tips: Tips }
 
-fn EndTiles.get_or_add(
+inline fn EndTiles.get_or_add(
   edit self,
   edit sheet: Sheet,
   section: Section,
