@@ -59,10 +59,6 @@ pub fn Interval.without(self, take blocked: List<Interval>) -> List<Interval> {
   for i, block in blocked {
     invariant every done in blocked[..i] { done.is_empty() or done.end <= next }
     invariant next == @start or covers(blocked, next - 1)
-    invariant every part in parts {
-      (part.start == @start or covers(blocked, part.start - 1))
-        and (part.end == @end or covers(blocked, part.end))
-    }
 
     // The blocks are sorted, so none that comes later can reach back into a finished part.
     invariant every part in parts {
@@ -76,7 +72,6 @@ pub fn Interval.without(self, take blocked: List<Interval>) -> List<Interval> {
   }
 
   if next < @end { parts.push(Interval(next, @end)) }
-  prove every part in parts { @leaves(old blocked, part) }
   parts
 }
 

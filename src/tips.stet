@@ -34,7 +34,7 @@ fn end_length(ends: Ends, thickness: u16) -> Int {
 }
 
 // Returns the bounds of `piece` on each side that has this shape, and those of `other` elsewhere.
-pub fn Tips.bounds_for(self, shape: Ends, piece: Interval, other: Interval) -> Interval {
+fn Tips.bounds_for(self, shape: Ends, piece: Interval, other: Interval) -> Interval {
   Interval(
     if @head == shape { piece.start } else { other.start },
     if @tail == shape { piece.end } else { other.end },

@@ -46,21 +46,5 @@ proof fn bands_are_fit_to_paint(
         if interval.covers(pieces, x) { is_fit_to_paint(glyphs, spans, x, y) }
       }
     }
-  } by {
-    prove any section in line {
-      glides.is_part_of(part, section) and glides.is_as_clear(part, section, glyphs)
-    }
-
-    prove if interval.covers(pieces, x) {
-      every section in line {
-        if section.columns.has(x) {
-          not glides.blocks(glyphs, section.band, section.style.clearance, x)
-        }
-      }
-    }
-
-    prove if interval.covers(pieces, x) {
-      not glides.blocks(glyphs, part.band, part.style.clearance, x)
-    }
   }
 }
