@@ -154,6 +154,7 @@ pub fn place(spans: [Span]) -> List<Section> {
   check_order(spans)
 
   var sections = List<Section>()
+  sections.reserve(spans.size)
   for index, span in spans {
     invariant sections.is_empty()
       or (index > 0
